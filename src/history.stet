@@ -1,0 +1,184 @@
+// Every committed version of every record, and how much of each record's past is settled.
+//
+// A moment of a record is settled once someone has relied on it: a commit wrote or read the record
+// at or after that moment, or a query asked about it. Versions can only be added after that.
+import ./stamps { Stamp }
+
+// `value` is none if the record was deleted. `made_at` is what the clock read at the commit, which
+// may be later than the stamp.
+pub data Version { stamp: Stamp, value: Text?, author: Text, made_at: Stamp }
+
+// All that a committed transaction did. `reads` has the keys whose committed value it read.
+pub data Commit {
+  author: Text,
+  stamp: Stamp,
+  made_at: Stamp,
+  reads: List<Text>,
+  writes: Map<Text, Text?>,
+}
+
+// A question about one record at a past moment, or about all records if there's no key.
+pub data Query { key: Text?, moment: Stamp }
+
+// A record's past is settled through `stamp`, because of `reason`.
+pub data Mark { stamp: Stamp, reason: Reason }
+pub type Reason = written_by(Text) | read_by(Text) | queried
+
+type Record { versions: List<Version> = [], mark: Mark? = none }
+  claim is_in_order(@versions)
+  claim every version in @versions { covers(@mark, version.stamp) }
+
+// `whole_store` is the mark of queries that had no key. It also covers keys that don't exist yet.
+pub type History { records: Map<Text, Record> = Map(), whole_store: Mark? = none }
+  // What's settled stays settled, and never changes.
+  claim every method { keeps_the_past(old self, self) }
+
+pub spec fn keeps_the_past(before: History, after: History) -> Bool {
+  every key: Text, moment: Stamp {
+    if before.is_settled(key, moment) {
+      after.is_settled(key, moment)
+        and in_force(after.versions(key), moment) == in_force(before.versions(key), moment)
+    }
+  }
+}
+
+pub spec fn History.is_settled(self, key: Text, moment: Int) -> Bool {
+  covers(@whole_store, moment)
+    or (@records.get(key) is some(record) and covers(record.mark, moment))
+}
+
+pub spec fn is_in_order(versions: [Version]) -> Bool {
+  every i in 0..versions.size, j in i + 1..versions.size { versions[i].stamp < versions[j].stamp }
+}
+
+// The last version that's stamped at or before the moment.
+pub spec fn in_force(versions: [Version], moment: Int) -> Version? {
+  last = versions.last() else return none
+  if last.stamp <= moment { last } else { in_force(versions[..versions.size - 1], moment) }
+}
+
+spec fn covers(mark: Mark?, moment: Int) -> Bool { mark is some(set) and moment <= set.stamp }
+
+pub fn History.new() -> History { History {} }
+
+// Oldest first.
+pub fn History.versions(self, key: Str) -> [Version] {
+  claim is_in_order(result)
+
+  record = @records.get(key) else return []
+  record.versions
+}
+
+pub fn History.version_at(self, key: Str, moment: Stamp) -> Version? {
+  claim result == in_force(@versions(key), moment)
+
+  versions = @versions(key)
+  count = versions.partition_point(version => version.stamp <= moment)
+  proof in_force_at(versions, count, moment)
+  if count == 0 { none } else { versions[count - 1] }
+}
+
+pub proof fn in_force_at(versions: [Version], count: Int, moment: Int) {
+  require 0 <= count <= versions.size
+  require count == 0 or versions[count - 1].stamp <= moment
+  require every i in count..versions.size { versions[i].stamp > moment }
+  claim in_force(versions, moment) == if count == 0 { none } else { versions[count - 1] }
+
+  if count < versions.size { in_force_at(versions[..versions.size - 1], count, moment) }
+}
+
+// The keys that have ever been written, in order.
+pub fn History.keys(self) -> List<Text> {
+  @records.keys().filter(key => not @versions(key).is_empty()).sorted()
+}
+
+// The mark that a new version of this record has to be stamped after.
+pub fn History.mark(self, key: Str) -> Mark? {
+  claim every moment: Int { covers(result, moment) == @is_settled(key, moment) }
+
+  var mark = @whole_store
+  if @records.get(key)?.mark is some(own) { raise(edit mark, own) }
+  mark
+}
+
+// Of two marks at the same moment, the first stays.
+fn raise(edit mark: Mark?, to: Mark) {
+  if mark is some(set) and set.stamp >= to.stamp { return }
+  mark = to
+}
+
+pub fn History.settle(edit self, query: Query) {
+  claim every key: Text { @versions(key) == (old self).versions(key) }
+  claim every key: Text, moment: Stamp {
+    @is_settled(key, moment)
+      == ((old self).is_settled(key, moment)
+        or (moment <= query.moment and (query.key is none or query.key == key)))
+  }
+
+  mark = Mark { stamp: query.moment, reason: :queried }
+  if query.key is some(key) { @settle_record(key, mark) } else { raise(edit @whole_store, mark) }
+}
+
+fn History.settle_record(edit self, key: Str, mark: Mark) {
+  claim every other: Text { @versions(other) == (old self).versions(other) }
+  claim every other: Text, moment: Stamp {
+    @is_settled(other, moment)
+      == ((old self).is_settled(other, moment) or (other == key and moment <= mark.stamp))
+  }
+
+  edit record = @records.get_or_insert(key, Record {})
+  raise(edit record.mark, mark)
+}
+
+// Whether the commit would leave every settled moment alone.
+pub fn History.accepts(self, commit: Commit) -> Bool {
+  claim result == every key, _ in commit.writes { not @is_settled(key, commit.stamp) }
+
+  commit.writes.all((key, _) => not (@mark(key) is some(mark) and commit.stamp <= mark.stamp))
+}
+
+pub fn History.add(edit self, commit: Commit) {
+  require @accepts(commit)
+
+  // Each written record gets one new version, and the others stay as they were.
+  claim every key: Text {
+    @versions(key) == (old self).versions(key) + commit.new_versions(key)
+  }
+
+  // No later commit can be stamped at or before this one if it writes what this one touched.
+  claim every key: Text, moment: Stamp {
+    @is_settled(key, moment)
+      == ((old self).is_settled(key, moment)
+        or (moment <= commit.stamp and (commit.writes.has(key) or commit.reads.has(key))))
+  }
+
+  for key, value in commit.writes { @add_version(key, commit.version(value)) }
+  for key in commit.reads {
+    @settle_record(key, Mark { stamp: commit.stamp, reason: :read_by(commit.author) })
+  }
+}
+
+pub fn Commit.version(self, value: Text?) -> Version {
+  Version { stamp: @stamp, value, author: @author, made_at: @made_at }
+}
+
+pub spec fn Commit.new_versions(self, key: Text) -> [Version] {
+  if @writes.get(key) is some(value) { [@version(value)] } else { [] }
+}
+
+fn History.add_version(edit self, key: Str, take version: Version) {
+  proved require not @is_settled(key, version.stamp)
+  claim @versions(key) == (old self).versions(key) + [old version]
+  claim every other: Text {
+    other == key or @versions(other) == (old self).versions(other)
+  }
+
+  claim every other: Text, moment: Stamp {
+    @is_settled(other, moment)
+      == ((old self).is_settled(other, moment) or (other == key and moment <= old version.stamp))
+  }
+
+  edit record = @records.get_or_insert(key, Record {})
+  record.mark = Mark { stamp: version.stamp, reason: :written_by(version.author) }
+  record.versions.push(version)
+}

@@ -1,0 +1,38 @@
+fn write(stamp: Stamp, key: Str, value: Text?) -> Commit {
+  Commit { author: "ann", stamp, made_at: stamp, reads: [], writes: Map.of_pairs([(key, value)]) }
+}
+
+test "a version is in force from its stamp until the next one's" {
+  var history = History.new()
+  history.add(write(10, "bid", "900"))
+  history.add(write(20, "bid", none))
+  expect history.version_at("bid", 9) is none
+  expect history.version_at("bid", each(10, 19))?.value == "900"
+  expect history.version_at("bid", 20) is some(version) and version.value is none
+  expect history.version_at("other", 20) is none
+}
+
+test "a write has to come after the record's last version" {
+  var history = History.new()
+  history.add(write(10, "bid", "900"))
+  expect not history.accepts(write(each(9, 10), "bid", "800"))
+  expect history.accepts(write(11, "bid", "800")) and history.accepts(write(9, "other", "800"))
+}
+
+test "a committed read settles a record, even a missing one" {
+  var history = History.new()
+  history.add(Commit { author: "bob", stamp: 10, made_at: 10, reads: ["bid"], writes: Map() })
+  expect history.mark("bid") == Mark { stamp: 10, reason: :read_by("bob") }
+  expect not history.accepts(write(10, "bid", "900"))
+  expect history.keys().is_empty()
+}
+
+test "a query settles its record, and one with no key settles them all" {
+  var history = History.new()
+  history.settle(Query { key: "bid", moment: 20 })
+  expect history.accepts(write(20, "other", "1")) and not history.accepts(write(20, "bid", "1"))
+
+  history.settle(Query { key: none, moment: 10 })
+  history.settle(Query { key: none, moment: 5 })
+  expect history.mark("other")?.stamp == 10 and history.mark("bid")?.stamp == 20
+}
