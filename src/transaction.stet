@@ -1,0 +1,194 @@
+// An open transaction. It keeps its writes to itself until it commits, and holds no locks.
+//
+// A read takes effect when it's made, and sees the newest committed version. A write takes effect
+// at the commit. The commit checks every read and write against the history again, so its stamp
+// doesn't depend on knowing of other open transactions, which may be in other processes.
+import ./history { Commit, History, Version, in_force }
+import ./stamps { Period, Stamp }
+import ./window { Conflict, Window, is_narrower }
+
+// `reads` has, for each record that it read, how many versions the record had then.
+pub type Transaction {
+  pub readonly name: Text,
+  pub readonly window: Window,
+  pub readonly reads: Map<Text, Size> = Map(),
+  pub readonly writes: Map<Text, Text?> = Map(),
+}
+  // No answer and no read is ever forgotten.
+  claim every method { is_narrower(@window, old @window) }
+  claim every method {
+    every key, seen in old @reads { @reads.get(key) == seen }
+  }
+
+// Whether the moment is after the version that a read saw, and before the one that replaced it.
+pub spec fn fits_read(versions: [Version], seen: Int, moment: Int) -> Bool {
+  0 <= seen <= versions.size
+    and (seen == 0 or versions[seen - 1].stamp < moment)
+    and (seen == versions.size or moment < versions[seen].stamp)
+}
+
+pub spec fn fits_reads(reads: Map<Text, Size>, history: History, moment: Int) -> Bool {
+  every key, seen in reads { fits_read(history.versions(key), seen, moment) }
+}
+
+pub spec fn fits_writes(writes: Map<Text, Text?>, history: History, moment: Int) -> Bool {
+  every key, _ in writes { not history.is_settled(key, moment) }
+}
+
+pub spec fn Transaction.may_be_stamped(self, history: History, moment: Int) -> Bool {
+  @window.has(moment)
+    and fits_reads(@reads, history, moment)
+    and fits_writes(@writes, history, moment)
+}
+
+pub fn Transaction.new(name: Str, now: Stamp) -> Transaction {
+  Transaction { name, window: Window.new(now) }
+}
+
+pub fn Transaction.tell(edit self, answer: Period) {
+  claim @window.answers.has(answer)
+
+  @window.tell(answer)
+}
+
+// Returns its own write if it made one, and otherwise the same value each time.
+pub fn Transaction.read(edit self, history: History, key: Str) -> Text? {
+  claim if @writes.get(key) is some(own) {
+    result == own
+  } else {
+    @reads.get(key) is some(seen)
+      and seen == ((old @reads).get(key) else history.versions(key).size)
+      and result == if seen == 0 { none } else { history.versions(key)[seen - 1].value }
+  }
+
+  if @writes.get(key) is some(own) { return own }
+  versions = history.versions(key)
+  seen = @reads.get_or_insert(key, versions.size)
+  narrow_for_read(edit @window, key, versions, seen)
+  if seen == 0 { none } else { versions[seen - 1].value }
+}
+
+// Writing none deletes the record.
+pub fn Transaction.write(edit self, history: History, key: Str, take value: Text?) {
+  claim @writes.get(key) is some(own) and own == old value
+
+  @writes[key] = value
+  narrow_for_write(edit @window, key, history)
+}
+
+// Narrows the window at once when another commit writes the record, without waiting for its own.
+pub fn Transaction.notice_write(edit self, history: History, key: Str) {
+  seen = @reads.get(key) else return
+  narrow_for_read(edit @window, key, history.versions(key), seen)
+}
+
+// Returns what to add to the history, or none if the window is empty, which then says why.
+pub fn Transaction.commit(edit self, history: History, now: Stamp) -> Commit? {
+  // It's refused only if no moment would do.
+  claim if result is none {
+    every moment: Stamp { not (old self).may_be_stamped(history, moment) }
+  }
+
+  claim (result is none) == @window.is_empty()
+  claim if result is some(commit) {
+    (old self).may_be_stamped(history, commit.stamp)
+      and commit.writes == old @writes
+      and commit.reads == (old @reads).keys()
+  }
+
+  // The stamp agrees with every answer from the clock, and is within the transaction's life.
+  claim if result is some(commit) {
+    old @window.began <= commit.stamp <= now
+      and every answer in old @window.answers { answer.first <= commit.stamp <= answer.last }
+  }
+
+  // Asking later about the moment of its stamp finds the very versions that it read.
+  claim if result is some(commit) {
+    every key, seen in old @reads {
+      in_force(history.versions(key), commit.stamp)
+        == if seen == 0 { none } else { history.versions(key)[seen - 1] }
+    }
+  }
+
+  // No update is lost: if it read a record and writes it, nobody else wrote it in between.
+  claim if result is not none {
+    every key, seen in old @reads {
+      not (old @writes).has(key) or seen == history.versions(key).size
+    }
+  }
+
+  narrow_for_reads(edit @window, @reads, history)
+  narrow_for_writes(edit @window, @writes, history)
+  stamp = try @window.choose(now)
+  Commit { author: @name, stamp, made_at: now, reads: @reads.keys(), writes: @writes }
+}
+
+fn narrow_for_reads(edit window: Window, reads: Map<Text, Size>, history: History) {
+  claim is_narrower(window, old window)
+  claim every moment: Stamp {
+    window.has(moment) == ((old window).has(moment) and fits_reads(reads, history, moment))
+  }
+
+  for key, seen in reads {
+    invariant is_narrower(window, old window)
+    invariant every moment: Stamp {
+      if window.has(moment) {
+        every done, count in reads {
+          _rest.has(done) or fits_read(history.versions(done), count, moment)
+        }
+      }
+    }
+
+    invariant every moment: Stamp {
+      if (old window).has(moment) and fits_reads(reads, history, moment) { window.has(moment) }
+    }
+
+    narrow_for_read(edit window, key, history.versions(key), seen)
+  }
+}
+
+fn narrow_for_writes(edit window: Window, writes: Map<Text, Text?>, history: History) {
+  claim is_narrower(window, old window)
+  claim every moment: Stamp {
+    window.has(moment) == ((old window).has(moment) and fits_writes(writes, history, moment))
+  }
+
+  for key, _ in writes {
+    invariant is_narrower(window, old window)
+    invariant every moment: Stamp {
+      if window.has(moment) {
+        every done, _ in writes { _rest.has(done) or not history.is_settled(done, moment) }
+      }
+    }
+
+    invariant every moment: Stamp {
+      if (old window).has(moment) and fits_writes(writes, history, moment) { window.has(moment) }
+    }
+
+    narrow_for_write(edit window, key, history)
+  }
+}
+
+fn narrow_for_read(edit window: Window, key: Str, versions: [Version], seen: Size) {
+  require seen <= versions.size
+  claim is_narrower(window, old window)
+  claim every moment: Stamp {
+    window.has(moment) == ((old window).has(moment) and fits_read(versions, seen, moment))
+  }
+
+  if seen > 0 { window.raise(:saw(conflict(key, versions[seen - 1]))) }
+  if seen < versions.size { window.lower(:replaced(conflict(key, versions[seen]))) }
+}
+
+fn narrow_for_write(edit window: Window, key: Str, history: History) {
+  claim is_narrower(window, old window)
+  claim every moment: Stamp {
+    window.has(moment) == ((old window).has(moment) and not history.is_settled(key, moment))
+  }
+
+  if history.mark(key) is some(mark) { window.raise(:writes(key, mark)) }
+}
+
+fn conflict(key: Str, version: Version) -> Conflict {
+  Conflict { key, author: version.author, stamp: version.stamp }
+}
