@@ -1,0 +1,39 @@
+test "each action" {
+  expect parse_line("ann: begin") == :act("ann", :begin)
+  expect parse_line("ann: ask minute") == :act("ann", :ask(:minute))
+  expect parse_line("\tann:  read  bid/ann ") == :act("ann", :read("bid/ann"))
+  expect parse_line("ann: delete bid/ann") == :act("ann", :write("bid/ann", none))
+  expect parse_line("ann: commit") == :act("ann", :commit)
+  expect parse_line("ann: abort") == :act("ann", :abort)
+}
+
+test "a value is the rest of the line" {
+  expect parse_line("zoë: write bid  900 €  # net ") == :act("zoë", :write("bid", "900 €  # net"))
+}
+
+test "the clock and the questions" {
+  expect parse_line("clock 1970-01-01T01:00:01+01:00") == :set_clock(1_000_000)
+  expect parse_line("wait 1.5s") == :wait(1500ms)
+  expect parse_line("as-of 1970-01-01T00:00:00Z") == :ask(:as_of(0, none))
+  expect parse_line("closing 1970-01-01T00:00:00Z bid") == :ask(:closing(0, "bid"))
+  expect parse_line("history bid") == :ask(:history("bid"))
+  expect parse_line("explain ann") == :ask(:explain("ann"))
+}
+
+test "blank lines and comments are no step" {
+  expect parse_line(each("", " \t", "# ann: begin", "  #x")) is none
+}
+
+test "each mistake is named" {
+  expect parse_line([0xff]) fails :not_utf8
+  expect parse_line(each("begin", "ann:begin", "clock", "explain a b")) fails :bad_step
+  expect parse_line(each("ann:", "ann: write bid", "ann: commit now")) fails :bad_action
+  expect parse_line(each("ann: ask", "ann: ask hour")) fails :bad_unit
+  expect parse_line(each(": begin", "ann: read", "ann: read a\u{1b}b")) fails :bad_word
+  expect parse_line("as-of noon") fails :bad_time
+  expect parse_line(each("wait soon", "wait -1s")) fails :bad_wait
+}
+
+test "no line makes the parser panic" (text: Text) {
+  _ = parse_line(each("", "a: ", "a: write ", "wait ", "as-of ") + text) catch _ { none }
+}
