@@ -1,0 +1,37 @@
+// A store's clock. Every step gets a microsecond of its own, later than all the steps before it,
+// even if the system clock stands still or is set back.
+import ./stamps { Stamp }
+
+// A scripted clock ignores the system's, and moves when a script says so. `next` is the earliest
+// moment that the next step can have.
+pub type StoreClock { pub readonly is_scripted: Bool, pub readonly next: Stamp = 0 }
+  claim every method { @next >= old @next }
+
+pub type ClockError = not_scripted | backward(next: Stamp) | out_of_range
+
+pub fn StoreClock.new(is_scripted: Bool) -> StoreClock { StoreClock { is_scripted } }
+
+// Returns the time of a step.
+pub fn StoreClock.tick(edit self, system_time: Moment) -> Stamp {
+  claim if succeeds { old @next <= result < @next }
+
+  now = if @is_scripted { @next } else { max(@next, system_time.micros()) }
+  @next = Stamp.of(now + 1) else fail ClockError.out_of_range
+  now
+}
+
+pub fn StoreClock.set(edit self, to: Stamp) {
+  // Otherwise a script could date a late bid before closing time.
+  claim @is_scripted or fails
+
+  if not @is_scripted { fail ClockError.not_scripted }
+  if to < @next { fail ClockError.backward(@next) }
+  @next = to
+}
+
+// The system clock moves by itself, so then it's up to the caller to sleep.
+pub fn StoreClock.wait(edit self, length: Duration) {
+  if not @is_scripted { return }
+  later = @next.checked_add(length.micros()) else fail ClockError.out_of_range
+  @set(Stamp.of(later) else fail ClockError.out_of_range)
+}
