@@ -1,0 +1,172 @@
+// Runs the steps of racing transactions against one history. It uses no ports: the caller passes
+// in the time, saves the events that each step leaves, and only then shows the replies.
+import ./history { Commit, History }
+import ./script { Action }
+import ./stamps { Edge, Period, Stamp }
+import ./transaction { Transaction }
+import ./window { Conflict, Window }
+
+// What has to be saved. Replaying the events in order rebuilds the history.
+pub type Event = committed(Committed) | refused(Refused)
+pub data Committed { commit: Commit, window: Window }
+pub data Refused { name: Text, at: Stamp, window: Window }
+
+pub type Reply =
+  | progress(name: Text, Progress, earliest: Edge, latest: Edge)
+  | committed(name: Text, stamp: Stamp)
+  | refused(name: Text, Window)
+  | skipped(name: Text)  // a step of a transaction that has been refused
+  | aborted(name: Text)
+  | abandoned(name: Text)  // it was still open when the script ended
+
+pub type Progress =
+  | began
+  | told(Period)
+  | read(key: Text, value: Text?)
+  | wrote(key: Text, value: Text?)
+  | overtaken(Conflict)
+
+// A step that makes no sense for the transaction that it names.
+pub type Misstep = not_open(name: Text) | already_open(name: Text)
+
+// An event from the log that this engine would never have produced.
+pub data Backdated {}
+
+pub type Engine {
+  history: History = History.new(),
+  open: Map<Text, Transaction> = Map(),
+
+  // For each key, the open transactions that have read it since it was last written.
+  readers: Map<Text, Set<Text>> = Map(),
+
+  // A script can't know that a transaction will be refused, so its remaining steps are no mistake.
+  refused: Set<Text> = Set(),
+
+  unsaved: List<Event> = [],
+  replies: List<Reply> = [],
+}
+
+pub fn Engine.new() -> Engine { Engine {} }
+
+pub fn Engine.take_events(edit self) -> List<Event> { replace(edit @unsaved, []) }
+
+pub fn Engine.take_replies(edit self) -> List<Reply> { replace(edit @replies, []) }
+
+// `now` has to be later than the time of every earlier step and event.
+pub fn Engine.act(edit self, name: Str, action: Action, now: Stamp) {
+  if action is :begin { return @begin(name, now) }
+  if @refused.has(name) {
+    if action is :commit | :abort { _ = @refused.swap_remove(name) }
+    return @replies.push(:skipped(name))
+  }
+
+  edit transaction = @open.get(name) else fail Misstep.not_open(name)
+  progress: Progress = match action {
+    :begin => panic("begin was handled above")
+    :ask(unit) => {
+      answer = Period.around(unit, now)
+      transaction.tell(answer)
+      :told(answer)
+    }
+    :read(key) => {
+      value = transaction.read(@history, key)
+      if transaction.reads.has(key) { @readers.get_or_insert(key, Set()).add(name) }
+      :read(key, value)
+    }
+    :write(key, value) => {
+      transaction.write(@history, key, value)
+      :wrote(key, value)
+    }
+    :commit => return @commit(name, now)
+    :abort => {
+      _ = @close(name)
+      return @replies.push(:aborted(name))
+    }
+  }
+
+  @report_or_refuse(name, progress, now)
+}
+
+// Ends the transactions that are still open. They leave no trace.
+pub fn Engine.abandon_all(edit self) {
+  for name in @open.keys().sorted() {
+    _ = @close(name)
+    @replies.push(:abandoned(name))
+  }
+}
+
+// Takes in an event that was saved by an earlier run, or by one that's running beside this one.
+pub fn Engine.replay(edit self, event: Event) {
+  if event is :committed(done) and not @history.accepts(done.commit) { fail Backdated {} }
+  @apply(event)
+}
+
+fn Engine.begin(edit self, name: Str, now: Stamp) {
+  if @open.has(name) { fail Misstep.already_open(name) }
+  _ = @refused.swap_remove(name)
+  @open[name] = Transaction.new(name, now)
+  @report_or_refuse(name, :began, now)
+}
+
+fn Engine.commit(edit self, name: Str, now: Stamp) {
+  var transaction = @close(name)
+  commit = transaction.commit(@history, now) else return @refuse(transaction, now)
+  @replies.push(:committed(name, commit.stamp))
+  @record(:committed(Committed { commit, window: transaction.window }))
+}
+
+// A transaction whose window is empty isn't given the answer that emptied it.
+fn Engine.report_or_refuse(edit self, name: Str, take progress: Progress, now: Stamp) {
+  window = @open[name].window
+  if window.is_empty() {
+    @refused.add(name)
+    @refuse(@close(name), now)
+  } else {
+    @replies.push(:progress(name, progress, window.floor.at(), window.ceiling.at()))
+  }
+}
+
+fn Engine.refuse(edit self, transaction: Transaction, now: Stamp) {
+  @replies.push(:refused(transaction.name, transaction.window))
+  @record(:refused(Refused { name: transaction.name, at: now, window: transaction.window }))
+}
+
+fn Engine.close(edit self, name: Str) -> Transaction {
+  transaction = @open.swap_remove(name) else panic("only an open transaction is closed")
+  for key, _ in transaction.reads {
+    edit names = @readers.get(key) else continue
+    _ = names.swap_remove(name)
+    if names.is_empty() { _ = @readers.swap_remove(key) }
+  }
+
+  transaction
+}
+
+fn Engine.record(edit self, event: Event) {
+  @unsaved.push(event)
+  @apply(event)
+}
+
+// New and replayed events both take effect here.
+fn Engine.apply(edit self, event: Event) {
+  match event {
+    :committed(done) => {
+      @history.add(done.commit)
+      for key, _ in done.commit.writes { @overtake_readers(key, done.commit.made_at) }
+    }
+    :refused(_) => {}
+  }
+}
+
+// A record has a new version, so those that read the old one have to be stamped before it.
+fn Engine.overtake_readers(edit self, key: Str, now: Stamp) {
+  names = @readers.swap_remove(key) else return
+  for name in names.keys().sorted() {
+    edit transaction = @open.get(name) else panic("a reader is unlisted when it's closed")
+    latest = transaction.window.ceiling.at()
+    transaction.notice_write(@history, key)
+    if transaction.window.ceiling.at() < latest and transaction.window.ceiling is :replaced(by) {
+      @report_or_refuse(name, :overtaken(by), now)
+    }
+  }
+}

@@ -1,0 +1,66 @@
+import ./script
+
+const minute = 60_000_000
+
+// Runs one line of a script, and returns its replies.
+fn Engine.at(edit self, now: Stamp, line: Str) -> List<Reply> {
+  some(:act(name, action)) = script.parse_line(line) else panic("not an action")
+  @act(name, action, now)
+  @take_replies()
+}
+
+// Runs lines a microsecond apart, and returns the replies to the last.
+fn Engine.from(edit self, start: Stamp, lines: [Str]) -> List<Reply> {
+  var replies = List<Reply>()
+  for index, line in lines { replies = @at(start + index, line) }
+  replies
+}
+
+test "a commit narrows the open transactions that read what it replaced" {
+  var engine = Engine.new()
+  _ = engine.from(10, ["ann: begin", "ann: read rules", "bob: begin", "bob: write rules new"])
+  expect engine.at(20, "bob: commit") == [
+    :committed("bob", 20),
+    :progress("ann", :overtaken(Conflict { key: "rules", author: "bob", stamp: 20 }), 10, 19),
+  ]
+
+  expect engine.at(30, "ann: commit") == [:committed("ann", 19)]
+  expect engine.readers.is_empty()
+}
+
+test "a transaction is refused before it can see half of another's commit" {
+  var engine = Engine.new()
+  _ = engine.from(10, ["ann: begin", "ann: read a", "bob: begin", "bob: write a 1"])
+  _ = engine.from(20, ["bob: write b 1", "bob: commit"])
+  expect engine.at(30, "ann: read b") is [:refused("ann", _)]
+  expect engine.from(31, ["ann: write c 1", "ann: commit"]) == [:skipped("ann")]
+  expect engine.at(33, "ann: commit") fails Misstep.not_open("ann")
+}
+
+test "a commit that's stamped before a reader began refuses that reader at once" {
+  var engine = Engine.new()
+  _ = engine.from(10, ["ann: begin", "ann: ask minute", "ann: write bid 900"])
+  _ = engine.from(minute, ["clerk: begin", "clerk: read bid"])
+  expect engine.at(minute + 5, "ann: commit") is [:committed("ann", _), :refused("clerk", _)]
+  expect engine.take_events() is [:committed(_), :refused(_)]
+  expect engine.at(minute + 6, "clerk: begin") is [:progress("clerk", :began, _, _)]
+}
+
+test "aborted and abandoned transactions leave nothing to save" {
+  var engine = Engine.new()
+  _ = engine.from(10, ["ann: begin", "ann: write a 1", "bob: begin", "bob: write a 2"])
+  expect engine.at(20, "bob: begin") fails Misstep.already_open("bob")
+  expect engine.at(21, "ann: abort") == [:aborted("ann")]
+  engine.abandon_all()
+  expect engine.take_replies() == [:abandoned("bob")] and engine.take_events().is_empty()
+}
+
+test "another engine learns of a commit from its event, but only once" {
+  var first = Engine.new(), second = Engine.new()
+  _ = second.from(5, ["ann: begin", "ann: read a"])
+  _ = first.from(10, ["bob: begin", "bob: write a 1", "bob: commit"])
+  events = first.take_events()
+  second.replay(events[0])
+  expect second.take_replies() is [:progress("ann", :overtaken(_), 5, 11)]
+  expect second.replay(events[0]) fails Backdated {}
+}
