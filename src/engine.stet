@@ -1,5 +1,6 @@
 // Runs the steps of racing transactions against one history. It uses no ports: the caller passes
 // in the time, saves the events that each step leaves, and only then shows the replies.
+import json { Json }
 import ./history { Commit, History }
 import ./script { Action }
 import ./stamps { Edge, Period, Stamp }
@@ -10,6 +11,8 @@ import ./window { Conflict, Window }
 pub type Event = committed(Committed) | refused(Refused)
 pub data Committed { commit: Commit, window: Window }
 pub data Refused { name: Text, at: Stamp, window: Window }
+
+pub Event is Json { is_saved = true; tag = :member("event") }
 
 pub type Reply =
   | progress(name: Text, Progress, earliest: Edge, latest: Edge)

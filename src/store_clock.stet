@@ -1,11 +1,14 @@
 // A store's clock. Every step gets a microsecond of its own, later than all the steps before it,
 // even if the system clock stands still or is set back.
+import json { Json }
 import ./stamps { Stamp }
 
 // A scripted clock ignores the system's, and moves when a script says so. `next` is the earliest
 // moment that the next step can have.
 pub type StoreClock { pub readonly is_scripted: Bool, pub readonly next: Stamp = 0 }
   claim every method { @next >= old @next }
+
+pub StoreClock is Json
 
 pub type ClockError = not_scripted | backward(next: Stamp) | out_of_range
 

@@ -2,6 +2,7 @@
 //
 // Each end is kept as the fact that put it there, and its time is worked out from that fact. So an
 // explanation can't disagree with the interval that it explains.
+import json { Json }
 import ./history { Mark }
 import ./stamps { Edge, Period, Stamp }
 
@@ -51,6 +52,8 @@ pub type Window {
 
   // It only ever narrows, and forgets no answer.
   claim every method { is_narrower(self, old self) }
+
+pub Window is Json
 
 pub spec fn is_narrower(window: Window, than: Window) -> Bool {
   window.floor.at() >= than.floor.at()

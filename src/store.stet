@@ -1,0 +1,123 @@
+// Keeps an engine in a folder, which several processes may use at once.
+//
+// The folder has two files. `log` has one event on each line, as JSON, and only grows. `head` says
+// how much of the log counts, with a checksum of that part, and what the clock reads. Replacing the
+// head is the one step that makes a turn count. So whatever lies past its size was never reported
+// and can be dropped, and anything wrong before that is damage, never a crash's leftovers.
+import crc
+import io
+import json { Json }
+import ./engine { Engine, Event, Reply }
+import ./store_clock { StoreClock }
+
+data Head { clock: StoreClock, log: Prefix }
+Head is Json { is_saved = true }
+
+// The first `size` bytes of the log.
+data Prefix { size: Size = 0, checksum: u32 = 0 }
+
+// `known` is the part of the log that the engine has taken in.
+pub type Store { folder: Path, engine: Engine, known: Prefix, pub readonly is_scripted: Bool }
+
+pub type StoreError =
+  | missing
+  | exists
+  | damaged_head
+  | damaged_log
+  | unsure(io.Error)  // the turn may or may not have been saved
+
+pub fn create(folder: Path, is_scripted: Bool) {
+  io.make_folders(folder)
+  _lock = io.lock("{folder}/")
+  if io.exists("{folder}/head") { fail StoreError.exists }
+
+  // A log that has lost its head is still somebody's data.
+  if io.open_to_write("{folder}/log").size() > 0 { fail StoreError.exists }
+  save_head(folder, Head { clock: StoreClock.new(is_scripted), log: Prefix {} })
+}
+
+// This takes no lock, so that reading a long log holds nobody up. That's safe because the part of
+// the log that a head covers never changes.
+pub fn Store.open(take folder: Path) -> Store {
+  head = read_head(folder)
+  var store = Store {
+    folder,
+    engine: Engine.new(),
+    known: Prefix {},
+    is_scripted: head.clock.is_scripted,
+  }
+
+  store.catch_up(io.open("{store.folder}/log"), head.log)
+  store
+}
+
+// Does some work while other processes are kept out, saves it, and returns its replies. After a
+// failure the engine may be ahead of the files, so the Store mustn't be used again.
+pub fn Store.take_turn(edit self, work: fn(edit Engine, edit StoreClock)) -> List<Reply> {
+  // The head is saved even if there's no event. The clock has moved, and the head that this turn
+  // relied on may not be durable yet, if its writer was killed.
+  claim if succeeds { io.save returned _ }
+
+  _lock = io.lock("{@folder}/")
+  var head = read_head(@folder)
+  log = io.open_to_write("{@folder}/log", create: false)
+  @catch_up(log, head.log)
+
+  work(edit @engine, edit head.clock)
+
+  @append(log, @engine.take_events())
+  head.log = @known
+  save_head(@folder, head) catch e { fail StoreError.unsure(e) }
+  @engine.take_replies()
+}
+
+fn Store.catch_up(edit self, log: io.File, target: Prefix) {
+  if not (@known.size <= target.size <= log.size()) { fail StoreError.damaged_log }
+  var reader = log.reader(at: @known.size, max_bytes: target.size - @known.size)
+  while reader.read_until('\n') is some(line) {
+    event = json.decode<Event>(line) catch _ { fail StoreError.damaged_log }
+    @engine.replay(event) catch _ { fail StoreError.damaged_log }
+    @known.extend(line)
+    @known.extend("\n")
+  }
+
+  if @known != target { fail StoreError.damaged_log }
+}
+
+fn Store.append(edit self, log: io.File, events: [Event]) {
+  claim if succeeds and not events.is_empty() { io.File.sync returned _ }
+
+  if events.is_empty() { return }
+  var lines = ""
+  for event in events {
+    json.encode_to(event, edit lines)
+    lines.push('\n')
+  }
+
+  if log.size() > @known.size { log.resize(@known.size) }
+  log.write_at(@known.size, lines)
+  log.sync()
+  @known.extend(lines)
+}
+
+fn Prefix.extend(edit self, bytes: [u8]) {
+  @size += bytes.size
+  @checksum = crc.crc32c(@checksum, bytes)
+}
+
+// The head is a line of JSON, and then a line with that line's checksum.
+fn with_checksum(line: [u8]) -> List<u8> { concat([line, "\n{crc.crc32c(0, line)}\n"]) }
+
+fn save_head(folder: Path, head: Head) {
+  io.save("{folder}/head", with_checksum(json.encode(head)))
+}
+
+fn read_head(folder: Path) -> Head {
+  saved = io.read("{folder}/head") catch io.Error { reason: :missing, .. } {
+    fail StoreError.missing
+  }
+
+  (line, _) = saved.cut('\n')
+  if saved != with_checksum(line) { fail StoreError.damaged_head }
+  json.decode<Head>(line) catch _ { fail StoreError.damaged_head }
+}
