@@ -1,0 +1,97 @@
+// Puts the engine's replies into words.
+import ./engine { Progress, Reply }
+import ./stamps { Edge, Period, format }
+import ./window { Ceiling, Floor, Window }
+
+// Returns whole lines.
+pub fn describe(reply: Reply) -> Text {
+  match reply {
+    :progress(name, progress, earliest, latest) =>
+      "{name}: {describe_progress(progress)}  {interval(earliest, latest)}\n"
+    :committed(name, stamp) => "{name}: committed, stamped {format(stamp)}\n"
+    :refused(name, window) =>
+      "{name}: refused, as no moment is left for its stamp\n{reasons(window)}"
+    :skipped(name) => "{name}: step skipped, as the transaction was refused\n"
+    :aborted(name) => "{name}: aborted\n"
+    :abandoned(name) => "{name}: abandoned, as the script ended before it committed\n"
+  }
+}
+
+fn describe_progress(progress: Progress) -> Text {
+  match progress {
+    :began => "began"
+    :told(answer) => "the {answer.unit.name} is {answer.text()}"
+    :read(key, value) => "read {key} = {show_value(value)}"
+    :wrote(key, some(value)) => "will write {key} = {quote(value)}"
+    :wrote(key, none) => "will delete {key}"
+    :overtaken(by) => "must come before {by.author}, which replaced {by.key}"
+  }
+}
+
+// Both ends are included. The latest leaves out its date if that's the same.
+fn interval(earliest: Edge, latest: Edge) -> Text {
+  from = format(earliest)
+  if latest == stamps.end_of_time { return "[{from} ..]" }
+  to = format(latest)
+  "[{from} .. {to.trim_prefix(from[..11])}]"
+}
+
+// A line for each end of the window that something has set.
+fn reasons(window: Window) -> Text {
+  var lines = "  not before {format(window.floor.at())}: {floor_reason(window.floor)}\n"
+  if ceiling_reason(window.ceiling) is some(reason) {
+    lines.add("  not after  {format(window.ceiling.at())}: {reason}\n")
+  }
+
+  lines
+}
+
+fn floor_reason(floor: Floor) -> Text {
+  match floor {
+    :began(_) => "it began then"
+    :told(answer) => answer_reason(answer)
+    :saw(write) => "it reads {write.key}, which {write.author} wrote at {format(write.stamp)}"
+    :writes(key, mark) => {
+      deed = match mark.reason {
+        :written_by(name) => "{name} wrote at"
+        :read_by(name) => "{name} read at"
+        :queried => "was queried as of"
+      }
+
+      "it writes {key}, which {deed} {format(mark.stamp)}"
+    }
+  }
+}
+
+fn ceiling_reason(ceiling: Ceiling) -> Text? {
+  match ceiling {
+    :open => none
+    :told(answer) => answer_reason(answer)
+    :replaced(write) =>
+      "it read {write.key} before {write.author} wrote it at {format(write.stamp)}"
+  }
+}
+
+fn answer_reason(answer: Period) -> Text {
+  "it asked for the {answer.unit.name} during {answer.text()}"
+}
+
+fn show_value(value: Text?) -> Text {
+  if value is some(text) { quote(text) } else { "nothing" }
+}
+
+// A bidder chooses the value, so it mustn't be able to end its quotes or control a terminal.
+fn quote(value: Str) -> Text {
+  var quoted = "\""
+  for char in value.chars {
+    if char.is_unsafe_to_print() {
+      quoted.add("\\u{Int(char).hex(4)}")
+    } else {
+      if char is '"' | '\\' { quoted.push('\\') }
+      quoted.push_char(char)
+    }
+  }
+
+  quoted.push('"')
+  quoted
+}
