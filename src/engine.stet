@@ -12,7 +12,10 @@ pub type Event = committed(Committed) | refused(Refused)
 pub data Committed { commit: Commit, window: Window }
 pub data Refused { name: Text, at: Stamp, window: Window }
 
-pub Event is Json { is_saved = true; tag = :member("event") }
+pub Event is Json {
+  is_saved = true
+  tag = :member("event")
+}
 
 pub type Reply =
   | progress(name: Text, Progress, earliest: Edge, latest: Edge)
@@ -29,8 +32,11 @@ pub type Progress =
   | wrote(key: Text, value: Text?)
   | overtaken(Conflict)
 
+// Whether something that the script asked for didn't happen.
+pub fn Reply.is_setback(self) -> Bool { self is :refused(_, _) | :abandoned(_) }
+
 // A step that makes no sense for the transaction that it names.
-pub type Misstep = not_open(name: Text) | already_open(name: Text)
+pub type Misstep = not_open(name: Text) | already_open(name: Text) | unsupported
 
 // An event from the log that this engine would never have produced.
 pub data Backdated {}

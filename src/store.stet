@@ -71,6 +71,12 @@ pub fn Store.take_turn(edit self, work: fn(edit Engine, edit StoreClock)) -> Lis
   @engine.take_replies()
 }
 
+// Abandons the transactions that are still open, which needs no saving.
+pub fn Store.close(edit self) -> List<Reply> {
+  @engine.abandon_all()
+  @engine.take_replies()
+}
+
 fn Store.catch_up(edit self, log: io.File, target: Prefix) {
   if not (@known.size <= target.size <= log.size()) { fail StoreError.damaged_log }
   var reader = log.reader(at: @known.size, max_bytes: target.size - @known.size)

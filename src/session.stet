@@ -1,0 +1,117 @@
+// Runs a script against a store, and prints the replies.
+//
+// All the lines that have arrived so far run in one turn, and share its syncs. The store is never
+// locked while the session waits for input, sleeps or prints, so other processes can race with it.
+import io
+import tasks
+import ./engine { Engine, Misstep, Reply }
+import ./report
+import ./script { Step, SyntaxError }
+import ./stamps
+import ./store { Store }
+import ./store_clock { ClockError, StoreClock }
+
+pub type Session { store: Store, pub readonly had_setback: Bool = false }
+
+// The lines before a mistake have run and been saved, and none after it does.
+pub data Mistake { line_number: Int, message: Text }
+
+pub type StreamError = input(io.Error) | output(io.Error)
+
+data Line { number: Int, step: Step }
+
+// The steps of one turn, and what comes after them.
+data Batch { lines: List<Line>, then: Sequel }
+type Sequel = more | wait(Duration) | end | mistake(Mistake)
+
+pub fn Session.open(take folder: Path) -> Session { Session { store: Store.open(folder) } }
+
+pub fn Session.run_script(edit self, take script: io.Reader) {
+  var line_number = 0
+  loop {
+    batch = read_batch(edit script, edit line_number)
+    sequel = if @run_lines(batch.lines) is some(mistake) { :mistake(mistake) } else { batch.then }
+    match sequel {
+      :more => {}
+      :wait(length) => if not @store.is_scripted { sleep(length) }
+      :end => return @print(@store.close())
+      :mistake(mistake) => {
+        @print(@store.close())
+        fail mistake
+      }
+    }
+  }
+}
+
+fn read_batch(edit input: io.Reader, edit number: Int) -> Batch {
+  var lines = List<Line>()
+  loop {
+    next = input.read_line() catch e { fail StreamError.input(e) }
+    text = next else return Batch { lines, then: :end }
+    number += 1
+    parsed = script.parse_line(text) catch e {
+      return Batch { lines, then: :mistake(Mistake { line_number: number, message: e.message }) }
+    }
+
+    if parsed is some(step) { lines.push(Line { number, step }) }
+    if parsed is some(:wait(length)) { return Batch { lines, then: :wait(length) } }
+    if not input.buffered().has('\n') { return Batch { lines, then: :more } }
+  }
+}
+
+// Returns the mistake that stopped it, if any.
+fn Session.run_lines(edit self, lines: [Line]) -> Mistake? {
+  if lines.is_empty() { return none }
+  var mistake: Mistake? = none
+  replies = @store.take_turn(
+    (edit engine, edit clock) => for line in lines {
+      run_step(edit engine, edit clock, line.step) catch e {
+        message = match e {
+          Misstep(misstep) => describe_misstep(misstep)
+          ClockError(error) => describe_clock_error(error)
+        }
+
+        mistake = Mistake { line_number: line.number, message }
+        return
+      }
+    }
+  )
+
+  @print(replies)
+  mistake
+}
+
+fn run_step(edit engine: Engine, edit clock: StoreClock, step: Step) {
+  match step {
+    :act(name, action) => engine.act(name, action, clock.tick(Clock.now()))
+    :ask(_) => fail Misstep.unsupported
+    :set_clock(to) => clock.set(to)
+    :wait(length) => clock.wait(length)
+  }
+}
+
+fn Session.print(edit self, replies: [Reply]) {
+  if replies.any(reply => reply.is_setback()) { @had_setback = true }
+  text = replies.map(reply => report.describe(reply)).join("")
+  io.write_stdout(text) catch e { fail StreamError.output(e) }
+}
+
+fn sleep(length: Duration) {
+  if tasks.sleep(length) is not :woke { panic("nothing cancels a session") }
+}
+
+fn describe_misstep(misstep: Misstep) -> Text {
+  match misstep {
+    :not_open(name) => "{name} isn't an open transaction"
+    :already_open(name) => "{name} has already begun"
+    :unsupported => "questions aren't answered yet"
+  }
+}
+
+fn describe_clock_error(error: ClockError) -> Text {
+  match error {
+    :not_scripted => "this store follows the system clock, which a script can't set"
+    :backward(next) => "the clock can't go back, and already reads {stamps.format(next)}"
+    :out_of_range => "the clock can't go past the year 9999"
+  }
+}
