@@ -1,14 +1,15 @@
 // Runs the steps of racing transactions against one history. It uses no ports: the caller passes
 // in the time, saves the events that each step leaves, and only then shows the replies.
 import json { Json }
-import ./history { Commit, History }
-import ./script { Action }
+import ./history { Commit, History, Query }
+import ./past { Row }
+import ./script { Action, Question }
 import ./stamps { Edge, Period, Stamp }
 import ./transaction { Transaction }
 import ./window { Conflict, Window }
 
 // What has to be saved. Replaying the events in order rebuilds the history.
-pub type Event = committed(Committed) | refused(Refused)
+pub type Event = committed(Committed) | refused(Refused) | queried(Query)
 pub data Committed { commit: Commit, window: Window }
 pub data Refused { name: Text, at: Stamp, window: Window }
 
@@ -24,6 +25,14 @@ pub type Reply =
   | skipped(name: Text)  // a step of a transaction that has been refused
   | aborted(name: Text)
   | abandoned(name: Text)  // it was still open when the script ended
+  | as_of(Stamp, key: Text?, List<Row>)
+  | history(key: Text?, List<Row>)
+  | closing(Stamp, key: Text?, List<Row>)
+  | not_yet(moment: Stamp, now: Stamp)  // a question about the future
+  | explained(name: Text, List<Ending>)
+
+// How a transaction ended. It has no stamp if it was refused.
+pub data Ending { at: Stamp, stamp: Stamp?, window: Window }
 
 pub type Progress =
   | began
@@ -33,10 +42,10 @@ pub type Progress =
   | overtaken(Conflict)
 
 // Whether something that the script asked for didn't happen.
-pub fn Reply.is_setback(self) -> Bool { self is :refused(_, _) | :abandoned(_) }
+pub fn Reply.is_setback(self) -> Bool { self is :refused(_, _) | :abandoned(_) | :not_yet(_, _) }
 
 // A step that makes no sense for the transaction that it names.
-pub type Misstep = not_open(name: Text) | already_open(name: Text) | unsupported
+pub type Misstep = not_open(name: Text) | already_open(name: Text)
 
 // An event from the log that this engine would never have produced.
 pub data Backdated {}
@@ -51,6 +60,7 @@ pub type Engine {
   // A script can't know that a transaction will be refused, so its remaining steps are no mistake.
   refused: Set<Text> = Set(),
 
+  endings: Map<Text, List<Ending>> = Map(),
   unsaved: List<Event> = [],
   replies: List<Reply> = [],
 }
@@ -94,6 +104,40 @@ pub fn Engine.act(edit self, name: Str, action: Action, now: Stamp) {
   }
 
   @report_or_refuse(name, progress, now)
+}
+
+pub fn Engine.ask(edit self, question: Question, now: Stamp) {
+  // Settling the future would refuse every commit until then.
+  if question is :as_of(moment, _) | :closing(moment, _) and moment > now {
+    return @replies.push(:not_yet(moment, now))
+  }
+
+  // A list of versions also tells that there's no other, which is a fact about every moment so far.
+  reply: Reply = match question {
+    :as_of(moment, key) => {
+      query = Query { key, moment }
+      @settle(query)
+      :as_of(moment, key, past.state(@history, query))
+    }
+    :history(key) => :history(key, @versions_so_far(key, now))
+    :closing(moment, key) => :closing(moment, key, @versions_so_far(key, now))
+    :explain(name) => :explained(name, @endings.get(name) else [])
+  }
+
+  @replies.push(reply)
+}
+
+fn Engine.versions_so_far(edit self, key: Text?, now: Stamp) -> List<Row> {
+  query = Query { key, moment: now }
+  @settle(query)
+  past.versions(@history, query)
+}
+
+fn Engine.settle(edit self, query: Query) {
+  claim past.is_settled(@history, query)
+
+  @unsaved.push(:queried(query))
+  @history.settle(query)
 }
 
 // Ends the transactions that are still open. They leave no trace.
@@ -156,14 +200,19 @@ fn Engine.record(edit self, event: Event) {
   @apply(event)
 }
 
-// New and replayed events both take effect here.
 fn Engine.apply(edit self, event: Event) {
   match event {
     :committed(done) => {
       @history.add(done.commit)
+      ending = Ending { at: done.commit.made_at, stamp: done.commit.stamp, window: done.window }
+      @endings.get_or_insert(done.commit.author, []).push(ending)
       for key, _ in done.commit.writes { @overtake_readers(key, done.commit.made_at) }
     }
-    :refused(_) => {}
+    :refused(refusal) => {
+      ending = Ending { at: refusal.at, stamp: none, window: refusal.window }
+      @endings.get_or_insert(refusal.name, []).push(ending)
+    }
+    :queried(query) => @history.settle(query)
   }
 }
 

@@ -1,6 +1,7 @@
 // Puts the engine's replies into words.
-import ./engine { Progress, Reply }
-import ./stamps { Edge, Period, format }
+import ./engine { Ending, Progress, Reply }
+import ./past { Row }
+import ./stamps { Edge, Period, Stamp, format }
 import ./window { Ceiling, Floor, Window }
 
 // Returns whole lines.
@@ -14,7 +15,48 @@ pub fn describe(reply: Reply) -> Text {
     :skipped(name) => "{name}: step skipped, as the transaction was refused\n"
     :aborted(name) => "{name}: aborted\n"
     :abandoned(name) => "{name}: abandoned, as the script ended before it committed\n"
+    :as_of(moment, key, rows) =>
+      section("{subject(key)} as of {format(moment)}", rows.map(row => describe_row(row)))
+    :history(key, rows) => section("history of {subject(key)}", rows.map(row => describe_row(row)))
+    :closing(moment, key, rows) =>
+      section("{subject(key)} against closing time {format(moment)}", judged_rows(rows, moment))
+    :not_yet(moment, now) =>
+      "question refused, as {format(moment)} hasn't come yet: the clock reads {format(now)}\n"
+    :explained(name, []) => "{name}: no transaction of that name has committed or been refused\n"
+    :explained(name, endings) => endings.map(ending => describe_ending(name, ending)).join("")
   }
+}
+
+fn subject(key: Text?) -> Text { key else "all records" }
+
+fn section(title: Str, lines: [Text]) -> Text {
+  if lines.is_empty() { return "{title}: nothing\n" }
+  "{title}:\n" + lines.map(line => "  {line}\n").join("")
+}
+
+fn describe_row(row: Row) -> Text {
+  version = row.version
+  line = "{format(version.stamp)}  {row.key} = {show_value(version.value)}  by {version.author}"
+  if version.made_at == version.stamp {
+    line
+  } else {
+    "{line}, committed at {format(version.made_at)}"
+  }
+}
+
+fn judged_rows(rows: [Row], closing: Stamp) -> List<Text> {
+  rows.map(row => "{row.verdict(closing).words.pad_end(17)}  {describe_row(row)}")
+}
+
+fn describe_ending(name: Str, ending: Ending) -> Text {
+  outcome = if ending.stamp is some(stamp) {
+    "committed at {format(ending.at)}, stamped {format(stamp)}"
+  } else {
+    "was refused at {format(ending.at)}"
+  }
+
+  answers = ending.window.answers.map(answer => "  {answer_reason(answer)}\n").join("")
+  "{name}: began at {format(ending.window.began)} and {outcome}\n{answers}{reasons(ending.window)}"
 }
 
 fn describe_progress(progress: Progress) -> Text {

@@ -84,7 +84,7 @@ fn Session.run_lines(edit self, lines: [Line]) -> Mistake? {
 fn run_step(edit engine: Engine, edit clock: StoreClock, step: Step) {
   match step {
     :act(name, action) => engine.act(name, action, clock.tick(Clock.now()))
-    :ask(_) => fail Misstep.unsupported
+    :ask(question) => engine.ask(question, clock.tick(Clock.now()))
     :set_clock(to) => clock.set(to)
     :wait(length) => clock.wait(length)
   }
@@ -104,7 +104,6 @@ fn describe_misstep(misstep: Misstep) -> Text {
   match misstep {
     :not_open(name) => "{name} isn't an open transaction"
     :already_open(name) => "{name} has already begun"
-    :unsupported => "questions aren't answered yet"
   }
 }
 
