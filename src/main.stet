@@ -2,13 +2,22 @@
 import cli
 import io
 import system
+import ./script { Question, Word }
 import ./session { Mistake, Session, StreamError }
+import ./stamps { Stamp }
 import ./store { StoreError }
 
 // A versioned store whose commit stamps agree with the clock readings that each transaction used.
 type Command =
-  | init(store: cli.File, Init)              // make a new store in a folder
-  | run(store: cli.File, script: cli.File?)  // run a script, or standard input
+  | init(store: cli.File, Init)                     // make a new store in a folder
+  | run(store: cli.File, script: cli.File?)         // run a script, or standard input
+  | as_of(store: cli.File, time: Time, key: Word?)  // show what records held at a past moment
+  | history(store: cli.File, key: Word?)            // list every version
+  // show which versions came before a closing time
+  | closing(store: cli.File, time: Time, key: Word?)
+  | explain(store: cli.File, name: Word)  // show why a transaction got its stamp, or was refused
+
+type Time = Text where stamps.parse(it) is not none, "must be a time such as 2027-03-01T12:00:00Z"
 
 data Init {
   scripted_clock: Bool,  // let scripts move the clock, for rehearsals
@@ -31,13 +40,29 @@ fn run(command: Command) -> Exit {
       :success
     }
     :run(folder, file) => {
-      script = io.reader_or_stdin(file?.path()) catch e { fail StreamError.input(e) }
-      var running = Session.open(folder.path())
-      running.run_script(script)
-      if running.had_setback { :setback } else { :success }
+      input = io.reader_or_stdin(file?.path()) catch e { fail StreamError.input(e) }
+      var session = Session.open(folder.path())
+      session.run_script(input)
+      exit_of(session)
     }
+    :as_of(folder, time, key) => ask(folder.path(), :as_of(stamp_of(time), key))
+    :history(folder, key) => ask(folder.path(), :history(key))
+    :closing(folder, time, key) => ask(folder.path(), :closing(stamp_of(time), key))
+    :explain(folder, name) => ask(folder.path(), :explain(name))
   }
 }
+
+fn ask(take folder: Path, question: Question) -> Exit {
+  var session = Session.open(folder)
+  session.ask(question)
+  exit_of(session)
+}
+
+fn exit_of(session: Session) -> Exit {
+  if session.had_setback { :setback } else { :success }
+}
+
+fn stamp_of(time: Time) -> Stamp { stamps.parse(time) else panic("every Time parses") }
 
 fn describe_store_error(error: StoreError) -> Text {
   match error {

@@ -199,3 +199,27 @@ test "a later run explains each commit and refusal of a name" with scenarios {
     ]
   })
 }
+
+test "each question is also a command" with scenarios {
+  with_store(() => {
+    _ = run_script(tender + ["wait 1s"])
+    (verb, operands) = each(
+      ("as-of", "2027-03-01T13:00:00+01:00"),
+      ("closing", "2027-03-01T12:00:00Z bid/ann"),
+      ("history", ""),
+      ("explain", "bob"),
+    )
+
+    result = run_command("{verb} s {operands}")
+    expect result.exit_code == 0 and printed(result).size > 1
+    expect result == run_script(["{verb} {operands}"])
+  })
+}
+
+test "a command's time and key are checked" with scenarios {
+  with_store(() => {
+    expect run_command("as-of s noon").stderr.contains("must be a time such as")
+    expect run_command("history s 'a b'").stderr.contains("must be one word")
+    expect run_command("closing s 2027-03-01T12:00:00Z").exit_code == 1
+  })
+}

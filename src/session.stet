@@ -6,7 +6,7 @@ import io
 import tasks
 import ./engine { Engine, Misstep, Reply }
 import ./report
-import ./script { Step, SyntaxError }
+import ./script { Question, Step, SyntaxError }
 import ./stamps
 import ./store { Store }
 import ./store_clock { ClockError, StoreClock }
@@ -41,6 +41,10 @@ pub fn Session.run_script(edit self, take script: io.Reader) {
       }
     }
   }
+}
+
+pub fn Session.ask(edit self, question: Question) {
+  if @run_lines([Line { number: 1, step: :ask(question) }]) is some(mistake) { fail mistake }
 }
 
 fn read_batch(edit input: io.Reader, edit number: Int) -> Batch {
