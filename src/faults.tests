@@ -1,0 +1,106 @@
+// These tests run the real main while the machine fails, or while other runs share its store.
+import server/scenarios {
+  CommandResult, HostProcess, becomes_true, check_all_or_nothing, check_concurrent, power_loss,
+  run_command, start_command, write_file,
+}
+import ./main
+
+// The store s has one commit, and its scripted clock reads 11:59:58.
+fn with_store(scene: fn()) {
+  scenarios.run(main.main, autostart: false, () => {
+    expect run_command("init s --scripted-clock") == CommandResult {}
+    setup = "clock 2027-03-01T11:59:58Z\noffice: begin\noffice: write best 1000\noffice: commit\n"
+    expect run_command("run s", input: setup).exit_code == 0
+    scene()
+  })
+}
+
+fn bid(name: Str) -> Text {
+  steps = ["begin", "read best", "write best {name}", "write bid/{name} 900", "commit"]
+  steps.map(step => "{name}: {step}\n").join("")
+}
+
+// Starts a run that takes its script a few lines at a time.
+fn start_session() -> HostProcess { start_command("run s") }
+
+fn send(process: HostProcess, lines: Str, expected: Str) {
+  process.type_text(lines)
+  expect becomes_true(1s, () => process.stdout().contains(expected))
+}
+
+test "whatever fails, a transaction is saved whole or not at all" with scenarios {
+  with_store(() => {
+    // Setting the clock gives the commit the same stamp however many reads came before it.
+    script = "clock 2027-03-01T11:59:59Z\n" + bid("ann")
+    check_all_or_nothing("run s", input: script, reads: ["history s"])
+  })
+}
+
+test "whatever fails, a store is made or can be made again" with scenarios {
+  scenarios.run(main.main, autostart: false, () => check_all_or_nothing("init s", reads: [
+    "history s",
+  ]))
+}
+
+test "whatever fails, all that was reported is still true after a power cut" with scenarios {
+  with_store(() => {
+    var reported = "", answer = ""
+    simulate(() => {
+      reported = run_command("run s", input: bid("ann") + "wait 1s\n" + bid("bob")).stdout
+      answer = run_command("history s").stdout
+    })
+
+    power_loss()
+    after = run_command("history s")
+    expect after.exit_code == 0 and (answer.is_empty() or after.stdout == answer)
+    for name in ["ann", "bob"] {
+      is_saved = after.stdout.contains("bid/{name} =")
+      expect is_saved == after.stdout.contains("best = \"{name}\"")
+      expect is_saved or not reported.contains("{name}: committed")
+    }
+  })
+}
+
+test "whatever fails, a question that was answered shuts out a bid in another run" with scenarios {
+  with_store(() => {
+    bidder = start_session()
+    send(bidder, "ann: begin\nann: ask minute\nann: write bid 900\nwait 5s\n", "will write")
+
+    question = "as-of s 2027-03-01T12:00:00Z"
+    var answer = ""
+    simulate(() => { answer = run_command(question).stdout })
+
+    if bidder.exit_code() is none {
+      bidder.type_text("ann: commit\n")
+      bidder.close_input()
+      expect bidder.wait_for_exit(1m) is not none
+    }
+
+    expect answer.is_empty() or run_command(question).stdout == answer
+  })
+}
+
+test "two runs at once act as if one ran after the other" with scenarios {
+  with_store(() => {
+    write_file("ann", bid("ann"))
+    write_file("bob", bid("bob"))
+    (first, second) =
+      each(("run s ann", "run s bob"), ("run s ann", "history s"), ("history s", "run s ann"))
+    check_concurrent(first, second, reads: ["history s"])
+  })
+}
+
+test "transactions in different runs race, and no update is lost" with scenarios {
+  with_store(() => {
+    (ann, bob, cy) = (start_session(), start_session(), start_session())
+    send(ann, "ann: begin\nann: read best\nann: write best 900\n", "will write")
+    send(bob, "bob: begin\nbob: read best\nbob: write best 800\n", "will write")
+    send(cy, "cy: begin\ncy: read best\n", "read best")
+
+    send(bob, "bob: commit\n", "bob: committed, stamped 2027-03-01T11:59:58.000011Z")
+    send(ann, "ann: commit\n", "it read best before bob wrote it")
+    send(cy, "cy: commit\n", "cy: committed, stamped 2027-03-01T11:59:58.000010Z")
+    for process in [ann, bob, cy] { process.close_input() }
+    expect [ann, bob, cy].map(process => process.wait_for_exit(1m) else -1) == [1, 0, 0]
+  })
+}
