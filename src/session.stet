@@ -1,7 +1,8 @@
 // Runs a script against a store, and prints the replies.
 //
 // All the lines that have arrived so far run in one turn, and share its syncs. The store is never
-// locked while the session waits for input, sleeps or prints, so other processes can race with it.
+// locked while the session waits for input, prints or obeys a `wait`, so other processes can race
+// with it.
 import io
 import tasks
 import ./engine { Engine, Misstep, Reply }
@@ -67,22 +68,28 @@ fn read_batch(edit input: io.Reader, edit number: Int) -> Batch {
 fn Session.run_lines(edit self, lines: [Line]) -> Mistake? {
   if lines.is_empty() { return none }
   var mistake: Mistake? = none
-  replies = @store.take_turn(
-    (edit engine, edit clock) => for line in lines {
-      run_step(edit engine, edit clock, line.step) catch e {
-        message = match e {
-          Misstep(misstep) => describe_misstep(misstep)
-          ClockError(error) => describe_clock_error(error)
-        }
-
-        mistake = Mistake { line_number: line.number, message }
-        return
-      }
-    }
-  )
+  replies = @store.take_turn((edit engine, edit clock) => {
+    mistake = run_until_mistake(edit engine, edit clock, lines)
+    sleep(clock.pause_after(lines.size, Clock.now()))
+  })
 
   @print(replies)
   mistake
+}
+
+fn run_until_mistake(edit engine: Engine, edit clock: StoreClock, lines: [Line]) -> Mistake? {
+  for line in lines {
+    run_step(edit engine, edit clock, line.step) catch e {
+      message = match e {
+        Misstep(misstep) => describe_misstep(misstep)
+        ClockError(error) => describe_clock_error(error)
+      }
+
+      return Mistake { line_number: line.number, message }
+    }
+  }
+
+  none
 }
 
 fn run_step(edit engine: Engine, edit clock: StoreClock, step: Step) {
@@ -101,7 +108,7 @@ fn Session.print(edit self, replies: [Reply]) {
 }
 
 fn sleep(length: Duration) {
-  if tasks.sleep(length) is not :woke { panic("nothing cancels a session") }
+  if length > 0s and tasks.sleep(length) is not :woke { panic("nothing cancels a session") }
 }
 
 fn describe_misstep(misstep: Misstep) -> Text {

@@ -23,6 +23,14 @@ pub fn StoreClock.tick(edit self, system_time: Moment) -> Stamp {
   now
 }
 
+// Steps can take less than their microsecond. This is how long to pause after some, so that a busy
+// script can't push the clock ahead and make other people's bids late. It's never more than those
+// steps added, so a system clock that has been set back doesn't stall the store.
+pub fn StoreClock.pause_after(self, steps: Size, system_time: Moment) -> Duration {
+  lead = @next - 1 - system_time.micros()
+  if @is_scripted or lead <= 0 { 0s } else { 1us * min(lead, steps) }
+}
+
 pub fn StoreClock.set(edit self, to: Stamp) {
   // Otherwise a script could date a late bid before closing time.
   claim @is_scripted or fails

@@ -15,6 +15,15 @@ test "a scripted clock moves only forward, and only when it's told to" {
   expect clock.tick(system_time) == 1051
 }
 
+test "steps that outran the system clock are paid for with a pause" {
+  start = Moment.from_seconds(100)
+  var clock = StoreClock.new(is_scripted: false)
+  for _ in 0..50 { _ = clock.tick(start) }
+  expect clock.pause_after(50, start + 9us) == 40us
+  expect clock.pause_after(50, start + 49us) == 0s
+  expect clock.pause_after(50, start - 1m) == 50us
+}
+
 test "time ends with the year 9999" {
   var clock = StoreClock.new(is_scripted: true)
   clock.set(stamps.end_of_time - 1)

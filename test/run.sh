@@ -1,15 +1,31 @@
 #!/bin/sh
-# Tries the built program, $PROGRAM, on real files and the system clock. It runs in an empty folder.
+# Runs the built program, $PROGRAM, at a large size on real files and the system clock.
 set -eu
 
-expect_text() {
-  grep -qF -- "$2" "$1" || { echo "expected '$2' in $1, but got: $(cat "$1")"; exit 1; }
-}
+fail() { echo "$*"; exit 1; }
 
 "$PROGRAM" init store
-printf 'ann: begin\nann: write bid 900\nann: commit\n' > script
-"$PROGRAM" run store script > out
-expect_text out 'ann: committed, stamped'
 
-printf 'bob: begin\nbob: read bid\nbob: commit\n' | "$PROGRAM" run store > out
-expect_text out 'bob: read bid = "900"'
+# 200,000 transactions amend 1,000 bids, and then one writes 100,000 records.
+awk 'BEGIN {
+  for (i = 0; i < 200000; i++)
+    printf "t%d: begin\nt%d: read rules\nt%d: write bid/%d %d\nt%d: commit\n", i, i, i, i % 1000, i, i
+  print "wide: begin"
+  for (i = 0; i < 100000; i++) printf "wide: write lot/%d open\n", i
+  print "wide: commit"
+}' > script
+"$PROGRAM" run store script > out
+stamp=$(tail -n 1 out | sed 's/.*stamped //')
+
+[ "$("$PROGRAM" history store | wc -l)" -eq 300001 ] || fail "history doesn't list every version"
+[ "$("$PROGRAM" as-of store "$stamp" | wc -l)" -eq 101001 ] || fail "as-of doesn't list every record"
+[ "$("$PROGRAM" closing store "$stamp" | grep -c '^  late')" -eq 100000 ] || fail "wrong late count"
+"$PROGRAM" explain store t199999 | grep -q 'committed at' || fail "explain lost a commit"
+
+# Cheap steps take less than their microsecond, but mustn't push the clock into the future.
+"$PROGRAM" init busy
+awk 'BEGIN { for (i = 0; i < 1000000; i++) print "a: begin\na: abort"; print "a: begin\na: commit" }' > script
+"$PROGRAM" run busy script | tail -n 1 > out
+now=$(date -u +%Y-%m-%dT%H:%M:%S.%6NZ)
+stamp=$(sed 's/.*stamped //' out)
+[ "$(printf '%s\n' "$stamp" "$now" | LC_ALL=C sort | tail -n 1)" = "$now" ] || fail "stamped $stamp at $now"
