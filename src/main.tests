@@ -105,7 +105,8 @@ test "each exit code" with scenarios {
     expect process.wait_for_exit(1m) == 4
 
     write_file("s/head", "")
-    expect run_script([]) == failure(3, "the store's head is damaged, so the store wasn't used")
+    expect run_script([])
+      == failure(3, "the store's head is damaged or lost, so the store wasn't used")
   })
 }
 

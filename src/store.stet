@@ -120,7 +120,8 @@ fn save_head(folder: Path, head: Head) {
 
 fn read_head(folder: Path) -> Head {
   saved = io.read("{folder}/head") catch io.Error { reason: :missing, .. } {
-    fail StoreError.missing
+    has_data = io.stat("{folder}/log") is some(log) and log.size > 0
+    fail if has_data { StoreError.damaged_head } else { StoreError.missing }
   }
 
   (line, _) = saved.cut('\n')

@@ -85,5 +85,5 @@ test "creating a store never overwrites one, even if its head is lost" {
   expect create("s", is_scripted: false) fails StoreError.exists
   io.remove("s/head")
   expect create("s", is_scripted: false) fails StoreError.exists
-  expect Store.open("s") fails StoreError.missing
+  expect Store.open("s") fails StoreError.damaged_head
 }
