@@ -18,3 +18,31 @@
 5. I'm refused only when no moment is left for my stamp, I'm told the two facts that left none, and
    my refused transaction changes no record.
 6. Nothing is stamped in the future, or before its transaction began.
+
+## Other rules
+- The clock's answer is what it really reads. So a transaction that asks for the minute in two
+  different minutes is refused, and isn't given the old answer again.
+- A read takes effect when it's made, and sees the newest committed version, never an older one. A
+  repeated read gives the same value. A write takes effect at the commit, and others can't see it
+  until then.
+- Nobody waits for another transaction. Of two that can't both commit, the first to commit wins.
+- The stamp is the latest moment of the interval that isn't in the future. Transactions that don't
+  conflict may share a stamp.
+- A printed interval may still be narrowed by what happened to a record since the transaction wrote
+  it. That's found at the commit.
+- Each step of a transaction and each question takes one microsecond of the store's clock. If the
+  system clock is set back, the store's moves only by those microseconds until it's caught up with.
+- A scripted clock starts in 1970. Times are in the years 0 to 9999, to the microsecond.
+- `as-of` includes a version stamped at that very moment. `closing` calls such a version late.
+- `as-of` settles its record up to the moment asked about. `history` and `closing` settle it up to
+  now. With no key they settle every record, even ones that don't exist yet. `explain` settles none.
+- A question about the future is refused, and settles nothing.
+- Every question needs write access to the store.
+- Once a transaction is refused, its steps are skipped up to its `commit` or `abort`, or a new
+  `begin`. Aborted and abandoned transactions aren't saved, so `explain` doesn't list them.
+- Names and keys are single words, compared byte for byte. A name belongs to one run while it's
+  open, can be used again, and proves nothing about who used it.
+- A script stops at its first mistake. What it had committed stays.
+- After a crash or exit code 3 or 4, a commit that wasn't reported may still have been saved.
+  `explain` tells whether it was.
+- A damaged store isn't used or repaired.

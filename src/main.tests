@@ -224,3 +224,23 @@ test "a command's time and key are checked" with scenarios {
     expect run_command("closing s 2027-03-01T12:00:00Z").exit_code == 1
   })
 }
+
+const example: [u8] = embed "../examples/closing-minute.txt"
+
+test "the README's example" with scenarios {
+  with_store(() => {
+    expect run_command("init demo --scripted-clock") == CommandResult {}
+    result = run_command("run demo", input: example)
+    expect result.exit_code == 1
+    expect printed(result)[15..18] == [
+      "bob: refused, as no moment is left for its stamp",
+      "  not before 12:00:00.000001Z: it writes bid/bob, which was queried as of 12:00:00.000000Z",
+      "  not after  11:59:59.999999Z: it asked for the minute during 11:59Z",
+    ]
+
+    expect printed(run_command("closing demo 2027-03-01T12:00:00Z bid/ann"))[1..] == [
+      `  in time, stands    11:59:59.999999Z  bid/ann = "41000"  by ann, committed at 12:00:01.000000Z`,
+      `  late               12:00:01.000005Z  bid/ann = "39000"  by ann`,
+    ]
+  })
+}
