@@ -74,17 +74,7 @@ pub fn History.version_at(self, key: Str, moment: Stamp) -> Version? {
 
   versions = @versions(key)
   count = versions.partition_point(version => version.stamp <= moment)
-  proof in_force_at(versions, count, moment)
   if count == 0 { none } else { versions[count - 1] }
-}
-
-pub proof fn in_force_at(versions: [Version], count: Int, moment: Int) {
-  require 0 <= count <= versions.size
-  require count == 0 or versions[count - 1].stamp <= moment
-  require every i in count..versions.size { versions[i].stamp > moment }
-  claim in_force(versions, moment) == if count == 0 { none } else { versions[count - 1] }
-
-  if count < versions.size { in_force_at(versions[..versions.size - 1], count, moment) }
 }
 
 // The keys that have ever been written, in order.

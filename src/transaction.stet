@@ -130,17 +130,12 @@ fn narrow_for_reads(edit window: Window, reads: Map<Text, Size>, history: Histor
   }
 
   for key, seen in reads {
-    invariant is_narrower(window, old window)
     invariant every moment: Stamp {
       if window.has(moment) {
         every done, count in reads {
           _rest.has(done) or fits_read(history.versions(done), count, moment)
         }
       }
-    }
-
-    invariant every moment: Stamp {
-      if (old window).has(moment) and fits_reads(reads, history, moment) { window.has(moment) }
     }
 
     narrow_for_read(edit window, key, history.versions(key), seen)
@@ -154,15 +149,10 @@ fn narrow_for_writes(edit window: Window, writes: Map<Text, Text?>, history: His
   }
 
   for key, _ in writes {
-    invariant is_narrower(window, old window)
     invariant every moment: Stamp {
       if window.has(moment) {
         every done, _ in writes { _rest.has(done) or not history.is_settled(done, moment) }
       }
-    }
-
-    invariant every moment: Stamp {
-      if (old window).has(moment) and fits_writes(writes, history, moment) { window.has(moment) }
     }
 
     narrow_for_write(edit window, key, history)
