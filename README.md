@@ -51,7 +51,7 @@ if output was lost.
 
 A store is a folder with two files, `head` and `log`. To back it up, copy `head` first, and always
 restore both. Each run reads the whole log into memory. With a million commits that took about a
-second and 450 MB, and making them from one script took 5 seconds.
+second and 450 MB, and making them from one script took 8 seconds.
 
 ## What's proved, and what's tested
 
@@ -62,7 +62,8 @@ Proved for every input, of the code for transactions and their history:
   after every earlier commit that read or wrote a record that it writes. No update is lost.
 - A past moment is settled before any question about it is answered, and nothing changes what a
   record held at a settled moment.
-- A commit is refused only if no moment is left that meets those rules.
+- An interval loses only the moments that those rules forbid, and a commit is refused only if none
+  is left.
 - The store's clock never goes back, and a script can't set one that follows the system.
 
 Checked on every call: a commit, whether it's new or read from the log, touches no settled moment.

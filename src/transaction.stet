@@ -41,12 +41,29 @@ pub spec fn Transaction.may_be_stamped(self, history: History, moment: Int) -> B
     and fits_writes(@writes, history, moment)
 }
 
+// A step gives up only moments that one of the transaction's reads or writes rules out.
+pub spec fn keeps_what_fits(after: Transaction, before: Window, history: History) -> Bool {
+  every moment: Stamp {
+    if before.has(moment)
+        and fits_reads(after.reads, history, moment)
+        and fits_writes(after.writes, history, moment) {
+      after.window.has(moment)
+    }
+  }
+}
+
 pub fn Transaction.new(name: Str, now: Stamp) -> Transaction {
+  claim result.window.began == now and result.reads.is_empty() and result.writes.is_empty()
+  claim every moment: Stamp { result.window.has(moment) == (moment >= now) }
+
   Transaction { name, window: Window.new(now) }
 }
 
 pub fn Transaction.tell(edit self, answer: Period) {
   claim @window.answers.has(answer)
+  claim every moment: Stamp {
+    @window.has(moment) == ((old @window).has(moment) and answer.first <= moment <= answer.last)
+  }
 
   @window.tell(answer)
 }
@@ -61,6 +78,8 @@ pub fn Transaction.read(edit self, history: History, key: Str) -> Text? {
       and result == if seen == 0 { none } else { history.versions(key)[seen - 1].value }
   }
 
+  claim keeps_what_fits(self, old @window, history)
+
   if @writes.get(key) is some(own) { return own }
   versions = history.versions(key)
   seen = @reads.get_or_insert(key, versions.size)
@@ -71,6 +90,7 @@ pub fn Transaction.read(edit self, history: History, key: Str) -> Text? {
 // Writing none deletes the record.
 pub fn Transaction.write(edit self, history: History, key: Str, take value: Text?) {
   claim @writes.get(key) is some(own) and own == old value
+  claim keeps_what_fits(self, old @window, history)
 
   @writes[key] = value
   narrow_for_write(edit @window, key, history)
@@ -78,6 +98,8 @@ pub fn Transaction.write(edit self, history: History, key: Str, take value: Text
 
 // Narrows the window at once when another commit writes the record, without waiting for its own.
 pub fn Transaction.notice_write(edit self, history: History, key: Str) {
+  claim keeps_what_fits(self, old @window, history)
+
   seen = @reads.get(key) else return
   narrow_for_read(edit @window, key, history.versions(key), seen)
 }
