@@ -63,6 +63,10 @@ pub fn Store.take_turn(edit self, work: fn(edit Engine, edit StoreClock)) -> Lis
   log = io.open_to_write("{@folder}/log", create: false)
   @catch_up(log, head.log)
 
+  // If `create` was interrupted, a power cut could still take the first head away. It has to be
+  // durable before the log has anything in it, since a log without a head is damage.
+  if @known.size == 0 { io.sync(@folder) }
+
   work(edit @engine, edit head.clock)
 
   @append(log, @engine.take_events())
