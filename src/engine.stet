@@ -73,6 +73,9 @@ pub fn Engine.take_replies(edit self) -> List<Reply> { replace(edit @replies, []
 
 // `now` has to be later than the time of every earlier step and event.
 pub fn Engine.act(edit self, name: Str, action: Action, now: Stamp) {
+  // A change counts as entered at the moment of its own step.
+  claim before Transaction.write(now: entered) { entered == now }
+
   if action is :begin { return @begin(name, now) }
   if @refused.has(name) {
     if action is :commit | :abort { _ = @refused.swap_remove(name) }
@@ -93,7 +96,7 @@ pub fn Engine.act(edit self, name: Str, action: Action, now: Stamp) {
       :read(key, value)
     }
     :write(key, value) => {
-      transaction.write(@history, key, value)
+      transaction.write(@history, key, value, now)
       :wrote(key, value)
     }
     :commit => return @commit(name, now)

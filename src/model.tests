@@ -1,6 +1,6 @@
 // Races random transactions on two engines that share a log, and checks every reply against a slow
-// model. The model is written from SPEC.md. It has no windows or marks: it remembers everything
-// that happened, and tries moments one by one.
+// model. The model is written from SPEC.md and NOTES.md. It has no windows or marks: it remembers
+// everything that happened, and tries moments one by one.
 import json
 import random
 import ./engine { Engine, Event, Reply }
@@ -14,12 +14,14 @@ const keys: [Str] = ["a", "b", "c"]
 
 data Read { key: Text, at: Int, value: Text? }
 data Asked { length: Int, at: Int }
+data Entered { key: Text, at: Int }
 
 data Open {
   began: Int,
   asked: List<Asked> = [],
   reads: List<Read> = [],
   writes: Map<Text, Text?> = Map(),
+  entered: List<Entered> = [],
 }
 
 data Done { did: Open, at: Int, stamp: Int }
@@ -39,7 +41,7 @@ fn Model.value_at(self, key: Str, moment: Int) -> Text? {
 }
 
 fn Model.allows(self, open: Open, stamp: Int) -> Bool {
-  if stamp < open.began { return false }
+  if stamp < open.began or open.entered.any(entered => stamp < entered.at) { return false }
   if open.asked.any(asked => asked.at / asked.length != stamp / asked.length) { return false }
   if @answered.any(old_answer => open.writes.has(old_answer.key) and stamp <= old_answer.moment) {
     return false
@@ -80,7 +82,10 @@ fn Model.note(edit self, name: Str, action: Action, now: Int) -> Text? {
 
       open.asked.push(Asked { length, at: now })
     }
-    :write(key, value) => open.writes[key] = value
+    :write(key, value) => {
+      open.writes[key] = value
+      open.entered.push(Entered { key, at: now })
+    }
     :read(key) => {
       if open.writes.get(key) is some(own) { return own }
       if open.reads.first_where(read => read.key == key) is some(read) { return read.value }
@@ -100,6 +105,7 @@ fn Model.check(edit self, reply: Reply, expected_read: Text?, now: Int) {
     :progress(name, progress, earliest, latest) => {
       if progress is :read(_, value) { expect value == expected_read }
       if progress is :told(answer) { expect answer.first <= now <= answer.last }
+      if progress is :wrote(_, _) { expect earliest == now and @allows(@open[name], now) }
       if @best_stamp(@open[name], now) is some(stamp) { expect earliest <= stamp <= latest }
     }
     :committed(name, stamp) => {

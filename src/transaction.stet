@@ -7,15 +7,31 @@ import ./history { Commit, History, Version, in_force }
 import ./stamps { Period, Stamp }
 import ./window { Conflict, Window, is_narrower }
 
-// `reads` has, for each record that it read, how many versions the record had then.
+// A value or a deletion, and the moment at which it was entered.
+pub data Change { key: Text, value: Text?, at: Stamp }
+
+// `reads` has, for each record that it read, how many versions the record had then. `changes` has
+// every write and delete, even those that a later one replaced.
 pub type Transaction {
   pub readonly name: Text,
   pub readonly window: Window,
   pub readonly reads: Map<Text, Size> = Map(),
   pub readonly writes: Map<Text, Text?> = Map(),
+  pub readonly changes: ProofOnly<List<Change>> = proof_only([]),
 }
-  // No answer and no read is ever forgotten.
+  // All that it will write was entered at some moment, and no earlier moment is left.
+  claim every key, value in @writes {
+    any change in @changes { change.key == key and change.value == value }
+  }
+
+  claim every change in @changes { change.at <= @window.floor.at() }
+
+  // No answer, no change and no read is ever forgotten.
   claim every method { is_narrower(@window, old @window) }
+  claim every method {
+    every change in old @changes { @changes.has(change) }
+  }
+
   claim every method {
     every key, seen in old @reads { @reads.get(key) == seen }
   }
@@ -88,10 +104,12 @@ pub fn Transaction.read(edit self, history: History, key: Str) -> Text? {
 }
 
 // Writing none deletes the record.
-pub fn Transaction.write(edit self, history: History, key: Str, take value: Text?) {
+pub fn Transaction.write(edit self, history: History, key: Str, take value: Text?, now: Stamp) {
   claim @writes.get(key) is some(own) and own == old value
+  claim @changes == old @changes + [Change { key, value: old value, at: now }]
   claim keeps_what_fits(self, old @window, history)
 
+  @changes = proof_only(@changes + [Change { key, value, at: now }])
   @writes[key] = value
   narrow_for_write(edit @window, key, history)
 }
@@ -122,6 +140,11 @@ pub fn Transaction.commit(edit self, history: History, now: Stamp) -> Commit? {
   claim if result is some(commit) {
     old @window.began <= commit.stamp <= now
       and every answer in old @window.answers { answer.first <= commit.stamp <= answer.last }
+  }
+
+  // Nothing is stamped before it was entered.
+  claim if result is some(commit) {
+    every change in old @changes { change.at <= commit.stamp }
   }
 
   // Asking later about the moment of its stamp finds the very versions that it read.
