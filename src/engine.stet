@@ -96,7 +96,7 @@ pub fn Engine.act(edit self, name: Str, action: Action, now: Stamp) {
       :read(key, value)
     }
     :write(key, value) => {
-      transaction.write(@history, key, value, now)
+      transaction.write(key, value, now)
       :wrote(key, value)
     }
     :commit => return @commit(name, now)

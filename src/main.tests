@@ -29,7 +29,7 @@ test "a bid that's committed after noon is stamped in the minute that it was tol
     expect printed(result) == [
       "ann: began  [11:59:58.000000Z ..]",
       "ann: the minute is 11:59Z  [11:59:58.000000Z .. 11:59:59.999999Z]",
-      `ann: will write bid = "900"  [11:59:58.000000Z .. 11:59:59.999999Z]`,
+      `ann: will write bid = "900"  [11:59:58.000002Z .. 11:59:59.999999Z]`,
       "ann: committed, stamped 11:59:59.999999Z",
     ]
 

@@ -102,6 +102,7 @@ fn floor_reason(floor: Floor) -> Text {
 
       "it writes {key}, which {deed} {format(mark.stamp)}"
     }
+    :changed(key, _) => "it changed {key} then"
   }
 }
 

@@ -1,8 +1,9 @@
 // An open transaction. It keeps its writes to itself until it commits, and holds no locks.
 //
 // A read takes effect when it's made, and sees the newest committed version. A write takes effect
-// at the commit. The commit checks every read and write against the history again, so its stamp
-// doesn't depend on knowing of other open transactions, which may be in other processes.
+// at the commit, but can't be stamped before it was entered. The commit checks every read and write
+// against the history, so its stamp doesn't depend on knowing of other open transactions, which may
+// be in other processes.
 import ./history { Commit, History, Version, in_force }
 import ./stamps { Period, Stamp }
 import ./window { Conflict, Window, is_narrower }
@@ -103,15 +104,18 @@ pub fn Transaction.read(edit self, history: History, key: Str) -> Text? {
   if seen == 0 { none } else { versions[seen - 1].value }
 }
 
-// Writing none deletes the record.
-pub fn Transaction.write(edit self, history: History, key: Str, take value: Text?, now: Stamp) {
+// Writing none deletes the record. All that's settled so far is before `now`, so the record's
+// history can wait for the commit.
+pub fn Transaction.write(edit self, key: Str, take value: Text?, now: Stamp) {
   claim @writes.get(key) is some(own) and own == old value
   claim @changes == old @changes + [Change { key, value: old value, at: now }]
-  claim keeps_what_fits(self, old @window, history)
+  claim every moment: Stamp {
+    @window.has(moment) == ((old @window).has(moment) and moment >= now)
+  }
 
   @changes = proof_only(@changes + [Change { key, value, at: now }])
   @writes[key] = value
-  narrow_for_write(edit @window, key, history)
+  @window.raise(:changed(key, now))
 }
 
 // Narrows the window at once when another commit writes the record, without waiting for its own.

@@ -15,6 +15,7 @@ pub type Floor =
   | told(Period)
   | saw(Conflict)                   // it read this version
   | writes(key: Text, after: Mark)  // it writes a record whose past is settled
+  | changed(key: Text, at: Stamp)   // it entered a value or a deletion then
 
 // Why the stamp can't be any later.
 pub type Ceiling =
@@ -28,6 +29,7 @@ pub fn Floor.at(self) -> Edge {
     :told(period) => period.first
     :saw(conflict) => conflict.stamp + 1
     :writes(_, mark) => mark.stamp + 1
+    :changed(_, moment) => moment
   }
 }
 
@@ -73,11 +75,13 @@ pub spec fn Window.has(self, moment: Int) -> Bool { @floor.at() <= moment <= @ce
 
 pub fn Window.is_empty(self) -> Bool { @floor.at() > @ceiling.at() }
 
+// Of two facts that give the same moment, a change is the one to name, and otherwise the first.
 pub fn Window.raise(edit self, take floor: Floor) {
   claim @floor.at() == max(old @floor.at(), (old floor).at())
   claim @ceiling == old @ceiling and @answers == old @answers
 
-  if floor.at() > @floor.at() { @floor = floor }
+  wins_tie = floor is :changed(_, _) and floor.at() == @floor.at()
+  if floor.at() > @floor.at() or wins_tie { @floor = floor }
 }
 
 pub fn Window.lower(edit self, take ceiling: Ceiling) {
