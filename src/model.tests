@@ -6,6 +6,7 @@ import random
 import ./engine { Engine, Event, Reply }
 import ./script { Action, Question }
 import ./stamps { Unit }
+import ./window { Floor }
 
 const second = 1_000_000
 const day = 86_400 * second
@@ -100,6 +101,15 @@ fn Model.note(edit self, name: Str, action: Action, now: Int) -> Text? {
   none
 }
 
+// The reason for the earliest moment is the last change, unless something else gives a later one.
+fn names_the_change(floor: Floor, open: Open) -> Bool {
+  if floor is :changed(key, at) {
+    open.entered.last() == Entered { key, at }
+  } else {
+    open.entered.all(entered => entered.at < floor.at())
+  }
+}
+
 fn Model.check(edit self, reply: Reply, expected_read: Text?, now: Int) {
   match reply {
     :progress(name, progress, earliest, latest) => {
@@ -115,6 +125,7 @@ fn Model.check(edit self, reply: Reply, expected_read: Text?, now: Int) {
     }
     :refused(name, window) => {
       expect window.is_empty() and @best_stamp(@open[name], now) is none
+      expect names_the_change(window.floor, @open[name])
       @refusals += 1
       _ = @open.swap_remove(name)
     }

@@ -39,3 +39,16 @@ test "a looser fact doesn't replace a tighter one" {
   window.lower(:replaced(conflict(30)))
   expect window.floor == :began(10) and window.ceiling == :replaced(conflict(20))
 }
+
+test "a change is named over another fact that gives the same moment, whichever came first" {
+  change = Floor.changed("bid", 60 * second)
+  other: Floor = each(
+    Floor.told(Period.around(:minute, 60 * second)),
+    Floor.saw(conflict(60 * second - 1)),
+    Floor.writes("bid", Mark { stamp: 60 * second - 1, reason: :queried }),
+  )
+
+  var window = Window.new(0)
+  for floor in each([change, other], [other, change]) { window.raise(floor) }
+  expect window.floor == change
+}
