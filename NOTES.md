@@ -1,12 +1,7 @@
 # Notes
 
 ## Open questions about the spec
-1. **May a transaction that was told 11:59 write its bid at 12:05, and still be stamped 11:59?**
-   The spec lets only answers and conflicts narrow the interval, so today it may. Two things limit
-   the harm: the office shuts out every such commit by asking about the closing time, and each
-   version also shows what the clock read when it was really committed. If a late write should be
-   refused even before the office asks, a write has to narrow the interval too.
-2. **Whose date?** Dates, minutes and seconds are those of UTC. Times may be given with an offset.
+None.
 
 ## Rules that must always hold
 1. My commit's stamp agrees with every date, minute and second that my transaction was told.
@@ -18,13 +13,20 @@
 5. I'm refused only when no moment is left for my stamp, I'm told the two facts that left none, and
    my refused transaction changes no record.
 6. Nothing is stamped in the future, or before its transaction began.
+7. No new commit is stamped earlier than the moment at which any of its values or deletions was
+   entered.
 
 ## Other rules
+- Dates, minutes and seconds are those of UTC. Times may be given with an offset.
 - The clock's answer is what it really reads. So a transaction that asks for the minute in two
   different minutes is refused, and isn't given the old answer again.
 - A read takes effect when it's made, and sees the newest committed version, never an older one. A
   repeated read gives the same value. A write takes effect at the commit, and others can't see it
   until then.
+- A `write` or `delete` that repeats an earlier key or value still raises the interval. If no moment
+  is left, the whole transaction is refused at that step, with the changes that it entered in time.
+- If two facts give the same earliest moment, the one that's named is `it changed KEY then`, or
+  otherwise the one that was found first.
 - Nobody waits for another transaction. Of two that can't both commit, the first to commit wins.
 - The stamp is the latest moment of the interval that isn't in the future. Transactions that don't
   conflict may share a stamp.

@@ -1,8 +1,10 @@
 # Bids at the Closing Minute
 
 `bids` is a versioned store that can show whether a bid came before closing time. Each transaction
-has an interval of moments at which it may be stamped. Every answer from the clock and every
-conflict narrows it, and if nothing is left, the transaction is refused and told why.
+has an interval of moments at which it may be stamped. Every answer from the clock, every conflict
+and every write or delete narrows it, and if nothing is left, the transaction is refused and told
+why. So a price that's entered in time may be committed after closing and stamped before it, but
+one that's entered after closing is late or refused.
 
 ## Try it
 
@@ -10,7 +12,7 @@ conflict narrows it, and if nothing is left, the transaction is refused and told
     tmp/bids init tmp/demo --scripted-clock
     tmp/bids run tmp/demo examples/closing-minute.txt
 
-Ann and Bob are both told that it's 11:59, and both commit after noon. Ann is stamped
+Ann and Bob are both told that it's 11:59, enter their prices, and commit after noon. Ann is stamped
 11:59:59.999999. But the office asks about noon before Bob commits, and that answer can't change:
 
     bob: refused, as no moment is left for its stamp
@@ -34,7 +36,7 @@ runs may use one store at once, and their transactions race as those in one scri
 | `NAME: begin`, `NAME: commit`, `NAME: abort` | Starts or ends a transaction. Lines of different ones can be mixed. |
 | `NAME: ask date`, `ask minute`, `ask second` | Reads the clock, in UTC. The stamp has to fall in the answer. |
 | `NAME: read KEY` | Reads a record. |
-| `NAME: write KEY VALUE`, `NAME: delete KEY` | Changes a record at the commit. The value is the rest of the line. |
+| `NAME: write KEY VALUE`, `NAME: delete KEY` | Changes a record at the commit. The stamp can't be before this step. The value is the rest of the line. |
 | `clock TIME` | Moves a scripted clock forward. A TIME is like `2027-03-01T12:00:00Z`. |
 | `wait 1.5s` | Moves a scripted clock, or else sleeps. |
 | `as-of TIME [KEY]` | Shows what a record, or every record, held at a past moment. |
@@ -53,11 +55,19 @@ A store is a folder with two files, `head` and `log`. To back it up, copy `head`
 restore both. Each run reads the whole log into memory. With a million commits that took about a
 second and 450 MB, and making them from one script took 8 seconds.
 
+Stores from releases in which a write didn't narrow the interval still open, and their saved stamps
+and explanations stay as they are. **The rule that nothing is stamped before it was entered doesn't
+vouch for those commits.** If one is listed as in time but `committed at` a time after closing, the
+store can't show when its price was entered. Those releases can't read the new explanations, and
+report a store that has one as damaged, so replace every copy of `bids` that shares a store.
+
 ## What's proved, and what's tested
 
 Proved for every input, of the code for transactions and their history:
 - A commit's stamp is within every date, minute and second that its transaction was told. It's no
   earlier than the transaction began, and no later than the store's clock at the commit.
+- A new commit is stamped no earlier than the step that entered any of its values or deletions, even
+  one that a later step replaced.
 - A commit is stamped after each version that it read, before the version that replaced it, and
   after every earlier commit that read or wrote a record that it writes. No update is lost.
 - A past moment is settled before any question about it is answered, and nothing changes what a
@@ -74,5 +84,6 @@ Only tested:
   on two engines are compared with a slow model of the spec.
 - That whatever was reported survives, and that a transaction is saved whole or not at all. The
   tests simulate kills, power cuts and failing disks, and race and kill real processes.
-- Parsing, the wording of answers and explanations, that a listing leaves nothing out, and that the
-  store's clock keeps to the system's.
+- Parsing, the wording of answers and explanations, which of two equal facts is named, that a
+  listing leaves nothing out, that older stores open, and that each step is timed by the store's
+  clock, which keeps to the system's.
