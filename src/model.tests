@@ -3,10 +3,10 @@
 // everything that happened, and tries moments one by one.
 import json
 import random
-import ./engine { Engine, Event, Reply }
+import ./engine { Engine, Event, Progress, Reply }
 import ./script { Action, Question }
-import ./stamps { Unit }
-import ./window { Floor }
+import ./stamps { Period, Unit }
+import ./window { Ceiling, Conflict, Floor, Window }
 
 const second = 1_000_000
 const day = 86_400 * second
@@ -14,7 +14,7 @@ const names: [Str] = ["ann", "bob", "cy", "dee"]
 const keys: [Str] = ["a", "b", "c"]
 
 data Read { key: Text, at: Int, value: Text? }
-data Asked { length: Int, at: Int }
+data Asked { unit: Unit, length: Int, at: Int }
 data Entered { key: Text, at: Int }
 
 data Open {
@@ -25,15 +25,22 @@ data Open {
   entered: List<Entered> = [],
 }
 
-data Done { did: Open, at: Int, stamp: Int }
-data Answered { key: Text, moment: Int, value: Text? }
+data Done { name: Text, did: Open, at: Int, stamp: Int }
+data Answered { key: Text, moment: Int, value: Text?, at: Int }
 
 data Model {
   open: Map<Text, Open> = Map(),
   done: List<Done> = [],
   answered: List<Answered> = [],
-  refusals: Int = 0,
+  refusals: List<Window> = [],
 }
+
+fn Asked.period(self) -> Period {
+  first = @at / @length * @length
+  Period { unit: @unit, first, last: first + @length - 1 }
+}
+
+fn Done.conflict(self, key: Str) -> Conflict { Conflict { key, author: @name, stamp: @stamp } }
 
 // What the record holds if the commits up to that moment run one at a time, in stamp order.
 fn Model.value_at(self, key: Str, moment: Int) -> Text? {
@@ -65,7 +72,7 @@ fn Model.allows(self, open: Open, stamp: Int) -> Bool {
 
 // The latest allowed moment is now, or just before a commit, or the last of a period.
 fn Model.best_stamp(self, open: Open, now: Int) -> Int? {
-  ends = open.asked.map(asked => (asked.at / asked.length + 1) * asked.length - 1)
+  ends = open.asked.map(asked => Int(asked.period().last))
   moments = [now] + ends + @done.map(done => done.stamp - 1)
   moments.filter(moment => moment <= now and @allows(open, moment)).max()
 }
@@ -81,7 +88,7 @@ fn Model.note(edit self, name: Str, action: Action, now: Int) -> Text? {
         :second => second
       }
 
-      open.asked.push(Asked { length, at: now })
+      open.asked.push(Asked { unit, length, at: now })
     }
     :write(key, value) => {
       open.writes[key] = value
@@ -110,23 +117,101 @@ fn names_the_change(floor: Floor, open: Open) -> Bool {
   }
 }
 
+// Whether the fact behind an earliest moment had really happened by the time `until`.
+fn Model.bears_out_floor(self, floor: Floor, open: Open, until: Int) -> Bool {
+  match floor {
+    :began(moment) => moment == open.began
+    :told(answer) => open.asked.any(asked => asked.period() == answer)
+    :changed(key, at) => open.entered.has(Entered { key, at })
+    :saw(write) => {
+      read = open.reads.first_where(read => read.key == write.key) else return false
+      writer = @done.last_where(done => done.at < read.at and done.did.writes.has(read.key))
+      writer?.conflict(read.key) == write
+    }
+    :writes(key, mark) => {
+      rivals = @done.filter(done => done.at < until and done.stamp == mark.stamp)
+      happened = match mark.reason {
+        :written_by(name) => rivals.any(done => done.name == name and done.did.writes.has(key))
+        :read_by(name) =>
+          rivals.any(done => done.name == name and done.did.reads.any(read => read.key == key))
+        :queried =>
+          @answered.any(told => told.at < until and told.key == key and told.moment == mark.stamp)
+      }
+
+      open.writes.has(key) and happened
+    }
+  }
+}
+
+fn Model.bears_out_ceiling(self, ceiling: Ceiling, open: Open) -> Bool {
+  match ceiling {
+    :open => true
+    :told(answer) => open.asked.any(asked => asked.period() == answer)
+    :replaced(write) => {
+      read = open.reads.first_where(read => read.key == write.key) else return false
+      writer = @done.first_where(done => done.at > read.at and done.did.writes.has(read.key))
+      writer?.conflict(read.key) == write
+    }
+  }
+}
+
+// Every fact that an explanation gives really happened, and it leaves out no answer from the clock.
+fn Model.check_facts(self, window: Window, open: Open, until: Int) {
+  expect window.began == open.began
+  expect Set.of(window.answers) == Set.of(open.asked.map(asked => asked.period()))
+  expect @bears_out_floor(window.floor, open, until)
+  expect @bears_out_ceiling(window.ceiling, open)
+  expect names_the_change(window.floor, open)
+}
+
+// A step's interval is exact, apart from what has happened to the records that it writes.
+fn Model.check_interval(self, open: Open, earliest: Int, latest: Int) {
+  reader = Open { ..open, writes: Map() }
+  expect @allows(reader, earliest) and not @allows(reader, earliest - 1)
+  expect @allows(reader, latest)
+  expect latest == stamps.end_of_time or not @allows(reader, latest + 1)
+}
+
+fn Model.check_progress(self, open: Open, progress: Progress, expected_read: Text?, now: Int) {
+  match progress {
+    :began => expect open.began == now
+    :told(answer) => {
+      expect answer.first <= now <= answer.last
+      expect open.asked.last()?.period() == answer
+    }
+    :read(_, value) => expect value == expected_read
+    :wrote(key, value) => {
+      expect open.entered.last() == Entered { key, at: now }
+      expect open.writes[key] == value
+    }
+    :overtaken(by) => expect @bears_out_ceiling(:replaced(by), open)
+  }
+}
+
 fn Model.check(edit self, reply: Reply, expected_read: Text?, now: Int) {
   match reply {
     :progress(name, progress, earliest, latest) => {
-      if progress is :read(_, value) { expect value == expected_read }
-      if progress is :told(answer) { expect answer.first <= now <= answer.last }
+      @check_progress(@open[name], progress, expected_read, now)
+
+      // An engine that's catching up may have more commits to take in after this one.
+      if progress is :overtaken(by) {
+        expect earliest <= latest and latest == by.stamp - 1
+      } else {
+        @check_interval(@open[name], earliest, latest)
+      }
+
       if progress is :wrote(_, _) { expect earliest == now and @allows(@open[name], now) }
       if @best_stamp(@open[name], now) is some(stamp) { expect earliest <= stamp <= latest }
     }
     :committed(name, stamp) => {
       expect @best_stamp(@open[name], now) == stamp
-      @done.push(Done { did: @open[name], at: now, stamp })
+      @done.push(Done { name, did: @open[name], at: now, stamp })
       _ = @open.swap_remove(name)
     }
     :refused(name, window) => {
       expect window.is_empty() and @best_stamp(@open[name], now) is none
-      expect names_the_change(window.floor, @open[name])
-      @refusals += 1
+      @check_facts(window, @open[name], now)
+      @refusals.push(window)
       _ = @open.swap_remove(name)
     }
     :aborted(name) | :abandoned(name) => _ = @open.swap_remove(name)
@@ -134,7 +219,7 @@ fn Model.check(edit self, reply: Reply, expected_read: Text?, now: Int) {
       if asked is some(only) and only != key { continue }
       value = rows.first_where(row => row.key == key)?.version.value
       expect value == @value_at(key, moment)
-      @answered.push(Answered { key, moment, value })
+      @answered.push(Answered { key, moment, value, at: now })
     }
     else => panic("no step of the race has this reply")
   }
@@ -233,5 +318,15 @@ test "a long race agrees too, and has plenty of each outcome" {
   model = race(1, 5000)
   expect model.done.count(done => done.stamp == done.at) > 100
   expect model.done.count(done => done.stamp < done.at) > 50
-  expect model.refusals > 100 and model.answered.size > 100
+  expect model.refusals.size > 100 and model.answered.size > 100
+
+  // Refusals give every kind of fact, so each of those is checked.
+  floors = model.refusals.map(window => window.floor)
+  expect floors.any(floor => floor is :began(_)) and floors.any(floor => floor is :told(_))
+  expect floors.any(floor => floor is :saw(_)) and floors.any(floor => floor is :changed(_, _))
+  reasons = floors.filter_map(floor => if floor is :writes(_, mark) { mark.reason } else { none })
+  expect reasons.any(reason => reason is :written_by(_)) and reasons.has(:queried)
+  expect reasons.any(reason => reason is :read_by(_))
+  expect model.refusals.any(window => window.ceiling is :told(_))
+  expect model.refusals.any(window => window.ceiling is :replaced(_))
 }
