@@ -3,7 +3,9 @@
 // everything that happened, and tries moments one by one.
 import json
 import random
-import ./engine { Engine, Event, Progress, Reply }
+import ./engine { Ending, Engine, Event, Progress, Reply }
+import ./history { Version }
+import ./past { Row, Verdict }
 import ./script { Action, Question }
 import ./stamps { Period, Unit }
 import ./window { Ceiling, Conflict, Floor, Window }
@@ -28,11 +30,21 @@ data Open {
 data Done { name: Text, did: Open, at: Int, stamp: Int }
 data Answered { key: Text, moment: Int, value: Text?, at: Int }
 
+data Listed { key: Text?, moment: Int, rows: List<Row> }
+
+// A transaction that committed or was refused. `earliest` is the first stamp that it could have
+// had.
+data Ended { name: Text, did: Open, at: Int, stamp: Int?, earliest: Int? }
+
 data Model {
   open: Map<Text, Open> = Map(),
   done: List<Done> = [],
   answered: List<Answered> = [],
+  listed: List<Listed> = [],
+  ended: List<Ended> = [],
   refusals: List<Window> = [],
+  verdicts: List<Verdict> = [],
+  explained: Int = 0,
 }
 
 fn Asked.period(self) -> Period {
@@ -46,6 +58,38 @@ fn Done.conflict(self, key: Str) -> Conflict { Conflict { key, author: @name, st
 fn Model.value_at(self, key: Str, moment: Int) -> Text? {
   writers = @done.filter(done => done.stamp <= moment and done.did.writes.has(key))
   (try writers.max_by(done => done.stamp)).did.writes[key]
+}
+
+// The versions of a record up to that moment, in stamp order.
+fn Model.versions(self, key: Str, moment: Int) -> List<Version> {
+  writers = @done.filter(done => done.stamp <= moment and done.did.writes.has(key))
+  writers.sorted_by(done => done.stamp).map(done => Version {
+    stamp: done.stamp,
+    value: done.did.writes[key],
+    author: done.name,
+    made_at: done.at,
+  })
+}
+
+fn keys_of(asked: Text?) -> List<Text> {
+  if asked is some(only) { [only] } else { keys.map(key => "{key}") }
+}
+
+fn Model.state(self, asked: Text?, moment: Int) -> List<Row> {
+  keys_of(asked).filter_map(key => Row { key, version: try @versions(key, moment).last() })
+}
+
+fn Model.listing(self, asked: Text?, moment: Int) -> List<Row> {
+  var rows = List<Row>()
+  for key in keys_of(asked) {
+    versions = @versions(key, moment)
+    for version in versions {
+      next = versions.first_where(other => other.stamp > version.stamp)
+      rows.push(Row { key, version, replaced_at: next?.stamp })
+    }
+  }
+
+  rows
 }
 
 fn Model.allows(self, open: Open, stamp: Int) -> Bool {
@@ -75,6 +119,15 @@ fn Model.best_stamp(self, open: Open, now: Int) -> Int? {
   ends = open.asked.map(asked => Int(asked.period().last))
   moments = [now] + ends + @done.map(done => done.stamp - 1)
   moments.filter(moment => moment <= now and @allows(open, moment)).max()
+}
+
+// The earliest allowed moment is one of its own steps, or just after a commit or an answer, or the
+// first of a period.
+fn Model.earliest_stamp(self, open: Open) -> Int? {
+  steps = [open.began] + open.entered.map(entered => entered.at)
+  starts = open.asked.map(asked => Int(asked.period().first))
+  others = @done.map(done => done.stamp + 1) + @answered.map(answer => answer.moment + 1)
+  (steps + starts + others).filter(moment => @allows(open, moment)).min()
 }
 
 // Notes an action, and returns what it should read, if it's a read.
@@ -188,7 +241,60 @@ fn Model.check_progress(self, open: Open, progress: Progress, expected_read: Tex
   }
 }
 
-fn Model.check(edit self, reply: Reply, expected_read: Text?, now: Int) {
+fn Model.note_answer(edit self, asked: Text?, moment: Int, now: Int) {
+  for key in keys_of(asked) {
+    @answered.push(Answered { key, moment, value: @value_at(key, moment), at: now })
+  }
+}
+
+fn Model.check_listing(edit self, asked: Text?, rows: List<Row>, now: Int) {
+  expect rows == @listing(asked, now)
+  @listed.push(Listed { key: asked, moment: now, rows })
+  @note_answer(asked, now, now)
+}
+
+// The version that stands is the one that the record held in the last moment before closing.
+fn Model.check_verdicts(edit self, asked: Text?, rows: [Row], closing: Int) {
+  standing = @state(asked, closing - 1)
+  for row in rows {
+    verdict: Verdict = if standing.has(Row { ..row, replaced_at: none }) {
+      :stands
+    } else if row.version.stamp < closing {
+      :replaced
+    } else {
+      :late
+    }
+
+    expect row.verdict(closing) == verdict
+    @verdicts.push_unique(verdict)
+  }
+}
+
+fn Model.check_explanation(edit self, name: Str, endings: [Ending]) {
+  expected = @ended.filter(ended => ended.name == name)
+  expect endings.size == expected.size
+  for index, ending in endings {
+    (ended, window) = (expected[index], ending.window)
+    expect ending.at == ended.at and ending.stamp == ended.stamp
+    @check_facts(window, ended.did, ended.at)
+    if ended.stamp is some(stamp) {
+      expect window.floor.at() == ended.earliest and min(window.ceiling.at(), ended.at) == stamp
+    } else {
+      expect @refusals.has(window)
+    }
+
+    @explained += 1
+  }
+}
+
+fn Model.end(edit self, name: Str, at: Int, stamp: Int?) {
+  did = @open.swap_remove(name) else panic("the model doesn't have it open")
+  @ended.push(Ended { name, did, at, stamp, earliest: @earliest_stamp(did) })
+  if stamp is some(given) { @done.push(Done { name, did, at, stamp: given }) }
+}
+
+// `at` is when the step or the commit that led to the reply was made.
+fn Model.check(edit self, reply: Reply, expected_read: Text?, at: Int, now: Int) {
   match reply {
     :progress(name, progress, earliest, latest) => {
       @check_progress(@open[name], progress, expected_read, now)
@@ -205,23 +311,28 @@ fn Model.check(edit self, reply: Reply, expected_read: Text?, now: Int) {
     }
     :committed(name, stamp) => {
       expect @best_stamp(@open[name], now) == stamp
-      @done.push(Done { name, did: @open[name], at: now, stamp })
-      _ = @open.swap_remove(name)
+      @end(name, now, stamp)
     }
     :refused(name, window) => {
       expect window.is_empty() and @best_stamp(@open[name], now) is none
       @check_facts(window, @open[name], now)
       @refusals.push(window)
-      _ = @open.swap_remove(name)
+      @end(name, at, none)
     }
     :aborted(name) | :abandoned(name) => _ = @open.swap_remove(name)
-    :as_of(moment, asked, rows) => for key in keys {
-      if asked is some(only) and only != key { continue }
-      value = rows.first_where(row => row.key == key)?.version.value
-      expect value == @value_at(key, moment)
-      @answered.push(Answered { key, moment, value, at: now })
+    :as_of(moment, asked, rows) => {
+      expect moment <= now and rows == @state(asked, moment)
+      @note_answer(asked, moment, now)
     }
-    else => panic("no step of the race has this reply")
+    :history(asked, rows) => @check_listing(asked, rows, now)
+    :closing(moment, asked, rows) => {
+      expect moment <= now
+      @check_listing(asked, rows, now)
+      @check_verdicts(asked, rows, moment)
+    }
+    :not_yet(moment, clock) => expect clock == now and moment > now
+    :explained(name, endings) => @check_explanation(name, endings)
+    :skipped(_) => panic("the race begins again as soon as it's refused")
   }
 }
 
@@ -238,11 +349,17 @@ data Race {
 fn Race.turn(edit self, index: Int, work: fn(edit Engine, edit Model, Int) -> Text?) {
   edit process = @processes[index]
   @now += 1
-  for line in @log[process.seen..] { process.engine.replay(json.decode<Event>(line)) }
-  for reply in process.engine.take_replies() { @model.check(reply, none, @now) }
+  for line in @log[process.seen..] {
+    event = json.decode<Event>(line)
+    process.engine.replay(event)
+    for reply in process.engine.take_replies() {
+      :committed(done) = event else panic("only a commit affects other transactions")
+      @model.check(reply, none, done.commit.made_at, @now)
+    }
+  }
 
   expected_read = work(edit process.engine, edit @model, @now)
-  for reply in process.engine.take_replies() { @model.check(reply, expected_read, @now) }
+  for reply in process.engine.take_replies() { @model.check(reply, expected_read, @now, @now) }
   for event in process.engine.take_events() { @log.push(json.encode(event)) }
   process.seen = @log.size
 }
@@ -260,24 +377,40 @@ fn random_action(edit rng: random.Rng) -> Action {
   }
 }
 
+// A moment around now, or around the start of this second, or around a commit's stamp.
+fn Race.random_moment(self, edit rng: random.Rng) -> Int {
+  stamps_so_far = @model.done.last_items(3).map(done => done.stamp)
+  moments = [@now, @now, @now / second * second] + stamps_so_far
+  moments[rng.below(moments.size)] + 2 - rng.below(6)
+}
+
+fn Race.random_question(self, edit rng: random.Rng) -> Question {
+  key: Text? = if rng.below(3) == 0 { none } else { pick(edit rng, keys) }
+  match rng.below(8) {
+    0..=3 => :as_of(@random_moment(edit rng), key)
+    4 => :history(key)
+    5..=6 => :closing(@random_moment(edit rng), key)
+    else => :explain(pick(edit rng, names))
+  }
+}
+
 fn Race.step(edit self, edit rng: random.Rng) {
   number = rng.below(names.size)
   (name, index) = (names[number], number % 2)
-  match rng.below(40) {
+  match rng.below(42) {
     0..=2 => {
       // Steps then fall on both sides of a second's end, a microsecond apart.
       length = [second, second, 60 * second, day][rng.below(4)]
       @now = max(@now, @now.round_up(length) - rng.below(6))
     }
-    3..=4 => {
-      moment = (if rng.below(2) == 0 { @now } else { @now / second * second }) - rng.below(4)
-      key: Text? = if rng.below(3) == 0 { none } else { pick(edit rng, keys) }
+    3..=6 => {
+      question = @random_question(edit rng)
       @turn(index, (edit engine, edit _, now) => {
-        engine.ask(Question.as_of(moment, key), now)
+        engine.ask(question, now)
         none
       })
     }
-    5 => {
+    7 => {
       @turn(index, (edit engine, edit _, _) => {
         engine.abandon_all()
         none
@@ -303,6 +436,10 @@ fn race(seed: Int, steps: Int) -> Model {
     expect model.value_at(answer.key, answer.moment) == answer.value
   }
 
+  for listed in model.listed {
+    expect model.listing(listed.key, listed.moment) == listed.rows
+  }
+
   for done in model.done {
     for read in done.did.reads {
       expect model.value_at(read.key, done.stamp - 1) == read.value
@@ -315,18 +452,23 @@ fn race(seed: Int, steps: Int) -> Model {
 test "a race agrees with the model" (seed: Int) { _ = race(seed, 150) }
 
 test "a long race agrees too, and has plenty of each outcome" {
-  model = race(1, 5000)
+  model = race(1, 8000)
   expect model.done.count(done => done.stamp == done.at) > 100
   expect model.done.count(done => done.stamp < done.at) > 50
   expect model.refusals.size > 100 and model.answered.size > 100
+  expect model.listed.size > 100 and model.explained > 100 and model.verdicts.size == 3
+}
 
-  // Refusals give every kind of fact, so each of those is checked.
-  floors = model.refusals.map(window => window.floor)
+// Some are rare, such as a reader that's refused because it began too late.
+test "the races' refusals give every kind of fact, so each kind is checked" {
+  var refusals = List<Window>()
+  for seed in 0..100 { refusals.append(race(seed, 300).refusals) }
+  floors = refusals.map(window => window.floor)
   expect floors.any(floor => floor is :began(_)) and floors.any(floor => floor is :told(_))
   expect floors.any(floor => floor is :saw(_)) and floors.any(floor => floor is :changed(_, _))
   reasons = floors.filter_map(floor => if floor is :writes(_, mark) { mark.reason } else { none })
   expect reasons.any(reason => reason is :written_by(_)) and reasons.has(:queried)
   expect reasons.any(reason => reason is :read_by(_))
-  expect model.refusals.any(window => window.ceiling is :told(_))
-  expect model.refusals.any(window => window.ceiling is :replaced(_))
+  expect refusals.any(window => window.ceiling is :told(_))
+  expect refusals.any(window => window.ceiling is :replaced(_))
 }
