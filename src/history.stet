@@ -79,6 +79,9 @@ pub fn History.version_at(self, key: Str, moment: Stamp) -> Version? {
 
 // The keys that have ever been written, in order.
 pub fn History.keys(self) -> List<Text> {
+  claim every key: Text { result.has(key) == not @versions(key).is_empty() }
+  claim every i in 0..result.size, j in i + 1..result.size { result[i] < result[j] }
+
   @records.keys().filter(key => not @versions(key).is_empty()).sorted()
 }
 

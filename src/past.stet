@@ -1,5 +1,5 @@
 // Answers to questions about the past. Only moments that have been settled can be asked about.
-import ./history { History, Query, Version, in_force }
+import ./history { History, Query, Version, in_force, is_in_order }
 import ./stamps { Stamp }
 
 // `replaced_at` is the stamp of the record's next version, if there's one within the question.
@@ -19,40 +19,133 @@ pub spec fn is_settled(history: History, query: Query) -> Bool {
   }
 }
 
-// The version of each record that was in force at the query's moment, in the order of their keys.
+pub spec fn is_about(query: Query, key: Text) -> Bool { query.key is none or query.key == key }
+
+// The rows are the versions that were in force at the query's moment: one for each record that had
+// any, in the order of their keys.
+pub spec fn shows_state(rows: [Row], history: History, query: Query) -> Bool {
+  (every row in rows {
+    is_about(query, row.key) and in_force(history.versions(row.key), query.moment) == row.version
+  })
+    and (every key: Text {
+      if is_about(query, key) and in_force(history.versions(key), query.moment) is not none {
+        any row in rows { row.key == key }
+      }
+    })
+    and every i in 0..rows.size, j in i + 1..rows.size { rows[i].key < rows[j].key }
+}
+
+// The row is one of its record's versions up to the moment, and tells when the next of those came.
+pub spec fn is_true_row(row: Row, versions: [Version], moment: Int) -> Bool {
+  any i in 0..versions.size {
+    versions[i] == row.version
+      and row.version.stamp <= moment
+      and if i + 1 < versions.size and versions[i + 1].stamp <= moment {
+        row.replaced_at == versions[i + 1].stamp
+      } else {
+        row.replaced_at is none
+      }
+  }
+}
+
+pub spec fn lists_all(rows: [Row], key: Text, versions: [Version], moment: Int) -> Bool {
+  every version in versions {
+    if version.stamp <= moment {
+      any row in rows { row.key == key and row.version == version }
+    }
+  }
+}
+
+pub spec fn is_listed_before(row: Row, other: Row) -> Bool {
+  row.key < other.key or (row.key == other.key and row.version.stamp < other.version.stamp)
+}
+
+// The rows are all the versions up to the query's moment, each once, by key and then oldest first.
+pub spec fn shows_versions(rows: [Row], history: History, query: Query) -> Bool {
+  (every row in rows {
+    is_about(query, row.key) and is_true_row(row, history.versions(row.key), query.moment)
+  })
+    and (every key: Text {
+      if is_about(query, key) { lists_all(rows, key, history.versions(key), query.moment) }
+    })
+    and every i in 0..rows.size, j in i + 1..rows.size { is_listed_before(rows[i], rows[j]) }
+}
+
 pub fn state(history: History, query: Query) -> List<Row> {
   proved require is_settled(history, query)
-  claim every row in result {
-    in_force(history.versions(row.key), query.moment) == row.version
-  }
+  claim shows_state(result, history, query)
 
   keys(history, query)
     .filter_map(key => Row { key, version: try history.version_at(key, query.moment) })
 }
 
-// Each record's versions up to the query's moment, oldest first.
 pub fn versions(history: History, query: Query) -> List<Row> {
   proved require is_settled(history, query)
+  claim shows_versions(result, history, query)
 
   var rows = List<Row>()
-  for key in keys(history, query) {
-    past = history.versions(key).filter(version => version.stamp <= query.moment)
-    for index, version in past {
-      rows.push(Row { key, version, replaced_at: past.get(index + 1)?.stamp })
+  sorted_keys = keys(history, query)
+  for at, key in sorted_keys {
+    invariant every row in rows {
+      sorted_keys[..at].has(row.key) and is_true_row(row, history.versions(row.key), query.moment)
     }
+
+    invariant every done in sorted_keys[..at] {
+      lists_all(rows, done, history.versions(done), query.moment)
+    }
+
+    invariant every i in 0..rows.size, j in i + 1..rows.size { is_listed_before(rows[i], rows[j]) }
+
+    rows.append(record_rows(key, history.versions(key), query.moment))
   }
 
   rows
 }
 
+fn record_rows(key: Text, versions: [Version], moment: Stamp) -> List<Row> {
+  proved require is_in_order(versions)
+  claim every row in result { row.key == key and is_true_row(row, versions, moment) }
+  claim lists_all(result, key, versions, moment)
+  claim every i in 0..result.size, j in i + 1..result.size {
+    result[i].version.stamp < result[j].version.stamp
+  }
+
+  past = versions[..versions.partition_point(version => version.stamp <= moment)]
+  List.filled_by(past.size, i => Row { key, version: past[i], replaced_at: past.get(i + 1)?.stamp })
+}
+
 fn keys(history: History, query: Query) -> List<Text> {
+  claim every key in result { is_about(query, key) }
+  claim every key: Text {
+    if is_about(query, key) and not history.versions(key).is_empty() { result.has(key) }
+  }
+
+  claim every i in 0..result.size, j in i + 1..result.size { result[i] < result[j] }
+
   if query.key is some(key) { [key] } else { history.keys() }
 }
 
 // A version that's stamped at closing time exactly didn't come before it.
 pub fn Row.verdict(self, closing: Stamp) -> Verdict {
   claim (result == :late) == (@version.stamp >= closing)
+  claim (result == :replaced)
+    == (@version.stamp < closing and @replaced_at is some(next) and next < closing)
 
   if @version.stamp >= closing { return :late }
   if @replaced_at is some(next) and next < closing { :replaced } else { :stands }
+}
+
+// No bid is said to stand unless it's what its record held in the last moment before closing, and
+// the one that it held is never called replaced or late.
+pub proof fn what_stands_was_in_force(
+  history: History,
+  rows: List<Row>,
+  query: Query,
+  closing: Stamp,
+) {
+  require shows_versions(rows, history, query) and closing <= query.moment
+  claim every row in rows {
+    (row.verdict(closing) == :stands)
+      == (in_force(history.versions(row.key), closing - 1) == row.version)
+  }
 }
