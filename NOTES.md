@@ -47,4 +47,5 @@ None.
 - A script stops at its first mistake. What it had committed stays.
 - After a crash or exit code 3 or 4, a commit that wasn't reported may still have been saved.
   `explain` tells whether it was.
-- A damaged store isn't used or repaired.
+- A damaged store isn't used or repaired. A run takes it as damage if the head's clock is behind a
+  step that it has already seen, as when a backup is restored under it.

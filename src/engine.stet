@@ -18,6 +18,14 @@ pub Event is Json {
   tag = :member("event")
 }
 
+fn Event.latest_moment(self) -> Stamp {
+  match self {
+    :committed(done) => max(done.commit.made_at, done.commit.stamp)
+    :refused(refusal) => refusal.at
+    :queried(query) => query.moment
+  }
+}
+
 pub type Reply =
   | progress(name: Text, Progress, earliest: Edge, latest: Edge)
   | committed(name: Text, stamp: Stamp)
@@ -63,7 +71,15 @@ pub type Engine {
   endings: Map<Text, List<Ending>> = Map(),
   unsaved: List<Event> = [],
   replies: List<Reply> = [],
+
+  // The time of the last step or event.
+  pub readonly latest: Edge = stamps.start_of_time,
 }
+  claim every method { @latest >= old @latest }
+
+  // Nothing is settled in the future, and no transaction has to wait for a moment that's to come.
+  claim @history.is_before(@latest + 1)
+  claim every _, transaction in @open { transaction.window.floor.at() <= @latest + 1 }
 
 pub fn Engine.new() -> Engine { Engine {} }
 
@@ -71,11 +87,15 @@ pub fn Engine.take_events(edit self) -> List<Event> { replace(edit @unsaved, [])
 
 pub fn Engine.take_replies(edit self) -> List<Reply> { replace(edit @replies, []) }
 
-// `now` has to be later than the time of every earlier step and event.
 pub fn Engine.act(edit self, name: Str, action: Action, now: Stamp) {
-  // A change counts as entered at the moment of its own step.
-  claim before Transaction.write(now: entered) { entered == now }
+  proved require now > @latest
+  claim @latest == now
 
+  // A change counts as entered at the moment of its own step, which nobody has relied on yet.
+  claim before Transaction.write(now: entered) { entered == now }
+  claim if action is :write(_, _) { @history.is_before(now) }
+
+  @latest = now
   if action is :begin { return @begin(name, now) }
   if @refused.has(name) {
     if action is :commit | :abort { _ = @refused.swap_remove(name) }
@@ -110,6 +130,11 @@ pub fn Engine.act(edit self, name: Str, action: Action, now: Stamp) {
 }
 
 pub fn Engine.ask(edit self, question: Question, now: Stamp) {
+  proved require now > @latest
+  claim @latest == now
+
+  @latest = now
+
   // Settling the future would refuse every commit until then.
   if question is :as_of(moment, _) | :closing(moment, _) and moment > now {
     return @replies.push(:not_yet(moment, now))
@@ -131,12 +156,16 @@ pub fn Engine.ask(edit self, question: Question, now: Stamp) {
 }
 
 fn Engine.versions_so_far(edit self, key: Text?, now: Stamp) -> List<Row> {
+  proved require now == @latest
+  claim @latest == now
+
   query = Query { key, moment: now }
   @settle(query)
   past.versions(@history, query)
 }
 
 fn Engine.settle(edit self, query: Query) {
+  proved require query.moment <= @latest
   claim past.is_settled(@history, query)
 
   @unsaved.push(:queried(query))
@@ -154,10 +183,17 @@ pub fn Engine.abandon_all(edit self) {
 // Takes in an event that was saved by an earlier run, or by one that's running beside this one.
 pub fn Engine.replay(edit self, event: Event) {
   if event is :committed(done) and not @history.accepts(done.commit) { fail Backdated {} }
-  @apply(event)
+  @latest = max(@latest, event.latest_moment())
+  match event {
+    :committed(done) => @apply_commit(done)
+    :refused(refusal) => @apply_refusal(refusal)
+    :queried(query) => @history.settle(query)
+  }
 }
 
 fn Engine.begin(edit self, name: Str, now: Stamp) {
+  proved require now == @latest
+
   if @open.has(name) { fail Misstep.already_open(name) }
   _ = @refused.swap_remove(name)
   @open[name] = Transaction.new(name, now)
@@ -165,10 +201,15 @@ fn Engine.begin(edit self, name: Str, now: Stamp) {
 }
 
 fn Engine.commit(edit self, name: Str, now: Stamp) {
+  proved require now == @latest and @history.is_before(now)
+  proved require @open.get(name) is some(open) and open.window.floor.at() <= now
+
   var transaction = @close(name)
   commit = transaction.commit(@history, now) else return @refuse(transaction, now)
+  done = Committed { commit, window: transaction.window }
+  @unsaved.push(:committed(done))
   @replies.push(:committed(name, commit.stamp))
-  @record(:committed(Committed { commit, window: transaction.window }))
+  @apply_commit(done)
 }
 
 // A transaction whose window is empty isn't given the answer that emptied it.
@@ -183,8 +224,10 @@ fn Engine.report_or_refuse(edit self, name: Str, take progress: Progress, now: S
 }
 
 fn Engine.refuse(edit self, transaction: Transaction, now: Stamp) {
+  refusal = Refused { name: transaction.name, at: now, window: transaction.window }
+  @unsaved.push(:refused(refusal))
   @replies.push(:refused(transaction.name, transaction.window))
-  @record(:refused(Refused { name: transaction.name, at: now, window: transaction.window }))
+  @apply_refusal(refusal)
 }
 
 fn Engine.close(edit self, name: Str) -> Transaction {
@@ -198,25 +241,18 @@ fn Engine.close(edit self, name: Str) -> Transaction {
   transaction
 }
 
-fn Engine.record(edit self, event: Event) {
-  @unsaved.push(event)
-  @apply(event)
+fn Engine.apply_commit(edit self, done: Committed) {
+  proved require done.commit.stamp <= @latest
+
+  @history.add(done.commit)
+  ending = Ending { at: done.commit.made_at, stamp: done.commit.stamp, window: done.window }
+  @endings.get_or_insert(done.commit.author, []).push(ending)
+  for key, _ in done.commit.writes { @overtake_readers(key, done.commit.made_at) }
 }
 
-fn Engine.apply(edit self, event: Event) {
-  match event {
-    :committed(done) => {
-      @history.add(done.commit)
-      ending = Ending { at: done.commit.made_at, stamp: done.commit.stamp, window: done.window }
-      @endings.get_or_insert(done.commit.author, []).push(ending)
-      for key, _ in done.commit.writes { @overtake_readers(key, done.commit.made_at) }
-    }
-    :refused(refusal) => {
-      ending = Ending { at: refusal.at, stamp: none, window: refusal.window }
-      @endings.get_or_insert(refusal.name, []).push(ending)
-    }
-    :queried(query) => @history.settle(query)
-  }
+fn Engine.apply_refusal(edit self, refusal: Refused) {
+  ending = Ending { at: refusal.at, stamp: none, window: refusal.window }
+  @endings.get_or_insert(refusal.name, []).push(ending)
 }
 
 // A record has a new version, so those that read the old one have to be stamped before it.

@@ -47,6 +47,11 @@ pub spec fn History.is_settled(self, key: Text, moment: Int) -> Bool {
     or (@records.get(key) is some(record) and covers(record.mark, moment))
 }
 
+// Nothing has been stamped, read or asked about at this moment or after it.
+pub spec fn History.is_before(self, moment: Int) -> Bool {
+  every key: Text { not @is_settled(key, moment) }
+}
+
 pub spec fn is_in_order(versions: [Version]) -> Bool {
   every i in 0..versions.size, j in i + 1..versions.size { versions[i].stamp < versions[j].stamp }
 }
@@ -64,6 +69,7 @@ pub fn History.new() -> History { History {} }
 // Oldest first.
 pub fn History.versions(self, key: Str) -> [Version] {
   claim is_in_order(result)
+  claim every version in result { @is_settled(key, version.stamp) }
 
   record = @records.get(key) else return []
   record.versions

@@ -78,6 +78,9 @@ fn Session.run_lines(edit self, lines: [Line]) -> Mistake? {
 }
 
 fn run_until_mistake(edit engine: Engine, edit clock: StoreClock, lines: [Line]) -> Mistake? {
+  proved require clock.next > engine.latest
+  claim clock.next > engine.latest
+
   for line in lines {
     run_step(edit engine, edit clock, line.step) catch e {
       message = match e {
@@ -93,6 +96,9 @@ fn run_until_mistake(edit engine: Engine, edit clock: StoreClock, lines: [Line])
 }
 
 fn run_step(edit engine: Engine, edit clock: StoreClock, step: Step) {
+  proved require clock.next > engine.latest
+  claim clock.next > engine.latest
+
   match step {
     :act(name, action) => engine.act(name, action, clock.tick(Clock.now()))
     :ask(question) => engine.ask(question, clock.tick(Clock.now()))

@@ -63,11 +63,17 @@ pub fn Store.take_turn(edit self, work: fn(edit Engine, edit StoreClock)) -> Lis
   log = io.open_to_write("{@folder}/log", create: false)
   @catch_up(log, head.log)
 
+  // Steps would be dated before ones that have already run, if an older head had been put back.
+  if head.clock.next <= @engine.latest { fail StoreError.damaged_head }
+
   // If `create` was interrupted, a power cut could still take the first head away. It has to be
   // durable before the log has anything in it, since a log without a head is damage.
   if @known.size == 0 { io.sync(@folder) }
 
   work(edit @engine, edit head.clock)
+
+  // So the check above never refuses a head that this program saved last.
+  prove head.clock.next > @engine.latest
 
   @append(log, @engine.take_events())
   head.log = @known

@@ -62,6 +62,15 @@ test "what a crash left past the head's size is dropped, even whole events" {
   expect saved_value("bid") == "700" and io.read("s/log").size == store.known.size
 }
 
+test "an older head that's put back under a run can't turn its clock back" {
+  var store = store_with_a_bid()
+  head = io.read("s/head")
+  _ = store.run(["bob: begin", "bob: write bid 800"])
+  io.save("s/head", head)
+  expect store.run([each("bob: commit", "cy: begin")]) fails StoreError.damaged_head
+  expect saved_value("bid") == "900"
+}
+
 test "a change to any byte of either file is noticed, and so is a cut" {
   _ = store_with_a_bid()
   for (name, error) in [("log", StoreError.damaged_log), ("head", :damaged_head)] {

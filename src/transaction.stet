@@ -5,7 +5,7 @@
 // against the history, so its stamp doesn't depend on knowing of other open transactions, which may
 // be in other processes.
 import ./history { Commit, History, Version, in_force }
-import ./stamps { Period, Stamp }
+import ./stamps { Edge, Period, Stamp }
 import ./window { Conflict, Window, is_narrower }
 
 // A value or a deletion, and the moment at which it was entered.
@@ -69,6 +69,13 @@ pub spec fn keeps_what_fits(after: Transaction, before: Window, history: History
   }
 }
 
+// Nothing that's in the history can push a window's earliest moment into the future.
+pub spec fn stays_out_of_future(after: Window, before: Window, history: History) -> Bool {
+  every now: Edge {
+    if before.floor.at() <= now and history.is_before(now) { after.floor.at() <= now }
+  }
+}
+
 pub fn Transaction.new(name: Str, now: Stamp) -> Transaction {
   claim result.window.began == now and result.reads.is_empty() and result.writes.is_empty()
   claim every moment: Stamp { result.window.has(moment) == (moment >= now) }
@@ -96,6 +103,7 @@ pub fn Transaction.read(edit self, history: History, key: Str) -> Text? {
   }
 
   claim keeps_what_fits(self, old @window, history)
+  claim stays_out_of_future(@window, old @window, history)
 
   if @writes.get(key) is some(own) { return own }
   versions = history.versions(key)
@@ -104,8 +112,8 @@ pub fn Transaction.read(edit self, history: History, key: Str) -> Text? {
   if seen == 0 { none } else { versions[seen - 1].value }
 }
 
-// Writing none deletes the record. All that's settled so far is before `now`, so the record's
-// history can wait for the commit.
+// Writing none deletes the record. `Engine.act` proves that all that's settled so far is before
+// `now`, so the record's history can wait for the commit.
 pub fn Transaction.write(edit self, key: Str, take value: Text?, now: Stamp) {
   claim @writes.get(key) is some(own) and own == old value
   claim @changes == old @changes + [Change { key, value: old value, at: now }]
@@ -121,6 +129,7 @@ pub fn Transaction.write(edit self, key: Str, take value: Text?, now: Stamp) {
 // Narrows the window at once when another commit writes the record, without waiting for its own.
 pub fn Transaction.notice_write(edit self, history: History, key: Str) {
   claim keeps_what_fits(self, old @window, history)
+  claim stays_out_of_future(@window, old @window, history)
 
   seen = @reads.get(key) else return
   narrow_for_read(edit @window, key, history.versions(key), seen)
@@ -128,6 +137,8 @@ pub fn Transaction.notice_write(edit self, history: History, key: Str) {
 
 // Returns what to add to the history, or none if the window is empty, which then says why.
 pub fn Transaction.commit(edit self, history: History, now: Stamp) -> Commit? {
+  proved require @window.floor.at() <= now and history.is_before(now)
+
   // It's refused only if no moment would do.
   claim if result is none {
     every moment: Stamp { not (old self).may_be_stamped(history, moment) }
@@ -173,7 +184,7 @@ pub fn Transaction.commit(edit self, history: History, now: Stamp) -> Commit? {
 }
 
 fn narrow_for_reads(edit window: Window, reads: Map<Text, Size>, history: History) {
-  claim is_narrower(window, old window)
+  claim is_narrower(window, old window) and stays_out_of_future(window, old window, history)
   claim every moment: Stamp {
     window.has(moment) == ((old window).has(moment) and fits_reads(reads, history, moment))
   }
@@ -192,7 +203,7 @@ fn narrow_for_reads(edit window: Window, reads: Map<Text, Size>, history: Histor
 }
 
 fn narrow_for_writes(edit window: Window, writes: Map<Text, Text?>, history: History) {
-  claim is_narrower(window, old window)
+  claim is_narrower(window, old window) and stays_out_of_future(window, old window, history)
   claim every moment: Stamp {
     window.has(moment) == ((old window).has(moment) and fits_writes(writes, history, moment))
   }

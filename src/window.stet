@@ -106,6 +106,7 @@ pub fn Window.tell(edit self, answer: Period) {
 // never dated further back than it has to be. Returns none if no moment is left.
 pub fn Window.choose(self, now: Stamp) -> Stamp? {
   require @floor.at() <= now
+  proved require @floor.at() <= now
   claim (result is none) == @is_empty()
   claim if result is some(stamp) { @has(stamp) and @began <= stamp <= now }
   claim if result is some(stamp) { stamp == now or not @has(stamp + 1) }
