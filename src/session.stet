@@ -99,6 +99,19 @@ fn run_step(edit engine: Engine, edit clock: StoreClock, step: Step) {
   proved require clock.next > engine.latest
   claim clock.next > engine.latest
 
+  // The engine gets the step as it was written, timed by a fresh reading of the clock.
+  claim before StoreClock.tick(_, system_time) {
+    last Clock.now returned read and read == system_time
+  }
+
+  claim before Engine.act(_, name, action, now) {
+    step == :act(name, action) and last StoreClock.tick returned ticked and ticked == now
+  }
+
+  claim before Engine.ask(_, question, now) {
+    step == :ask(question) and last StoreClock.tick returned ticked and ticked == now
+  }
+
   match step {
     :act(name, action) => engine.act(name, action, clock.tick(Clock.now()))
     :ask(question) => engine.ask(question, clock.tick(Clock.now()))

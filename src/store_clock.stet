@@ -6,7 +6,7 @@ import ./stamps { Stamp }
 // A scripted clock ignores the system's, and moves when a script says so. `next` is the earliest
 // moment that the next step can have.
 pub type StoreClock { pub readonly is_scripted: Bool, pub readonly next: Stamp = 0 }
-  claim every method { @next >= old @next }
+  claim every method { @next >= old @next and @is_scripted == old @is_scripted }
 
 pub StoreClock is Json
 
@@ -17,6 +17,14 @@ pub fn StoreClock.new(is_scripted: Bool) -> StoreClock { StoreClock { is_scripte
 // Returns the time of a step.
 pub fn StoreClock.tick(edit self, system_time: Moment) -> Stamp {
   claim if succeeds { old @next <= result < @next }
+
+  // A late step can't be dated before closing time, and an early one isn't pushed later than the
+  // steps before it require.
+  claim if succeeds and not @is_scripted { result >= system_time.micros() }
+  claim if succeeds {
+    @next == result + 1
+      and (result == old @next or (not @is_scripted and result == system_time.micros()))
+  }
 
   now = if @is_scripted { @next } else { max(@next, system_time.micros()) }
   @next = Stamp.of(now + 1) else fail ClockError.out_of_range
@@ -33,7 +41,7 @@ pub fn StoreClock.pause_after(self, steps: Size, system_time: Moment) -> Duratio
 
 pub fn StoreClock.set(edit self, to: Stamp) {
   // Otherwise a script could date a late bid before closing time.
-  claim @is_scripted or fails
+  claim @is_scripted or (fails and @next == old @next)
 
   if not @is_scripted { fail ClockError.not_scripted }
   if to < @next { fail ClockError.backward(@next) }
@@ -42,6 +50,8 @@ pub fn StoreClock.set(edit self, to: Stamp) {
 
 // The system clock moves by itself, so then it's up to the caller to sleep.
 pub fn StoreClock.wait(edit self, length: Duration) {
+  claim @is_scripted or @next == old @next
+
   if not @is_scripted { return }
   later = @next.checked_add(length.micros()) else fail ClockError.out_of_range
   @set(Stamp.of(later) else fail ClockError.out_of_range)
