@@ -1,11 +1,13 @@
 // Runs the steps of racing transactions against one history. It uses no ports: the caller passes
 // in the time, saves the events that each step leaves, and only then shows the replies.
+part promises
+
 import json { Json }
 import ./history { Commit, History, Query }
 import ./past { Row }
 import ./script { Action, Question }
 import ./stamps { Edge, Period, Stamp }
-import ./transaction { Transaction }
+import ./transaction { Change, Transaction, fits_read }
 import ./window { Conflict, Window }
 
 // What has to be saved. Replaying the events in order rebuilds the history.
@@ -81,6 +83,8 @@ pub type Engine {
   claim @history.is_before(@latest + 1)
   claim every _, transaction in @open { transaction.window.floor.at() <= @latest + 1 }
 
+  claim every name, transaction in @open { transaction.name == name and not @refused.has(name) }
+
 pub fn Engine.new() -> Engine { Engine {} }
 
 pub fn Engine.take_events(edit self) -> List<Event> { replace(edit @unsaved, []) }
@@ -94,6 +98,82 @@ pub fn Engine.act(edit self, name: Str, action: Action, now: Stamp) {
   // A change counts as entered at the moment of its own step, which nobody has relied on yet.
   claim before Transaction.write(now: entered) { entered == now }
   claim if action is :write(_, _) { @history.is_before(now) }
+
+  // Only a commit affects a record or another transaction.
+  claim action is :commit or @changes_only(old self, name)
+
+  // A step is a mistake just if it makes no sense for its name, and then it has no effect.
+  claim fails
+    == if action is :begin {
+      (old @open).has(name)
+    } else {
+      not (old @open).has(name) and not (old @refused).has(name)
+    }
+
+  claim if fails { identical(self, Engine { ..old self, latest: now }) }
+
+  claim if action is :begin and succeeds {
+    @reports(old self, name, :began, now)
+      and @open.get(name) is some(opened)
+      and identical(opened, Transaction.new(name, now))
+  }
+
+  // The answer that's given is the period that the clock is in, and the one that narrows the
+  // interval.
+  claim if action is :ask(unit) and (old @open).get(name) is some(was) {
+    answer = Period.around(unit, now)
+    @reports(old self, name, :told(answer), now)
+      and (every moment: Stamp {
+        @leaves(name, moment) == (was.window.has(moment) and answer.first <= moment <= answer.last)
+      })
+      and if @open.get(name) is some(left) {
+        left.window.answers.has(answer) and left.writes == was.writes
+      }
+  }
+
+  // The value that's given is that of the version that the stamp will have to follow.
+  claim if action is :read(key) and (old @open).get(name) is some(was) {
+    versions = @history.versions(key)
+    seen = was.reads.get(key) else versions.size
+    @reports(old self, name, :read(key, was.sees(@history, key)), now)
+      and (every moment: Stamp {
+        @leaves(name, moment)
+          == (was.window.has(moment) and (was.writes.has(key) or fits_read(versions, seen, moment)))
+      })
+      and if @open.get(name) is some(left) {
+        (was.writes.has(key) or left.reads.get(key) == seen) and left.writes == was.writes
+      }
+  }
+
+  // The value that's echoed is the one that a commit would write.
+  claim if action is :write(key, value) and (old @open).get(name) is some(was) {
+    @reports(old self, name, :wrote(key, value), now)
+      and (every moment: Stamp {
+        @leaves(name, moment) == (was.window.has(moment) and moment >= now)
+      })
+      and if @open.get(name) is some(left) {
+        left.changes.has(Change { key, value, at: now })
+          and left.writes.get(key) is some(own)
+          and own == value
+          and every other: Text {
+            other == key or left.writes.get(other) == was.writes.get(other)
+          }
+      }
+  }
+
+  // An abort, or a step of a transaction that was refused, leaves nothing open and nothing to save.
+  claim if action is :abort and (old @open).has(name) {
+    @replies == old @replies + [:aborted(name)]
+      and not @open.has(name)
+      and identical(@unsaved, old @unsaved)
+  }
+
+  claim if action is not :begin and (old @refused).has(name) {
+    @replies == old @replies + [:skipped(name)]
+      and not @open.has(name)
+      and identical(@unsaved, old @unsaved)
+      and @changes_only(old self, name)
+  }
 
   @latest = now
   if action is :begin { return @begin(name, now) }
@@ -216,8 +296,8 @@ fn Engine.commit(edit self, name: Str, now: Stamp) {
 fn Engine.report_or_refuse(edit self, name: Str, take progress: Progress, now: Stamp) {
   window = @open[name].window
   if window.is_empty() {
-    @refused.add(name)
     @refuse(@close(name), now)
+    @refused.add(name)
   } else {
     @replies.push(:progress(name, progress, window.floor.at(), window.ceiling.at()))
   }

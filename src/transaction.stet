@@ -58,6 +58,13 @@ pub spec fn Transaction.may_be_stamped(self, history: History, moment: Int) -> B
     and fits_writes(@writes, history, moment)
 }
 
+// Its own write if it made one, and otherwise the version that was newest when it first read.
+pub spec fn Transaction.sees(self, history: History, key: Text) -> Text? {
+  if @writes.get(key) is some(own) { return own }
+  versions = history.versions(key)
+  (try versions.get((@reads.get(key) else versions.size) - 1)).value
+}
+
 // A step gives up only moments that one of the transaction's reads or writes rules out.
 pub spec fn keeps_what_fits(after: Transaction, before: Window, history: History) -> Bool {
   every moment: Stamp {
