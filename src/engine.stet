@@ -3,12 +3,12 @@
 part promises
 
 import json { Json }
-import ./history { Commit, History, Query }
+import ./history { Commit, History, Query, adds, keeps_the_past }
 import ./past { Row }
 import ./script { Action, Question }
 import ./stamps { Edge, Period, Stamp }
 import ./transaction { Change, Transaction, fits_read }
-import ./window { Conflict, Window }
+import ./window { Conflict, Window, is_narrower }
 
 // What has to be saved. Replaying the events in order rebuilds the history.
 pub type Event = committed(Committed) | refused(Refused) | queried(Query)
@@ -85,6 +85,13 @@ pub type Engine {
 
   claim every name, transaction in @open { transaction.name == name and not @refused.has(name) }
 
+  claim every method { keeps_the_past(old @history, @history) }
+  claim every method {
+    every name, was in old @open {
+      if @open.get(name) is some(left) { continues(left, was) }
+    }
+  }
+
 pub fn Engine.new() -> Engine { Engine {} }
 
 pub fn Engine.take_events(edit self) -> List<Event> { replace(edit @unsaved, []) }
@@ -159,6 +166,17 @@ pub fn Engine.act(edit self, name: Str, action: Action, now: Stamp) {
             other == key or left.writes.get(other) == was.writes.get(other)
           }
       }
+  }
+
+  claim if action is :commit and (old @open).get(name) is some(was) { @ends(old self, was, now) }
+
+  // The stamp that's given agrees with every answer, and isn't before anything was entered.
+  claim if action is :commit
+      and (old @open).get(name) is some(was)
+      and @replies.get((old @replies).size) is some(:committed(_, stamp)) {
+    was.window.began <= stamp <= now
+      and (every answer in was.window.answers { answer.first <= stamp <= answer.last })
+      and every change in was.changes { change.at <= stamp }
   }
 
   // An abort, or a step of a transaction that was refused, leaves nothing open and nothing to save.
@@ -283,6 +301,7 @@ fn Engine.begin(edit self, name: Str, now: Stamp) {
 fn Engine.commit(edit self, name: Str, now: Stamp) {
   proved require now == @latest and @history.is_before(now)
   proved require @open.get(name) is some(open) and open.window.floor.at() <= now
+  claim if (old @open).get(name) is some(was) { @ends(old self, was, now) }
 
   var transaction = @close(name)
   commit = transaction.commit(@history, now) else return @refuse(transaction, now)
@@ -322,7 +341,9 @@ fn Engine.close(edit self, name: Str) -> Transaction {
 }
 
 fn Engine.apply_commit(edit self, done: Committed) {
-  proved require done.commit.stamp <= @latest
+  proved require done.commit.stamp <= @latest and @history.accepts(done.commit)
+  claim adds(old @history, @history, done.commit)
+  claim @spares_others(old self, none) and @only_overtakes(old self, 0)
 
   @history.add(done.commit)
   ending = Ending { at: done.commit.made_at, stamp: done.commit.stamp, window: done.window }
@@ -337,13 +358,29 @@ fn Engine.apply_refusal(edit self, refusal: Refused) {
 
 // A record has a new version, so those that read the old one have to be stamped before it.
 fn Engine.overtake_readers(edit self, key: Str, now: Stamp) {
+  claim identical(@history, old @history)
+  claim @spares_others(old self, none) and @only_overtakes(old self, 0)
+
   names = @readers.swap_remove(key) else return
   for name in names.keys().sorted() {
-    edit transaction = @open.get(name) else panic("a reader is unlisted when it's closed")
-    latest = transaction.window.ceiling.at()
-    transaction.notice_write(@history, key)
-    if transaction.window.ceiling.at() < latest and transaction.window.ceiling is :replaced(by) {
-      @report_or_refuse(name, :overtaken(by), now)
+    invariant identical(@history, old @history) and @latest >= old @latest
+    invariant @spares_others(old self, none) and @only_overtakes(old self, 0)
+    invariant every other, was in old @open {
+      if @open.get(other) is some(left) { continues(left, was) }
     }
+
+    @overtake(name, key, now)
+  }
+}
+
+fn Engine.overtake(edit self, name: Str, key: Str, now: Stamp) {
+  claim identical(@history, old @history)
+  claim @spares_others(old self, none) and @only_overtakes(old self, 0)
+
+  edit transaction = @open.get(name) else panic("a reader is unlisted when it's closed")
+  latest = transaction.window.ceiling.at()
+  transaction.notice_write(@history, key)
+  if transaction.window.ceiling.at() < latest and transaction.window.ceiling is :replaced(by) {
+    @report_or_refuse(name, :overtaken(by), now)
   }
 }

@@ -136,20 +136,23 @@ pub fn History.accepts(self, commit: Commit) -> Bool {
   commit.writes.all((key, _) => not (@mark(key) is some(mark) and commit.stamp <= mark.stamp))
 }
 
+// Each written record has one new version, and the others stay as they were. No later commit can
+// be stamped at or before this one if it writes what this one touched.
+pub spec fn adds(before: History, after: History, commit: Commit) -> Bool {
+  (every key: Text {
+    after.versions(key) == before.versions(key) + commit.new_versions(key)
+  })
+    and every key: Text, moment: Stamp {
+      after.is_settled(key, moment)
+        == (before.is_settled(key, moment)
+          or (moment <= commit.stamp and (commit.writes.has(key) or commit.reads.has(key))))
+    }
+}
+
 pub fn History.add(edit self, commit: Commit) {
   require @accepts(commit)
-
-  // Each written record gets one new version, and the others stay as they were.
-  claim every key: Text {
-    @versions(key) == (old self).versions(key) + commit.new_versions(key)
-  }
-
-  // No later commit can be stamped at or before this one if it writes what this one touched.
-  claim every key: Text, moment: Stamp {
-    @is_settled(key, moment)
-      == ((old self).is_settled(key, moment)
-        or (moment <= commit.stamp and (commit.writes.has(key) or commit.reads.has(key))))
-  }
+  proved require every key, _ in commit.writes { not @is_settled(key, commit.stamp) }
+  claim adds(old self, self, commit)
 
   for key, value in commit.writes { @add_version(key, commit.version(value)) }
   for key in commit.reads {

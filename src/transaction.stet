@@ -158,6 +158,11 @@ pub fn Transaction.commit(edit self, history: History, now: Stamp) -> Commit? {
       and commit.reads == (old @reads).keys()
   }
 
+  // It's dated no further back than it has to be.
+  claim if result is some(commit) {
+    commit.stamp == now or not (old self).may_be_stamped(history, commit.stamp + 1)
+  }
+
   // The stamp agrees with every answer from the clock, and is within the transaction's life.
   claim if result is some(commit) {
     old @window.began <= commit.stamp <= now
