@@ -3,7 +3,7 @@
 part promises
 
 import json { Json }
-import ./history { Commit, History, Query, adds, keeps_the_past }
+import ./history { Commit, History, Query, adds, keeps_the_past, settles }
 import ./past { Row }
 import ./script { Action, Question }
 import ./stamps { Edge, Period, Stamp }
@@ -230,6 +230,10 @@ pub fn Engine.act(edit self, name: Str, action: Action, now: Stamp) {
 pub fn Engine.ask(edit self, question: Question, now: Stamp) {
   proved require now > @latest
   claim @latest == now
+  claim identical(@open, old @open) and identical(@refused, old @refused)
+  claim @replies.last() is some(reply)
+    and @replies == old @replies + [reply]
+    and @answers(old self, question, reply, now)
 
   @latest = now
 
@@ -280,6 +284,18 @@ pub fn Engine.abandon_all(edit self) {
 
 // Takes in an event that was saved by an earlier run, or by one that's running beside this one.
 pub fn Engine.replay(edit self, event: Event) {
+  // It has the same effect on the history as it had in the run that saved it.
+  claim fails == (event is :committed(done) and not (old @history).accepts(done.commit))
+  claim if succeeds {
+    match event {
+      :committed(done) => adds(old @history, @history, done.commit)
+      :refused(_) => identical(@history, old @history)
+      :queried(query) => settles(old @history, @history, query)
+    }
+  }
+
+  claim @spares_others(old self, none) and @only_overtakes(old self, 0)
+
   if event is :committed(done) and not @history.accepts(done.commit) { fail Backdated {} }
   @latest = max(@latest, event.latest_moment())
   match event {

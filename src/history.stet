@@ -106,13 +106,18 @@ fn raise(edit mark: Mark?, to: Mark) {
   mark = to
 }
 
+// Just the moments that the query covers have been settled, and no record has changed.
+pub spec fn settles(before: History, after: History, query: Query) -> Bool {
+  (every key: Text { after.versions(key) == before.versions(key) })
+    and every key: Text, moment: Stamp {
+      after.is_settled(key, moment)
+        == (before.is_settled(key, moment)
+          or (moment <= query.moment and (query.key is none or query.key == key)))
+    }
+}
+
 pub fn History.settle(edit self, query: Query) {
-  claim every key: Text { @versions(key) == (old self).versions(key) }
-  claim every key: Text, moment: Stamp {
-    @is_settled(key, moment)
-      == ((old self).is_settled(key, moment)
-        or (moment <= query.moment and (query.key is none or query.key == key)))
-  }
+  claim settles(old self, self, query)
 
   mark = Mark { stamp: query.moment, reason: :queried }
   if query.key is some(key) { @settle_record(key, mark) } else { raise(edit @whole_store, mark) }

@@ -1,5 +1,7 @@
 // Answers to questions about the past. Only moments that have been settled can be asked about.
-import ./history { History, Query, Version, in_force, is_in_order }
+part proofs/past
+
+import ./history { History, Query, Version, in_force, is_in_order, keeps_the_past }
 import ./stamps { Stamp }
 
 // `replaced_at` is the stamp of the record's next version, if there's one within the question.
@@ -147,5 +149,28 @@ pub proof fn what_stands_was_in_force(
   claim every row in rows {
     (row.verdict(closing) == :stands)
       == (in_force(history.versions(row.key), closing - 1) == row.version)
+  }
+}
+
+// Whatever happens to the history, an answer about a settled moment is still the right one.
+pub proof fn answers_never_change(before: History, after: History, rows: List<Row>, query: Query) {
+  require is_settled(before, query) and keeps_the_past(before, after)
+  claim if shows_state(rows, before, query) { shows_state(rows, after, query) }
+  claim if shows_versions(rows, before, query) { shows_versions(rows, after, query) }
+
+  prove every key: Text {
+    if is_about(query, key) {
+      agree(before.versions(key), after.versions(key), query.moment)
+    }
+  } by {
+    same_versions(before.versions(key), after.versions(key), query.moment)
+  }
+
+  prove every row in rows {
+    if is_about(query, row.key) and is_true_row(row, before.versions(row.key), query.moment) {
+      is_true_row(row, after.versions(row.key), query.moment)
+    }
+  } by {
+    row_stays_true(row, before.versions(row.key), after.versions(row.key), query.moment)
   }
 }

@@ -97,3 +97,35 @@ spec fn Engine.ends(self, before: Engine, was: Transaction, now: Stamp) -> Bool 
         and @changes_only(before, was.name)
     }
 }
+
+// The query is settled, and is the step's one event.
+spec fn Engine.records(self, before: Engine, query: Query) -> Bool {
+  past.is_settled(@history, query)
+    and settles(before.history, @history, query)
+    and identical(@unsaved, before.unsaved + [:queried(query)])
+}
+
+spec fn Engine.records_nothing(self, before: Engine) -> Bool {
+  identical(@history, before.history) and identical(@unsaved, before.unsaved)
+}
+
+// The reply is about what was asked, and has exactly the rows that the history gives for that.
+spec fn Engine.answers(self, before: Engine, question: Question, reply: Reply, now: Stamp) -> Bool {
+  match question {
+    :as_of(moment, _) | :closing(moment, _) if moment > now =>
+      reply == :not_yet(moment, now) and @records_nothing(before)
+    :as_of(moment, key) => reply is :as_of(_, _, rows)
+      and reply == :as_of(moment, key, rows)
+      and past.shows_state(rows, @history, Query { key, moment })
+      and @records(before, Query { key, moment })
+    :history(key) => reply is :history(_, rows)
+      and reply == :history(key, rows)
+      and past.shows_versions(rows, @history, Query { key, moment: now })
+      and @records(before, Query { key, moment: now })
+    :closing(moment, key) => reply is :closing(_, _, rows)
+      and reply == :closing(moment, key, rows)
+      and past.shows_versions(rows, @history, Query { key, moment: now })
+      and @records(before, Query { key, moment: now })
+    :explain(name) => reply is :explained(about, _) and about == name and @records_nothing(before)
+  }
+}
