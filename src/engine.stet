@@ -85,6 +85,10 @@ pub type Engine {
 
   claim every name, transaction in @open { transaction.name == name and not @refused.has(name) }
 
+  // No event or reply is dropped or rewritten while it waits to be taken.
+  claim every method except [take_events] { (old @unsaved).is_prefix_of(@unsaved) }
+  claim every method except [take_replies] { (old @replies).is_prefix_of(@replies) }
+
   claim every method { keeps_the_past(old @history, @history) }
   claim every method {
     every name, was in old @open {
@@ -94,9 +98,18 @@ pub type Engine {
 
 pub fn Engine.new() -> Engine { Engine {} }
 
-pub fn Engine.take_events(edit self) -> List<Event> { replace(edit @unsaved, []) }
+pub fn Engine.take_events(edit self) -> List<Event> {
+  claim identical(result, old @unsaved) and @unsaved.is_empty()
 
-pub fn Engine.take_replies(edit self) -> List<Reply> { replace(edit @replies, []) }
+  replace(edit @unsaved, [])
+}
+
+pub fn Engine.take_replies(edit self) -> List<Reply> {
+  proved require @unsaved.is_empty()
+  claim result == old @replies and @replies.is_empty()
+
+  replace(edit @replies, [])
+}
 
 pub fn Engine.act(edit self, name: Str, action: Action, now: Stamp) {
   proved require now > @latest
@@ -274,12 +287,14 @@ fn Engine.settle(edit self, query: Query) {
   @history.settle(query)
 }
 
-// Ends the transactions that are still open. They leave no trace.
-pub fn Engine.abandon_all(edit self) {
-  for name in @open.keys().sorted() {
-    _ = @close(name)
-    @replies.push(:abandoned(name))
-  }
+// Ends the transactions that are still open. They leave no trace, so their replies needn't wait.
+pub fn Engine.abandon_all(edit self) -> List<Reply> {
+  claim every reply in result { reply is :abandoned(_) }
+  claim @records_nothing(old self)
+
+  names = @open.keys().sorted()
+  for name in names { _ = @close(name) }
+  names.map(name => Reply.abandoned(name))
 }
 
 // Takes in an event that was saved by an earlier run, or by one that's running beside this one.

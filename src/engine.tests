@@ -51,8 +51,7 @@ test "aborted and abandoned transactions leave nothing to save" {
   _ = engine.from(10, ["ann: begin", "ann: write a 1", "bob: begin", "bob: write a 2"])
   expect engine.at(20, "bob: begin") fails Misstep.already_open("bob")
   expect engine.at(21, "ann: abort") == [:aborted("ann")]
-  engine.abandon_all()
-  expect engine.take_replies() == [:abandoned("bob")] and engine.take_events().is_empty()
+  expect engine.abandon_all() == [:abandoned("bob")] and engine.take_events().is_empty()
 }
 
 test "another engine learns of a commit from its event, but only once" {

@@ -2,10 +2,15 @@
 import cli
 import io
 import system
+import ./engine
 import ./script { Question, Word }
 import ./session { Mistake, Session, StreamError }
 import ./stamps { Stamp }
 import ./store { StoreError }
+
+// A reply can only come from a turn that has been saved, and no event can get around the log.
+claim never uses engine.Engine.take_replies except [store.Store.take_turn]
+claim never uses engine.Engine.take_events except [store.Store.take_turn]
 
 // A versioned store whose commit stamps agree with the clock readings that each transaction used.
 type Command =

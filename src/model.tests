@@ -411,8 +411,8 @@ fn Race.step(edit self, edit rng: random.Rng) {
       })
     }
     7 => {
-      @turn(index, (edit engine, edit _, _) => {
-        engine.abandon_all()
+      @turn(index, (edit engine, edit model, now) => {
+        for reply in engine.abandon_all() { model.check(reply, none, now, now) }
         none
       })
 

@@ -66,6 +66,12 @@ fn read_batch(edit input: io.Reader, edit number: Int) -> Batch {
 
 // Returns the mistake that stopped it, if any.
 fn Session.run_lines(edit self, lines: [Line]) -> Mistake? {
+  claim before Session.print(_, replies) {
+    last Store.take_turn returned saved and saved == replies
+  }
+
+  claim if succeeds and not lines.is_empty() { Session.print returned _ }
+
   if lines.is_empty() { return none }
   var mistake: Mistake? = none
   replies = @store.take_turn((edit engine, edit clock) => {
@@ -121,6 +127,10 @@ fn run_step(edit engine: Engine, edit clock: StoreClock, step: Step) {
 }
 
 fn Session.print(edit self, replies: [Reply]) {
+  claim if succeeds {
+    io.printed() == replies.map(reply => report.describe(reply)).join("")
+  }
+
   if replies.any(reply => reply.is_setback()) { @had_setback = true }
   text = replies.map(reply => report.describe(reply)).join("")
   io.write_stdout(text) catch e { fail StreamError.output(e) }

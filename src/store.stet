@@ -58,6 +58,22 @@ pub fn Store.take_turn(edit self, work: fn(edit Engine, edit StoreClock)) -> Lis
   // relied on may not be durable yet, if its writer was killed.
   claim if succeeds { io.save returned _ }
 
+  // All of the turn's events go into the log, and then the head is made to cover them. Only after
+  // that are its replies let out.
+  claim Engine.take_events.calls.size <= 1
+  claim before Store.append(_, _, events) {
+    last Engine.take_events returned taken and identical(taken, events)
+  }
+
+  claim before save_head(_, head) {
+    any Store.append(store, _, _) returned _ { head.log == store.known }
+  }
+
+  claim before Engine.take_replies { save_head returned _ }
+  claim if succeeds {
+    last Engine.take_replies returned replies and replies == result
+  }
+
   _lock = io.lock("{@folder}/")
   var head = read_head(@folder)
   log = io.open_to_write("{@folder}/log", create: false)
@@ -83,8 +99,9 @@ pub fn Store.take_turn(edit self, work: fn(edit Engine, edit StoreClock)) -> Lis
 
 // Abandons the transactions that are still open, which needs no saving.
 pub fn Store.close(edit self) -> List<Reply> {
+  claim every reply in result { reply is :abandoned(_) }
+
   @engine.abandon_all()
-  @engine.take_replies()
 }
 
 fn Store.catch_up(edit self, log: io.File, target: Prefix) {
@@ -102,18 +119,52 @@ fn Store.catch_up(edit self, log: io.File, target: Prefix) {
 
 fn Store.append(edit self, log: io.File, events: [Event]) {
   claim if succeeds and not events.is_empty() { io.File.sync returned _ }
-
-  if events.is_empty() { return }
-  var lines = ""
-  for event in events {
-    json.encode_to(event, edit lines)
-    lines.push('\n')
+  claim if succeeds {
+    after io.File.write_at returned _ { io.File.sync returned _ }
   }
 
+  // The events go right after the part of the log that counts, which grows to cover just them.
+  claim before io.File.resize(_, size) { size == old @known.size and io.File.write_at never called }
+  claim before io.File.write_at(_, at, lines) {
+    at == old @known.size and spells_log(lines, events)
+  }
+
+  claim if succeeds and not events.is_empty() {
+    any io.File.write_at(_, at, lines) returned _ { @known.size == at + lines.size }
+  }
+
+  if events.is_empty() { return }
+  lines = encode(events)
   if log.size() > @known.size { log.resize(@known.size) }
   log.write_at(@known.size, lines)
   log.sync()
   @known.extend(lines)
+}
+
+// There's a line for each event, in order, which any reader of JSON takes to be that very event.
+spec fn spells_log(lines: [u8], events: [Event]) -> Bool {
+  event = events.last() else return lines.is_empty()
+  lines.last() == '\n' and any start in 0..lines.size {
+    spells_log(lines[..start], events[..events.size - 1])
+      and json.spells(lines[start..lines.size - 1], event)
+  }
+}
+
+fn encode(events: [Event]) -> Text {
+  claim spells_log(result, events)
+
+  var lines = ""
+  for at, event in events {
+    invariant spells_log(lines, events[..at])
+
+    spec done = lines
+    json.encode_to(event, edit lines)
+    lines.push('\n')
+    prove lines.bytes[..done.size] == done.bytes
+      and json.spells(lines.bytes[done.size..lines.size - 1], event)
+  }
+
+  lines
 }
 
 fn Prefix.extend(edit self, bytes: [u8]) {
