@@ -91,6 +91,24 @@ test "a store on the system clock really waits, and no script can set its clock"
   })
 }
 
+test "a busy script's commit isn't stamped in the future" with scenarios {
+  with_store(() => {
+    expect run_command("init real") == CommandResult {}
+    script = "a: begin\n" + "a: read x\n".repeat(5000) + "a: commit\n"
+    (_, some(stamp)) = run_command("run real", input: script).stdout.cut_text("stamped ")
+      else panic("it didn't commit")
+    expect stamp.trim() <= stamps.format(Clock.now().micros())
+  })
+}
+
+test "a wait on a scripted clock takes no time" with scenarios {
+  with_store(() => {
+    start = Clock.now()
+    expect run_script(["wait 30s"]) == CommandResult {}
+    expect Clock.now() - start < 1s
+  })
+}
+
 test "each exit code" with scenarios {
   with_store(() => {
     expect run_script(["ann: begin"]).exit_code == 1
@@ -206,8 +224,11 @@ test "each question is also a command" with scenarios {
     _ = run_script(tender + ["wait 1s"])
     (verb, operands) = each(
       ("as-of", "2027-03-01T13:00:00+01:00"),
+      ("as-of", "2027-03-01T12:00:00Z bid/bob"),
+      ("closing", "2027-03-01T12:00:00Z"),
       ("closing", "2027-03-01T12:00:00Z bid/ann"),
       ("history", ""),
+      ("history", "bid/bob"),
       ("explain", "bob"),
     )
 

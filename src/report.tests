@@ -21,6 +21,17 @@ test "a refusal gives both ends of the window, and the fact behind each" {
   ]
 }
 
+test "a settled record's reason says what was done to it" {
+  (reason, words) = each(
+    (history.Reason.written_by("bob"), "bob wrote at"),
+    (history.Reason.read_by("bob"), "bob read at"),
+    (history.Reason.queried, "was queried as of"),
+  )
+
+  expect floor_reason(:writes("bid", Mark { stamp: 0, reason }))
+    == "it writes bid, which {words} 1970-01-01T00:00:00.000000Z"
+}
+
 test "a missing value can't be confused with any text" {
   expect show_value(none) == "nothing" and show_value("nothing") == `"nothing"`
   expect quote("9 € \"net\"\u{1b}[2K\u{202e}") == `"9 € \"net\"\u001b[2K\u202e"`

@@ -89,6 +89,14 @@ test "a change to any byte of either file is noticed, and so is a cut" {
   }
 }
 
+test "a commit in the log that would change the past is damage, even with the right checksum" {
+  var store = store_with_a_bid()
+  events = [json.decode<Event>(io.read("s/log"))]
+  store.append(io.open_to_write("s/log"), events)
+  save_head("s", Head { ..read_head("s"), log: store.known })
+  expect opening_error() == :damaged_log
+}
+
 test "creating a store never overwrites one, even if its head is lost" {
   _ = store_with_a_bid()
   expect create("s", is_scripted: false) fails StoreError.exists
