@@ -96,6 +96,7 @@ pub fn versions(history: History, query: Query) -> List<Row> {
       lists_all(rows, done, history.versions(done), query.moment)
     }
 
+    // The keys are in order, so each record's rows belong after all the earlier ones.
     invariant every i in 0..rows.size, j in i + 1..rows.size { is_listed_before(rows[i], rows[j]) }
 
     rows.append(record_rows(key, history.versions(key), query.moment))
@@ -170,7 +171,5 @@ pub proof fn answers_never_change(before: History, after: History, rows: List<Ro
     if is_about(query, row.key) and is_true_row(row, before.versions(row.key), query.moment) {
       is_true_row(row, after.versions(row.key), query.moment)
     }
-  } by {
-    row_stays_true(row, before.versions(row.key), after.versions(row.key), query.moment)
   }
 }

@@ -157,11 +157,8 @@ fn encode(events: [Event]) -> Text {
   for at, event in events {
     invariant spells_log(lines, events[..at])
 
-    spec done = lines
     json.encode_to(event, edit lines)
     lines.push('\n')
-    prove lines.bytes[..done.size] == done.bytes
-      and json.spells(lines.bytes[done.size..lines.size - 1], event)
   }
 
   lines

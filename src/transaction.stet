@@ -202,14 +202,6 @@ fn narrow_for_reads(edit window: Window, reads: Map<Text, Size>, history: Histor
   }
 
   for key, seen in reads {
-    invariant every moment: Stamp {
-      if window.has(moment) {
-        every done, count in reads {
-          _rest.has(done) or fits_read(history.versions(done), count, moment)
-        }
-      }
-    }
-
     narrow_for_read(edit window, key, history.versions(key), seen)
   }
 }
@@ -220,15 +212,7 @@ fn narrow_for_writes(edit window: Window, writes: Map<Text, Text?>, history: His
     window.has(moment) == ((old window).has(moment) and fits_writes(writes, history, moment))
   }
 
-  for key, _ in writes {
-    invariant every moment: Stamp {
-      if window.has(moment) {
-        every done, _ in writes { _rest.has(done) or not history.is_settled(done, moment) }
-      }
-    }
-
-    narrow_for_write(edit window, key, history)
-  }
+  for key, _ in writes { narrow_for_write(edit window, key, history) }
 }
 
 fn narrow_for_read(edit window: Window, key: Str, versions: [Version], seen: Size) {

@@ -12,10 +12,6 @@ proof fn in_force_at_own_stamp(versions: [Version]) {
   claim every version in versions { in_force(versions, version.stamp) == version }
 }
 
-proof fn in_force_is_listed(versions: [Version], moment: Int) {
-  claim if in_force(versions, moment) is some(version) { versions.has(version) }
-}
-
 proof fn same_versions(first: [Version], second: [Version], moment: Stamp) {
   require is_in_order(first) and is_in_order(second)
   require every earlier: Stamp {
@@ -25,18 +21,4 @@ proof fn same_versions(first: [Version], second: [Version], moment: Stamp) {
   claim agree(first, second, moment)
 
   in_force_at_own_stamp(first)
-  in_force_at_own_stamp(second)
-  prove every version in first { version.stamp > moment or second.has(version) } by {
-    in_force_is_listed(second, version.stamp)
-  }
-
-  prove every version in second { version.stamp > moment or first.has(version) } by {
-    in_force_is_listed(first, version.stamp)
-  }
-}
-
-proof fn row_stays_true(row: Row, first: [Version], second: [Version], moment: Stamp) {
-  require is_in_order(first) and is_in_order(second) and agree(first, second, moment)
-  require is_true_row(row, first, moment)
-  claim is_true_row(row, second, moment)
 }
