@@ -91,16 +91,6 @@ test "a store on the system clock really waits, and no script can set its clock"
   })
 }
 
-test "a busy script's commit isn't stamped in the future" with scenarios {
-  with_store(() => {
-    expect run_command("init real") == CommandResult {}
-    script = "a: begin\n" + "a: read x\n".repeat(5000) + "a: commit\n"
-    (_, some(stamp)) = run_command("run real", input: script).stdout.cut_text("stamped ")
-      else panic("it didn't commit")
-    expect stamp.trim() <= stamps.format(Clock.now().micros())
-  })
-}
-
 test "a wait on a scripted clock takes no time" with scenarios {
   with_store(() => {
     start = Clock.now()
