@@ -83,12 +83,14 @@ pub type Engine {
   claim @history.is_before(@latest + 1)
   claim every _, transaction in @open { transaction.window.floor.at() <= @latest + 1 }
 
+  // A refusal or a commit goes under the right name, and no step of an open transaction is skipped.
   claim every name, transaction in @open { transaction.name == name and not @refused.has(name) }
 
   // No event or reply is dropped or rewritten while it waits to be taken.
   claim every method except [take_events] { (old @unsaved).is_prefix_of(@unsaved) }
   claim every method except [take_replies] { (old @replies).is_prefix_of(@replies) }
 
+  // No step or event changes the settled past, or makes an open transaction forget anything.
   claim every method { keeps_the_past(old @history, @history) }
   claim every method {
     every name, was in old @open {
@@ -147,7 +149,7 @@ pub fn Engine.act(edit self, name: Str, action: Action, now: Stamp) {
         @leaves(name, moment) == (was.window.has(moment) and answer.first <= moment <= answer.last)
       })
       and if @open.get(name) is some(left) {
-        left.window.answers.has(answer) and left.writes == was.writes
+        left.window.answers.has(answer) and left.reads == was.reads and left.writes == was.writes
       }
   }
 
@@ -161,7 +163,11 @@ pub fn Engine.act(edit self, name: Str, action: Action, now: Stamp) {
           == (was.window.has(moment) and (was.writes.has(key) or fits_read(versions, seen, moment)))
       })
       and if @open.get(name) is some(left) {
-        (was.writes.has(key) or left.reads.get(key) == seen) and left.writes == was.writes
+        (if was.writes.has(key) { left.reads == was.reads } else { left.reads.get(key) == seen })
+          and (every other: Text {
+            other == key or left.reads.get(other) == was.reads.get(other)
+          })
+          and left.writes == was.writes
       }
   }
 
@@ -173,6 +179,7 @@ pub fn Engine.act(edit self, name: Str, action: Action, now: Stamp) {
       })
       and if @open.get(name) is some(left) {
         left.changes.has(Change { key, value, at: now })
+          and left.reads == was.reads
           and left.writes.get(key) is some(own)
           and own == value
           and every other: Text {
@@ -181,6 +188,7 @@ pub fn Engine.act(edit self, name: Str, action: Action, now: Stamp) {
       }
   }
 
+  // The stamp that's given is that of the commit that's recorded.
   claim if action is :commit and (old @open).get(name) is some(was) { @ends(old self, was, now) }
 
   // The stamp that's given agrees with every answer, and isn't before anything was entered.

@@ -12,6 +12,9 @@ import ./store { StoreError }
 claim never uses engine.Engine.take_replies except [store.Store.take_turn]
 claim never uses engine.Engine.take_events except [store.Store.take_turn]
 
+// Apart from the help, only replies are printed.
+claim never uses Stdout except [session.Session.print, cli.read, cli.report]
+
 // A versioned store whose commit stamps agree with the clock readings that each transaction used.
 type Command =
   | init(store: cli.File, Init)                     // make a new store in a folder
