@@ -63,27 +63,60 @@ report a store that has one as damaged, so replace every copy of `bids` that sha
 
 ## What's proved, and what's tested
 
-Proved for every input, of the code for transactions and their history:
-- A commit's stamp is within every date, minute and second that its transaction was told. It's no
-  earlier than the transaction began, and no later than the store's clock at the commit.
+The proofs cover every input, from a step that has been parsed to its reply before that's put into
+words, and to the lines that it adds to the log. They're about steps that finish, and don't rule out
+a panic.
+
+Proved of transactions:
+- The date, minute or second in a reply is the one that the step's time falls in, and the one that
+  narrows the interval. The value in the reply to a read is that of the version that the stamp has
+  to follow, or the transaction's own. The interval in a step's own reply is the one that's left.
+- The stamp in a commit's reply is that of the commit that's saved, which writes just what its
+  transaction entered last for each record.
+- That stamp is within every date, minute and second that the transaction was told. It's no earlier
+  than the transaction began, and no later than the store's clock at the commit.
 - A new commit is stamped no earlier than the step that entered any of its values or deletions, even
   one that a later step replaced.
 - A commit is stamped after each version that it read, before the version that replaced it, and
   after every earlier commit that read or wrote a record that it writes. No update is lost.
-- A past moment is settled before any question about it is answered, and nothing changes what a
-  record held at a settled moment.
-- An interval loses only the moments that those rules forbid, and a commit is refused only if none
-  is left.
-- The store's clock never goes back, and a script can't set one that follows the system.
+- An interval loses only the moments that those rules or an answer about the past forbid, and the
+  stamp is the latest that's left and has come. A transaction is refused only if none is left,
+  whether at a step, at its commit or by another's commit, and it then changes no record.
 
-Checked on every call: a commit, whether it's new or read from the log, touches no settled moment.
-The files are checked against their checksums as they're read. That finds damage, but not forgery.
+Proved of questions:
+- `as-of` gives the version that was in force for every record that was asked about and had one.
+  `history` and `closing` give every version so far. There are no other rows, none is repeated, and
+  they're in order.
+- A version is late just if it's stamped at or after closing, and stands just if its record held it
+  in the last moment before closing. Otherwise it was replaced.
+- A question about the future is refused, and settles nothing. Any other of those three settles just
+  what it covers, and no later step or event changes its answer.
+
+Proved of time and saving:
+- Each step is later than every step and event that its run has seen. If the store follows the
+  system clock, a step is never dated before a fresh reading of it, and is only later than that to
+  follow the step before. The store's clock never goes back, and a script can't set one that follows
+  the system.
+- Before the replies to some steps are printed, a line for each of their commits, refusals and
+  queries has been written to the log and synced, and then a head that covers them has been saved.
+  Each line decodes to what it was made from. Taking in such an event changes a run's history just
+  as making it did.
+
+Checked at run time:
+- A commit that's read from the log touches no settled moment.
+- The head's clock is later than all that the run has seen. The proof that steps are in order starts
+  from this check.
+- The files match their checksums as they're read. That finds damage, but not forgery.
 
 Only tested:
-- The engine that connects scripts to that code, including refusals before the commit. Random races
-  on two engines are compared with a slow model of the spec.
-- That whatever was reported survives, and that a transaction is saved whole or not at all. The
-  tests simulate kills, power cuts and failing disks, and race and kill real processes.
-- Parsing, the wording of answers and explanations, which of two equal facts is named, that a
-  listing leaves nothing out, that older stores open, and that each step is timed by the store's
-  clock, which keeps to the system's.
+- Parsing, that a script's lines run in order, the words and digits that replies are printed in, and
+  how long a date, a minute and a second are. Random scripts check the printed answers, stamps and
+  listings against each other, and against what later runs print.
+- That the facts in a refusal really happened, which of two equal ones is named, what `explain`
+  lists, and that a reader is told at once when it's overtaken. Random races on two engines compare
+  these, and the other replies, with a slow model of the spec.
+- That a run reads back the whole log, that runs take turns, that whatever was reported survives,
+  and that a transaction is saved whole or not at all. The tests simulate kills, power cuts and
+  failing disks, and race and kill real processes.
+- That a busy script doesn't leave the store's clock ahead of the system's, and that older stores
+  open.
