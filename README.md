@@ -115,8 +115,8 @@ Only tested:
 - That the facts in a refusal really happened, which of two equal ones is named, what `explain`
   lists, and that a reader is told at once when it's overtaken. Random races on two engines compare
   these, and the other replies, with a slow model of the spec.
-- That a run reads back the whole log, that runs take turns, that whatever was reported survives,
-  and that a transaction is saved whole or not at all. The tests simulate kills, power cuts and
-  failing disks, and race and kill real processes.
+- That a run reads back the head and the whole log, that runs take turns, that whatever was reported
+  survives, and that a transaction is saved whole or not at all. The tests simulate kills, power
+  cuts and failing disks, and race and kill real processes.
 - That a busy script doesn't leave the store's clock ahead of the system's, and that older stores
   open.

@@ -69,7 +69,8 @@ spec fn Engine.only_overtakes(self, before: Engine, skipped: Int) -> Bool {
   before.replies.is_prefix_of(@replies)
     and before.unsaved.is_prefix_of(@unsaved)
     and (every i in before.replies.size + skipped..@replies.size {
-      @replies[i] is :progress(_, :overtaken(_), _, _) | :refused(_, _)
+      @replies[i] is :progress(_, :overtaken(_), _, _)
+        or (@replies[i] is :refused(name, window) and window.is_empty() and not @open.has(name))
     })
     and every i in before.unsaved.size + skipped..@unsaved.size { @unsaved[i] is :refused(_) }
 }

@@ -173,6 +173,10 @@ fn Prefix.extend(edit self, bytes: [u8]) {
 fn with_checksum(line: [u8]) -> List<u8> { concat([line, "\n{crc.crc32c(0, line)}\n"]) }
 
 fn save_head(folder: Path, head: Head) {
+  claim if succeeds {
+    any io.save(_, saved, _) returned _ { json.spells(saved.cut('\n').0, head) }
+  }
+
   io.save("{folder}/head", with_checksum(json.encode(head)))
 }
 
