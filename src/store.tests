@@ -71,6 +71,27 @@ test "an older head that's put back under a run can't turn its clock back" {
   expect saved_value("bid") == "900"
 }
 
+test "a store that's moved during a turn keeps that turn, and the one in its place is unharmed" {
+  var store = store_with_a_bid()
+  create("next", is_scripted: true)
+  _ = store.run(["bob: begin", "bob: write bid 800"])
+  replies = store.take_turn((edit engine, edit clock) => {
+    {
+      io.rename("s", "archive")
+      io.rename("next", "s")
+      engine.act("bob", :commit, clock.tick(Moment.epoch()))
+    } catch _ {
+      panic("the move or the commit failed")
+    }
+  })
+
+  expect replies is [:committed("bob", _)]
+  expect opening_error() is none and saved_value("bid") is none
+  io.rename("s", "next")
+  io.rename("archive", "s")
+  expect saved_value("bid") == "800"
+}
+
 test "a change to any byte of either file is noticed, and so is a cut" {
   _ = store_with_a_bid()
   for (name, error) in [("log", StoreError.damaged_log), ("head", :damaged_head)] {
