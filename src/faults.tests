@@ -43,7 +43,7 @@ test "whatever fails, a store is made or can be made again" with scenarios {
 }
 
 test "a store whose init couldn't sync survives a power cut during its first turn" with scenarios {
-  faults = "error(Disk.sync_yielding, 4, failed(other)), late_power_loss(after_failed_sync, 1), power_loss_in_reads_at_{each(10..=28)}(recovery, 1)"
+  faults = "error(Disk.sync_yielding, 3, failed(other)), late_power_loss(after_failed_sync, 1), power_loss_in_reads_at_{each(10..=28)}(recovery, 1)"
   scenarios.run(
     main.main,
     autostart: false,

@@ -76,6 +76,7 @@ fn describe_store_error(error: StoreError) -> Text {
   match error {
     :missing => "there's no store in that folder. Make one with `bids init`"
     :exists => "that folder already has a store"
+    :moved => "the store was moved or replaced while it was in use, so no more steps were run"
     :damaged_head => "the store's head is damaged or lost, so the store wasn't used"
     :damaged_log => "the store's log is damaged or cut short, so the store wasn't used"
     :unsure(cause) => "the steps after the last reply may or may not have been saved: {cause}"

@@ -4,6 +4,9 @@
 // how much of the log counts, with a checksum of that part, and what the clock reads. Replacing the
 // head is the one step that makes a turn count. So whatever lies past its size was never reported
 // and can be dropped, and anything wrong before that is damage, never a crash's leftovers.
+//
+// The folder is opened once, and both files are reached through it. By its path, a rename or a
+// changed link could pair one store's log with another's head.
 import crc
 import io
 import json { Json }
@@ -17,37 +20,49 @@ Head is Json { is_saved = true }
 data Prefix { size: Size = 0, checksum: u32 = 0 }
 
 // `known` is the part of the log that the engine has taken in.
-pub type Store { folder: Path, engine: Engine, known: Prefix, pub readonly is_scripted: Bool }
+pub type Store {
+  path: Path,
+  folder: io.Folder,
+  engine: Engine,
+  known: Prefix,
+  pub readonly is_scripted: Bool,
+}
 
 pub type StoreError =
   | missing
   | exists
+  | moved
   | damaged_head
   | damaged_log
   | unsure(io.Error)  // the turn may or may not have been saved
 
-pub fn create(folder: Path, is_scripted: Bool) {
-  io.make_folders(folder)
-  _lock = io.lock("{folder}/")
-  if io.exists("{folder}/head") { fail StoreError.exists }
+pub fn create(path: Path, is_scripted: Bool) {
+  folder = io.Folder.open_or_create(path)
+  _lock = folder.lock()
+  if folder.exists("head") { fail StoreError.exists }
 
   // A log that has lost its head is still somebody's data.
-  if io.open_to_write("{folder}/log").size() > 0 { fail StoreError.exists }
+  if folder.open_to_write("log").size() > 0 { fail StoreError.exists }
   save_head(folder, Head { clock: StoreClock.new(is_scripted), log: Prefix {} })
 }
 
 // This takes no lock, so that reading a long log holds nobody up. That's safe because the part of
 // the log that a head covers never changes.
-pub fn Store.open(take folder: Path) -> Store {
+pub fn Store.open(take path: Path) -> Store {
+  folder = io.Folder.open_to_edit(path) catch io.Error { reason: :missing, .. } {
+    fail StoreError.missing
+  }
+
   head = read_head(folder)
   var store = Store {
+    path,
     folder,
     engine: Engine.new(),
     known: Prefix {},
     is_scripted: head.clock.is_scripted,
   }
 
-  store.catch_up(io.open("{store.folder}/log"), head.log)
+  store.catch_up(store.folder.open("log"), head.log)
   store
 }
 
@@ -56,7 +71,7 @@ pub fn Store.open(take folder: Path) -> Store {
 pub fn Store.take_turn(edit self, work: fn(edit Engine, edit StoreClock)) -> List<Reply> {
   // The head is saved even if there's no event. The clock has moved, and the head that this turn
   // relied on may not be durable yet, if its writer was killed.
-  claim if succeeds { io.save returned _ }
+  claim if succeeds { io.Folder.save returned _ }
 
   // All of the turn's events go into the log, and then the head is made to cover them. Only after
   // that are its replies let out.
@@ -74,9 +89,13 @@ pub fn Store.take_turn(edit self, work: fn(edit Engine, edit StoreClock)) -> Lis
     last Engine.take_replies returned replies and replies == result
   }
 
-  _lock = io.lock("{@folder}/")
+  _lock = @folder.lock()
+
+  // Nobody would look for a commit in a store that has been put away.
+  if @has_moved() { fail StoreError.moved }
+
   var head = read_head(@folder)
-  log = io.open_to_write("{@folder}/log", create: false)
+  log = @folder.open_to_write("log", create: false)
   @catch_up(log, head.log)
 
   // Steps would be dated before ones that have already run, if an older head had been put back.
@@ -84,7 +103,7 @@ pub fn Store.take_turn(edit self, work: fn(edit Engine, edit StoreClock)) -> Lis
 
   // If `create` was interrupted, a power cut could still take the first head away. It has to be
   // durable before the log has anything in it, since a log without a head is damage.
-  if @known.size == 0 { io.sync(@folder) }
+  if @known.size == 0 { @folder.sync() }
 
   work(edit @engine, edit head.clock)
 
@@ -102,6 +121,10 @@ pub fn Store.close(edit self) -> List<Reply> {
   claim every reply in result { reply is :abandoned(_) }
 
   @engine.abandon_all()
+}
+
+fn Store.has_moved(self) -> Bool {
+  not (io.stat(@path) is some(named) and @folder.stat() is some(held) and named.is_same_file(held))
 }
 
 fn Store.catch_up(edit self, log: io.File, target: Prefix) {
@@ -172,17 +195,19 @@ fn Prefix.extend(edit self, bytes: [u8]) {
 // The head is a line of JSON, and then a line with that line's checksum.
 fn with_checksum(line: [u8]) -> List<u8> { concat([line, "\n{crc.crc32c(0, line)}\n"]) }
 
-fn save_head(folder: Path, head: Head) {
+fn save_head(folder: io.Folder, head: Head) {
   claim if succeeds {
-    any io.save(_, saved, _) returned _ { json.spells(saved.cut('\n').0, head) }
+    any io.Folder.save(_, name, saved, _, durable) returned _ {
+      name == "head" and durable and json.spells(saved.cut('\n').0, head)
+    }
   }
 
-  io.save("{folder}/head", with_checksum(json.encode(head)))
+  folder.save("head", with_checksum(json.encode(head)))
 }
 
-fn read_head(folder: Path) -> Head {
-  saved = io.read("{folder}/head") catch io.Error { reason: :missing, .. } {
-    has_data = io.stat("{folder}/log") is some(log) and log.size > 0
+fn read_head(folder: io.Folder) -> Head {
+  saved = folder.read("head") catch io.Error { reason: :missing, .. } {
+    has_data = folder.stat("log") is some(log) and log.size > 0
     fail if has_data { StoreError.damaged_head } else { StoreError.missing }
   }
 

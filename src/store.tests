@@ -86,6 +86,7 @@ test "a store that's moved during a turn keeps that turn, and the one in its pla
   })
 
   expect replies is [:committed("bob", _)]
+  expect store.run(["cy: begin"]) fails StoreError.moved
   expect opening_error() is none and saved_value("bid") is none
   io.rename("s", "next")
   io.rename("archive", "s")
@@ -114,7 +115,7 @@ test "a commit in the log that would change the past is damage, even with the ri
   var store = store_with_a_bid()
   events = [json.decode<Event>(io.read("s/log"))]
   store.append(io.open_to_write("s/log"), events)
-  save_head("s", Head { ..read_head("s"), log: store.known })
+  save_head(store.folder, Head { ..read_head(store.folder), log: store.known })
   expect opening_error() == :damaged_log
 }
 
