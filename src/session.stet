@@ -1,8 +1,8 @@
 // Runs a script against a store, and prints the replies.
 //
-// All the lines that have arrived so far run in one turn, and share its syncs. The store is never
-// locked while the session waits for input, prints or obeys a `wait`, so other processes can race
-// with it.
+// The lines that have arrived so far run in one turn, and share its syncs, unless they take too
+// long. The store is never locked while the session waits for input, prints or obeys a `wait`, so
+// other processes can race with it.
 import io
 import tasks
 import ./engine { Engine, Misstep, Reply }
@@ -11,6 +11,13 @@ import ./script { Question, Step, SyntaxError }
 import ./stamps
 import ./store { Store }
 import ./store_clock { ClockError, StoreClock }
+
+// A bid is timed when it gets its turn, so a long turn could make somebody else's bid late. No step
+// starts once a turn has lasted this long, which also limits the replies that wait in memory.
+const turn_limit = 20ms
+
+// A run that's waiting for the lock tries about every millisecond, and there's no queue.
+const pause_for_others = 3ms
 
 pub type Session { store: Store, pub readonly had_setback: Bool = false }
 
@@ -21,9 +28,13 @@ pub type StreamError = input(io.Error) | output(io.Error)
 
 data Line { number: Int, step: Step }
 
-// The steps of one turn, and what comes after them.
+// The steps that have arrived, and what comes after them.
 data Batch { lines: List<Line>, then: Sequel }
 type Sequel = more | wait(Duration) | end | mistake(Mistake)
+
+// How many lines a turn ran, and why it stopped, if it wasn't for lack of more.
+data Turn { steps: Size = 0, stop: Stop? = none }
+type Stop = out_of_time | mistake(Mistake)
 
 pub fn Session.open(take folder: Path) -> Session { Session { store: Store.open(folder) } }
 
@@ -66,39 +77,56 @@ fn read_batch(edit input: io.Reader, edit number: Int) -> Batch {
 
 // Returns the mistake that stopped it, if any.
 fn Session.run_lines(edit self, lines: [Line]) -> Mistake? {
+  var done = 0
+  while done < lines.size {
+    turn = @run_turn(lines[done..])
+    done += turn.steps
+    match turn.stop {
+      some(:mistake(mistake)) => return mistake
+      some(:out_of_time) => sleep(pause_for_others)
+      none => {}
+    }
+  }
+
+  none
+}
+
+fn Session.run_turn(edit self, lines: [Line]) -> Turn {
   claim before Session.print(_, replies) {
     last Store.take_turn returned saved and saved == replies
   }
 
-  claim if succeeds and not lines.is_empty() { Session.print returned _ }
+  claim if succeeds { Session.print returned _ }
 
-  if lines.is_empty() { return none }
-  var mistake: Mistake? = none
+  var turn = Turn {}
   replies = @store.take_turn((edit engine, edit clock) => {
-    mistake = run_until_mistake(edit engine, edit clock, lines)
-    sleep(clock.pause_after(lines.size, Clock.now()))
+    turn = run_until_stop(edit engine, edit clock, lines)
+    sleep(clock.pause_after(turn.steps, Clock.now()))
   })
 
   @print(replies)
-  mistake
+  turn
 }
 
-fn run_until_mistake(edit engine: Engine, edit clock: StoreClock, lines: [Line]) -> Mistake? {
+fn run_until_stop(edit engine: Engine, edit clock: StoreClock, lines: [Line]) -> Turn {
   proved require clock.next > engine.latest
   claim clock.next > engine.latest
 
-  for line in lines {
+  deadline = Clock.monotonic() + turn_limit
+  for at, line in lines {
     run_step(edit engine, edit clock, line.step) catch e {
       message = match e {
         Misstep(misstep) => describe_misstep(misstep)
         ClockError(error) => describe_clock_error(error)
       }
 
-      return Mistake { line_number: line.number, message }
+      return Turn { steps: at + 1, stop: :mistake(Mistake { line_number: line.number, message }) }
     }
+
+    if Clock.monotonic() >= deadline { return Turn { steps: at + 1, stop: :out_of_time } }
   }
 
-  none
+  Turn { steps: lines.size }
 }
 
 fn run_step(edit engine: Engine, edit clock: StoreClock, step: Step) {

@@ -24,9 +24,9 @@ test "a busy script's commit isn't stamped in the future" {
 const step_starts: [Str] = [
   "ann: read",
   "ann: delete",
-  "as-of 2000-01-01T00:00:00Z",
+  "as-of 1960-01-01T00:00:00Z",
   "history",
-  "closing 2000-01-01T00:00:00Z",
+  "closing 1960-01-01T00:00:00Z",
   "explain",
 ]
 
