@@ -113,3 +113,19 @@ test "transactions in different runs race, and no update is lost" with scenarios
     expect [ann, bob, cy].map(process => process.wait_for_exit(1m) else -1) == [1, 0, 0]
   })
 }
+
+test "every run explains a name's transactions in the order they ended" with scenarios {
+  with_store(() => {
+    (idle, busy) = (start_session(), start_session())
+    send(busy, "bob: begin\nbob: ask minute\nbob: write best 900\nwait 5s\n", "will write")
+    send(idle, "ann: begin\nann: read best\n", "read best")
+
+    // Bob's commit refuses Ann, but her run only saves that after she has bid again elsewhere.
+    send(busy, "bob: commit\nwait 1h\n" + bid("ann"), "ann: committed")
+    send(idle, "explain ann\n", "and committed at")
+
+    explanation = run_command("explain s ann").stdout
+    expect explanation.lines()[0].contains("was refused at")
+    expect idle.stdout().ends_with(explanation)
+  })
+}
