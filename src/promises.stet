@@ -127,6 +127,19 @@ spec fn Engine.answers(self, before: Engine, question: Question, reply: Reply, n
       and reply == :closing(moment, key, rows)
       and past.shows_versions(rows, @history, Query { key, moment: now })
       and @records(before, Query { key, moment: now })
-    :explain(name) => reply is :explained(about, _) and about == name and @records_nothing(before)
+    :explain(name) => reply is :explained(about, endings)
+      and about == name
+      and lists_in_order(endings, before.endings.get(name) else [])
+      and @records_nothing(before)
   }
+}
+
+// The endings are the known ones, oldest first, in whatever order the engine learned of them. One
+// commit can end several transactions at once, but no two begin at the same moment.
+spec fn lists_in_order(endings: [Ending], known: [Ending]) -> Bool {
+  endings.size == known.size
+    and (every ending in known { endings.has(ending) })
+    and every i in 0..endings.size, j in i + 1..endings.size {
+      (endings[i].at, endings[i].window.began) <= (endings[j].at, endings[j].window.began)
+    }
 }
