@@ -272,10 +272,18 @@ pub fn Engine.ask(edit self, question: Question, now: Stamp) {
     }
     :history(key) => :history(key, @versions_so_far(key, now))
     :closing(moment, key) => :closing(moment, key, @versions_so_far(key, now))
-    :explain(name) => :explained(name, @endings.get(name) else [])
+    :explain(name) => :explained(name, oldest_first(@endings.get(name) else []))
   }
 
   @replies.push(reply)
+}
+
+// The log isn't in this order, since a transaction that another run's commit refuses is only saved
+// at its own run's next turn.
+fn oldest_first(endings: [Ending]) -> List<Ending> {
+  claim lists_in_order(result, endings)
+
+  endings.sorted_by(ending => (ending.at, ending.window.began))
 }
 
 fn Engine.versions_so_far(edit self, key: Text?, now: Stamp) -> List<Row> {
