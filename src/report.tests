@@ -41,3 +41,7 @@ test "a quoted value is safe to print, and reads back as JSON" (value: Text) {
   expect not quote(value).chars.any(char => char.is_unsafe_to_print())
   expect json.try_decode<Text>(quote(value)) == value
 }
+
+test "an escape never runs into the digits of a price" {
+  expect quote("9\u{10fe80}") == `"9\udbff\ude80"`
+}
