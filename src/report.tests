@@ -45,3 +45,12 @@ test "a quoted value is safe to print, and reads back as JSON" (value: Text) {
 test "an escape never runs into the digits of a price" {
   expect quote("9\u{10fe80}") == `"9\udbff\ude80"`
 }
+
+test "every character is quoted safely, and reads back as itself" {
+  for code in 0..=0x10ffff {
+    char = Char.of(u32(code)) else continue
+    quoted = quote("{char}0")
+    expect not quoted.chars.any(shown => shown.is_unsafe_to_print())
+    expect json.try_decode<Text>(quoted) == "{char}0"
+  }
+}
