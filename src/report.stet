@@ -128,7 +128,7 @@ fn quote(value: Str) -> Text {
   var quoted = "\""
   for char in value.chars {
     if char.is_unsafe_to_print() {
-      quoted.add("\\u{Int(char).hex(4)}")
+      for unit in "{char}".to_utf16() { quoted.add("\\u{Int(unit).hex(4)}") }
     } else {
       if char is '"' | '\\' { quoted.push('\\') }
       quoted.push_char(char)
