@@ -1,7 +1,22 @@
 # Notes
 
 ## Open questions about the spec
-None.
+1. **Should there be a limit on how long after its stamp a bid may be committed?** There's none. A
+   bidder can enter several prices in time, each in its own transaction, read the rivals' bids hours
+   after closing, and commit the one that wins. It's listed as in time, with its `committed at`.
+   Running `closing` at closing time stops that, but also refuses honest bids that are under way.
+2. **What should happen if the system clock was once far ahead?** The store's clock stays there for
+   as long as it takes to be caught up with. With no warning, bids are then stamped in the future
+   and listed as late, and `closing` answers before closing time. A run could warn or refuse
+   instead, but nothing can turn the clock back without changing answers.
+3. **Should a run give up if it can't get its turn?** It waits for as long as it takes. So a run
+   that's suspended in its turn, as by Ctrl-Z, holds everybody up, and their bids may become late.
+   A time limit would tell them sooner, but wouldn't get their bids in.
+4. **Should a log that's longer than its head says be kept?** The rest is taken for a crash's
+   leftovers and erased. So restoring only `head` silently drops every later commit. Telling the
+   two apart would need a mark for each turn in the log.
+5. **Should `closing` flag the commits of older releases?** One whose price was entered after
+   closing looks just like a new one that was entered in time. See README.md.
 
 ## Rules that must always hold
 1. My commit's stamp agrees with every date, minute and second that my transaction was told.
@@ -28,13 +43,17 @@ None.
 - If two facts give the same earliest moment, the one that's named is `it changed KEY then`, or
   otherwise the one that was found first.
 - Nobody waits for another transaction. Of two that can't both commit, the first to commit wins.
+- Runs take turns, in no fixed order, and a step is timed when its run has the turn. A turn starts
+  no new step after 20 ms, but a single large question or commit may take longer.
+- Every `wait` ends a turn, which syncs the disk. On a scripted clock, `clock` is much quicker.
 - The stamp is the latest moment of the interval that isn't in the future. Transactions that don't
   conflict may share a stamp.
 - A printed interval may still be narrowed by what happened to a record since the transaction wrote
   it. That's found at the commit.
 - Each step of a transaction and each question takes one microsecond of the store's clock. If the
   system clock is set back, the store's moves only by those microseconds until it's caught up with.
-- A scripted clock starts in 1970. Times are in the years 0 to 9999, to the microsecond.
+- A scripted clock starts in 1970. Times are in the years 0 to 9999, to the microsecond, apart from
+  the very first and last. Finer digits are dropped.
 - `as-of` includes a version stamped at that very moment. `closing` calls such a version late.
 - `as-of` settles its record up to the moment asked about. `history` and `closing` settle it up to
   now. With no key they settle every record, even ones that don't exist yet. `explain` settles none.
@@ -42,10 +61,18 @@ None.
 - Every question needs write access to the store.
 - Once a transaction is refused, its steps are skipped up to its `commit` or `abort`, or a new
   `begin`. Aborted and abandoned transactions aren't saved, so `explain` doesn't list them.
-- Names and keys are single words, compared byte for byte. A name belongs to one run while it's
-  open, can be used again, and proves nothing about who used it.
+- `explain` lists transactions in the order they ended. One that another run's commit refuses is
+  only listed once its own run has taken another step.
+- Names and keys are single words, compared byte for byte. Runs don't share open transactions, even
+  of the same name. A name can be used again, and proves nothing about who used it.
+- Values are printed as JSON strings.
 - A script stops at its first mistake. What it had committed stays.
 - After a crash or exit code 3 or 4, a commit that wasn't reported may still have been saved.
   `explain` tells whether it was.
 - A damaged store isn't used or repaired. A run takes it as damage if the head's clock is behind a
-  step that it has already seen, as when a backup is restored under it.
+  step that it has already seen, as when a backup is restored under it. It doesn't notice a change
+  to a part of the log that it has already read, though the next run does. Files that are
+  copied into a store during a turn can leave it damaged.
+- A run keeps to the folder that it opened. If that's moved, or its name is given to another, the
+  turn that's under way is saved where it began, and the next ends the run with exit code 3.
+- A store may be reached through a symbolic link, but its `head` and `log` can't be links.

@@ -51,9 +51,9 @@ The exit code is 0 if all went well, 1 if a transaction or a question was refuse
 was left open, 2 for a mistake in the command or the script, 3 if the store couldn't be used, and 4
 if output was lost.
 
-A store is a folder with two files, `head` and `log`. To back it up, copy `head` first, and always
-restore both. Each run reads the whole log into memory. With a million commits that took about a
-second and 450 MB, and making them from one script took 8 seconds.
+A store is a folder with two files, `head` and `log`. To back it up, copy `head` first. To restore
+it, stop every run, and always put back both. Each run reads the whole log into memory. With a
+million commits that took about a second and 450 MB, and making them from one script took 8 seconds.
 
 Stores from releases in which a write didn't narrow the interval still open, and their saved stamps
 and explanations stay as they are. **The rule that nothing is stamped before it was entered doesn't
@@ -90,13 +90,14 @@ Proved of questions:
 - A version is late just if it's stamped at or after closing, and stands just if its record held it
   in the last moment before closing. Otherwise it was replaced.
 - A question about the future is refused, and settles nothing. Any other of those three settles just
-  what it covers, and no later step or event changes its answer.
+  what it covers, and no later step or event changes what it said about those moments.
+- `explain` lists the transactions that its run knows of under that name, in the order they ended.
 
 Proved of time and saving:
 - Each step is later than every step and event that its run has seen. If the store follows the
   system clock, a step is never dated before a fresh reading of it, and is only later than that to
-  follow the step before. The store's clock never goes back, and a script can't set one that follows
-  the system.
+  follow the step before. No step turns the store's clock back, and a script can't set one that
+  follows the system.
 - Before the replies to some steps are printed, a line for each of their commits, refusals and
   queries has been written to the log and synced, and then a head that covers them has been saved.
   Each line decodes to what it was made from. Taking in such an event changes a run's history just
@@ -109,14 +110,16 @@ Checked at run time:
 - The files match their checksums as they're read. That finds damage, but not forgery.
 
 Only tested:
-- Parsing, that a script's lines run in order, the words and digits that replies are printed in, and
-  how long a date, a minute and a second are. Random scripts check the printed answers, stamps and
-  listings against each other, and against what later runs print.
-- That the facts in a refusal really happened, which of two equal ones is named, what `explain`
-  lists, and that a reader is told at once when it's overtaken. Random races on two engines compare
-  these, and the other replies, with a slow model of the spec.
-- That a run reads back the head and the whole log, that runs take turns, that whatever was reported
-  survives, and that a transaction is saved whole or not at all. The tests simulate kills, power
-  cuts and failing disks, and race and kill real processes.
-- That a busy script doesn't leave the store's clock ahead of the system's, and that older stores
-  open.
+- Parsing, that a script's lines each run once and in order, the words and digits that replies are
+  printed in, and how long a date, a minute and a second are. Random scripts check the printed
+  answers, stamps and listings against each other, and against what later runs print.
+- That the facts in a refusal or an explanation really happened, which of two equal ones is named,
+  that `explain` knows of every commit and refusal, and that a reader is told at once when it's
+  overtaken. Random races on two engines compare these, and the other replies, with a slow model of
+  the spec.
+- That a run gets back the clock and the whole log as they were saved, that runs take turns, that
+  whatever was reported survives, and that a transaction is saved whole or not at all. The tests
+  simulate kills, power cuts, failing disks and stores that are moved, and race and kill real
+  processes.
+- That a busy script neither keeps other runs out nor leaves the store's clock ahead of the
+  system's, and that older stores open.
