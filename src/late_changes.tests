@@ -2,14 +2,14 @@
 import server/scenarios { CommandResult, run_command, write_file }
 import ./main
 
-fn with_new_store(scene: fn()) {
+pub fn with_new_store(scene: fn()) {
   scenarios.run(main.main, autostart: false, () => {
     expect run_command("init s --scripted-clock") == CommandResult {}
     scene()
   })
 }
 
-fn printing(lines: Str, exit_code: Int) -> CommandResult {
+pub fn printing(lines: Str, exit_code: Int) -> CommandResult {
   CommandResult { exit_code, stdout: "{lines}\n" }
 }
 
