@@ -86,6 +86,13 @@ pub type Engine {
   // A refusal or a commit goes under the right name, and no step of an open transaction is skipped.
   claim every name, transaction in @open { transaction.name == name and not @refused.has(name) }
 
+  // No new commit that changes a record is stamped more than 60 seconds before it was made.
+  claim every event in @unsaved {
+    if event is :committed(done) and not done.commit.writes.is_empty() {
+      done.commit.made_at - done.commit.stamp <= 60_000_000
+    }
+  }
+
   // No event or reply is dropped or rewritten while it waits to be taken.
   claim every method except [take_events] { (old @unsaved).is_prefix_of(@unsaved) }
   claim every method except [take_replies] { (old @replies).is_prefix_of(@replies) }

@@ -25,6 +25,7 @@ data Open {
   reads: List<Read> = [],
   writes: Map<Text, Text?> = Map(),
   entered: List<Entered> = [],
+  came_to_commit: Int? = none,
 }
 
 data Done { name: Text, did: Open, at: Int, stamp: Int }
@@ -121,6 +122,12 @@ fn Model.best_stamp(self, open: Open, now: Int) -> Int? {
   moments.filter(moment => moment <= now and @allows(open, moment)).max()
 }
 
+// Once it has come to commit, one that changes a record may be dated back 60 seconds at most.
+fn Open.may_date_back_to(self, stamp: Int) -> Bool {
+  at = @came_to_commit else return true
+  @writes.is_empty() or at - stamp <= 60 * second
+}
+
 // The earliest allowed moment is one of its own steps, or just after a commit or an answer, or the
 // first of a period.
 fn Model.earliest_stamp(self, open: Open) -> Int? {
@@ -155,7 +162,8 @@ fn Model.note(edit self, name: Str, action: Action, now: Int) -> Text? {
       open.reads.push(Read { key, at: now, value })
       return value
     }
-    :begin | :commit | :abort => {}
+    :commit => open.came_to_commit = now
+    :begin | :abort => {}
   }
 
   none
@@ -310,11 +318,15 @@ fn Model.check(edit self, reply: Reply, expected_read: Text?, at: Int, now: Int)
       if @best_stamp(@open[name], now) is some(stamp) { expect earliest <= stamp <= latest }
     }
     :committed(name, stamp) => {
-      expect @best_stamp(@open[name], now) == stamp
+      expect @best_stamp(@open[name], now) == stamp and @open[name].may_date_back_to(stamp)
       @end(name, now, stamp)
     }
     :refused(name, window) => {
-      expect window.is_empty() and @best_stamp(@open[name], now) is none
+      expect window.is_empty()
+      if @best_stamp(@open[name], now) is some(stamp) {
+        expect not @open[name].may_date_back_to(stamp)
+      }
+
       @check_facts(window, @open[name], now)
       @refusals.push(window)
       @end(name, at, none)
@@ -397,7 +409,7 @@ fn Race.random_question(self, edit rng: random.Rng) -> Question {
 fn Race.step(edit self, edit rng: random.Rng) {
   number = rng.below(names.size)
   (name, index) = (names[number], number % 2)
-  match rng.below(42) {
+  match rng.below(43) {
     0..=2 => {
       // Steps then fall on both sides of a second's end, a microsecond apart.
       length = [second, second, 60 * second, day][rng.below(4)]
@@ -417,6 +429,12 @@ fn Race.step(edit self, edit rng: random.Rng) {
       })
 
       @processes[index] = Process {}
+    }
+    8 => {
+      // Its next steps then fall on both sides of a minute after its last moment.
+      open = @model.open.get(name) else return
+      last = @model.best_stamp(open, @now) else return
+      @now = max(@now, last + 60 * second - rng.below(6))
     }
     else => @turn(index, (edit engine, edit model, now) => {
       action = if model.open.has(name) { random_action(edit rng) } else { Action.begin }
