@@ -1,21 +1,17 @@
 # Notes
 
 ## Open questions about the spec
-1. **Should there be a limit on how long after its stamp a bid may be committed?** There's none. A
-   bidder can enter several prices in time, each in its own transaction, read the rivals' bids hours
-   after closing, and commit the one that wins. It's listed as in time, with its `committed at`.
-   Running `closing` at closing time stops that, but also refuses honest bids that are under way.
-2. **What should happen if the system clock was once far ahead?** The store's clock stays there for
+1. **What should happen if the system clock was once far ahead?** The store's clock stays there for
    as long as it takes to be caught up with. With no warning, bids are then stamped in the future
    and listed as late, and `closing` answers before closing time. A run could warn or refuse
    instead, but nothing can turn the clock back without changing answers.
-3. **Should a run give up if it can't get its turn?** It waits for as long as it takes. So a run
+2. **Should a run give up if it can't get its turn?** It waits for as long as it takes. So a run
    that's suspended in its turn, as by Ctrl-Z, holds everybody up, and their bids may become late.
    A time limit would tell them sooner, but wouldn't get their bids in.
-4. **Should a log that's longer than its head says be kept?** The rest is taken for a crash's
+3. **Should a log that's longer than its head says be kept?** The rest is taken for a crash's
    leftovers and erased. So restoring only `head` silently drops every later commit. Telling the
    two apart would need a mark for each turn in the log.
-5. **Should `closing` flag the commits of older releases?** One whose price was entered after
+4. **Should `closing` flag the commits of older releases?** One whose price was entered after
    closing looks just like a new one that was entered in time. See README.md.
 
 ## Rules that must always hold
@@ -30,6 +26,7 @@
 6. Nothing is stamped in the future, or before its transaction began.
 7. No new commit is stamped earlier than the moment at which any of its values or deletions was
    entered.
+8. No new commit that changes a record is stamped more than 60 seconds before it was committed.
 
 ## Other rules
 - Dates, minutes and seconds are those of UTC. Times may be given with an offset.
@@ -49,7 +46,9 @@
 - The stamp is the latest moment of the interval that isn't in the future. Transactions that don't
   conflict may share a stamp.
 - A printed interval may still be narrowed by what happened to a record since the transaction wrote
-  it. That's found at the commit.
+  it, or by the 60-second limit. Those are found at the commit.
+- The 60-second limit is only named in a refusal that nothing else would have caused, and never in
+  the explanation of a commit. Any `write` or `delete` brings it in, even of what's already there.
 - Each step of a transaction and each question takes one microsecond of the store's clock. If the
   system clock is set back, the store's moves only by those microseconds until it's caught up with.
 - A scripted clock starts in 1970. Times are in the years 0 to 9999, to the microsecond, apart from

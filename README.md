@@ -6,6 +6,12 @@ and every write or delete narrows it, and if nothing is left, the transaction is
 why. So a price that's entered in time may be committed after closing and stamped before it, but
 one that's entered after closing is late or refused.
 
+A transaction that writes or deletes anything may be stamped at most 60 seconds before its `commit`,
+and is refused there if its interval ended earlier. So a bidder who was told 11:59 can commit up to
+12:00:59.999999. **Within that minute a bidder can still choose between prices** that were entered in
+time, even after reading the rivals' bids. From a minute after closing, no further bid can come in
+time. A transaction that changes no record has no such limit.
+
 ## Try it
 
     stet build -o tmp/bids
@@ -55,11 +61,11 @@ A store is a folder with two files, `head` and `log`. To back it up, copy `head`
 it, stop every run, and always put back both. Each run reads the whole log into memory. With a
 million commits that took about a second and 450 MB, and making them from one script took 8 seconds.
 
-Stores from releases in which a write didn't narrow the interval still open, and their saved stamps
-and explanations stay as they are. **The rule that nothing is stamped before it was entered doesn't
-vouch for those commits.** If one is listed as in time but `committed at` a time after closing, the
-store can't show when its price was entered. Those releases can't read the new explanations, and
-report a store that has one as damaged, so replace every copy of `bids` that shares a store.
+Stores from older releases still open, and their saved stamps and explanations stay as they are.
+**The rules for new commits don't vouch for those.** They may be dated back by more than a minute,
+and in the oldest releases to before their price was entered. `closing` doesn't flag them, but shows
+when each was `committed at`. Older releases don't keep these rules, and report a store that has one
+of the new explanations as damaged, so replace every copy of `bids` that shares a store.
 
 ## What's proved, and what's tested
 
@@ -77,6 +83,8 @@ Proved of transactions:
   than the transaction began, and no later than the store's clock at the commit.
 - A new commit is stamped no earlier than the step that entered any of its values or deletions, even
   one that a later step replaced.
+- A new commit that changes a record is stamped at most 60 seconds before its `commit` step. That
+  limit refuses nothing at an earlier step, and no transaction that changes no record.
 - A commit is stamped after each version that it read, before the version that replaced it, and
   after every earlier commit that read or wrote a record that it writes. No update is lost.
 - An interval loses only the moments that those rules or an answer about the past forbid, and the

@@ -184,6 +184,7 @@ fn Model.bears_out_floor(self, floor: Floor, open: Open, until: Int) -> Bool {
     :began(moment) => moment == open.began
     :told(answer) => open.asked.any(asked => asked.period() == answer)
     :changed(key, at) => open.entered.has(Entered { key, at })
+    :came_to_commit(at) => open.came_to_commit == at and not open.writes.is_empty()
     :saw(write) => {
       read = open.reads.first_where(read => read.key == write.key) else return false
       writer = @done.last_where(done => done.at < read.at and done.did.writes.has(read.key))
@@ -323,10 +324,11 @@ fn Model.check(edit self, reply: Reply, expected_read: Text?, at: Int, now: Int)
     }
     :refused(name, window) => {
       expect window.is_empty()
-      if @best_stamp(@open[name], now) is some(stamp) {
-        expect not @open[name].may_date_back_to(stamp)
-      }
 
+      // The limit is only named if nothing else refuses it.
+      best = @best_stamp(@open[name], now)
+      expect (window.floor is :came_to_commit(_)) == (best is not none)
+      if best is some(stamp) { expect not @open[name].may_date_back_to(stamp) }
       @check_facts(window, @open[name], now)
       @refusals.push(window)
       @end(name, at, none)
@@ -431,17 +433,23 @@ fn Race.step(edit self, edit rng: random.Rng) {
       @processes[index] = Process {}
     }
     8 => {
-      // Its next steps then fall on both sides of a minute after its last moment.
+      // It commits a minute after its last moment, give or take a microsecond.
       open = @model.open.get(name) else return
       last = @model.best_stamp(open, @now) else return
-      @now = max(@now, last + 60 * second - rng.below(6))
+      @now = max(@now, last + 60 * second - rng.below(3))
+      @act(index, name, :commit)
     }
-    else => @turn(index, (edit engine, edit model, now) => {
-      action = if model.open.has(name) { random_action(edit rng) } else { Action.begin }
-      engine.act(name, action, now) catch _ { panic("the model has it open") }
-      model.note(name, action, now)
-    })
+    else => @act(index, name, random_action(edit rng))
   }
+}
+
+// A name that isn't open begins instead.
+fn Race.act(edit self, index: Int, name: Str, if_open: Action) {
+  @turn(index, (edit engine, edit model, now) => {
+    action = if model.open.has(name) { if_open } else { Action.begin }
+    engine.act(name, action, now) catch _ { panic("the model has it open") }
+    model.note(name, action, now)
+  })
 }
 
 fn race(seed: Int, steps: Int) -> Model {
@@ -484,9 +492,23 @@ test "the races' refusals give every kind of fact, so each kind is checked" {
   floors = refusals.map(window => window.floor)
   expect floors.any(floor => floor is :began(_)) and floors.any(floor => floor is :told(_))
   expect floors.any(floor => floor is :saw(_)) and floors.any(floor => floor is :changed(_, _))
+  expect floors.any(floor => floor is :came_to_commit(_))
   reasons = floors.filter_map(floor => if floor is :writes(_, mark) { mark.reason } else { none })
   expect reasons.any(reason => reason is :written_by(_)) and reasons.has(:queried)
   expect reasons.any(reason => reason is :read_by(_))
   expect refusals.any(window => window.ceiling is :told(_))
   expect refusals.any(window => window.ceiling is :replaced(_))
+}
+
+test "the races have changes that are dated back just a minute, and ones that just miss that" {
+  var allowed = 0, refused = 0
+  for seed in 0..100 {
+    model = race(seed, 300)
+    changers = model.done.filter(done => not done.did.writes.is_empty())
+    allowed += changers.count(done => done.at - done.stamp == 60 * second)
+    overdue = model.refusals.filter(window => window.floor is :came_to_commit(_))
+    refused += overdue.count(window => window.floor.at() == window.ceiling.at() + 1)
+  }
+
+  expect allowed > 0 and refused > 0
 }

@@ -87,13 +87,16 @@ spec fn Engine.ends(self, before: Engine, was: Transaction, now: Stamp) -> Bool 
         and commit.writes == was.writes
         and commit.reads == was.reads.keys()
         and was.may_be_stamped(before.history, commit.stamp)
+        and was.may_date_back(commit.stamp, now)
         and commit.stamp <= now
         and (commit.stamp == now or not was.may_be_stamped(before.history, commit.stamp + 1))
         and adds(before.history, @history, commit)
         and @spares_others(before, was.name)
         and @only_overtakes(before, 1)
     } else {
-      (every moment: Stamp { not was.may_be_stamped(before.history, moment) })
+      (every moment: Stamp {
+        not (was.may_be_stamped(before.history, moment) and was.may_date_back(moment, now))
+      })
         and @refuses(before, was.name, now)
         and @changes_only(before, was.name)
     }

@@ -103,6 +103,8 @@ fn floor_reason(floor: Floor) -> Text {
       "it writes {key}, which {deed} {format(mark.stamp)}"
     }
     :changed(key, _) => "it changed {key} then"
+    :came_to_commit(moment) =>
+      "it came to commit at {format(moment)}, and may be dated back a minute at most"
   }
 }
 

@@ -58,6 +58,11 @@ pub spec fn Transaction.may_be_stamped(self, history: History, moment: Int) -> B
     and fits_writes(@writes, history, moment)
 }
 
+// One that changes a record may be stamped at most 60 seconds before it commits.
+pub spec fn Transaction.may_date_back(self, to: Int, from: Int) -> Bool {
+  @writes.is_empty() or from - to <= 60_000_000
+}
+
 // Its own write if it made one, and otherwise the version that was newest when it first read.
 pub spec fn Transaction.sees(self, history: History, key: Text) -> Text? {
   if @writes.get(key) is some(own) { return own }
@@ -148,12 +153,15 @@ pub fn Transaction.commit(edit self, history: History, now: Stamp) -> Commit? {
 
   // It's refused only if no moment would do.
   claim if result is none {
-    every moment: Stamp { not (old self).may_be_stamped(history, moment) }
+    every moment: Stamp {
+      not ((old self).may_be_stamped(history, moment) and (old self).may_date_back(moment, now))
+    }
   }
 
   claim (result is none) == @window.is_empty()
   claim if result is some(commit) {
     (old self).may_be_stamped(history, commit.stamp)
+      and (old self).may_date_back(commit.stamp, now)
       and commit.writes == old @writes
       and commit.reads == (old @reads).keys()
   }
@@ -191,6 +199,7 @@ pub fn Transaction.commit(edit self, history: History, now: Stamp) -> Commit? {
 
   narrow_for_reads(edit @window, @reads, history)
   narrow_for_writes(edit @window, @writes, history)
+  if not @writes.is_empty() { @window.limit_backdating(now) }
   stamp = try @window.choose(now)
   Commit { author: @name, stamp, made_at: now, reads: @reads.keys(), writes: @writes }
 }

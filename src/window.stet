@@ -6,6 +6,13 @@ import json { Json }
 import ./history { Mark }
 import ./stamps { Edge, Period, Stamp }
 
+// How long before its commit a change may be stamped, in microseconds. Saved refusals are explained
+// by this figure too.
+const max_backdating = 60_000_000
+
+// A moment that's at least that long after the start of time.
+type CommitTime = Int where stamps.start_of_time + max_backdating <= it < stamps.end_of_time
+
 // Another transaction's write of a record.
 pub data Conflict { key: Text, author: Text, stamp: Stamp }
 
@@ -16,6 +23,7 @@ pub type Floor =
   | saw(Conflict)                   // it read this version
   | writes(key: Text, after: Mark)  // it writes a record whose past is settled
   | changed(key: Text, at: Stamp)   // it entered a value or a deletion then
+  | came_to_commit(CommitTime)      // it can only be dated back so far from then
 
 // Why the stamp can't be any later.
 pub type Ceiling =
@@ -30,6 +38,7 @@ pub fn Floor.at(self) -> Edge {
     :saw(conflict) => conflict.stamp + 1
     :writes(_, mark) => mark.stamp + 1
     :changed(_, moment) => moment
+    :came_to_commit(moment) => moment - max_backdating
   }
 }
 
@@ -100,6 +109,12 @@ pub fn Window.tell(edit self, answer: Period) {
   @raise(:told(answer))
   @lower(:told(answer))
   @answers.push_unique(answer)
+}
+
+// Empties the window if all that's left is too long before a commit at `now`. Any other window
+// keeps the facts that it had, since the limit doesn't decide its outcome.
+pub fn Window.limit_backdating(edit self, now: Stamp) {
+  if not @is_empty() and @ceiling.at() < now - max_backdating { @raise(:came_to_commit(now)) }
 }
 
 // Chooses the stamp: the latest moment that's left and isn't in the future, so that a commit is
