@@ -1,0 +1,49 @@
+// These tests run the real main on a store whose clock is ahead of the system's.
+import server/scenarios { CommandResult, move_clock, run_command, write_file }
+import ./main
+
+const bid = "ann: begin\nann: write bid/ann 41000\nann: commit\n"
+
+test "a bid isn't taken while the store's clock is an hour ahead, and is once that has passed"
+    with scenarios {
+  scenarios.run(main.main, autostart: false, () => {
+    expect run_command("init s") == CommandResult {}
+    move_clock(1h)
+    expect run_command("history s") == CommandResult { stdout: "history of all records: nothing\n" }
+    move_clock(-1h)
+
+    result = run_command("run s", input: bid)
+    expect result.exit_code == 3 and result.stdout == "" and result.stderr.contains("ahead")
+
+    move_clock(1h)
+    result_later = run_command("run s", input: bid)
+    expect result_later.exit_code == 0 and result_later.stderr == ""
+    expect run_command("history s").stdout.count("bid/ann") == 1
+  })
+}
+
+// This store's clock reads the year 2999, and an older release dated its one bid back three hours.
+const fast_head = `{"clock":{"is_scripted":false,"next":32472144000000000},"log":{"size":388,"checksum":2389783528}}`
+const fast_head_checksum = 3843149538
+const fast_log = `{"event":"committed","commit":{"author":"hal","stamp":1775044799999999,"made_at":1775055600000000,"reads":[],"writes":{"bid/hal":"900"}},"window":{"began":1775044740000000,"answers":[{"unit":"minute","first":1775044740000000,"last":1775044799999999}],"floor":{"changed":["bid/hal",1775044740000002]},"ceiling":{"told":{"unit":"minute","first":1775044740000000,"last":1775044799999999}}}}`
+
+test "a store that's far ahead takes no bid, but the office can still get its bids out"
+    with scenarios {
+  scenarios.run(main.main, autostart: false, () => {
+    expect run_command("init fast") == CommandResult {}
+    write_file("fast/head", "{fast_head}\n{fast_head_checksum}\n")
+    write_file("fast/log", "{fast_log}\n")
+
+    result = run_command("run fast", input: bid)
+    expect result.exit_code == 3 and result.stdout == "" and result.stderr.contains("ahead")
+
+    listing = """
+      all records against closing time 2026-04-01T12:00:00.000000Z:
+        in time, stands    2026-04-01T11:59:59.999999Z  bid/hal = "900"  by hal, committed at 2026-04-01T15:00:00.000000Z
+      """
+    answer = run_command("closing fast 2026-04-01T12:00:00Z")
+    expect answer.exit_code == 0
+      and answer.stdout == "{listing}\n"
+      and answer.stderr.contains("ahead")
+  })
+}
