@@ -12,6 +12,9 @@ import ./store { StoreError }
 claim never uses engine.Engine.take_replies except [store.Store.take_turn]
 claim never uses engine.Engine.take_events except [store.Store.take_turn]
 
+// Every step of a transaction is timed in one place, whose claims compare the two clocks.
+claim never uses engine.Engine.act except [session.run_step]
+
 // Apart from the help, only replies are printed.
 claim never uses Stdout except [session.Session.print, cli.read, cli.report]
 

@@ -142,6 +142,11 @@ fn run_step(edit engine: Engine, edit clock: StoreClock, step: Step) {
     step == :act(name, action) and last StoreClock.tick returned ticked and ticked == now
   }
 
+  // No step of a transaction, and so no stamp, is more than five seconds ahead of the system clock.
+  claim before Engine.act(_, _, _, now) {
+    (old clock).is_scripted or (last Clock.now returned read and now <= read.micros() + 5_000_000)
+  }
+
   claim before Engine.ask(_, question, now) {
     step == :ask(question) and last StoreClock.tick returned ticked and ticked == now
   }

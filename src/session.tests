@@ -1,5 +1,5 @@
 import clock { FakeClock }
-import system { FakeDisk, FakeStdout }
+import system { FakeDisk, FakeLog, FakeStdout }
 
 with Fs, Disk, FileInfo, FileControl = FakeDisk.new(), Stdout = FakeStdout.new()
 
@@ -56,4 +56,50 @@ test "however slow its steps are, a script runs whole and in order, in short tur
   lines = replies.lines()
   expect lines.size == kinds.size + 2 and replies.contains("ann: abandoned")
   for at in 0..kinds.size { expect lines[at + 1].contains("<{at}>") }
+}
+
+type Nudge = Int where -8 <= it <= 8
+
+// The system clock stands still, so each step that runs adds a microsecond to the store's lead.
+test "a script runs up to its first step of a transaction that's over five seconds ahead" (
+  kinds: List<StepKind>,
+  nudge: Nudge,
+) with Clock = FakeClock { frozen: true }, Log = FakeLog.new() {
+  steps = ["history", "ann: begin"] + kinds.map(kind => "{step_starts[kind]} key") + ["ann: commit"]
+  io.save("script", steps.join("\n"))
+
+  is_scripted = each(false, true)
+  lead = each(1s, 5s, 1h) + 1us * nudge
+  var session = open_with_lead(lead, is_scripted)
+  session.run_script(io.reader("script")) catch _ {}
+
+  var ran = 0, warnings = 0
+  for step in steps {
+    is_ahead = not is_scripted and lead + 1us * ran > 5s
+    if is_ahead and step.starts_with("ann:") { break }
+    if is_ahead { warnings = 1 }
+    ran += 1
+  }
+
+  replies = Stdout.write_unbuffered.calls.map(call => call.args.data.utf8_lossy()).join("")
+  expect replies.count("\n") - replies.count("ann: abandoned") == ran
+  expect replies.contains("ann: abandoned") == (2 <= ran < steps.size)
+  expect io.read_text("s/log").contains(`"event":"committed"`) == (ran == steps.size)
+  expect Log.lines.size == warnings and Log.lines.all(line => line.contains("ahead"))
+}
+
+// Makes the store s, whose clock reads that much more than the system's.
+fn open_with_lead(lead: Duration, is_scripted: Bool) -> Session {
+  store.create("s", is_scripted)
+  var session = Session.open("s")
+  reading = Clock.now() + lead
+  _ = session.store.take_turn((edit _, edit clock) => {
+    {
+      if is_scripted { clock.set(reading.micros()) } else { _ = clock.tick(reading - 1us) }
+    } catch _ {
+      panic("time ran out")
+    }
+  })
+
+  session
 }
