@@ -1,18 +1,7 @@
 # Notes
 
 ## Open questions about the spec
-1. **What should happen if the system clock was once far ahead?** The store's clock stays there for
-   as long as it takes to be caught up with. With no warning, bids are then stamped in the future
-   and listed as late, and `closing` answers before closing time. A run could warn or refuse
-   instead, but nothing can turn the clock back without changing answers.
-2. **Should a run give up if it can't get its turn?** It waits for as long as it takes. So a run
-   that's suspended in its turn, as by Ctrl-Z, holds everybody up, and their bids may become late.
-   A time limit would tell them sooner, but wouldn't get their bids in.
-3. **Should a log that's longer than its head says be kept?** The rest is taken for a crash's
-   leftovers and erased. So restoring only `head` silently drops every later commit. Telling the
-   two apart would need a mark for each turn in the log.
-4. **Should `closing` flag the commits of older releases?** One whose price was entered after
-   closing looks just like a new one that was entered in time. See README.md.
+None.
 
 ## Rules that must always hold
 1. My commit's stamp agrees with every date, minute and second that my transaction was told.
@@ -23,10 +12,12 @@
    a transaction is saved whole or not at all.
 5. I'm refused only when no moment is left for my stamp, I'm told the two facts that left none, and
    my refused transaction changes no record.
-6. Nothing is stamped in the future, or before its transaction began.
+6. Nothing is stamped in the future by the store's clock, or before its transaction began.
 7. No new commit is stamped earlier than the moment at which any of its values or deletions was
    entered.
 8. No new commit that changes a record is stamped more than 60 seconds before it was committed.
+9. On a store that follows the system clock, no new commit is stamped more than five seconds ahead
+   of that clock.
 
 ## Other rules
 - Dates, minutes and seconds are those of UTC. Times may be given with an offset.
@@ -42,6 +33,8 @@
 - Nobody waits for another transaction. Of two that can't both commit, the first to commit wins.
 - Runs take turns, in no fixed order, and a step is timed when its run has the turn. A turn starts
   no new step after 20 ms, but a single large question or commit may take longer.
+- A run waits for its turn without limit. So one that's suspended in its turn, as by Ctrl-Z, holds
+  everybody up, and their bids may become late or be refused.
 - Every `wait` ends a turn, which syncs the disk. On a scripted clock, `clock` is much quicker.
 - The stamp is the latest moment of the interval that isn't in the future. Transactions that don't
   conflict may share a stamp.
@@ -51,6 +44,11 @@
   the explanation of a commit. Any `write` or `delete` brings it in, even of what's already there.
 - Each step of a transaction and each question takes one microsecond of the store's clock. If the
   system clock is set back, the store's moves only by those microseconds until it's caught up with.
+- The two clocks are compared at each step of a transaction and each question, but not at a `wait`.
+  The store's reads the moment that the step would get.
+- A clock that's too far ahead also stops an `abort`, a step that would be skipped, and one whose
+  name isn't open. That isn't a refusal: open transactions are abandoned, and `explain` doesn't list
+  them. The message gives the readings of that moment, even if a question has already warned.
 - A scripted clock starts in 1970. Times are in the years 0 to 9999, to the microsecond, apart from
   the very first and last. Finer digits are dropped.
 - `as-of` includes a version stamped at that very moment. `closing` calls such a version late.
@@ -68,6 +66,8 @@
 - A script stops at its first mistake. What it had committed stays.
 - After a crash or exit code 3 or 4, a commit that wasn't reported may still have been saved.
   `explain` tells whether it was.
+- Whatever the log has beyond what its head covers is erased. So restoring only `head` drops every
+  later commit, just as restoring both files does.
 - A damaged store isn't used or repaired. A run takes it as damage if the head's clock is behind a
   step that it has already seen, as when a backup is restored under it. It doesn't notice a change
   to a part of the log that it has already read, though the next run does. Files that are

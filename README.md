@@ -54,8 +54,8 @@ The last four are also commands, as in `bids as-of STORE TIME [KEY]`. A line tha
 a comment. An open transaction's replies end with its interval, as `[earliest .. latest]`.
 
 The exit code is 0 if all went well, 1 if a transaction or a question was refused or a transaction
-was left open, 2 for a mistake in the command or the script, 3 if the store couldn't be used, and 4
-if output was lost.
+was left open, 2 for a mistake in the command or the script, 3 if the store couldn't be used or
+its clock is too far ahead for a transaction, and 4 if output was lost.
 
 A store is a folder with two files, `head` and `log`. To back it up, copy `head` first. To restore
 it, stop every run, and always put back both. Each run reads the whole log into memory. With a
@@ -66,6 +66,27 @@ Stores from older releases still open, and their saved stamps and explanations s
 and in the oldest releases to before their price was entered. `closing` doesn't flag them, but shows
 when each was `committed at`. Older releases don't keep these rules, and report a store that has one
 of the new explanations as damaged, so replace every copy of `bids` that shares a store.
+
+## If the store's clock is ahead
+
+A store's clock never goes back, since that could change answers about the past. So if the system
+clock was fast and has been put right, the store's stays ahead until it's caught up with. While it's
+more than five seconds ahead, a run stops with exit code 3 at any step of a transaction:
+
+    bids: line 1: the store can't take bids, as its clock is ahead of the system's: it reads 2027-03-01T19:38:00.000000Z, and the system's reads 2027-03-01T18:38:00.000000Z
+
+Questions are still answered, by the store's clock, with that warning once in a run. Scripted clocks
+aren't affected. In the meantime, an office can:
+- Check the system clock. If that's the one that's slow, putting it right is enough.
+- Get its bids out with `closing`, `history` and `as-of`. Those that were committed while the system
+  clock was fast keep their stamps, so they may be listed as late when they weren't.
+- Wait. The store takes bids again by itself once the system clock is within five seconds of the
+  reading in the message. Until it has caught up, a stamp may be up to five seconds ahead.
+- If that's too long, take bids another way, or in a new store from `bids init`, and keep the old
+  store for the bids that it has.
+
+Don't set the system clock forward to match, which makes timely bids late again. Don't restore an
+older `head` either, which erases every later commit.
 
 ## What's proved, and what's tested
 
@@ -106,6 +127,9 @@ Proved of time and saving:
   system clock, a step is never dated before a fresh reading of it, and is only later than that to
   follow the step before. No step turns the store's clock back, and a script can't set one that
   follows the system.
+- On a store that follows the system clock, no step of a transaction, and so no new stamp, is more
+  than five seconds ahead of the reading taken for that step. A step is only stopped for this if
+  it's a transaction's and the store's clock is further ahead, and it then has no effect.
 - Before the replies to some steps are printed, a line for each of their commits, refusals and
   queries has been written to the log and synced, and then a head that covers them has been saved.
   Each line decodes to what it was made from. Taking in such an event changes a run's history just
@@ -122,9 +146,12 @@ Only tested:
   printed in, and how long a date, a minute and a second are. Random scripts check the printed
   answers, stamps and listings against each other, and against what later runs print.
 - That the facts in a refusal or an explanation really happened, which of two equal ones is named,
+  that the 60-second limit is only named when nothing else refuses the transaction,
   that `explain` knows of every commit and refusal, and that a reader is told at once when it's
   overtaken. Random races on two engines compare these, and the other replies, with a slow model of
   the spec.
+- That a clock that's too far ahead ends the run with exit code 3 and both readings, and that
+  questions then warn just once.
 - That a run gets back the clock and the whole log as they were saved, that runs take turns, that
   whatever was reported survives, and that a transaction is saved whole or not at all. The tests
   simulate kills, power cuts, failing disks and stores that are moved, and race and kill real

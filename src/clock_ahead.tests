@@ -1,5 +1,7 @@
 // These tests run the real main on a store whose clock is ahead of the system's.
-import server/scenarios { CommandResult, move_clock, run_command, write_file }
+import server/scenarios {
+  CommandResult, becomes_true, move_clock, run_command, start_command, write_file,
+}
 import ./main
 
 const bid = "ann: begin\nann: write bid/ann 41000\nann: commit\n"
@@ -19,6 +21,45 @@ test "a bid isn't taken while the store's clock is an hour ahead, and is once th
     result_later = run_command("run s", input: bid)
     expect result_later.exit_code == 0 and result_later.stderr == ""
     expect run_command("history s").stdout.count("bid/ann") == 1
+  })
+}
+
+test "a run that's under way stops at its next step once the system clock is set back"
+    with scenarios {
+  scenarios.run(main.main, autostart: false, () => {
+    expect run_command("init s") == CommandResult {}
+    bidder = start_command("run s")
+    bidder.type_text(bid + "bob: begin\nbob: write bid/bob 40000\n")
+    expect becomes_true(1s, () => bidder.stdout().contains("will write bid/bob"))
+
+    move_clock(-1h)
+    step = each("bob: commit", "bob: abort", "bob: ask date", "cy: begin", "cy: commit")
+    bidder.type_text("{step}\nhistory\n")
+    expect bidder.wait_for_exit(1m) == 3
+    expect bidder.stdout().lines()[5..]
+      == ["bob: abandoned, as the script ended before it committed"]
+    expect bidder.stderr()
+      .starts_with("bids: line 6: the store can't take bids, as its clock is ahead")
+
+    listing = run_command("history s").stdout
+    expect listing.contains("bid/ann") and not listing.contains("bid/bob")
+  })
+}
+
+test "a run warns once however many turns it takes, and can wait until the store takes bids"
+    with scenarios {
+  scenarios.run(main.main, autostart: false, () => {
+    expect run_command("init s") == CommandResult {}
+    expect run_command("history s").stderr == ""
+    move_clock(-10s)
+
+    future = run_command("closing s 2999-01-01T00:00:00Z")
+    expect future.exit_code == 1 and future.stderr.count("ahead") == 1
+    expect run_command("run s", input: "wait 1s\n") == CommandResult {}
+
+    result = run_command("run s", input: "history\nwait 1s\nexplain ann\nwait 4s\n" + bid)
+    expect result.exit_code == 0 and result.stdout.contains("ann: committed")
+    expect result.stderr.lines().size == 1 and result.stderr.starts_with("bids: warning: ")
   })
 }
 

@@ -4,7 +4,7 @@ import io
 import system
 import ./engine
 import ./script { Question, Word }
-import ./session { Mistake, Session, StreamError }
+import ./session { Halt, Session, StreamError }
 import ./stamps { Stamp }
 import ./store { StoreError }
 
@@ -94,7 +94,11 @@ fn main() -> u8 {
   command = cli.read<Command>("bids") catch e { return cli.report(e) }
   exit = run(command) catch e {
     return match e {
-      Mistake(mistake) => complain(:mistake, "line {mistake.line_number}: {mistake.message}")
+      Halt(halt) => match halt.cause {
+        :mistake(message) => complain(:mistake, "line {halt.line_number}: {message}")
+        :clock_ahead(ahead) =>
+          complain(:store_failed, "line {halt.line_number}: {session.describe_ahead(ahead)}")
+      }
       StreamError(:input(cause)) => complain(:mistake, "{cause}")
       StreamError(:output(cause)) =>
         complain(:output_lost, "steps were saved, but their replies were lost: {cause}")

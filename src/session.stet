@@ -4,13 +4,14 @@
 // long. The store is never locked while the session waits for input, prints or obeys a `wait`, so
 // other processes can race with it.
 import io
+import system
 import tasks
 import ./engine { Engine, Misstep, Reply }
 import ./report
 import ./script { Question, Step, SyntaxError }
 import ./stamps
 import ./store { Store }
-import ./store_clock { ClockError, StoreClock }
+import ./store_clock { Ahead, ClockError, StoreClock }
 
 // A bid is timed when it gets its turn, so a long turn could make somebody else's bid late. No step
 // starts once a turn has lasted this long, which also limits the replies that wait in memory.
@@ -19,10 +20,11 @@ const turn_limit = 20ms
 // A run that's waiting for the lock tries about every millisecond, and there's no queue.
 const pause_for_others = 3ms
 
-pub type Session { store: Store, pub readonly had_setback: Bool = false }
+pub type Session { store: Store, pub readonly had_setback: Bool = false, has_warned: Bool = false }
 
-// The lines before a mistake have run and been saved, and none after it does.
-pub data Mistake { line_number: Int, message: Text }
+// The lines before this one have run and been saved, and none after it does.
+pub data Halt { line_number: Int, cause: Cause }
+pub type Cause = mistake(message: Text) | clock_ahead(Ahead)
 
 pub type StreamError = input(io.Error) | output(io.Error)
 
@@ -30,11 +32,12 @@ data Line { number: Int, step: Step }
 
 // The steps that have arrived, and what comes after them.
 data Batch { lines: List<Line>, then: Sequel }
-type Sequel = more | wait(Duration) | end | mistake(Mistake)
+type Sequel = more | wait(Duration) | end | halt(Halt)
 
-// How many lines a turn ran, and why it stopped, if it wasn't for lack of more.
-data Turn { steps: Size = 0, stop: Stop? = none }
-type Stop = out_of_time | mistake(Mistake)
+// How many lines a turn ran, and why it stopped, if it wasn't for lack of more. `warning` is from
+// the first question that it answered while the store's clock was too far ahead.
+data Turn { steps: Size = 0, stop: Stop? = none, warning: Ahead? = none }
+type Stop = out_of_time | halt(Halt)
 
 pub fn Session.open(take folder: Path) -> Session { Session { store: Store.open(folder) } }
 
@@ -42,21 +45,21 @@ pub fn Session.run_script(edit self, take script: io.Reader) {
   var line_number = 0
   loop {
     batch = read_batch(edit script, edit line_number)
-    sequel = if @run_lines(batch.lines) is some(mistake) { :mistake(mistake) } else { batch.then }
+    sequel = if @run_lines(batch.lines) is some(halt) { :halt(halt) } else { batch.then }
     match sequel {
       :more => {}
       :wait(length) => if not @store.is_scripted { sleep(length) }
       :end => return @print(@store.close())
-      :mistake(mistake) => {
+      :halt(halt) => {
         @print(@store.close())
-        fail mistake
+        fail halt
       }
     }
   }
 }
 
 pub fn Session.ask(edit self, question: Question) {
-  if @run_lines([Line { number: 1, step: :ask(question) }]) is some(mistake) { fail mistake }
+  if @run_lines([Line { number: 1, step: :ask(question) }]) is some(halt) { fail halt }
 }
 
 fn read_batch(edit input: io.Reader, edit number: Int) -> Batch {
@@ -66,7 +69,7 @@ fn read_batch(edit input: io.Reader, edit number: Int) -> Batch {
     text = next else return Batch { lines, then: :end }
     number += 1
     parsed = script.parse_line(text) catch e {
-      return Batch { lines, then: :mistake(Mistake { line_number: number, message: e.message }) }
+      return Batch { lines, then: :halt(Halt { line_number: number, cause: :mistake(e.message) }) }
     }
 
     if parsed is some(step) { lines.push(Line { number, step }) }
@@ -75,14 +78,14 @@ fn read_batch(edit input: io.Reader, edit number: Int) -> Batch {
   }
 }
 
-// Returns the mistake that stopped it, if any.
-fn Session.run_lines(edit self, lines: [Line]) -> Mistake? {
+// Returns what stopped it, if anything.
+fn Session.run_lines(edit self, lines: [Line]) -> Halt? {
   var done = 0
   while done < lines.size {
     turn = @run_turn(lines[done..])
     done += turn.steps
     match turn.stop {
-      some(:mistake(mistake)) => return mistake
+      some(:halt(halt)) => return halt
       some(:out_of_time) => sleep(pause_for_others)
       none => {}
     }
@@ -104,6 +107,7 @@ fn Session.run_turn(edit self, lines: [Line]) -> Turn {
     sleep(clock.pause_after(turn.steps, Clock.now()))
   })
 
+  if turn.warning is some(ahead) { @warn_once(ahead) }
   @print(replies)
   turn
 }
@@ -113,23 +117,28 @@ fn run_until_stop(edit engine: Engine, edit clock: StoreClock, lines: [Line]) ->
   claim clock.next > engine.latest
 
   deadline = Clock.monotonic() + turn_limit
+  var warning: Ahead? = none
   for at, line in lines {
-    run_step(edit engine, edit clock, line.step) catch e {
-      message = match e {
-        Misstep(misstep) => describe_misstep(misstep)
-        ClockError(error) => describe_clock_error(error)
+    ahead = run_step(edit engine, edit clock, line.step) catch e {
+      cause: Cause = match e {
+        Misstep(misstep) => :mistake(describe_misstep(misstep))
+        ClockError(error) => :mistake(describe_clock_error(error))
+        Ahead(readings) => :clock_ahead(readings)
       }
 
-      return Turn { steps: at + 1, stop: :mistake(Mistake { line_number: line.number, message }) }
+      return Turn { steps: at + 1, stop: :halt(Halt { line_number: line.number, cause }), warning }
     }
 
-    if Clock.monotonic() >= deadline { return Turn { steps: at + 1, stop: :out_of_time } }
+    warning = warning else ahead
+    if Clock.monotonic() >= deadline { return Turn { steps: at + 1, stop: :out_of_time, warning } }
   }
 
-  Turn { steps: lines.size }
+  Turn { steps: lines.size, warning }
 }
 
-fn run_step(edit engine: Engine, edit clock: StoreClock, step: Step) {
+// If the store's clock is too far ahead, a step of a transaction fails with both readings, and a
+// question is answered and returns them.
+fn run_step(edit engine: Engine, edit clock: StoreClock, step: Step) -> Ahead? {
   proved require clock.next > engine.latest
   claim clock.next > engine.latest
 
@@ -151,12 +160,38 @@ fn run_step(edit engine: Engine, edit clock: StoreClock, step: Step) {
     step == :ask(question) and last StoreClock.tick returned ticked and ticked == now
   }
 
+  // Nothing else is stopped for that reason, and the step that is has no effect.
+  claim if fails Ahead(_) {
+    step is :act(_, _)
+      and not (old clock).is_scripted
+      and (last Clock.now returned read and (old clock).next > read.micros() + 5_000_000)
+      and identical(engine, old engine)
+      and identical(clock, old clock)
+  }
+
   match step {
-    :act(name, action) => engine.act(name, action, clock.tick(Clock.now()))
-    :ask(question) => engine.ask(question, clock.tick(Clock.now()))
+    :act(name, action) => {
+      system_time = Clock.now()
+      if clock.too_far_ahead(system_time) is some(ahead) { fail ahead }
+      engine.act(name, action, clock.tick(system_time))
+    }
+    :ask(question) => {
+      system_time = Clock.now()
+      ahead = clock.too_far_ahead(system_time)
+      engine.ask(question, clock.tick(system_time))
+      return ahead
+    }
     :set_clock(to) => clock.set(to)
     :wait(length) => clock.wait(length)
   }
+
+  none
+}
+
+fn Session.warn_once(edit self, ahead: Ahead) {
+  if @has_warned { return }
+  @has_warned = true
+  Log.line("bids: warning: {system.unquoted_line(describe_ahead(ahead))}")
 }
 
 fn Session.print(edit self, replies: [Reply]) {
@@ -186,4 +221,10 @@ fn describe_clock_error(error: ClockError) -> Text {
     :backward(next) => "the clock can't go back, and already reads {stamps.format(next)}"
     :out_of_range => "the clock can't go past the year 9999"
   }
+}
+
+pub fn describe_ahead(ahead: Ahead) -> Text {
+  "the store can't take bids, as its clock is ahead of the system's: "
+    + "it reads {stamps.format(ahead.store_time)}, "
+    + "and the system's reads {stamps.format_moment(ahead.system_time)}"
 }

@@ -44,9 +44,9 @@ test "however slow its steps are, a script runs whole and in order, in short tur
 
   store.create("s", is_scripted: each(false, true))
   var session = Session.open("s")
-  expect session.run_script(io.reader("script")) fails Mistake {
+  expect session.run_script(io.reader("script")) fails Halt {
     line_number: kinds.size + 2,
-    message: "bob isn't an open transaction",
+    cause: :mistake("bob isn't an open transaction"),
   }
 
   turns = Stdout.write_unbuffered.calls.map(call => call.args.data.utf8_lossy())
@@ -71,7 +71,8 @@ test "a script runs up to its first step of a transaction that's over five secon
   is_scripted = each(false, true)
   lead = each(1s, 5s, 1h) + 1us * nudge
   var session = open_with_lead(lead, is_scripted)
-  session.run_script(io.reader("script")) catch _ {}
+  var halt: Halt? = none
+  session.run_script(io.reader("script")) catch Halt(given) { halt = given }
 
   var ran = 0, warnings = 0
   for step in steps {
@@ -81,11 +82,29 @@ test "a script runs up to its first step of a transaction that's over five secon
     ran += 1
   }
 
+  ahead = Ahead { store_time: (Clock.now() + lead).micros() + ran, system_time: Clock.now() }
+  expect halt
+    == if ran == steps.size {
+      none
+    } else {
+      Halt { line_number: ran + 1, cause: :clock_ahead(ahead) }
+    }
+
   replies = Stdout.write_unbuffered.calls.map(call => call.args.data.utf8_lossy()).join("")
   expect replies.count("\n") - replies.count("ann: abandoned") == ran
   expect replies.contains("ann: abandoned") == (2 <= ran < steps.size)
   expect io.read_text("s/log").contains(`"event":"committed"`) == (ran == steps.size)
   expect Log.lines.size == warnings and Log.lines.all(line => line.contains("ahead"))
+}
+
+test "a question's warning gives both readings"
+    with Clock = FakeClock { frozen: true }, Log = FakeLog.new() {
+  var session = open_with_lead(1h, is_scripted: false)
+  session.ask(:explain("ann"))
+  expect Log.lines == [
+    "bids: warning: the store can't take bids, as its clock is ahead of the system's: "
+      + "it reads 2027-03-01T10:00:00.000000Z, and the system's reads 2027-03-01T09:00:00.000000Z",
+  ]
 }
 
 // Makes the store s, whose clock reads that much more than the system's.

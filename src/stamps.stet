@@ -47,8 +47,9 @@ pub fn Period.text(self) -> Text {
 // Reads an RFC 3339 time, such as 2027-03-01T12:00:00Z.
 pub fn parse(text: Str) -> Stamp? { Stamp.of((try time.parse(text)).micros()) }
 
-// Always writes six decimals, so that times line up and sort as text.
 pub fn format(at: Edge) -> Text {
-  moment = Moment.checked_from_micros(at) else panic("every Edge is a Moment")
-  time.Timestamp.of(moment).format_fixed(6)
+  format_moment(Moment.checked_from_micros(at) else panic("every Edge is a Moment"))
 }
+
+// Always writes six decimals, so that times line up and sort as text.
+pub fn format_moment(moment: Moment) -> Text { time.Timestamp.of(moment).format_fixed(6) }

@@ -3,6 +3,10 @@
 import json { Json }
 import ./stamps { Stamp }
 
+// A store takes no step of a transaction while its clock is further ahead of the system's than
+// this many microseconds.
+const max_lead = 5_000_000
+
 // A scripted clock ignores the system's, and moves when a script says so. `next` is the earliest
 // moment that the next step can have.
 pub type StoreClock { pub readonly is_scripted: Bool, pub readonly next: Stamp = 0 }
@@ -11,6 +15,9 @@ pub type StoreClock { pub readonly is_scripted: Bool, pub readonly next: Stamp =
 pub StoreClock is Json
 
 pub type ClockError = not_scripted | backward(next: Stamp) | out_of_range
+
+// What the two clocks read, when the store's was too far ahead.
+pub data Ahead { store_time: Stamp, system_time: Moment }
 
 pub fn StoreClock.new(is_scripted: Bool) -> StoreClock { StoreClock { is_scripted } }
 
@@ -29,6 +36,12 @@ pub fn StoreClock.tick(edit self, system_time: Moment) -> Stamp {
   now = if @is_scripted { @next } else { max(@next, system_time.micros()) }
   @next = Stamp.of(now + 1) else fail ClockError.out_of_range
   now
+}
+
+// Returns none unless the next step would be too far ahead, as after the system clock is set back.
+pub fn StoreClock.too_far_ahead(self, system_time: Moment) -> Ahead? {
+  if @is_scripted or @next - system_time.micros() <= max_lead { return none }
+  Ahead { store_time: @next, system_time }
 }
 
 // Steps can take less than their microsecond. This is how long to pause after some, so that a busy
