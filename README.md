@@ -6,11 +6,11 @@ and every write or delete narrows it, and if nothing is left, the transaction is
 why. So a price that's entered in time may be committed after closing and stamped before it, but
 one that's entered after closing is late or refused.
 
-A transaction that writes or deletes anything may be stamped at most 60 seconds before its `commit`,
-and is refused there if its interval ended earlier. So a bidder who was told 11:59 can commit up to
-12:00:59.999999. **Within that minute a bidder can still choose between prices** that were entered in
-time, even after reading the rivals' bids. From a minute after closing, no further bid can come in
-time. A transaction that changes no record has no such limit.
+A transaction that writes or deletes anything may be stamped at most 60 seconds before its `commit`.
+If its whole interval is further back, that `commit` is refused. So a bidder who was told 11:59 can
+commit up to 12:00:59.999999. **Within that minute a bidder can still choose between prices** that
+were entered in time, even after reading the rivals' bids. From a minute after closing, no further
+bid can come in time. A transaction that changes no record has no such limit.
 
 ## Try it
 
@@ -64,8 +64,9 @@ million commits that took about a second and 450 MB, and making them from one sc
 Stores from older releases still open, and their saved stamps and explanations stay as they are.
 **The rules for new commits don't vouch for those.** They may be dated back by more than a minute,
 and in the oldest releases to before their price was entered. `closing` doesn't flag them, but shows
-when each was `committed at`. Older releases don't keep these rules, and report a store that has one
-of the new explanations as damaged, so replace every copy of `bids` that shares a store.
+when each was `committed at`. If that's after closing, the price may have been chosen that late.
+Older releases don't keep these rules, and report a store that has one of the new explanations as
+damaged, so replace every copy of `bids` that shares a store.
 
 ## If the store's clock is ahead
 
