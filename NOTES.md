@@ -18,18 +18,20 @@ None.
 8. No new commit that changes a record is stamped more than 60 seconds before it was committed.
 9. On a store that follows the system clock, no new commit is stamped more than five seconds ahead
    of that clock.
+10. Until a tender opens, no reply shows a value that was committed to one of its bids.
+11. An opening record is the same whenever it's given.
 
 ## Other rules
 - Dates, minutes and seconds are those of UTC. Times may be given with an offset.
 - The clock's answer is what it really reads. So a transaction that asks for the minute in two
   different minutes is refused, and isn't given the old answer again.
 - A read takes effect when it's made, and sees the newest committed version, never an older one. A
-  repeated read gives the same value. A write takes effect at the commit, and others can't see it
-  until then.
+  repeated read gives the same value, unless either is `sealed`. A write takes effect at the commit,
+  and others can't see it until then.
 - A `write` or `delete` that repeats an earlier key or value still raises the interval. If no moment
   is left, the whole transaction is refused at that step, with the changes that it entered in time.
 - If two facts give the same earliest moment, the one that's named is `it changed KEY then`, or
-  otherwise the one that was found first.
+  otherwise the one that was found first. A read of a bid finds the opening before the version.
 - Nobody waits for another transaction. Of two that can't both commit, the first to commit wins.
 - Runs take turns, in no fixed order, and a step is timed when its run has the turn. A turn starts
   no new step after 20 ms, but a single large question or commit may take longer.
@@ -42,19 +44,31 @@ None.
   it, or by the 60-second limit. Those are found at the commit.
 - The 60-second limit is only named in a refusal that nothing else would have caused, and never in
   the explanation of a commit. Any `write` or `delete` brings it in, even of what's already there.
-- Each step of a transaction and each question takes one microsecond of the store's clock. If the
-  system clock is set back, the store's moves only by those microseconds until it's caught up with.
-- The two clocks are compared at each step of a transaction and each question, but not at a `wait`.
-  The store's reads the moment that the step would get.
+- Each step of a transaction, each `tender` and each question takes one microsecond of the store's
+  clock, even if it's refused. If the system clock is set back, the store's moves only by those
+  microseconds until it's caught up with.
+- The two clocks are compared at each of those, but not at a `wait`. The store's reads the moment
+  that the step would get.
 - A clock that's too far ahead also stops an `abort`, a step that would be skipped, and one whose
   name isn't open. That isn't a refusal: open transactions are abandoned, and `explain` doesn't list
   them. The message gives the readings of that moment, even if a question has already warned.
 - A scripted clock starts in 1970. Times are in the years 0 to 9999, to the microsecond, apart from
-  the very first and last. Finer digits are dropped.
+  the very first and last. Finer digits are dropped. A `tender` that would open after the year 9999
+  is a mistake.
 - `as-of` includes a version stamped at that very moment. `closing` calls such a version late.
 - `as-of` settles its record up to the moment asked about. `history` and `closing` settle it up to
-  now. With no key they settle every record, even ones that don't exist yet. `explain` settles none.
-- A question about the future is refused, and settles nothing.
+  now. With no key they settle every record but the sealed bids, even ones that don't exist yet.
+  `explain`, `opening` and `tender` settle none.
+- A question about the future is refused as that, even if it's about a sealed bid, and settles
+  nothing.
+- What a question left out as sealed stays unsettled when the tender opens. What was settled before
+  a tender was declared stays settled, so such a question can still get a bid refused.
+- A read that's answered `sealed` doesn't count as a read, so its transaction may be stamped after
+  the opening. A read that was made before the tender was declared still counts, and still conflicts.
+- A tender's closing time has already come if it's the very moment of the `tender` step. A tender
+  can't be changed or taken back, and a refused one isn't saved.
+- For `tender` and `opening`, a deletion is a version, even of a record that held nothing. A change
+  that isn't committed yet doesn't refuse a tender, and becomes a sealed bid.
 - Every question needs write access to the store.
 - Once a transaction is refused, its steps are skipped up to its `commit` or `abort`, or a new
   `begin`. Aborted and abandoned transactions aren't saved, so `explain` doesn't list them.
@@ -64,8 +78,8 @@ None.
   of the same name. A name can be used again, and proves nothing about who used it.
 - Values are printed as JSON strings.
 - A script stops at its first mistake. What it had committed stays.
-- After a crash or exit code 3 or 4, a commit that wasn't reported may still have been saved.
-  `explain` tells whether it was.
+- After a crash or exit code 3 or 4, a commit or a tender that wasn't reported may still have been
+  saved. `explain` or `opening` tells whether it was.
 - Whatever the log has beyond what its head covers is erased. So restoring only `head` drops every
   later commit, just as restoring both files does.
 - A damaged store isn't used or repaired. A run takes it as damage if the head's clock is behind a
