@@ -1,0 +1,82 @@
+// The tenders that have been declared. A tender's bids are the records whose keys start with its
+// prefix, and no key is a bid of two tenders.
+import sorted
+import ./stamps { Edge }
+
+// How long after closing a tender stays sealed, in microseconds. A change can be dated back just as
+// far, so no bid can come in time once the others can be seen.
+const sealed_for = 60_000_000
+
+// A moment that's at least that long before the end of time.
+pub type ClosingTime = Int where stamps.start_of_time < it <= stamps.end_of_time - sealed_for
+
+pub data Tender { prefix: Text, closes: ClosingTime }
+
+pub fn Tender.opens(self) -> Edge {
+  claim result == @closes + 60_000_000
+
+  @closes + sealed_for
+}
+
+pub spec fn overlap(prefix: Str, other: Str) -> Bool {
+  prefix.starts_with(other) or other.starts_with(prefix)
+}
+
+pub type Tenders { by_prefix: sorted.SortedMap<Text, ClosingTime> = sorted.SortedMap.new() }
+  claim @by_prefix.is_valid()
+  claim every entry in @by_prefix.entries(), other in @by_prefix.entries() {
+    entry.key == other.key or not entry.key.starts_with(other.key)
+  }
+
+pub spec fn Tenders.has(self, tender: Tender) -> Bool {
+  any entry in @by_prefix.entries() { entry.key == tender.prefix and entry.value == tender.closes }
+}
+
+pub fn Tenders.new() -> Tenders {
+  claim every tender: Tender { not result.has(tender) }
+
+  Tenders {}
+}
+
+// The tender that this key is a bid of. No other prefix can come between a key and its own.
+pub fn Tenders.of_bid(self, key: Str) -> Tender? {
+  claim if result is some(tender) { @has(tender) and key.starts_with(tender.prefix) }
+  claim every tender: Tender {
+    if @has(tender) and key.starts_with(tender.prefix) { result == tender }
+  }
+
+  var earlier = @by_prefix.iter().at_most(key).descending()
+  entry = try earlier.next()
+  if key.starts_with(entry.key) { Tender { prefix: entry.key, closes: entry.value } } else { none }
+}
+
+// The first tender in byte order whose prefix starts with this one, or that this one starts with.
+pub fn Tenders.first_overlap(self, prefix: Str) -> Tender? {
+  claim if result is some(found) { @has(found) and overlap(found.prefix, prefix) }
+  claim every tender: Tender {
+    if @has(tender) and overlap(tender.prefix, prefix) {
+      result is some(found) and found.prefix <= tender.prefix
+    }
+  }
+
+  if @of_bid(prefix) is some(wider) { return wider }
+  var later = @by_prefix.iter().at_least(prefix)
+  entry = try later.next()
+  if entry.key.starts_with(prefix) {
+    Tender { prefix: entry.key, closes: entry.value }
+  } else {
+    none
+  }
+}
+
+pub fn Tenders.add(edit self, tender: Tender) {
+  proved require every other: Tender { not (@has(other) and overlap(other.prefix, tender.prefix)) }
+  claim every other: Tender { @has(other) == ((old self).has(other) or other == tender) }
+
+  prove every entry in @by_prefix.entries() {
+    @has(Tender { prefix: entry.key, closes: entry.value })
+      and not overlap(entry.key, tender.prefix)
+  }
+
+  _ = @by_prefix.put(tender.prefix, tender.closes)
+}
