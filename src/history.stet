@@ -2,6 +2,7 @@
 //
 // A moment of a record is settled once someone has relied on it: a commit wrote or read the record
 // at or after that moment, or a query asked about it. Versions can only be added after that.
+import ./key_index { KeyIndex }
 import ./stamps { Stamp }
 
 // `value` is none if the record was deleted. `made_at` is what the clock read at the commit, which
@@ -29,7 +30,15 @@ type Record { versions: List<Version> = [], mark: Mark? = none }
   claim every version in @versions { covers(@mark, version.stamp) }
 
 // `whole_store` is the mark of queries that had no key. It also covers keys that don't exist yet.
-pub type History { records: Map<Text, Record> = Map(), whole_store: Mark? = none }
+pub type History {
+  records: Map<Text, Record> = Map(),
+  whole_store: Mark? = none,
+  written: KeyIndex = KeyIndex.new(),
+}
+  claim every key: Text {
+    @written.has(key) == (@records.get(key) is some(record) and not record.versions.is_empty())
+  }
+
   // What's settled stays settled, and never changes.
   claim every method { keeps_the_past(old self, self) }
 
@@ -89,6 +98,38 @@ pub fn History.keys(self) -> List<Text> {
   claim every i in 0..result.size, j in i + 1..result.size { result[i] < result[j] }
 
   @records.keys().filter(key => not @versions(key).is_empty()).sorted()
+}
+
+// Nothing differs but how far the index of keys has been sorted.
+pub spec fn History.is_same_as(self, other: History) -> Bool {
+  identical(@records, other.records) and identical(@whole_store, other.whole_store)
+}
+
+// Like `keys`, but only those with the prefix, which it finds without looking at the others.
+pub fn History.keys_with_prefix(edit self, prefix: Str) -> List<Text> {
+  claim @is_same_as(old self)
+  claim every key: Text {
+    result.has(key) == (key.starts_with(prefix) and not @versions(key).is_empty())
+  }
+
+  claim every i in 0..result.size, j in i + 1..result.size { result[i] < result[j] }
+
+  @written.with_prefix(prefix)
+}
+
+pub fn History.first_key_with_prefix(edit self, prefix: Str) -> Text? {
+  claim @is_same_as(old self)
+  claim if result is some(first) {
+    first.starts_with(prefix) and not @versions(first).is_empty()
+  }
+
+  claim every key: Text {
+    if key.starts_with(prefix) and not @versions(key).is_empty() {
+      result is some(first) and first <= key
+    }
+  }
+
+  @written.first_with_prefix(prefix)
 }
 
 // The mark that a new version of this record has to be stamped after.
@@ -186,6 +227,7 @@ fn History.add_version(edit self, key: Str, take version: Version) {
   }
 
   edit record = @records.get_or_insert(key, Record {})
+  if record.versions.is_empty() { @written.add(key) }
   record.mark = Mark { stamp: version.stamp, reason: :written_by(version.author) }
   record.versions.push(version)
 }

@@ -36,3 +36,15 @@ test "a query settles its record, and one with no key settles them all" {
   history.settle(Query { key: none, moment: 5 })
   expect history.mark("other")?.stamp == 10 and history.mark("bid")?.stamp == 20
 }
+
+test "a search by prefix finds the keys that have a version, however late they got it" {
+  var history = History.new()
+  history.settle(Query { key: "bid/ann", moment: 5 })
+  for key in ["bid/cy", "bid", "bid0", "old/bid/bob"] { history.add(write(10, key, "900")) }
+  expect history.keys_with_prefix("bid/") == ["bid/cy"]
+  expect history.first_key_with_prefix(each("bid/a", "bid/d", "z")) is none
+
+  for key in ["bid/cy", "bid/ann", "bid/Zoe"] { history.add(write(20, key, none)) }
+  expect history.first_key_with_prefix("bid/") == "bid/Zoe"
+  expect history.keys_with_prefix("bid/") == ["bid/Zoe", "bid/ann", "bid/cy"]
+}
