@@ -3,17 +3,19 @@
 part promises
 
 import json { Json }
-import ./history { Commit, History, Query, adds, keeps_the_past, settles }
+import ./history { Commit, History, Query, adds, declares, keeps_the_past, settles }
 import ./past { Row }
 import ./script { Action, Question }
 import ./stamps { Edge, Period, Stamp }
+import ./tenders { Tender, overlap }
 import ./transaction { Change, Transaction, fits_read }
 import ./window { Conflict, Window, is_narrower }
 
 // What has to be saved. Replaying the events in order rebuilds the history.
-pub type Event = committed(Committed) | refused(Refused) | queried(Query)
+pub type Event = committed(Committed) | refused(Refused) | queried(Query) | declared(Declared)
 pub data Committed { commit: Commit, window: Window }
 pub data Refused { name: Text, at: Stamp, window: Window }
+pub data Declared { tender: Tender, at: Stamp }
 
 pub Event is Json {
   is_saved = true
@@ -25,6 +27,7 @@ fn Event.latest_moment(self) -> Stamp {
     :committed(done) => max(done.commit.made_at, done.commit.stamp)
     :refused(refusal) => refusal.at
     :queried(query) => query.moment
+    :declared(declaration) => declaration.at
   }
 }
 
@@ -40,6 +43,11 @@ pub type Reply =
   | closing(Stamp, key: Text?, List<Row>)
   | not_yet(moment: Stamp, now: Stamp)  // a question about the future
   | explained(name: Text, List<Ending>)
+  | declared(Tender)
+  | not_declared(Objection)
+
+// Why a tender is refused.
+pub type Objection = has_come(closes: Stamp) | overlaps(prefix: Text) | was_written(key: Text)
 
 // How a transaction ended. It has no stamp if it was refused.
 pub data Ending { at: Stamp, stamp: Stamp?, window: Window }
@@ -52,13 +60,16 @@ pub type Progress =
   | overtaken(Conflict)
 
 // Whether something that the script asked for didn't happen.
-pub fn Reply.is_setback(self) -> Bool { self is :refused(_, _) | :abandoned(_) | :not_yet(_, _) }
+pub fn Reply.is_setback(self) -> Bool {
+  self is :refused(_, _) | :abandoned(_) | :not_yet(_, _) | :not_declared(_)
+}
 
 // A step that makes no sense for the transaction that it names.
 pub type Misstep = not_open(name: Text) | already_open(name: Text)
 
-// An event from the log that this engine would never have produced.
+// Events from the log that this engine would never have produced.
 pub data Backdated {}
+pub data Overlapping {}
 
 pub type Engine {
   history: History = History.new(),
@@ -255,6 +266,30 @@ pub fn Engine.act(edit self, name: Str, action: Action, now: Stamp) {
   @report_or_refuse(name, progress, now)
 }
 
+pub fn Engine.declare(edit self, tender: Tender, now: Stamp) {
+  proved require now > @latest
+  claim @latest == now
+  claim identical(@open, old @open) and identical(@refused, old @refused)
+  claim @replies.last() is some(reply)
+    and @replies == old @replies + [reply]
+    and @decides(old self, tender, reply, now)
+
+  @latest = now
+  if @objection_to(tender, now) is some(objection) {
+    return @replies.push(:not_declared(objection))
+  }
+
+  @unsaved.push(:declared(Declared { tender, at: now }))
+  @history.declare(tender)
+  @replies.push(:declared(tender))
+}
+
+fn Engine.objection_to(edit self, tender: Tender, now: Stamp) -> Objection? {
+  if tender.closes <= now { return :has_come(tender.closes) }
+  if @history.tenders.first_overlap(tender.prefix) is some(other) { return :overlaps(other.prefix) }
+  :was_written(try @history.first_key_with_prefix(tender.prefix))
+}
+
 pub fn Engine.ask(edit self, question: Question, now: Stamp) {
   proved require now > @latest
   claim @latest == now
@@ -323,23 +358,34 @@ pub fn Engine.abandon_all(edit self) -> List<Reply> {
 // Takes in an event that was saved by an earlier run, or by one that's running beside this one.
 pub fn Engine.replay(edit self, event: Event) {
   // It has the same effect on the history as it had in the run that saved it.
-  claim fails == (event is :committed(done) and not (old @history).accepts(done.commit))
+  claim fails == match event {
+    :committed(done) => not (old @history).accepts(done.commit)
+    :declared(declaration) => (old @history).tenders.has_overlap(declaration.tender.prefix)
+    :refused(_) | :queried(_) => false
+  }
+
   claim if succeeds {
     match event {
       :committed(done) => adds(old @history, @history, done.commit)
       :refused(_) => identical(@history, old @history)
       :queried(query) => settles(old @history, @history, query)
+      :declared(declaration) => declares(old @history, @history, declaration.tender)
     }
   }
 
   claim @spares_others(old self, none) and @only_overtakes(old self, 0)
 
   if event is :committed(done) and not @history.accepts(done.commit) { fail Backdated {} }
+  if event is :declared(new) and @history.tenders.first_overlap(new.tender.prefix) is not none {
+    fail Overlapping {}
+  }
+
   @latest = max(@latest, event.latest_moment())
   match event {
     :committed(done) => @apply_commit(done)
     :refused(refusal) => @apply_refusal(refusal)
     :queried(query) => @history.settle(query)
+    :declared(declaration) => @history.declare(declaration.tender)
   }
 }
 

@@ -63,3 +63,13 @@ test "another engine learns of a commit from its event, but only once" {
   expect second.take_replies() is [:progress("ann", :overtaken(_), 5, 11)]
   expect second.replay(events[0]) fails Backdated {}
 }
+
+test "another engine learns of a tender from its event, but only once" {
+  var first = Engine.new(), second = Engine.new()
+  tender = Tender { prefix: "roads/", closes: minute }
+  first.declare(tender, 10)
+  events = first.take_events()
+  second.replay(events[0])
+  expect second.history.tenders.of_bid("roads/ann") == tender and second.latest == 10
+  expect second.replay(events[0]) fails Overlapping {}
+}

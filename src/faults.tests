@@ -89,6 +89,28 @@ test "whatever fails, a question that was answered shuts out a bid in another ru
   })
 }
 
+const tender = "tender s bid/ 2027-03-01T12:00:00Z"
+
+test "whatever fails, a tender that was reported is still there after a power cut" with scenarios {
+  with_store(() => {
+    var reported = ""
+    simulate(() => { reported = run_command(tender).stdout })
+
+    power_loss()
+    again = run_command(tender)
+    expect again.stdout == "tender refused, as it overlaps bid/\n"
+      or (reported.is_empty() and again.exit_code == 0)
+  })
+}
+
+test "a tender that races a rival or a bid comes either before it or after it" with scenarios {
+  with_store(() => {
+    write_file("ann", bid("ann"))
+    rival = each("tender s bid/north/ 2027-03-01T13:00:00Z", "run s ann")
+    check_concurrent(tender, rival, reads: ["history s"])
+  })
+}
+
 test "two runs at once act as if one ran after the other" with scenarios {
   with_store(() => {
     write_file("ann", bid("ann"))

@@ -4,6 +4,7 @@
 // at or after that moment, or a query asked about it. Versions can only be added after that.
 import ./key_index { KeyIndex }
 import ./stamps { Stamp }
+import ./tenders { Tender, Tenders }
 
 // `value` is none if the record was deleted. `made_at` is what the clock read at the commit, which
 // may be later than the stamp.
@@ -34,6 +35,7 @@ pub type History {
   records: Map<Text, Record> = Map(),
   whole_store: Mark? = none,
   written: KeyIndex = KeyIndex.new(),
+  pub readonly tenders: Tenders = Tenders.new(),
 }
   claim every key: Text {
     @written.has(key) == (@records.get(key) is some(record) and not record.versions.is_empty())
@@ -41,6 +43,9 @@ pub type History {
 
   // What's settled stays settled, and never changes.
   claim every method { keeps_the_past(old self, self) }
+
+  // A tender is never changed or taken back.
+  claim every method except [declare] { identical(@tenders, old @tenders) }
 
 pub spec fn keeps_the_past(before: History, after: History) -> Bool {
   every key: Text, moment: Stamp {
@@ -102,7 +107,9 @@ pub fn History.keys(self) -> List<Text> {
 
 // Nothing differs but how far the index of keys has been sorted.
 pub spec fn History.is_same_as(self, other: History) -> Bool {
-  identical(@records, other.records) and identical(@whole_store, other.whole_store)
+  identical(@records, other.records)
+    and identical(@whole_store, other.whole_store)
+    and identical(@tenders, other.tenders)
 }
 
 // Like `keys`, but only those with the prefix, which it finds without looking at the others.
@@ -173,6 +180,24 @@ fn History.settle_record(edit self, key: Str, mark: Mark) {
 
   edit record = @records.get_or_insert(key, Record {})
   raise(edit record.mark, mark)
+}
+
+// There's just one more tender. No record has changed, and just the same moments are settled.
+pub spec fn declares(before: History, after: History, tender: Tender) -> Bool {
+  (every other: Tender {
+    after.tenders.has(other) == (before.tenders.has(other) or other == tender)
+  })
+    and (every key: Text { after.versions(key) == before.versions(key) })
+    and every key: Text, moment: Stamp {
+      after.is_settled(key, moment) == before.is_settled(key, moment)
+    }
+}
+
+pub fn History.declare(edit self, tender: Tender) {
+  proved require not @tenders.has_overlap(tender.prefix)
+  claim declares(old self, self, tender)
+
+  @tenders.add(tender)
 }
 
 // Whether the commit would leave every settled moment alone.

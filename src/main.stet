@@ -3,17 +3,20 @@ import cli
 import io
 import system
 import ./engine
-import ./script { Question, Word }
+import ./script { Question, Step, Word }
 import ./session { Halt, Session, StreamError }
 import ./stamps { Stamp }
 import ./store { StoreError }
+import ./tenders { ClosingTime, Tender }
 
 // A reply can only come from a turn that has been saved, and no event can get around the log.
 claim never uses engine.Engine.take_replies except [store.Store.take_turn]
 claim never uses engine.Engine.take_events except [store.Store.take_turn]
 
-// Every step of a transaction is timed in one place, whose claims compare the two clocks.
+// Every step of a transaction and every tender is timed in one place, whose claims compare the two
+// clocks.
 claim never uses engine.Engine.act except [session.run_step]
+claim never uses engine.Engine.declare except [session.run_step]
 
 // Apart from the help, only replies are printed.
 claim never uses Stdout except [session.Session.print, cli.read, cli.report]
@@ -27,8 +30,14 @@ type Command =
   // show which versions came before a closing time
   | closing(store: cli.File, time: Time, key: Word?)
   | explain(store: cli.File, name: Word)  // show why a transaction got its stamp, or was refused
+  // declare a tender, whose bids are sealed until a minute after it closes
+  | tender(store: cli.File, prefix: Word, time: Closing)
 
 type Time = Text where stamps.parse(it) is not none, "must be a time such as 2027-03-01T12:00:00Z"
+
+type Closing = Time
+  where ClosingTime.of(stamp_of(it)) is not none,
+    "must let the tender open by the end of the year 9999"
 
 data Init {
   scripted_clock: Bool,  // let scripts move the clock, for rehearsals
@@ -60,12 +69,16 @@ fn run(command: Command) -> Exit {
     :history(folder, key) => ask(folder.path(), :history(key))
     :closing(folder, time, key) => ask(folder.path(), :closing(stamp_of(time), key))
     :explain(folder, name) => ask(folder.path(), :explain(name))
+    :tender(folder, prefix, time) =>
+      run_one(folder.path(), :declare(Tender { prefix, closes: stamp_of(time) }))
   }
 }
 
-fn ask(take folder: Path, question: Question) -> Exit {
+fn ask(take folder: Path, question: Question) -> Exit { run_one(folder, :ask(question)) }
+
+fn run_one(take folder: Path, step: Step) -> Exit {
   var session = Session.open(folder)
-  session.ask(question)
+  session.run_one(step)
   exit_of(session)
 }
 

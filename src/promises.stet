@@ -113,6 +113,44 @@ spec fn Engine.records_nothing(self, before: Engine) -> Bool {
   identical(@history, before.history) and identical(@unsaved, before.unsaved)
 }
 
+// A tender is refused for the first reason that applies, which names the first prefix or key in
+// byte order, and then nothing changes. If none applies, it's declared, which is the step's one
+// event.
+spec fn Engine.decides(self, before: Engine, tender: Tender, reply: Reply, now: Stamp) -> Bool {
+  history = before.history
+  is_refused = @history.is_same_as(history) and identical(@unsaved, before.unsaved)
+  if tender.closes <= now {
+    return is_refused and reply == :not_declared(:has_come(tender.closes))
+  }
+
+  if history.tenders.has_overlap(tender.prefix) {
+    return is_refused
+      and reply is :not_declared(:overlaps(first))
+      and overlap(first, tender.prefix)
+      and (any other: Tender { history.tenders.has(other) and other.prefix == first })
+      and every other: Tender {
+        if history.tenders.has(other) and overlap(other.prefix, tender.prefix) {
+          first <= other.prefix
+        }
+      }
+  }
+
+  if reply is :not_declared(:was_written(first)) {
+    is_refused
+      and has_version(history, tender, first)
+      and every key: Text { not has_version(history, tender, key) or first <= key }
+  } else {
+    reply == :declared(tender)
+      and (every key: Text { not has_version(history, tender, key) })
+      and declares(history, @history, tender)
+      and identical(@unsaved, before.unsaved + [:declared(Declared { tender, at: now })])
+  }
+}
+
+spec fn has_version(history: History, tender: Tender, key: Text) -> Bool {
+  key.starts_with(tender.prefix) and not history.versions(key).is_empty()
+}
+
 // The reply is about what was asked, and has exactly the rows that the history gives for that.
 spec fn Engine.answers(self, before: Engine, question: Question, reply: Reply, now: Stamp) -> Bool {
   match question {

@@ -1,5 +1,5 @@
 // Puts the engine's replies into words.
-import ./engine { Ending, Progress, Reply }
+import ./engine { Ending, Objection, Progress, Reply }
 import ./past { Row }
 import ./stamps { Edge, Period, Stamp, format }
 import ./window { Ceiling, Floor, Window }
@@ -24,6 +24,16 @@ pub fn describe(reply: Reply) -> Text {
       "question refused, as {format(moment)} hasn't come yet: the clock reads {format(now)}\n"
     :explained(name, []) => "{name}: no transaction of that name has committed or been refused\n"
     :explained(name, endings) => endings.map(ending => describe_ending(name, ending)).join("")
+    :declared(tender) => "tender {tender.prefix} closes at {format(tender.closes)}, and is sealed until {format(tender.opens())}\n"
+    :not_declared(objection) => "tender refused, as {describe_objection(objection)}\n"
+  }
+}
+
+fn describe_objection(objection: Objection) -> Text {
+  match objection {
+    :has_come(closes) => "{format(closes)} has already come"
+    :overlaps(prefix) => "it overlaps {prefix}"
+    :was_written(key) => "{key} has already been written"
   }
 }
 

@@ -1,11 +1,17 @@
 // The script language, which has one step on each line.
 import time
 import ./stamps { Stamp, Unit }
+import ./tenders { ClosingTime, Tender }
 
 // A record's key or a transaction's name.
 pub type Word = Text where is_word(it), "must be one word, with no control characters"
 
-pub type Step = act(name: Word, Action) | ask(Question) | set_clock(Stamp) | wait(Duration)
+pub type Step =
+  | act(name: Word, Action)
+  | declare(Tender)
+  | ask(Question)
+  | set_clock(Stamp)
+  | wait(Duration)
 
 pub type Action =
   | begin
@@ -24,11 +30,12 @@ pub type Question =
 
 pub table SyntaxError | message: Str {
   not_utf8            | "the line isn't UTF-8"
-  bad_step            | "expected NAME: ACTION, clock TIME, wait DURATION, as-of TIME [KEY], history [KEY], closing TIME [KEY] or explain NAME"
+  bad_step            | "expected NAME: ACTION, clock TIME, wait DURATION, tender PREFIX TIME, as-of TIME [KEY], history [KEY], closing TIME [KEY] or explain NAME"
   bad_action          | "expected begin, ask UNIT, read KEY, write KEY VALUE, delete KEY, commit or abort"
   bad_unit            | "expected date, minute or second"
   bad_word            | "a name or a key must be one word, with no control characters"
   bad_time            | "expected a time such as 2027-03-01T12:00:00Z"
+  bad_closing         | "a tender has to open by the end of the year 9999"
   bad_wait            | "expected a duration such as 1.5s"
 }
 
@@ -47,6 +54,8 @@ pub fn parse_line(line: [u8]) -> Step? {
   match text.words().list() {
     ["clock", at] => :set_clock(parse_time(at))
     ["wait", length] => :wait(parse_wait(length))
+    ["tender", prefix, at] =>
+      :declare(Tender { prefix: parse_word(prefix), closes: parse_closing(at) })
     ["as-of", at] => :ask(:as_of(parse_time(at), none))
     ["as-of", at, key] => :ask(:as_of(parse_time(at), parse_word(key)))
     ["history"] => :ask(:history(none))
@@ -83,6 +92,10 @@ fn split_word(text: Str) -> (Str, Str) {
 fn parse_word(text: Str) -> Word { Word.of(text) else fail SyntaxError.bad_word }
 
 fn parse_time(text: Str) -> Stamp { stamps.parse(text) else fail SyntaxError.bad_time }
+
+fn parse_closing(text: Str) -> ClosingTime {
+  ClosingTime.of(parse_time(text)) else fail SyntaxError.bad_closing
+}
 
 fn parse_wait(text: Str) -> Duration {
   length = time.parse_duration(text) else fail SyntaxError.bad_wait

@@ -20,6 +20,15 @@ test "the clock and the questions" {
   expect parse_line("explain ann") == :ask(:explain("ann"))
 }
 
+test "a tender has a prefix and a closing time, and has to open at a time that can be written" {
+  expect parse_line("tender roads/ 1970-01-01T00:00:01Z")
+    == :declare(Tender { prefix: "roads/", closes: 1_000_000 })
+  expect parse_line(each("tender roads/", "tender 1970-01-01T00:00:01Z")) fails :bad_step
+  expect parse_line("tender roads/ noon") fails :bad_time
+  expect parse_line("tender roads/ 9999-12-31T23:58:59.999999Z") is some(:declare(_))
+  expect parse_line("tender roads/ 9999-12-31T23:59:00Z") fails :bad_closing
+}
+
 test "blank lines and comments are no step" {
   expect parse_line(each("", " \t", "# ann: begin", "  #x")) is none
 }
@@ -35,5 +44,7 @@ test "each mistake is named" {
 }
 
 test "no line makes the parser panic" (text: Text) {
-  _ = parse_line(each("", "a: ", "a: write ", "wait ", "as-of ") + text) catch _ { none }
+  _ = parse_line(each("", "a: ", "a: write ", "wait ", "as-of ", "tender a ") + text) catch _ {
+    none
+  }
 }

@@ -8,7 +8,7 @@ import system
 import tasks
 import ./engine { Engine, Misstep, Reply }
 import ./report
-import ./script { Question, Step, SyntaxError }
+import ./script { Step, SyntaxError }
 import ./stamps
 import ./store { Store }
 import ./store_clock { Ahead, ClockError, StoreClock }
@@ -58,8 +58,8 @@ pub fn Session.run_script(edit self, take script: io.Reader) {
   }
 }
 
-pub fn Session.ask(edit self, question: Question) {
-  if @run_lines([Line { number: 1, step: :ask(question) }]) is some(halt) { fail halt }
+pub fn Session.run_one(edit self, step: Step) {
+  if @run_lines([Line { number: 1, step }]) is some(halt) { fail halt }
 }
 
 fn read_batch(edit input: io.Reader, edit number: Int) -> Batch {
@@ -136,8 +136,8 @@ fn run_until_stop(edit engine: Engine, edit clock: StoreClock, lines: [Line]) ->
   Turn { steps: lines.size, warning }
 }
 
-// If the store's clock is too far ahead, a step of a transaction fails with both readings, and a
-// question is answered and returns them.
+// If the store's clock is too far ahead, a step of a transaction or a tender fails with both
+// readings, and a question is answered and returns them.
 fn run_step(edit engine: Engine, edit clock: StoreClock, step: Step) -> Ahead? {
   proved require clock.next > engine.latest
   claim clock.next > engine.latest
@@ -156,13 +156,21 @@ fn run_step(edit engine: Engine, edit clock: StoreClock, step: Step) -> Ahead? {
     (old clock).is_scripted or (last Clock.now returned read and now <= read.micros() + 5_000_000)
   }
 
+  claim before Engine.declare(_, tender, now) {
+    step == :declare(tender) and last StoreClock.tick returned ticked and ticked == now
+  }
+
+  claim before Engine.declare(_, _, now) {
+    (old clock).is_scripted or (last Clock.now returned read and now <= read.micros() + 5_000_000)
+  }
+
   claim before Engine.ask(_, question, now) {
     step == :ask(question) and last StoreClock.tick returned ticked and ticked == now
   }
 
   // Nothing else is stopped for that reason, and the step that is has no effect.
   claim if fails Ahead(_) {
-    step is :act(_, _)
+    step is :act(_, _) | :declare(_)
       and not (old clock).is_scripted
       and (last Clock.now returned read and (old clock).next > read.micros() + 5_000_000)
       and identical(engine, old engine)
@@ -170,11 +178,8 @@ fn run_step(edit engine: Engine, edit clock: StoreClock, step: Step) -> Ahead? {
   }
 
   match step {
-    :act(name, action) => {
-      system_time = Clock.now()
-      if clock.too_far_ahead(system_time) is some(ahead) { fail ahead }
-      engine.act(name, action, clock.tick(system_time))
-    }
+    :act(name, action) => engine.act(name, action, tick_unless_ahead(edit clock))
+    :declare(tender) => engine.declare(tender, tick_unless_ahead(edit clock))
     :ask(question) => {
       system_time = Clock.now()
       ahead = clock.too_far_ahead(system_time)
@@ -186,6 +191,12 @@ fn run_step(edit engine: Engine, edit clock: StoreClock, step: Step) -> Ahead? {
   }
 
   none
+}
+
+fn tick_unless_ahead(edit clock: StoreClock) -> stamps.Stamp {
+  system_time = Clock.now()
+  if clock.too_far_ahead(system_time) is some(ahead) { fail ahead }
+  clock.tick(system_time)
 }
 
 fn Session.warn_once(edit self, ahead: Ahead) {

@@ -100,7 +100,7 @@ test "a script runs up to its first step of a transaction that's over five secon
 test "a question's warning gives both readings"
     with Clock = FakeClock { frozen: true }, Log = FakeLog.new() {
   var session = open_with_lead(1h, is_scripted: false)
-  session.ask(:explain("ann"))
+  session.run_one(:ask(:explain("ann")))
   expect Log.lines == [
     "bids: warning: the store can't take bids, as its clock is ahead of the system's: "
       + "it reads 2027-03-01T10:00:00.000000Z, and the system's reads 2027-03-01T09:00:00.000000Z",

@@ -32,6 +32,10 @@ pub spec fn Tenders.has(self, tender: Tender) -> Bool {
   any entry in @by_prefix.entries() { entry.key == tender.prefix and entry.value == tender.closes }
 }
 
+pub spec fn Tenders.has_overlap(self, prefix: Str) -> Bool {
+  any tender: Tender { @has(tender) and overlap(tender.prefix, prefix) }
+}
+
 pub fn Tenders.new() -> Tenders {
   claim every tender: Tender { not result.has(tender) }
 
@@ -70,7 +74,7 @@ pub fn Tenders.first_overlap(self, prefix: Str) -> Tender? {
 }
 
 pub fn Tenders.add(edit self, tender: Tender) {
-  proved require every other: Tender { not (@has(other) and overlap(other.prefix, tender.prefix)) }
+  proved require not @has_overlap(tender.prefix)
   claim every other: Tender { @has(other) == ((old self).has(other) or other == tender) }
 
   prove every entry in @by_prefix.entries() {
