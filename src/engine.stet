@@ -56,6 +56,7 @@ pub type Progress =
   | began
   | told(Period)
   | read(key: Text, value: Text?)
+  | sealed(key: Text)  // what it would have read can't be seen yet
   | wrote(key: Text, value: Text?)
   | overtaken(Conflict)
 
@@ -171,14 +172,26 @@ pub fn Engine.act(edit self, name: Str, action: Action, now: Stamp) {
       }
   }
 
-  // The value that's given is that of the version that the stamp will have to follow.
-  claim if action is :read(key) and (old @open).get(name) is some(was) {
+  // A sealed bid isn't shown, and trying to read it leaves the transaction just as it was.
+  claim if action is :read(key) and (old @open).get(name) is some(was) and @hides(key, was, now) {
+    @reports(old self, name, :sealed(key), now)
+      and (every moment: Stamp { @leaves(name, moment) == was.window.has(moment) })
+      and if @open.get(name) is some(left) { identical(left, was) }
+  }
+
+  // Otherwise the value that's given is that of the version that the stamp will have to follow. No
+  // moment is left at which it was sealed.
+  claim if action is :read(key)
+      and (old @open).get(name) is some(was)
+      and not @hides(key, was, now) {
     versions = @history.versions(key)
     seen = was.reads.get(key) else versions.size
     @reports(old self, name, :read(key, was.sees(@history, key)), now)
       and (every moment: Stamp {
         @leaves(name, moment)
-          == (was.window.has(moment) and (was.writes.has(key) or fits_read(versions, seen, moment)))
+          == (was.window.has(moment)
+            and (was.writes.has(key) or fits_read(versions, seen, moment))
+            and not @hides(key, was, moment))
       })
       and if @open.get(name) is some(left) {
         (if was.writes.has(key) { left.reads == was.reads } else { left.reads.get(key) == seen })
@@ -247,11 +260,7 @@ pub fn Engine.act(edit self, name: Str, action: Action, now: Stamp) {
       transaction.tell(answer)
       :told(answer)
     }
-    :read(key) => {
-      value = transaction.read(@history, key)
-      if transaction.reads.has(key) { @readers.get_or_insert(key, Set()).add(name) }
-      :read(key, value)
-    }
+    :read(key) => @read(name, key, now)
     :write(key, value) => {
       transaction.write(key, value, now)
       :wrote(key, value)
@@ -396,6 +405,20 @@ fn Engine.begin(edit self, name: Str, now: Stamp) {
   _ = @refused.swap_remove(name)
   @open[name] = Transaction.new(name, now)
   @report_or_refuse(name, :began, now)
+}
+
+fn Engine.read(edit self, name: Str, key: Str, now: Stamp) -> Progress {
+  proved require now == @latest
+
+  edit transaction = @open[name]
+  if @history.tenders.of_bid(key) is some(tender) and not transaction.writes.has(key) {
+    if tender.is_sealed(now) { return :sealed(key) }
+    transaction.follow_opening(key, tender.opens())
+  }
+
+  value = transaction.read(@history, key)
+  if transaction.reads.has(key) { @readers.get_or_insert(key, Set()).add(name) }
+  :read(key, value)
 }
 
 fn Engine.commit(edit self, name: Str, now: Stamp) {

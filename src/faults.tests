@@ -111,6 +111,16 @@ test "a tender that races a rival or a bid comes either before it or after it" w
   })
 }
 
+test "a tender binds a transaction that's already open in another run" with scenarios {
+  with_store(() => {
+    rival = start_session()
+    send(rival, "bob: begin\n", "began")
+    expect run_command(tender).exit_code == 0
+    expect run_command("run s", input: bid("ann")).exit_code == 0
+    send(rival, "bob: read bid/ann\n", "read bid/ann = sealed")
+  })
+}
+
 test "two runs at once act as if one ran after the other" with scenarios {
   with_store(() => {
     write_file("ann", bid("ann"))

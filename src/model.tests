@@ -185,6 +185,7 @@ fn Model.bears_out_floor(self, floor: Floor, open: Open, until: Int) -> Bool {
     :told(answer) => open.asked.any(asked => asked.period() == answer)
     :changed(key, at) => open.entered.has(Entered { key, at })
     :came_to_commit(at) => open.came_to_commit == at and not open.writes.is_empty()
+    :unsealed(_, _) => false
     :saw(write) => {
       read = open.reads.first_where(read => read.key == write.key) else return false
       writer = @done.last_where(done => done.at < read.at and done.did.writes.has(read.key))
@@ -242,6 +243,7 @@ fn Model.check_progress(self, open: Open, progress: Progress, expected_read: Tex
       expect open.asked.last()?.period() == answer
     }
     :read(_, value) => expect value == expected_read
+    :sealed(_) => panic("the race has no tenders")
     :wrote(key, value) => {
       expect open.entered.last() == Entered { key, at: now }
       expect open.writes[key] == value

@@ -7,6 +7,11 @@ spec fn Engine.leaves(self, name: Text, moment: Int) -> Bool {
   @open.get(name) is some(transaction) and transaction.window.has(moment)
 }
 
+// Whether the transaction may not read the record at that moment.
+spec fn Engine.hides(self, key: Text, reader: Transaction, moment: Int) -> Bool {
+  @history.tenders.seals(key, moment) and not reader.writes.has(key)
+}
+
 // The step's one reply is this progress, with the interval that's left. If none is left, it's a
 // refusal with an empty window instead, and the same refusal is to be saved.
 spec fn Engine.reports(self, before: Engine, name: Text, progress: Progress, now: Stamp) -> Bool {

@@ -74,6 +74,7 @@ fn describe_progress(progress: Progress) -> Text {
     :began => "began"
     :told(answer) => "the {answer.unit.name} is {answer.text()}"
     :read(key, value) => "read {key} = {show_value(value)}"
+    :sealed(key) => "read {key} = sealed"
     :wrote(key, some(value)) => "will write {key} = {quote(value)}"
     :wrote(key, none) => "will delete {key}"
     :overtaken(by) => "must come before {by.author}, which replaced {by.key}"
@@ -115,6 +116,7 @@ fn floor_reason(floor: Floor) -> Text {
     :changed(key, _) => "it changed {key} then"
     :came_to_commit(moment) =>
       "it came to commit at {format(moment)}, and may be dated back a minute at most"
+    :unsealed(key, _) => "it reads {key}, which was sealed until then"
   }
 }
 

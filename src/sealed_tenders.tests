@@ -70,3 +70,93 @@ test "a command's prefix and closing time are checked" with scenarios {
       .ends_with("sealed until 9999-12-31T23:59:59.999999Z\n")
   })
 }
+
+fn bid(name: Str, price: Int) -> List<Text> {
+  ["{name}: begin", "{name}: write roads/{name} {price}", "{name}: commit"]
+}
+
+test "a sealed bid can only be read as one's own change, and trying conflicts with nobody"
+    with scenarios {
+  with_roads(() => {
+    _ = run_script(bid("ann", 41000))
+    result = run_script([
+      "bob: begin",
+      "bob: read roads/ann",
+      "bob: read roads/bob",
+      "ann: begin",
+      "ann: read roads/ann",
+      "ann: delete roads/ann",
+      "ann: read roads/ann",
+      "ann: commit",
+      "bob: write roads/bob 42000",
+      "bob: read roads/bob",
+      "bob: commit",
+    ])
+    expect result.exit_code == 0
+    expect printed(result) == [
+      "bob: began  [09:00:00.000004Z ..]",
+      "bob: read roads/ann = sealed  [09:00:00.000004Z ..]",
+      "bob: read roads/bob = sealed  [09:00:00.000004Z ..]",
+      "ann: began  [09:00:00.000007Z ..]",
+      "ann: read roads/ann = sealed  [09:00:00.000007Z ..]",
+      "ann: will delete roads/ann  [09:00:00.000009Z ..]",
+      "ann: read roads/ann = nothing  [09:00:00.000009Z ..]",
+      "ann: committed, stamped 09:00:00.000011Z",
+      `bob: will write roads/bob = "42000"  [09:00:00.000012Z ..]`,
+      `bob: read roads/bob = "42000"  [09:00:00.000012Z ..]`,
+      "bob: committed, stamped 09:00:00.000014Z",
+    ]
+  })
+}
+
+test "whoever reads a bid once it's open can't be dated before the opening" with scenarios {
+  with_roads(() => {
+    _ = run_script(bid("ann", 41000))
+    result = run_script([
+      "clock 2027-04-01T12:00:59Z",
+      "gus: begin",
+      "gus: ask minute",
+      "gus: write roads/gus 1",
+      "hal: begin",
+      "clock 2027-04-01T12:00:59.999999Z",
+      "hal: read roads/ann",
+      "hal: read roads/ann",
+      "gus: read roads/gus",
+      "gus: read roads/dee",
+      "hal: commit",
+    ])
+    expect result.exit_code == 1
+    expect printed(result)[4..] == [
+      "hal: read roads/ann = sealed  [12:00:59.000003Z ..]",
+      `hal: read roads/ann = "41000"  [12:01:00.000000Z ..]`,
+      `gus: read roads/gus = "1"  [12:00:59.000002Z .. 12:00:59.999999Z]`,
+      "gus: refused, as no moment is left for its stamp",
+      "  not before 12:01:00.000000Z: it reads roads/dee, which was sealed until then",
+      "  not after  12:00:59.999999Z: it asked for the minute during 12:00Z",
+      "hal: committed, stamped 12:01:00.000003Z",
+    ]
+
+    expect printed(run_command("explain s hal")).last()
+      == "  not before 12:01:00.000000Z: it reads roads/ann, which was sealed until then"
+  })
+}
+
+test "a read from before the declaration can't be repeated, but still conflicts" with scenarios {
+  with_roads(() => {
+    result = run_script([
+      "bob: begin",
+      "bob: read roof/ann",
+      "tender roof/ 2027-04-01T12:00:00Z",
+      "bob: read roof/ann",
+      "ann: begin",
+      "ann: write roof/ann 900",
+      "ann: commit",
+      "bob: commit",
+    ])
+    expect printed(result)[3] == "bob: read roof/ann = sealed  [09:00:00.000001Z ..]"
+    expect printed(result)[7..] == [
+      "bob: must come before ann, which replaced roof/ann  [09:00:00.000001Z .. 09:00:00.000006Z]",
+      "bob: committed, stamped 09:00:00.000006Z",
+    ]
+  })
+}

@@ -18,6 +18,8 @@ pub fn Tender.opens(self) -> Edge {
   @closes + sealed_for
 }
 
+pub fn Tender.is_sealed(self, now: Edge) -> Bool { now < @opens() }
+
 pub spec fn overlap(prefix: Str, other: Str) -> Bool {
   prefix.starts_with(other) or other.starts_with(prefix)
 }
@@ -34,6 +36,13 @@ pub spec fn Tenders.has(self, tender: Tender) -> Bool {
 
 pub spec fn Tenders.has_overlap(self, prefix: Str) -> Bool {
   any tender: Tender { @has(tender) and overlap(tender.prefix, prefix) }
+}
+
+// Whether the key is a bid of a tender that hasn't opened by that moment.
+pub spec fn Tenders.seals(self, key: Str, moment: Int) -> Bool {
+  any tender: Tender {
+    @has(tender) and key.starts_with(tender.prefix) and moment < tender.closes + 60_000_000
+  }
 }
 
 pub fn Tenders.new() -> Tenders {

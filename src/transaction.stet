@@ -124,6 +124,15 @@ pub fn Transaction.read(edit self, history: History, key: Str) -> Text? {
   if seen == 0 { none } else { versions[seen - 1].value }
 }
 
+// Nobody may be dated as having seen a bid while it was sealed.
+pub fn Transaction.follow_opening(edit self, key: Str, opened: Stamp) {
+  claim every moment: Stamp {
+    @window.has(moment) == ((old @window).has(moment) and moment >= opened)
+  }
+
+  @window.raise(:unsealed(key, opened))
+}
+
 // Writing none deletes the record. `Engine.act` proves that all that's settled so far is before
 // `now`, so the record's history can wait for the commit.
 pub fn Transaction.write(edit self, key: Str, take value: Text?, now: Stamp) {

@@ -24,6 +24,7 @@ pub type Floor =
   | writes(key: Text, after: Mark)  // it writes a record whose past is settled
   | changed(key: Text, at: Stamp)   // it entered a value or a deletion then
   | came_to_commit(CommitTime)      // it can only be dated back so far from then
+  | unsealed(key: Text, at: Stamp)  // it read a bid whose tender opened then
 
 // Why the stamp can't be any later.
 pub type Ceiling =
@@ -39,6 +40,7 @@ pub fn Floor.at(self) -> Edge {
     :writes(_, mark) => mark.stamp + 1
     :changed(_, moment) => moment
     :came_to_commit(moment) => moment - max_backdating
+    :unsealed(_, moment) => moment
   }
 }
 
