@@ -42,6 +42,7 @@ pub type Reply =
   | history(key: Text?, List<Row>)
   | closing(Stamp, key: Text?, List<Row>)
   | not_yet(moment: Stamp, now: Stamp)  // a question about the future
+  | still_sealed(Tender)                // a question about its bids
   | explained(name: Text, List<Ending>)
   | declared(Tender)
   | not_declared(Objection)
@@ -62,7 +63,7 @@ pub type Progress =
 
 // Whether something that the script asked for didn't happen.
 pub fn Reply.is_setback(self) -> Bool {
-  self is :refused(_, _) | :abandoned(_) | :not_yet(_, _) | :not_declared(_)
+  self is :refused(_, _) | :abandoned(_) | :not_yet(_, _) | :still_sealed(_) | :not_declared(_)
 }
 
 // A step that makes no sense for the transaction that it names.
@@ -312,6 +313,12 @@ pub fn Engine.ask(edit self, question: Question, now: Stamp) {
   // Settling the future would refuse every commit until then.
   if question is :as_of(moment, _) | :closing(moment, _) and moment > now {
     return @replies.push(:not_yet(moment, now))
+  }
+
+  if question is :as_of(_, some(key)) | :history(some(key)) | :closing(_, some(key))
+      and @history.tenders.of_bid(key) is some(tender)
+      and tender.is_sealed(now) {
+    return @replies.push(:still_sealed(tender))
   }
 
   // A list of versions also tells that there's no other, which is a fact about every moment so far.

@@ -161,6 +161,11 @@ spec fn Engine.answers(self, before: Engine, question: Question, reply: Reply, n
   match question {
     :as_of(moment, _) | :closing(moment, _) if moment > now =>
       reply == :not_yet(moment, now) and @records_nothing(before)
+    :as_of(_, some(key)) | :history(some(key)) | :closing(_, some(key))
+      if before.history.tenders.seals(key, now) => reply is :still_sealed(tender)
+        and before.history.tenders.has(tender)
+        and key.starts_with(tender.prefix)
+        and @records_nothing(before)
     :as_of(moment, key) => reply is :as_of(_, _, rows)
       and reply == :as_of(moment, key, rows)
       and past.shows_state(rows, @history, Query { key, moment })

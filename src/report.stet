@@ -2,6 +2,7 @@
 import ./engine { Ending, Objection, Progress, Reply }
 import ./past { Row }
 import ./stamps { Edge, Period, Stamp, format }
+import ./tenders { Tender }
 import ./window { Ceiling, Floor, Window }
 
 // Returns whole lines.
@@ -22,11 +23,16 @@ pub fn describe(reply: Reply) -> Text {
       section("{subject(key)} against closing time {format(moment)}", judged_rows(rows, moment))
     :not_yet(moment, now) =>
       "question refused, as {format(moment)} hasn't come yet: the clock reads {format(now)}\n"
+    :still_sealed(tender) => "question refused, as {describe_seal(tender)}\n"
     :explained(name, []) => "{name}: no transaction of that name has committed or been refused\n"
     :explained(name, endings) => endings.map(ending => describe_ending(name, ending)).join("")
     :declared(tender) => "tender {tender.prefix} closes at {format(tender.closes)}, and is sealed until {format(tender.opens())}\n"
     :not_declared(objection) => "tender refused, as {describe_objection(objection)}\n"
   }
+}
+
+fn describe_seal(tender: Tender) -> Text {
+  "{tender.prefix} is sealed until {format(tender.opens())}"
 }
 
 fn describe_objection(objection: Objection) -> Text {

@@ -160,3 +160,47 @@ test "a read from before the declaration can't be repeated, but still conflicts"
     ]
   })
 }
+
+// Eve's price is entered in time, and it's a second after closing. She hasn't committed yet.
+const last_minute_bid: [Str] = [
+  "clock 2027-04-01T11:59:58Z",
+  "eve: begin",
+  "eve: ask minute",
+  "eve: write roads/eve 39000",
+  "clock 2027-04-01T12:00:01Z",
+]
+
+test "a question about a sealed bid is refused, and settles nothing" with scenarios {
+  with_roads(() => {
+    question = each(
+      "as-of 2027-04-01T12:00:00Z",
+      "as-of 2000-01-01T00:00:00Z",
+      "history",
+      "closing 2027-04-01T12:00:00Z",
+    )
+    result = run_script(last_minute_bid + ["{question} roads/eve", "eve: commit"])
+    expect result.exit_code == 1
+    expect printed(result)[3..] == [
+      "question refused, as roads/ is sealed until 12:01:00.000000Z",
+      "eve: committed, stamped 11:59:59.999999Z",
+    ]
+  })
+}
+
+test "a question about a bid is answered from the very moment of the opening" with scenarios {
+  with_roads(() => {
+    _ = run_script(bid("ann", 41000))
+    result = run_script([
+      "clock 2027-04-01T12:00:59.999998Z",
+      "as-of 2027-04-01T13:00:00Z roads/ann",
+      "history roads/ann",
+      "history roads/ann",
+    ])
+    expect printed(result) == [
+      "question refused, as 13:00:00.000000Z hasn't come yet: the clock reads 12:00:59.999998Z",
+      "question refused, as roads/ is sealed until 12:01:00.000000Z",
+      "history of roads/ann:",
+      `  09:00:00.000003Z  roads/ann = "41000"  by ann`,
+    ]
+  })
+}
