@@ -38,9 +38,9 @@ pub type Reply =
   | skipped(name: Text)  // a step of a transaction that has been refused
   | aborted(name: Text)
   | abandoned(name: Text)  // it was still open when the script ended
-  | as_of(Stamp, key: Text?, List<Row>)
-  | history(key: Text?, List<Row>)
-  | closing(Stamp, key: Text?, List<Row>)
+  | as_of(Stamp, key: Text?, List<Row>, left_out: List<Tender>)
+  | history(key: Text?, List<Row>, left_out: List<Tender>)
+  | closing(Stamp, key: Text?, List<Row>, left_out: List<Tender>)
   | not_yet(moment: Stamp, now: Stamp)  // a question about the future
   | still_sealed(Tender)                // a question about its bids
   | explained(name: Text, List<Ending>)
@@ -316,20 +316,19 @@ pub fn Engine.ask(edit self, question: Question, now: Stamp) {
   }
 
   if question is :as_of(_, some(key)) | :history(some(key)) | :closing(_, some(key))
-      and @history.tenders.of_bid(key) is some(tender)
-      and tender.is_sealed(now) {
+      and @history.tenders.sealing(key, now) is some(tender) {
     return @replies.push(:still_sealed(tender))
   }
 
   // A list of versions also tells that there's no other, which is a fact about every moment so far.
   reply: Reply = match question {
     :as_of(moment, key) => {
-      query = Query { key, moment }
+      query = Query { key, moment, asked_at: now }
       @settle(query)
-      :as_of(moment, key, past.state(@history, query))
+      :as_of(moment, key, past.state(@history, query), @left_out(key, now))
     }
-    :history(key) => :history(key, @versions_so_far(key, now))
-    :closing(moment, key) => :closing(moment, key, @versions_so_far(key, now))
+    :history(key) => :history(key, @versions_so_far(key, now), @left_out(key, now))
+    :closing(moment, key) => :closing(moment, key, @versions_so_far(key, now), @left_out(key, now))
     :explain(name) => :explained(name, oldest_first(@endings.get(name) else []))
   }
 
@@ -348,14 +347,20 @@ fn Engine.versions_so_far(edit self, key: Text?, now: Stamp) -> List<Row> {
   proved require now == @latest
   claim @latest == now
 
-  query = Query { key, moment: now }
+  query = Query { key, moment: now, asked_at: now }
   @settle(query)
   past.versions(@history, query)
 }
 
+fn Engine.left_out(self, key: Text?, now: Stamp) -> List<Tender> {
+  claim @names_seals(result, key, now)
+
+  if key is none { @history.tenders.sealed(now) } else { [] }
+}
+
 fn Engine.settle(edit self, query: Query) {
   proved require query.moment <= @latest
-  claim past.is_settled(@history, query)
+  claim past.is_settled(@history, query, @history.tenders)
 
   @unsaved.push(:queried(query))
   @history.settle(query)

@@ -3,7 +3,8 @@
 // A moment of a record is settled once someone has relied on it: a commit wrote or read the record
 // at or after that moment, or a query asked about it. Versions can only be added after that.
 import ./key_index { KeyIndex }
-import ./stamps { Stamp }
+import ./stamps { Edge, Stamp }
+import ./sweeps { Sweeps }
 import ./tenders { Tender, Tenders }
 
 // `value` is none if the record was deleted. `made_at` is what the clock read at the commit, which
@@ -19,8 +20,13 @@ pub data Commit {
   writes: Map<Text, Text?>,
 }
 
-// A question about one record at a past moment, or about all records if there's no key.
-pub data Query { key: Text?, moment: Stamp }
+// A question about one record at a past moment. If there's no key, it's about all records but the
+// bids that were sealed at `asked_at`. Releases that had no tenders didn't save that.
+pub data Query { key: Text?, moment: Stamp, asked_at: Edge = stamps.start_of_time }
+
+pub spec fn Query.is_about(self, key: Text, tenders: Tenders) -> Bool {
+  if @key is some(only) { only == key } else { not tenders.seals(key, @asked_at) }
+}
 
 // A record's past is settled through `stamp`, because of `reason`.
 pub data Mark { stamp: Stamp, reason: Reason }
@@ -30,10 +36,12 @@ type Record { versions: List<Version> = [], mark: Mark? = none }
   claim is_in_order(@versions)
   claim every version in @versions { covers(@mark, version.stamp) }
 
-// `whole_store` is the mark of queries that had no key. It also covers keys that don't exist yet.
+// `sweeps` has the queries that had no key, which also cover keys that don't exist yet. For each
+// tender's prefix, `swept_before` has how far those had reached when it was declared.
 pub type History {
   records: Map<Text, Record> = Map(),
-  whole_store: Mark? = none,
+  sweeps: Sweeps = Sweeps.new(),
+  swept_before: Map<Text, Stamp?> = Map(),
   written: KeyIndex = KeyIndex.new(),
   pub readonly tenders: Tenders = Tenders.new(),
 }
@@ -57,8 +65,15 @@ pub spec fn keeps_the_past(before: History, after: History) -> Bool {
 }
 
 pub spec fn History.is_settled(self, key: Text, moment: Int) -> Bool {
-  covers(@whole_store, moment)
-    or (@records.get(key) is some(record) and covers(record.mark, moment))
+  @is_swept(key, moment) or (@records.get(key) is some(record) and covers(record.mark, moment))
+}
+
+// A bid is settled by the queries with no key from before its tender was declared, and by those
+// from its opening on.
+spec fn History.is_swept(self, key: Text, moment: Int) -> Bool {
+  tender = @tenders.of_bid(key) else return @sweeps.covers(stamps.start_of_time, moment)
+  (@swept_before.get(tender.prefix) is some(some(last)) and moment <= last)
+    or @sweeps.covers(tender.opens(), moment)
 }
 
 // Nothing has been stamped, read or asked about at this moment or after it.
@@ -108,7 +123,8 @@ pub fn History.keys(self) -> List<Text> {
 // Nothing differs but how far the index of keys has been sorted.
 pub spec fn History.is_same_as(self, other: History) -> Bool {
   identical(@records, other.records)
-    and identical(@whole_store, other.whole_store)
+    and identical(@sweeps, other.sweeps)
+    and identical(@swept_before, other.swept_before)
     and identical(@tenders, other.tenders)
 }
 
@@ -143,9 +159,20 @@ pub fn History.first_key_with_prefix(edit self, prefix: Str) -> Text? {
 pub fn History.mark(self, key: Str) -> Mark? {
   claim every moment: Int { covers(result, moment) == @is_settled(key, moment) }
 
-  var mark = @whole_store
+  var mark = @swept_through(key).map(stamp => Mark { stamp, reason: :queried })
   if @records.get(key)?.mark is some(own) { raise(edit mark, own) }
   mark
+}
+
+fn History.swept_through(self, key: Str) -> Stamp? {
+  claim every moment: Int {
+    @is_swept(key, moment) == (result is some(last) and moment <= last)
+  }
+
+  tender = @tenders.of_bid(key) else return @sweeps.reach(stamps.start_of_time)
+  before = @swept_before[tender.prefix]
+  since = @sweeps.reach(tender.opens()) else return before
+  if before is some(last) { max(last, since) } else { since }
 }
 
 // Of two marks at the same moment, the first stays.
@@ -160,15 +187,15 @@ pub spec fn settles(before: History, after: History, query: Query) -> Bool {
     and every key: Text, moment: Stamp {
       after.is_settled(key, moment)
         == (before.is_settled(key, moment)
-          or (moment <= query.moment and (query.key is none or query.key == key)))
+          or (moment <= query.moment and query.is_about(key, before.tenders)))
     }
 }
 
 pub fn History.settle(edit self, query: Query) {
   claim settles(old self, self, query)
 
-  mark = Mark { stamp: query.moment, reason: :queried }
-  if query.key is some(key) { @settle_record(key, mark) } else { raise(edit @whole_store, mark) }
+  key = query.key else return @sweeps.add(query.asked_at, query.moment)
+  @settle_record(key, Mark { stamp: query.moment, reason: :queried })
 }
 
 fn History.settle_record(edit self, key: Str, mark: Mark) {
@@ -197,6 +224,7 @@ pub fn History.declare(edit self, tender: Tender) {
   proved require not @tenders.has_overlap(tender.prefix)
   claim declares(old self, self, tender)
 
+  @swept_before[tender.prefix] = @sweeps.reach(stamps.start_of_time)
   @tenders.add(tender)
 }
 

@@ -336,12 +336,12 @@ fn Model.check(edit self, reply: Reply, expected_read: Text?, at: Int, now: Int)
       @end(name, at, none)
     }
     :aborted(name) | :abandoned(name) => _ = @open.swap_remove(name)
-    :as_of(moment, asked, rows) => {
+    :as_of(moment, asked, rows, _) => {
       expect moment <= now and rows == @state(asked, moment)
       @note_answer(asked, moment, now)
     }
-    :history(asked, rows) => @check_listing(asked, rows, now)
-    :closing(moment, asked, rows) => {
+    :history(asked, rows, _) => @check_listing(asked, rows, now)
+    :closing(moment, asked, rows, _) => {
       expect moment <= now
       @check_listing(asked, rows, now)
       @check_verdicts(asked, rows, moment)

@@ -3,6 +3,7 @@ part proofs/past
 
 import ./history { History, Query, Version, in_force, is_in_order, keeps_the_past }
 import ./stamps { Stamp }
+import ./tenders { Tenders }
 
 // `replaced_at` is the stamp of the record's next version, if there's one within the question.
 pub data Row { key: Text, version: Version, replaced_at: Stamp? = none }
@@ -13,24 +14,23 @@ pub table Verdict | words: Str {
   late            | "late"
 }
 
-pub spec fn is_settled(history: History, query: Query) -> Bool {
-  if query.key is some(key) {
-    history.is_settled(key, query.moment)
-  } else {
-    every key: Text { history.is_settled(key, query.moment) }
+// Here and below, `tenders` are those that there were when the query was made.
+pub spec fn is_settled(history: History, query: Query, tenders: Tenders) -> Bool {
+  every key: Text {
+    not query.is_about(key, tenders) or history.is_settled(key, query.moment)
   }
 }
 
-pub spec fn is_about(query: Query, key: Text) -> Bool { query.key is none or query.key == key }
-
 // The rows are the versions that were in force at the query's moment: one for each record that had
 // any, in the order of their keys.
-pub spec fn shows_state(rows: [Row], history: History, query: Query) -> Bool {
+pub spec fn shows_state(rows: [Row], history: History, query: Query, tenders: Tenders) -> Bool {
   (every row in rows {
-    is_about(query, row.key) and in_force(history.versions(row.key), query.moment) == row.version
+    query.is_about(row.key, tenders)
+      and in_force(history.versions(row.key), query.moment) == row.version
   })
     and (every key: Text {
-      if is_about(query, key) and in_force(history.versions(key), query.moment) is not none {
+      if query.is_about(key, tenders)
+          and in_force(history.versions(key), query.moment) is not none {
         any row in rows { row.key == key }
       }
     })
@@ -63,27 +63,27 @@ pub spec fn is_listed_before(row: Row, other: Row) -> Bool {
 }
 
 // The rows are all the versions up to the query's moment, each once, by key and then oldest first.
-pub spec fn shows_versions(rows: [Row], history: History, query: Query) -> Bool {
+pub spec fn shows_versions(rows: [Row], history: History, query: Query, tenders: Tenders) -> Bool {
   (every row in rows {
-    is_about(query, row.key) and is_true_row(row, history.versions(row.key), query.moment)
+    query.is_about(row.key, tenders) and is_true_row(row, history.versions(row.key), query.moment)
   })
     and (every key: Text {
-      if is_about(query, key) { lists_all(rows, key, history.versions(key), query.moment) }
+      if query.is_about(key, tenders) { lists_all(rows, key, history.versions(key), query.moment) }
     })
     and every i in 0..rows.size, j in i + 1..rows.size { is_listed_before(rows[i], rows[j]) }
 }
 
 pub fn state(history: History, query: Query) -> List<Row> {
-  proved require is_settled(history, query)
-  claim shows_state(result, history, query)
+  proved require is_settled(history, query, history.tenders)
+  claim shows_state(result, history, query, history.tenders)
 
   keys(history, query)
     .filter_map(key => Row { key, version: try history.version_at(key, query.moment) })
 }
 
 pub fn versions(history: History, query: Query) -> List<Row> {
-  proved require is_settled(history, query)
-  claim shows_versions(result, history, query)
+  proved require is_settled(history, query, history.tenders)
+  claim shows_versions(result, history, query, history.tenders)
 
   var rows = List<Row>()
   sorted_keys = keys(history, query)
@@ -118,14 +118,19 @@ fn record_rows(key: Text, versions: [Version], moment: Stamp) -> List<Row> {
 }
 
 fn keys(history: History, query: Query) -> List<Text> {
-  claim every key in result { is_about(query, key) }
+  claim every key in result { query.is_about(key, history.tenders) }
   claim every key: Text {
-    if is_about(query, key) and not history.versions(key).is_empty() { result.has(key) }
+    if query.is_about(key, history.tenders) and not history.versions(key).is_empty() {
+      result.has(key)
+    }
   }
 
   claim every i in 0..result.size, j in i + 1..result.size { result[i] < result[j] }
 
-  if query.key is some(key) { [key] } else { history.keys() }
+  if query.key is some(key) { return [key] }
+  var all = history.keys()
+  all.retain(key => history.tenders.sealing(key, query.asked_at) is none)
+  all
 }
 
 // A version that's stamped at closing time exactly didn't come before it.
@@ -144,9 +149,10 @@ pub proof fn what_stands_was_in_force(
   history: History,
   rows: List<Row>,
   query: Query,
+  tenders: Tenders,
   closing: Stamp,
 ) {
-  require shows_versions(rows, history, query) and closing <= query.moment
+  require shows_versions(rows, history, query, tenders) and closing <= query.moment
   claim every row in rows {
     (row.verdict(closing) == :stands)
       == (in_force(history.versions(row.key), closing - 1) == row.version)
@@ -154,13 +160,21 @@ pub proof fn what_stands_was_in_force(
 }
 
 // Whatever happens to the history, an answer about a settled moment is still the right one.
-pub proof fn answers_never_change(before: History, after: History, rows: List<Row>, query: Query) {
-  require is_settled(before, query) and keeps_the_past(before, after)
-  claim if shows_state(rows, before, query) { shows_state(rows, after, query) }
-  claim if shows_versions(rows, before, query) { shows_versions(rows, after, query) }
+pub proof fn answers_never_change(
+  before: History,
+  after: History,
+  rows: List<Row>,
+  query: Query,
+  tenders: Tenders,
+) {
+  require is_settled(before, query, tenders) and keeps_the_past(before, after)
+  claim if shows_state(rows, before, query, tenders) { shows_state(rows, after, query, tenders) }
+  claim if shows_versions(rows, before, query, tenders) {
+    shows_versions(rows, after, query, tenders)
+  }
 
   prove every key: Text {
-    if is_about(query, key) {
+    if query.is_about(key, tenders) {
       agree(before.versions(key), after.versions(key), query.moment)
     }
   } by {
@@ -168,7 +182,8 @@ pub proof fn answers_never_change(before: History, after: History, rows: List<Ro
   }
 
   prove every row in rows {
-    if is_about(query, row.key) and is_true_row(row, before.versions(row.key), query.moment) {
+    if query.is_about(row.key, tenders)
+        and is_true_row(row, before.versions(row.key), query.moment) {
       is_true_row(row, after.versions(row.key), query.moment)
     }
   }

@@ -109,7 +109,7 @@ spec fn Engine.ends(self, before: Engine, was: Transaction, now: Stamp) -> Bool 
 
 // The query is settled, and is the step's one event.
 spec fn Engine.records(self, before: Engine, query: Query) -> Bool {
-  past.is_settled(@history, query)
+  past.is_settled(@history, query, @history.tenders)
     and settles(before.history, @history, query)
     and identical(@unsaved, before.unsaved + [:queried(query)])
 }
@@ -166,23 +166,34 @@ spec fn Engine.answers(self, before: Engine, question: Question, reply: Reply, n
         and before.history.tenders.has(tender)
         and key.starts_with(tender.prefix)
         and @records_nothing(before)
-    :as_of(moment, key) => reply is :as_of(_, _, rows)
-      and reply == :as_of(moment, key, rows)
-      and past.shows_state(rows, @history, Query { key, moment })
-      and @records(before, Query { key, moment })
-    :history(key) => reply is :history(_, rows)
-      and reply == :history(key, rows)
-      and past.shows_versions(rows, @history, Query { key, moment: now })
-      and @records(before, Query { key, moment: now })
-    :closing(moment, key) => reply is :closing(_, _, rows)
-      and reply == :closing(moment, key, rows)
-      and past.shows_versions(rows, @history, Query { key, moment: now })
-      and @records(before, Query { key, moment: now })
+    :as_of(moment, key) => reply is :as_of(_, _, rows, left_out)
+      and reply == :as_of(moment, key, rows, left_out)
+      and past.shows_state(rows, @history, Query { key, moment, asked_at: now }, @history.tenders)
+      and @names_seals(left_out, key, now)
+      and @records(before, Query { key, moment, asked_at: now })
+    :history(key) => reply is :history(_, rows, left_out)
+      and reply == :history(key, rows, left_out)
+      and @lists_so_far(before, key, rows, now)
+      and @names_seals(left_out, key, now)
+    :closing(moment, key) => reply is :closing(_, _, rows, left_out)
+      and reply == :closing(moment, key, rows, left_out)
+      and @lists_so_far(before, key, rows, now)
+      and @names_seals(left_out, key, now)
     :explain(name) => reply is :explained(about, endings)
       and about == name
       and lists_in_order(endings, before.endings.get(name) else [])
       and @records_nothing(before)
   }
+}
+
+spec fn Engine.lists_so_far(self, before: Engine, key: Text?, rows: [Row], now: Stamp) -> Bool {
+  query = Query { key, moment: now, asked_at: now }
+  past.shows_versions(rows, @history, query, @history.tenders) and @records(before, query)
+}
+
+// An answer names every sealed tender if its question had no key, and otherwise none.
+spec fn Engine.names_seals(self, left_out: [Tender], key: Text?, now: Stamp) -> Bool {
+  if key is none { @history.tenders.are_sealed(left_out, now) } else { left_out.is_empty() }
 }
 
 // The endings are the known ones, oldest first, in whatever order the engine learned of them. One

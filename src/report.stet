@@ -16,11 +16,14 @@ pub fn describe(reply: Reply) -> Text {
     :skipped(name) => "{name}: step skipped, as the transaction was refused\n"
     :aborted(name) => "{name}: aborted\n"
     :abandoned(name) => "{name}: abandoned, as the script ended before it committed\n"
-    :as_of(moment, key, rows) =>
-      section("{subject(key)} as of {format(moment)}", rows.map(row => describe_row(row)))
-    :history(key, rows) => section("history of {subject(key)}", rows.map(row => describe_row(row)))
-    :closing(moment, key, rows) =>
-      section("{subject(key)} against closing time {format(moment)}", judged_rows(rows, moment))
+    :as_of(moment, key, rows, left_out) =>
+      section("{subject(key)} as of {format(moment)}", plain_rows(rows), left_out)
+    :history(key, rows, left_out) =>
+      section("history of {subject(key)}", plain_rows(rows), left_out)
+    :closing(moment, key, rows, left_out) => {
+      title = "{subject(key)} against closing time {format(moment)}"
+      section(title, judged_rows(rows, moment), left_out)
+    }
     :not_yet(moment, now) =>
       "question refused, as {format(moment)} hasn't come yet: the clock reads {format(now)}\n"
     :still_sealed(tender) => "question refused, as {describe_seal(tender)}\n"
@@ -45,7 +48,8 @@ fn describe_objection(objection: Objection) -> Text {
 
 fn subject(key: Text?) -> Text { key else "all records" }
 
-fn section(title: Str, lines: [Text]) -> Text {
+fn section(title: Str, take rows: List<Text>, left_out: [Tender] = []) -> Text {
+  lines = rows + left_out.map(tender => describe_seal(tender))
   if lines.is_empty() { return "{title}: nothing\n" }
   "{title}:\n" + lines.map(line => "  {line}\n").join("")
 }
@@ -59,6 +63,8 @@ fn describe_row(row: Row) -> Text {
     "{line}, committed at {format(version.made_at)}"
   }
 }
+
+fn plain_rows(rows: [Row]) -> List<Text> { rows.map(row => describe_row(row)) }
 
 fn judged_rows(rows: [Row], closing: Stamp) -> List<Text> {
   rows.map(row => "{row.verdict(closing).words.pad_end(17)}  {describe_row(row)}")

@@ -204,3 +204,85 @@ test "a question about a bid is answered from the very moment of the opening" wi
     ]
   })
 }
+
+test "a question with no key names each sealed tender after its rows, even if it has none"
+    with scenarios {
+  with_roads(() => {
+    _ = run_script(bid("ann", 41000) + ["cy: begin", "cy: write site/cy visited", "cy: commit"])
+    _ = run_script(["tender paths/ 2027-04-01T13:00:00Z"])
+    result = run_script([
+      "history",
+      "as-of 2000-01-01T00:00:00Z",
+      "clock 2027-04-01T12:01:00Z",
+      "closing 2027-04-01T12:00:00Z",
+    ])
+    expect result.exit_code == 0
+    expect printed(result) == [
+      "history of all records:",
+      `  09:00:00.000006Z  site/cy = "visited"  by cy`,
+      "  paths/ is sealed until 13:01:00.000000Z",
+      "  roads/ is sealed until 12:01:00.000000Z",
+      "all records as of 2000-01-01T00:00:00.000000Z:",
+      "  paths/ is sealed until 13:01:00.000000Z",
+      "  roads/ is sealed until 12:01:00.000000Z",
+      "all records against closing time 12:00:00.000000Z:",
+      `  in time, stands    09:00:00.000003Z  roads/ann = "41000"  by ann`,
+      `  in time, stands    09:00:00.000006Z  site/cy = "visited"  by cy`,
+      "  paths/ is sealed until 13:01:00.000000Z",
+    ]
+  })
+}
+
+test "a question with no key settles every record but the sealed bids" with scenarios {
+  with_roads(() => {
+    question = each("as-of 2027-04-01T12:00:00Z", "history", "closing 2027-04-01T12:00:00Z")
+    note = [
+      "clock 2027-04-01T11:59:00Z",
+      "fay: begin",
+      "fay: ask minute",
+      "fay: write note/fay called",
+    ]
+    lines = printed(run_script(note + last_minute_bid + [question, "eve: commit", "fay: commit"]))
+    expect lines[8] == "eve: committed, stamped 11:59:59.999999Z"
+    expect lines[10].contains("it writes note/fay, which was queried as of")
+  })
+}
+
+test "what was left out stays unsettled after the opening, until it's asked about" with scenarios {
+  with_roads(() => {
+    (moment, reply) = each(
+      ("12:00:10.999998Z", "eve: committed, stamped 12:00:10.999999Z"),
+      ("12:00:10.999999Z", "eve: refused, as no moment is left for its stamp"),
+    )
+
+    result = run_script([
+      "clock 2027-04-01T12:00:10Z",
+      "eve: begin",
+      "eve: ask second",
+      "eve: write roads/eve 39000",
+      "clock 2027-04-01T12:00:59.999999Z",
+      "history",
+      "as-of 2027-04-01T{moment}",
+      "eve: commit",
+    ])
+    expect printed(result)[6] == reply
+    expect run_command("history s").exit_code == 0
+  })
+}
+
+test "a tender doesn't unsettle what was answered before it was declared" with scenarios {
+  with_roads(() => {
+    result = run_script([
+      "eve: begin",
+      "eve: ask second",
+      "eve: write roof/eve 39000",
+      "clock 2027-04-01T09:00:01Z",
+      "history",
+      "tender roof/ 2027-04-01T12:00:00Z",
+      "history",
+      "eve: commit",
+    ])
+    expect printed(result)[10]
+      == "  not before 09:00:01.000001Z: it writes roof/eve, which was queried as of 09:00:01.000000Z"
+  })
+}

@@ -45,6 +45,13 @@ pub spec fn Tenders.seals(self, key: Str, moment: Int) -> Bool {
   }
 }
 
+// The list has just the tenders that haven't opened by that moment, in byte order.
+pub spec fn Tenders.are_sealed(self, list: [Tender], moment: Int) -> Bool {
+  (every tender: Tender {
+    list.has(tender) == (@has(tender) and moment < tender.closes + 60_000_000)
+  }) and every i in 0..list.size, j in i + 1..list.size { list[i].prefix < list[j].prefix }
+}
+
 pub fn Tenders.new() -> Tenders {
   claim every tender: Tender { not result.has(tender) }
 
@@ -61,6 +68,24 @@ pub fn Tenders.of_bid(self, key: Str) -> Tender? {
   var earlier = @by_prefix.iter().at_most(key).descending()
   entry = try earlier.next()
   if key.starts_with(entry.key) { Tender { prefix: entry.key, closes: entry.value } } else { none }
+}
+
+// The tender that this key is a bid of, unless it has opened.
+pub fn Tenders.sealing(self, key: Str, now: Edge) -> Tender? {
+  claim (result is not none) == @seals(key, now)
+  claim if result is some(tender) { @has(tender) and key.starts_with(tender.prefix) }
+
+  tender = try @of_bid(key)
+  if tender.is_sealed(now) { tender } else { none }
+}
+
+// In byte order.
+pub fn Tenders.sealed(self, now: Edge) -> List<Tender> {
+  claim @are_sealed(result, now)
+
+  @by_prefix.iter()
+    .map((prefix, closes) => Tender { prefix, closes })
+    .filter(tender => tender.is_sealed(now))
 }
 
 // The first tender in byte order whose prefix starts with this one, or that this one starts with.
