@@ -41,8 +41,10 @@ pub type Reply =
   | as_of(Stamp, key: Text?, List<Row>, left_out: List<Tender>)
   | history(key: Text?, List<Row>, left_out: List<Tender>)
   | closing(Stamp, key: Text?, List<Row>, left_out: List<Tender>)
+  | opening(Tender, List<Row>)
   | not_yet(moment: Stamp, now: Stamp)  // a question about the future
   | still_sealed(Tender)                // a question about its bids
+  | no_tender(prefix: Text)
   | explained(name: Text, List<Ending>)
   | declared(Tender)
   | not_declared(Objection)
@@ -63,7 +65,12 @@ pub type Progress =
 
 // Whether something that the script asked for didn't happen.
 pub fn Reply.is_setback(self) -> Bool {
-  self is :refused(_, _) | :abandoned(_) | :not_yet(_, _) | :still_sealed(_) | :not_declared(_)
+  self is :refused(_, _)
+    | :abandoned(_)
+    | :not_yet(_, _)
+    | :still_sealed(_)
+    | :no_tender(_)
+    | :not_declared(_)
 }
 
 // A step that makes no sense for the transaction that it names.
@@ -330,6 +337,7 @@ pub fn Engine.ask(edit self, question: Question, now: Stamp) {
     :history(key) => :history(key, @versions_so_far(key, now), @left_out(key, now))
     :closing(moment, key) => :closing(moment, key, @versions_so_far(key, now), @left_out(key, now))
     :explain(name) => :explained(name, oldest_first(@endings.get(name) else []))
+    :opening(prefix) => @opening(prefix, now)
   }
 
   @replies.push(reply)
@@ -350,6 +358,13 @@ fn Engine.versions_so_far(edit self, key: Text?, now: Stamp) -> List<Row> {
   query = Query { key, moment: now, asked_at: now }
   @settle(query)
   past.versions(@history, query)
+}
+
+fn Engine.opening(edit self, prefix: Str, now: Stamp) -> Reply {
+  tender = @history.tenders.of_bid(prefix) else return :no_tender(prefix)
+  if tender.prefix != prefix { return :no_tender(prefix) }
+  if tender.is_sealed(now) { return :still_sealed(tender) }
+  :opening(tender, past.opening(edit @history, tender))
 }
 
 fn Engine.left_out(self, key: Text?, now: Stamp) -> List<Tender> {

@@ -104,7 +104,7 @@ pub fn History.versions(self, key: Str) -> [Version] {
   record.versions
 }
 
-pub fn History.version_at(self, key: Str, moment: Stamp) -> Version? {
+pub fn History.version_at(self, key: Str, moment: Edge) -> Version? {
   claim result == in_force(@versions(key), moment)
 
   versions = @versions(key)

@@ -32,6 +32,7 @@ type Command =
   | explain(store: cli.File, name: Word)  // show why a transaction got its stamp, or was refused
   // declare a tender, whose bids are sealed until a minute after it closes
   | tender(store: cli.File, prefix: Word, time: Closing)
+  | opening(store: cli.File, prefix: Word)  // show the bids that a tender had when it closed
 
 type Time = Text where stamps.parse(it) is not none, "must be a time such as 2027-03-01T12:00:00Z"
 
@@ -69,6 +70,7 @@ fn run(command: Command) -> Exit {
     :history(folder, key) => ask(folder.path(), :history(key))
     :closing(folder, time, key) => ask(folder.path(), :closing(stamp_of(time), key))
     :explain(folder, name) => ask(folder.path(), :explain(name))
+    :opening(folder, prefix) => ask(folder.path(), :opening(prefix))
     :tender(folder, prefix, time) =>
       run_one(folder.path(), :declare(Tender { prefix, closes: stamp_of(time) }))
   }

@@ -348,7 +348,8 @@ fn Model.check(edit self, reply: Reply, expected_read: Text?, at: Int, now: Int)
     }
     :not_yet(moment, clock) => expect clock == now and moment > now
     :explained(name, endings) => @check_explanation(name, endings)
-    :declared(_) | :not_declared(_) | :still_sealed(_) => panic("the race has no tenders")
+    :declared(_) | :not_declared(_) | :still_sealed(_) | :opening(_, _) | :no_tender(_) =>
+      panic("the race has no tenders")
     :skipped(_) => panic("the race begins again as soon as it's refused")
   }
 }

@@ -1,9 +1,10 @@
-// Answers to questions about the past. Only moments that have been settled can be asked about.
+// Answers to questions about the past. Only moments that have been settled can be asked about,
+// apart from a tender's closing, once it's too long ago for a commit to be dated back to.
 part proofs/past
 
 import ./history { History, Query, Version, in_force, is_in_order, keeps_the_past }
 import ./stamps { Stamp }
-import ./tenders { Tenders }
+import ./tenders { Tender, Tenders }
 
 // `replaced_at` is the stamp of the record's next version, if there's one within the question.
 pub data Row { key: Text, version: Version, replaced_at: Stamp? = none }
@@ -71,6 +72,30 @@ pub spec fn shows_versions(rows: [Row], history: History, query: Query, tenders:
       if query.is_about(key, tenders) { lists_all(rows, key, history.versions(key), query.moment) }
     })
     and every i in 0..rows.size, j in i + 1..rows.size { is_listed_before(rows[i], rows[j]) }
+}
+
+// The rows have the last version before closing of each bid that has one, in the order of their
+// keys.
+pub spec fn shows_opening(rows: [Row], history: History, tender: Tender) -> Bool {
+  (every row in rows {
+    row.key.starts_with(tender.prefix)
+      and in_force(history.versions(row.key), tender.closes - 1) == row.version
+      and row.replaced_at is none
+  })
+    and (every key: Text {
+      if key.starts_with(tender.prefix)
+          and in_force(history.versions(key), tender.closes - 1) is not none {
+        any row in rows { row.key == key }
+      }
+    })
+    and every i in 0..rows.size, j in i + 1..rows.size { rows[i].key < rows[j].key }
+}
+
+pub fn opening(edit history: History, tender: Tender) -> List<Row> {
+  claim history.is_same_as(old history) and shows_opening(result, history, tender)
+
+  bids = history.keys_with_prefix(tender.prefix)
+  bids.filter_map(key => Row { key, version: try history.version_at(key, tender.closes - 1) })
 }
 
 pub fn state(history: History, query: Query) -> List<Row> {

@@ -183,6 +183,24 @@ spec fn Engine.answers(self, before: Engine, question: Question, reply: Reply, n
       and about == name
       and lists_in_order(endings, before.endings.get(name) else [])
       and @records_nothing(before)
+    :opening(prefix) => gives_opening(reply, @history, prefix, now)
+      and @history.is_same_as(before.history)
+      and identical(@unsaved, before.unsaved)
+  }
+}
+
+// The record is given just if that's exactly a tender's prefix, and it closed at least 60 seconds
+// ago.
+spec fn gives_opening(reply: Reply, history: History, prefix: Text, now: Stamp) -> Bool {
+  match reply {
+    :opening(tender, rows) => history.tenders.has(tender)
+      and tender.prefix == prefix
+      and now >= tender.closes + 60_000_000
+      and past.shows_opening(rows, history, tender)
+    :still_sealed(tender) =>
+      history.tenders.has(tender) and tender.prefix == prefix and now < tender.closes + 60_000_000
+    else => reply == :no_tender(prefix)
+      and every tender: Tender { not history.tenders.has(tender) or tender.prefix != prefix }
   }
 }
 

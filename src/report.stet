@@ -24,9 +24,14 @@ pub fn describe(reply: Reply) -> Text {
       title = "{subject(key)} against closing time {format(moment)}"
       section(title, judged_rows(rows, moment), left_out)
     }
+    :opening(tender, rows) => section(
+      "opening of {tender.prefix}, which closed at {format(tender.closes)}",
+      opened_rows(rows),
+    )
     :not_yet(moment, now) =>
       "question refused, as {format(moment)} hasn't come yet: the clock reads {format(now)}\n"
     :still_sealed(tender) => "question refused, as {describe_seal(tender)}\n"
+    :no_tender(prefix) => "question refused, as there's no tender {prefix}\n"
     :explained(name, []) => "{name}: no transaction of that name has committed or been refused\n"
     :explained(name, endings) => endings.map(ending => describe_ending(name, ending)).join("")
     :declared(tender) => "tender {tender.prefix} closes at {format(tender.closes)}, and is sealed until {format(tender.opens())}\n"
@@ -68,6 +73,13 @@ fn plain_rows(rows: [Row]) -> List<Text> { rows.map(row => describe_row(row)) }
 
 fn judged_rows(rows: [Row], closing: Stamp) -> List<Text> {
   rows.map(row => "{row.verdict(closing).words.pad_end(17)}  {describe_row(row)}")
+}
+
+fn opened_rows(rows: [Row]) -> List<Text> {
+  rows.map(row => {
+    standing = if row.version.value is none { "withdrawn" } else { "stands" }
+    "{standing.pad_end(9)}  {describe_row(row)}"
+  })
 }
 
 fn describe_ending(name: Str, ending: Ending) -> Text {

@@ -27,10 +27,11 @@ pub type Question =
   | history(key: Word?)
   | closing(Stamp, key: Word?)
   | explain(name: Word)
+  | opening(prefix: Word)
 
 pub table SyntaxError | message: Str {
   not_utf8            | "the line isn't UTF-8"
-  bad_step            | "expected NAME: ACTION, clock TIME, wait DURATION, tender PREFIX TIME, as-of TIME [KEY], history [KEY], closing TIME [KEY] or explain NAME"
+  bad_step            | "expected NAME: ACTION, clock TIME, wait DURATION, tender PREFIX TIME, as-of TIME [KEY], history [KEY], closing TIME [KEY], opening PREFIX or explain NAME"
   bad_action          | "expected begin, ask UNIT, read KEY, write KEY VALUE, delete KEY, commit or abort"
   bad_unit            | "expected date, minute or second"
   bad_word            | "a name or a key must be one word, with no control characters"
@@ -63,6 +64,7 @@ pub fn parse_line(line: [u8]) -> Step? {
     ["closing", at] => :ask(:closing(parse_time(at), none))
     ["closing", at, key] => :ask(:closing(parse_time(at), parse_word(key)))
     ["explain", name] => :ask(:explain(parse_word(name)))
+    ["opening", prefix] => :ask(:opening(parse_word(prefix)))
     else => fail SyntaxError.bad_step
   }
 }

@@ -18,6 +18,7 @@ test "the clock and the questions" {
   expect parse_line("closing 1970-01-01T00:00:00Z bid") == :ask(:closing(0, "bid"))
   expect parse_line("history bid") == :ask(:history("bid"))
   expect parse_line("explain ann") == :ask(:explain("ann"))
+  expect parse_line("opening roads/") == :ask(:opening("roads/"))
 }
 
 test "a tender has a prefix and a closing time, and has to open at a time that can be written" {

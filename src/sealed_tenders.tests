@@ -286,3 +286,55 @@ test "a tender doesn't unsettle what was answered before it was declared" with s
       == "  not before 09:00:01.000001Z: it writes roof/eve, which was queried as of 09:00:01.000000Z"
   })
 }
+
+test "the opening record is the same at once and later, though a bid is still on its way"
+    with scenarios {
+  with_roads(() => {
+    _ = run_script(
+      bid("bob", 42000) + bid("Zoe", 1) + ["cy: begin", "cy: delete roads/cy", "cy: commit"]
+    )
+    result = run_script(
+      last_minute_bid
+        + ["clock 2027-04-01T12:01:00Z", "opening roads/", "eve: commit"]
+        + bid("bob", 1)
+        + bid("late", 2)
+    )
+    record: List<Text> = [
+      "opening of roads/, which closed at 12:00:00.000000Z:",
+      `  stands     09:00:00.000006Z  roads/Zoe = "1"  by Zoe`,
+      `  stands     09:00:00.000003Z  roads/bob = "42000"  by bob`,
+      "  withdrawn  09:00:00.000009Z  roads/cy = nothing  by cy",
+    ]
+    expect printed(result)[3..8] == record + ["eve: refused, as no moment is left for its stamp"]
+
+    // The record settled nothing, so it's the minute's limit that refuses her.
+    expect printed(result)[8].contains("may be dated back a minute at most")
+    expect printed(run_command("opening s roads/")) == record
+  })
+}
+
+test "a bid that's stamped at closing time exactly isn't in the opening record" with scenarios {
+  with_roads(() => {
+    _ = run_script([
+      "ann: begin",
+      "ann: write roads/ann 1",
+      "bob: begin",
+      "bob: write roads/bob 2",
+      "clock 2027-04-01T11:59:59.999999Z",
+      "ann: commit",
+      "bob: commit",
+      "wait 1m",
+    ])
+    expect printed(run_command("opening s roads/"))[1..]
+      == [`  stands     11:59:59.999999Z  roads/ann = "1"  by ann`]
+  })
+}
+
+test "an opening needs exactly a tender's prefix, whether it's sealed or not" with scenarios {
+  with_roads(() => {
+    _ = run_script([each("wait 1s", "wait 4h")])
+    prefix = each("roads", "roads/ann", "paths/")
+    expect run_command("opening s {prefix}")
+      == printing("question refused, as there's no tender {prefix}", exit_code: 1)
+  })
+}
