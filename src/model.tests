@@ -1,6 +1,6 @@
 // Races random transactions on two engines that share a log, and checks every reply against a slow
-// model. The model is written from SPEC.md and NOTES.md. It has no windows or marks: it remembers
-// everything that happened, and tries moments one by one.
+// model. The model is written from SPEC.md, NOTES.md and the tickets. It has no windows or marks:
+// it remembers everything that happened, and tries moments one by one.
 import json
 import random
 import ./engine { Ending, Engine, Event, Progress, Reply }
@@ -8,16 +8,18 @@ import ./history { Version }
 import ./past { Row, Verdict }
 import ./script { Action, Question }
 import ./stamps { Period, Unit }
+import ./tenders { Tender }
 import ./window { Ceiling, Conflict, Floor, Window }
 
 const second = 1_000_000
 const day = 86_400 * second
 const names: [Str] = ["ann", "bob", "cy", "dee"]
-const keys: [Str] = ["a", "b", "c"]
+const plain_keys: List<Text> = ["a", "b", "c"]
 
 data Read { key: Text, at: Int, value: Text? }
 data Asked { unit: Unit, length: Int, at: Int }
 data Entered { key: Text, at: Int }
+data Unsealed { key: Text, opened: Int }
 
 data Open {
   began: Int,
@@ -25,19 +27,26 @@ data Open {
   reads: List<Read> = [],
   writes: Map<Text, Text?> = Map(),
   entered: List<Entered> = [],
+  unsealed: List<Unsealed> = [],
   came_to_commit: Int? = none,
 }
 
 data Done { name: Text, did: Open, at: Int, stamp: Int }
 data Answered { key: Text, moment: Int, value: Text?, at: Int }
 
-data Listed { key: Text?, moment: Int, rows: List<Row> }
+data Listed { keys: List<Text>, moment: Int, rows: List<Row> }
 
 // A transaction that committed or was refused. `earliest` is the first stamp that it could have
 // had.
 data Ended { name: Text, did: Open, at: Int, stamp: Int?, earliest: Int? }
 
+// `keys` has every key that the race may use, in order. `foreseen` is the whole of the next reply,
+// if that's about a tender.
 data Model {
+  keys: List<Text> = plain_keys,
+  tenders: List<Tender> = [],
+  foreseen: Reply? = none,
+  tender_replies: List<Reply> = [],
   open: Map<Text, Open> = Map(),
   done: List<Done> = [],
   answered: List<Answered> = [],
@@ -72,17 +81,27 @@ fn Model.versions(self, key: Str, moment: Int) -> List<Version> {
   })
 }
 
-fn keys_of(asked: Text?) -> List<Text> {
-  if asked is some(only) { [only] } else { keys.map(key => "{key}") }
+fn opening_time(tender: Tender) -> Int { tender.closes + 60 * second }
+
+fn Model.sealed(self, now: Int) -> List<Tender> {
+  @tenders.filter(tender => now < opening_time(tender)).sorted_by(tender => tender.prefix[..])
 }
 
-fn Model.state(self, asked: Text?, moment: Int) -> List<Row> {
-  keys_of(asked).filter_map(key => Row { key, version: try @versions(key, moment).last() })
+fn Model.seal_on(self, key: Str, now: Int) -> Tender? {
+  @sealed(now).filter(tender => key.starts_with(tender.prefix)).pop()
 }
 
-fn Model.listing(self, asked: Text?, moment: Int) -> List<Row> {
+fn Model.keys_of(self, asked: Text?, now: Int) -> List<Text> {
+  if asked is some(only) { [only] } else { @keys.filter(key => @seal_on(key, now) is none) }
+}
+
+fn Model.state(self, keys: [Text], moment: Int) -> List<Row> {
+  keys.filter_map(key => Row { key, version: try @versions(key, moment).last() })
+}
+
+fn Model.listing(self, keys: [Text], moment: Int) -> List<Row> {
   var rows = List<Row>()
-  for key in keys_of(asked) {
+  for key in keys {
     versions = @versions(key, moment)
     for version in versions {
       next = versions.first_where(other => other.stamp > version.stamp)
@@ -93,8 +112,46 @@ fn Model.listing(self, asked: Text?, moment: Int) -> List<Row> {
   rows
 }
 
+fn Model.opening_record(self, tender: Tender) -> List<Row> {
+  @state(@keys.filter(key => key.starts_with(tender.prefix)), tender.closes - 1)
+}
+
+fn Model.foresee_declaration(self, tender: Tender, now: Int) -> Reply {
+  if tender.closes <= now { return :not_declared(:has_come(tender.closes)) }
+  prefixes = @tenders.map(other => other.prefix).sorted()
+  for other in prefixes {
+    if other.starts_with(tender.prefix) or tender.prefix.starts_with(other) {
+      return :not_declared(:overlaps(other))
+    }
+  }
+
+  for key in @keys {
+    if key.starts_with(tender.prefix) and @done.any(done => done.did.writes.has(key)) {
+      return :not_declared(:was_written(key))
+    }
+  }
+
+  :declared(tender)
+}
+
+// Returns none if it should get an answer that has nothing to do with a tender.
+fn Model.foresee_answer(self, question: Question, now: Int) -> Reply? {
+  match question {
+    :as_of(moment, _) | :closing(moment, _) if moment > now => none
+    :as_of(_, key) | :closing(_, key) | :history(key) => :still_sealed(try @seal_on(try key, now))
+    :explain(_) => none
+    :opening(prefix) => {
+      tender =
+        @tenders.first_where(tender => tender.prefix == prefix) else return :no_tender(prefix)
+      if now < opening_time(tender) { return :still_sealed(tender) }
+      :opening(tender, @opening_record(tender))
+    }
+  }
+}
+
 fn Model.allows(self, open: Open, stamp: Int) -> Bool {
   if stamp < open.began or open.entered.any(entered => stamp < entered.at) { return false }
+  if open.unsealed.any(bid => stamp < bid.opened) { return false }
   if open.asked.any(asked => asked.at / asked.length != stamp / asked.length) { return false }
   if @answered.any(old_answer => open.writes.has(old_answer.key) and stamp <= old_answer.moment) {
     return false
@@ -129,12 +186,13 @@ fn Open.may_date_back_to(self, stamp: Int) -> Bool {
 }
 
 // The earliest allowed moment is one of its own steps, or just after a commit or an answer, or the
-// first of a period.
+// first of a period, or an opening.
 fn Model.earliest_stamp(self, open: Open) -> Int? {
   steps = [open.began] + open.entered.map(entered => entered.at)
   starts = open.asked.map(asked => Int(asked.period().first))
   others = @done.map(done => done.stamp + 1) + @answered.map(answer => answer.moment + 1)
-  (steps + starts + others).filter(moment => @allows(open, moment)).min()
+  openings = open.unsealed.map(bid => bid.opened)
+  (steps + starts + others + openings).filter(moment => @allows(open, moment)).min()
 }
 
 // Notes an action, and returns what it should read, if it's a read.
@@ -156,6 +214,11 @@ fn Model.note(edit self, name: Str, action: Action, now: Int) -> Text? {
     }
     :read(key) => {
       if open.writes.get(key) is some(own) { return own }
+      if @tenders.first_where(tender => key.starts_with(tender.prefix)) is some(tender) {
+        if now < opening_time(tender) { return none }
+        open.unsealed.push(Unsealed { key, opened: opening_time(tender) })
+      }
+
       if open.reads.first_where(read => read.key == key) is some(read) { return read.value }
       writer = @done.last_where(done => done.did.writes.has(key))
       value = if writer is some(done) { done.did.writes[key] } else { none }
@@ -185,7 +248,7 @@ fn Model.bears_out_floor(self, floor: Floor, open: Open, until: Int) -> Bool {
     :told(answer) => open.asked.any(asked => asked.period() == answer)
     :changed(key, at) => open.entered.has(Entered { key, at })
     :came_to_commit(at) => open.came_to_commit == at and not open.writes.is_empty()
-    :unsealed(_, _) => false
+    :unsealed(key, opened) => open.unsealed.has(Unsealed { key, opened })
     :saw(write) => {
       read = open.reads.first_where(read => read.key == write.key) else return false
       writer = @done.last_where(done => done.at < read.at and done.did.writes.has(read.key))
@@ -242,8 +305,11 @@ fn Model.check_progress(self, open: Open, progress: Progress, expected_read: Tex
       expect answer.first <= now <= answer.last
       expect open.asked.last()?.period() == answer
     }
-    :read(_, value) => expect value == expected_read
-    :sealed(_) => panic("the race has no tenders")
+    :read(key, value) => {
+      expect value == expected_read
+      expect open.writes.has(key) or @seal_on(key, now) is none
+    }
+    :sealed(key) => expect not open.writes.has(key) and @seal_on(key, now) is not none
     :wrote(key, value) => {
       expect open.entered.last() == Entered { key, at: now }
       expect open.writes[key] == value
@@ -252,21 +318,23 @@ fn Model.check_progress(self, open: Open, progress: Progress, expected_read: Tex
   }
 }
 
-fn Model.note_answer(edit self, asked: Text?, moment: Int, now: Int) {
-  for key in keys_of(asked) {
+fn Model.note_answer(edit self, asked: Text?, left_out: List<Tender>, moment: Int, now: Int) {
+  expect left_out == if asked is none { @sealed(now) } else { [] }
+  for key in @keys_of(asked, now) {
     @answered.push(Answered { key, moment, value: @value_at(key, moment), at: now })
   }
 }
 
-fn Model.check_listing(edit self, asked: Text?, rows: List<Row>, now: Int) {
-  expect rows == @listing(asked, now)
-  @listed.push(Listed { key: asked, moment: now, rows })
-  @note_answer(asked, now, now)
+fn Model.check_listing(edit self, asked: Text?, rows: List<Row>, left_out: List<Tender>, now: Int) {
+  keys = @keys_of(asked, now)
+  expect rows == @listing(keys, now)
+  @listed.push(Listed { keys, moment: now, rows })
+  @note_answer(asked, left_out, now, now)
 }
 
 // The version that stands is the one that the record held in the last moment before closing.
-fn Model.check_verdicts(edit self, asked: Text?, rows: [Row], closing: Int) {
-  standing = @state(asked, closing - 1)
+fn Model.check_verdicts(edit self, keys: [Text], rows: [Row], closing: Int) {
+  standing = @state(keys, closing - 1)
   for row in rows {
     verdict: Verdict = if standing.has(Row { ..row, replaced_at: none }) {
       :stands
@@ -306,6 +374,12 @@ fn Model.end(edit self, name: Str, at: Int, stamp: Int?) {
 
 // `at` is when the step or the commit that led to the reply was made.
 fn Model.check(edit self, reply: Reply, expected_read: Text?, at: Int, now: Int) {
+  if @foreseen.take() is some(foreseen) {
+    expect reply == foreseen
+    if reply is :declared(tender) { @tenders.push(tender) }
+    return @tender_replies.push(reply)
+  }
+
   match reply {
     :progress(name, progress, earliest, latest) => {
       @check_progress(@open[name], progress, expected_read, now)
@@ -336,20 +410,20 @@ fn Model.check(edit self, reply: Reply, expected_read: Text?, at: Int, now: Int)
       @end(name, at, none)
     }
     :aborted(name) | :abandoned(name) => _ = @open.swap_remove(name)
-    :as_of(moment, asked, rows, _) => {
-      expect moment <= now and rows == @state(asked, moment)
-      @note_answer(asked, moment, now)
+    :as_of(moment, asked, rows, left_out) => {
+      expect moment <= now and rows == @state(@keys_of(asked, now), moment)
+      @note_answer(asked, left_out, moment, now)
     }
-    :history(asked, rows, _) => @check_listing(asked, rows, now)
-    :closing(moment, asked, rows, _) => {
+    :history(asked, rows, left_out) => @check_listing(asked, rows, left_out, now)
+    :closing(moment, asked, rows, left_out) => {
       expect moment <= now
-      @check_listing(asked, rows, now)
-      @check_verdicts(asked, rows, moment)
+      @check_listing(asked, rows, left_out, now)
+      @check_verdicts(@keys_of(asked, now), rows, moment)
     }
     :not_yet(moment, clock) => expect clock == now and moment > now
     :explained(name, endings) => @check_explanation(name, endings)
     :declared(_) | :not_declared(_) | :still_sealed(_) | :opening(_, _) | :no_tender(_) =>
-      panic("the race has no tenders")
+      panic("the model foresaw no reply about a tender")
     :skipped(_) => panic("the race begins again as soon as it's refused")
   }
 }
@@ -357,7 +431,9 @@ fn Model.check(edit self, reply: Reply, expected_read: Text?, at: Int, now: Int)
 // An engine, and how many of the shared log's events it has seen.
 data Process { engine: Engine = Engine.new(), seen: Int = 0 }
 
+// `keys` are those that steps now choose from.
 data Race {
+  keys: List<Text> = plain_keys,
   processes: [Process; 2] = [Process {}, Process {}],
   log: List<Text> = [],
   model: Model = Model {},
@@ -384,12 +460,14 @@ fn Race.turn(edit self, index: Int, work: fn(edit Engine, edit Model, Int) -> Te
 
 fn pick(edit rng: random.Rng, choices: [Str]) -> Text { choices[rng.below(choices.size)] }
 
-fn random_action(edit rng: random.Rng) -> Action {
+fn Race.random_key(self, edit rng: random.Rng) -> Text { @keys[rng.below(@keys.size)] }
+
+fn Race.random_action(self, edit rng: random.Rng) -> Action {
   match rng.below(20) {
     0..=3 => :ask(Unit.all[rng.below(3)])
-    4..=8 => :read(pick(edit rng, keys))
-    9..=13 => :write(pick(edit rng, keys), "{rng.below(1000)}")
-    14 => :write(pick(edit rng, keys), none)
+    4..=8 => :read(@random_key(edit rng))
+    9..=13 => :write(@random_key(edit rng), "{rng.below(1000)}")
+    14 => :write(@random_key(edit rng), none)
     15 => :abort
     else => :commit
   }
@@ -403,7 +481,7 @@ fn Race.random_moment(self, edit rng: random.Rng) -> Int {
 }
 
 fn Race.random_question(self, edit rng: random.Rng) -> Question {
-  key: Text? = if rng.below(3) == 0 { none } else { pick(edit rng, keys) }
+  key: Text? = if rng.below(3) == 0 { none } else { @random_key(edit rng) }
   match rng.below(8) {
     0..=3 => :as_of(@random_moment(edit rng), key)
     4 => :history(key)
@@ -421,13 +499,7 @@ fn Race.step(edit self, edit rng: random.Rng) {
       length = [second, second, 60 * second, day][rng.below(4)]
       @now = max(@now, @now.round_up(length) - rng.below(6))
     }
-    3..=6 => {
-      question = @random_question(edit rng)
-      @turn(index, (edit engine, edit _, now) => {
-        engine.ask(question, now)
-        none
-      })
-    }
+    3..=6 => @ask(index, @random_question(edit rng))
     7 => {
       @turn(index, (edit engine, edit model, now) => {
         for reply in engine.abandon_all() { model.check(reply, none, now, now) }
@@ -443,7 +515,49 @@ fn Race.step(edit self, edit rng: random.Rng) {
       @now = max(@now, last + 60 * second - rng.below(3))
       @act(index, name, :commit)
     }
-    else => @act(index, name, random_action(edit rng))
+    else => @act(index, name, @random_action(edit rng))
+  }
+}
+
+fn Race.ask(edit self, index: Int, question: Question) {
+  @turn(index, (edit engine, edit model, now) => {
+    model.foreseen = model.foresee_answer(question, now)
+    engine.ask(question, now)
+    none
+  })
+}
+
+// It closes about now, or as this second or this minute ends.
+fn Race.declare(edit self, edit rng: random.Rng, prefix: Str) {
+  moments = [@now + rng.below(4), @now.round_up(second), (@now + 9).round_up(60 * second)]
+  tender = Tender { prefix, closes: moments[rng.below(moments.size)] }
+  @turn(rng.below(2), (edit engine, edit model, now) => {
+    model.foreseen = model.foresee_declaration(tender, now)
+    engine.declare(tender, now)
+    none
+  })
+}
+
+// Some steps race for the bids of a new tender, a bid of the one before, and another record.
+fn Race.run_tender(edit self, edit rng: random.Rng, number: Int) {
+  prefix = "t{number}/"
+  @keys = ["a", "t{number - 1}/x", "{prefix}x", "{prefix}y"]
+  for _ in 0..rng.below(15) { @step(edit rng) }
+  @declare(edit rng, prefix)
+
+  prefixes: [Str] = [prefix, prefix, "t{number - 1}/", "{prefix}x", "t{number}", "t", "a"]
+  for _ in 0..70 {
+    match rng.below(30) {
+      0 => @declare(edit rng, pick(edit rng, prefixes))
+      1..=2 => @ask(rng.below(2), :opening(pick(edit rng, prefixes)))
+      3 => {
+        tender = @model.tenders.last() else continue
+        moment = if @now < tender.closes { tender.closes } else { opening_time(tender) }
+        @now = max(@now, moment - rng.below(6))
+      }
+      4..=5 => @ask(rng.below(2), :as_of(@random_moment(edit rng), none))
+      else => @step(edit rng)
+    }
   }
 }
 
@@ -459,15 +573,26 @@ fn Race.act(edit self, index: Int, name: Str, if_open: Action) {
 fn race(seed: Int, steps: Int) -> Model {
   var rng = random.new(seed), state = Race {}
   for _ in 0..steps { state.step(edit rng) }
+  check_afterward(state.model)
+  state.model
+}
 
-  // No answer about the past has changed, and running in stamp order gives each the same reads.
-  model = state.model
+fn race_with_tenders(seed: Int) -> Model {
+  keys = ["a", "t0/x", "t1/x", "t1/y", "t2/x", "t2/y", "t3/x", "t3/y"].map(key => "{key}")
+  var rng = random.new(seed), state = Race { model: Model { keys } }
+  for number in 1..=3 { state.run_tender(edit rng, number) }
+  check_afterward(state.model)
+  state.model
+}
+
+// No answer about the past has changed, and running in stamp order gives each the same reads.
+fn check_afterward(model: Model) {
   for answer in model.answered {
     expect model.value_at(answer.key, answer.moment) == answer.value
   }
 
   for listed in model.listed {
-    expect model.listing(listed.key, listed.moment) == listed.rows
+    expect model.listing(listed.keys, listed.moment) == listed.rows
   }
 
   for done in model.done {
@@ -476,7 +601,9 @@ fn race(seed: Int, steps: Int) -> Model {
     }
   }
 
-  model
+  for reply in model.tender_replies {
+    if reply is :opening(tender, rows) { expect model.opening_record(tender) == rows }
+  }
 }
 
 test "a race agrees with the model" (seed: Int) { _ = race(seed, 150) }
@@ -515,4 +642,31 @@ test "the races have changes that are dated back just a minute, and ones that ju
   }
 
   expect allowed > 0 and refused > 0
+}
+
+test "a race with tenders agrees with the model" (seed: Int) { _ = race_with_tenders(seed) }
+
+test "the races with tenders have each kind of reply, and bids that a seal let through" {
+  var replies = List<Reply>(), refusals = List<Window>(), spared = 0
+  for seed in 0..150 {
+    model = race_with_tenders(seed)
+    replies.append(model.tender_replies)
+    refusals.append(model.refusals)
+
+    // A question about every record came between such a bid's stamp and its commit.
+    spared += model.done.count(
+      done => not done.did.writes.is_empty()
+        and model.listed.any(
+          listed => listed.keys.size > 1 and done.stamp <= listed.moment < done.at
+        )
+    )
+  }
+
+  expect spared > 0 and refusals.any(window => window.floor is :unsealed(_, _))
+  expect replies.any(reply => reply is :not_declared(:has_come(_)))
+  expect replies.any(reply => reply is :not_declared(:overlaps(_)))
+  expect replies.any(reply => reply is :not_declared(:was_written(_)))
+  expect replies.any(reply => reply is :still_sealed(_))
+  expect replies.any(reply => reply is :no_tender(_))
+  expect replies.count(reply => reply is :opening(_, [_, _])) > 10
 }
