@@ -330,8 +330,7 @@ pub fn Engine.ask(edit self, question: Question, now: Stamp) {
   // A list of versions also tells that there's no other, which is a fact about every moment so far.
   reply: Reply = match question {
     :as_of(moment, key) => {
-      query = Query { key, moment, asked_at: now }
-      @settle(query)
+      query = @settle(key, moment, now)
       :as_of(moment, key, past.state(@history, query), @left_out(key, now))
     }
     :history(key) => :history(key, @versions_so_far(key, now), @left_out(key, now))
@@ -355,8 +354,7 @@ fn Engine.versions_so_far(edit self, key: Text?, now: Stamp) -> List<Row> {
   proved require now == @latest
   claim @latest == now
 
-  query = Query { key, moment: now, asked_at: now }
-  @settle(query)
+  query = @settle(key, now, now)
   past.versions(@history, query)
 }
 
@@ -373,12 +371,15 @@ fn Engine.left_out(self, key: Text?, now: Stamp) -> List<Tender> {
   if key is none { @history.tenders.sealed(now) } else { [] }
 }
 
-fn Engine.settle(edit self, query: Query) {
-  proved require query.moment <= @latest
-  claim past.is_settled(@history, query, @history.tenders)
+fn Engine.settle(edit self, key: Text?, moment: Stamp, now: Stamp) -> Query {
+  proved require moment <= @latest
+  claim past.is_settled(@history, result, @history.tenders)
 
+  depends_on_time = key is none and not @history.tenders.is_empty()
+  query = Query { key, moment, asked_at: if depends_on_time { now } else { none } }
   @unsaved.push(:queried(query))
   @history.settle(query)
+  query
 }
 
 // Ends the transactions that are still open. They leave no trace, so their replies needn't wait.

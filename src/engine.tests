@@ -73,3 +73,17 @@ test "another engine learns of a tender from its event, but only once" {
   expect second.history.tenders.of_bid("roads/ann") == tender and second.latest == 10
   expect second.replay(events[0]) fails Overlapping {}
 }
+
+test "a query is only saved with its time if that decides what it's about" {
+  var engine = Engine.new()
+  engine.ask(:history(none), 10)
+  engine.declare(Tender { prefix: "roads/", closes: minute }, 11)
+  engine.ask(:history("rules"), 12)
+  engine.ask(:as_of(5, none), 13)
+  expect engine.take_events().map(event => json.encode(event)) == [
+    `{"event":"queried","moment":10}`,
+    `{"event":"declared","tender":{"prefix":"roads/","closes":60000000},"at":11}`,
+    `{"event":"queried","key":"rules","moment":12}`,
+    `{"event":"queried","moment":5,"asked_at":13}`,
+  ]
+}

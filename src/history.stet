@@ -21,11 +21,15 @@ pub data Commit {
 }
 
 // A question about one record at a past moment. If there's no key, it's about all records but the
-// bids that were sealed at `asked_at`. Releases that had no tenders didn't save that.
-pub data Query { key: Text?, moment: Stamp, asked_at: Edge = stamps.start_of_time }
+// bids that were sealed when it was asked. That time is only kept where it matters, so the log of a
+// store with no tender is as it always was.
+pub data Query { key: Text?, moment: Stamp, asked_at: Stamp? = none }
+
+// One that has no time came before every tender's opening.
+pub fn Query.time(self) -> Edge { @asked_at else stamps.start_of_time }
 
 pub spec fn Query.is_about(self, key: Text, tenders: Tenders) -> Bool {
-  if @key is some(only) { only == key } else { not tenders.seals(key, @asked_at) }
+  if @key is some(only) { only == key } else { not tenders.seals(key, @time()) }
 }
 
 // A record's past is settled through `stamp`, because of `reason`.
@@ -194,7 +198,7 @@ pub spec fn settles(before: History, after: History, query: Query) -> Bool {
 pub fn History.settle(edit self, query: Query) {
   claim settles(old self, self, query)
 
-  key = query.key else return @sweeps.add(query.asked_at, query.moment)
+  key = query.key else return @sweeps.add(query.time(), query.moment)
   @settle_record(key, Mark { stamp: query.moment, reason: :queried })
 }
 

@@ -154,7 +154,7 @@ fn keys(history: History, query: Query) -> List<Text> {
 
   if query.key is some(key) { return [key] }
   var all = history.keys()
-  all.retain(key => history.tenders.sealing(key, query.asked_at) is none)
+  all.retain(key => history.tenders.sealing(key, query.time()) is none)
   all
 }
 

@@ -107,11 +107,15 @@ spec fn Engine.ends(self, before: Engine, was: Transaction, now: Stamp) -> Bool 
     }
 }
 
-// The query is settled, and is the step's one event.
+// The query is settled, and the step's one event is a query that settles just the same.
 spec fn Engine.records(self, before: Engine, query: Query) -> Bool {
   past.is_settled(@history, query, @history.tenders)
     and settles(before.history, @history, query)
-    and identical(@unsaved, before.unsaved + [:queried(query)])
+    and @unsaved.last() is some(:queried(saved))
+    and identical(@unsaved, before.unsaved + [:queried(saved)])
+    and saved.key == query.key
+    and saved.moment == query.moment
+    and settles(before.history, @history, saved)
 }
 
 spec fn Engine.records_nothing(self, before: Engine) -> Bool {

@@ -58,6 +58,14 @@ pub fn Tenders.new() -> Tenders {
   Tenders {}
 }
 
+pub fn Tenders.is_empty(self) -> Bool {
+  claim if result {
+    every tender: Tender { not @has(tender) }
+  }
+
+  @by_prefix.is_empty()
+}
+
 // The tender that this key is a bid of. No other prefix can come between a key and its own.
 pub fn Tenders.of_bid(self, key: Str) -> Tender? {
   claim if result is some(tender) { @has(tender) and key.starts_with(tender.prefix) }
