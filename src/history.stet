@@ -41,17 +41,20 @@ type Record { versions: List<Version> = [], mark: Mark? = none }
   claim every version in @versions { covers(@mark, version.stamp) }
 
 // `sweeps` has the queries that had no key, which also cover keys that don't exist yet. For each
-// tender's prefix, `swept_before` has how far those had reached when it was declared.
+// tender's prefix, `swept_before` has how far those had reached when it was declared, if any had
+// been made.
 pub type History {
   records: Map<Text, Record> = Map(),
   sweeps: Sweeps = Sweeps.new(),
-  swept_before: Map<Text, Stamp?> = Map(),
+  swept_before: Map<Text, Stamp> = Map(),
   written: KeyIndex = KeyIndex.new(),
   pub readonly tenders: Tenders = Tenders.new(),
 }
   claim every key: Text {
     @written.has(key) == (@records.get(key) is some(record) and not record.versions.is_empty())
   }
+
+  claim every _, last in @swept_before { @sweeps.covers(stamps.start_of_time, last) }
 
   // What's settled stays settled, and never changes.
   claim every method { keeps_the_past(old self, self) }
@@ -76,7 +79,7 @@ pub spec fn History.is_settled(self, key: Text, moment: Int) -> Bool {
 // from its opening on.
 spec fn History.is_swept(self, key: Text, moment: Int) -> Bool {
   tender = @tenders.of_bid(key) else return @sweeps.covers(stamps.start_of_time, moment)
-  (@swept_before.get(tender.prefix) is some(some(last)) and moment <= last)
+  (@swept_before.get(tender.prefix) is some(last) and moment <= last)
     or @sweeps.covers(tender.opens(), moment)
 }
 
@@ -174,7 +177,7 @@ fn History.swept_through(self, key: Str) -> Stamp? {
   }
 
   tender = @tenders.of_bid(key) else return @sweeps.reach(stamps.start_of_time)
-  before = @swept_before[tender.prefix]
+  before: Stamp? = @swept_before.get(tender.prefix)
   since = @sweeps.reach(tender.opens()) else return before
   if before is some(last) { max(last, since) } else { since }
 }
@@ -228,7 +231,7 @@ pub fn History.declare(edit self, tender: Tender) {
   proved require not @tenders.has_overlap(tender.prefix)
   claim declares(old self, self, tender)
 
-  @swept_before[tender.prefix] = @sweeps.reach(stamps.start_of_time)
+  if @sweeps.reach(stamps.start_of_time) is some(last) { @swept_before[tender.prefix] = last }
   @tenders.add(tender)
 }
 
@@ -257,7 +260,22 @@ pub fn History.add(edit self, commit: Commit) {
   proved require every key, _ in commit.writes { not @is_settled(key, commit.stamp) }
   claim adds(old self, self, commit)
 
-  for key, value in commit.writes { @add_version(key, commit.version(value)) }
+  for key, value in commit.writes {
+    invariant every other: Text {
+      is_done = commit.writes.has(other) and not _rest.has(other)
+      @versions(other)
+        == (old self).versions(other) + if is_done { commit.new_versions(other) } else { [] }
+    }
+
+    invariant every other: Text, moment: Stamp {
+      is_done = commit.writes.has(other) and not _rest.has(other)
+      @is_settled(other, moment)
+        == ((old self).is_settled(other, moment) or (is_done and moment <= commit.stamp))
+    }
+
+    @add_version(key, commit.version(value))
+  }
+
   for key in commit.reads {
     @settle_record(key, Mark { stamp: commit.stamp, reason: :read_by(commit.author) })
   }
