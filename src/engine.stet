@@ -3,7 +3,9 @@
 part promises
 
 import json { Json }
-import ./history { Commit, History, Query, adds, declares, keeps_the_past, settles }
+import ./history {
+  Commit, History, Query, adds, declares, keeps_older_than_a_minute, keeps_the_past, settles,
+}
 import ./past { Row }
 import ./script { Action, Question }
 import ./stamps { Edge, Period, Stamp }
@@ -125,6 +127,18 @@ pub type Engine {
     }
   }
 
+  // No tender is changed or forgotten.
+  claim every method {
+    every tender: Tender {
+      not (old @history).tenders.has(tender) or @history.tenders.has(tender)
+    }
+  }
+
+  // No step changes what a record held a minute ago, which keeps an opening record the same.
+  claim every pub method except [replay] {
+    keeps_older_than_a_minute(old @history, @history, old @latest)
+  }
+
 pub fn Engine.new() -> Engine { Engine {} }
 
 pub fn Engine.take_events(edit self) -> List<Event> {
@@ -150,6 +164,17 @@ pub fn Engine.act(edit self, name: Str, action: Action, now: Stamp) {
 
   // Only a commit affects a record or another transaction.
   claim action is :commit or @changes_only(old self, name)
+
+  // No reply shows the value of a sealed bid, unless it's this transaction's own uncommitted
+  // change.
+  claim every i in (old @replies).size..@replies.size, key: Text {
+    if @replies[i].shows(key) and @history.tenders.seals(key, now) {
+      (old @open).get(name) is some(was)
+        and was.writes.get(key) is some(own)
+        and @replies[i] is :progress(_, :read(_, value), _, _)
+        and value == own
+    }
+  }
 
   // A step is a mistake just if it makes no sense for its name, and then it has no effect.
   claim fails
@@ -315,6 +340,11 @@ pub fn Engine.ask(edit self, question: Question, now: Stamp) {
     and @replies == old @replies + [reply]
     and @answers(old self, question, reply, now)
 
+  // No answer shows the value of a sealed bid.
+  claim every key: Text {
+    not (@replies.last() is some(reply) and reply.shows(key) and @history.tenders.seals(key, now))
+  }
+
   @latest = now
 
   // Settling the future would refuse every commit until then.
@@ -409,6 +439,14 @@ pub fn Engine.replay(edit self, event: Event) {
       :declared(declaration) => declares(old @history, @history, declaration.tender)
     }
   }
+
+  // Another run's commit keeps an opening record the same too, if it was made after this run's
+  // steps.
+  claim (event is :committed(done)
+      and not done.commit.writes.is_empty()
+      and (done.commit.made_at <= old @latest
+        or done.commit.made_at - done.commit.stamp > 60_000_000))
+    or keeps_older_than_a_minute(old @history, @history, old @latest)
 
   claim @spares_others(old self, none) and @only_overtakes(old self, 0)
 

@@ -71,6 +71,15 @@ pub spec fn keeps_the_past(before: History, after: History) -> Bool {
   }
 }
 
+// Every record held just the same at each moment that's over 60 seconds before `now`.
+pub spec fn keeps_older_than_a_minute(before: History, after: History, now: Int) -> Bool {
+  every key: Text, moment: Edge {
+    if moment + 60_000_000 < now {
+      in_force(after.versions(key), moment) == in_force(before.versions(key), moment)
+    }
+  }
+}
+
 pub spec fn History.is_settled(self, key: Text, moment: Int) -> Bool {
   @is_swept(key, moment) or (@records.get(key) is some(record) and covers(record.mark, moment))
 }

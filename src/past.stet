@@ -2,7 +2,9 @@
 // apart from a tender's closing, once it's too long ago for a commit to be dated back to.
 part proofs/past
 
-import ./history { History, Query, Version, in_force, is_in_order, keeps_the_past }
+import ./history {
+  History, Query, Version, in_force, is_in_order, keeps_older_than_a_minute, keeps_the_past,
+}
 import ./stamps { Stamp }
 import ./tenders { Tender, Tenders }
 
@@ -212,4 +214,23 @@ pub proof fn answers_never_change(
       is_true_row(row, after.versions(row.key), query.moment)
     }
   }
+}
+
+// Once a tender has opened, its record is the same whenever it's given.
+pub proof fn openings_never_change(
+  before: History,
+  after: History,
+  tender: Tender,
+  now: Stamp,
+  first: List<Row>,
+  second: List<Row>,
+) {
+  require now >= tender.opens() and keeps_older_than_a_minute(before, after, now)
+  require shows_opening(first, before, tender) and shows_opening(second, after, tender)
+  claim first == second
+
+  prove every row in first { second.has(row) }
+  prove every row in second { first.has(row) }
+
+  same_members_sorted(first, second, (row, other) => row.key < other.key)
 }
