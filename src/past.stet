@@ -5,7 +5,7 @@ part proofs/past
 import ./history {
   History, Query, Version, in_force, is_in_order, keeps_older_than_a_minute, keeps_the_past,
 }
-import ./stamps { Stamp }
+import ./stamps { Edge, Stamp }
 import ./tenders { Tender, Tenders }
 
 // `replaced_at` is the stamp of the record's next version, if there's one within the question.
@@ -97,15 +97,31 @@ pub fn opening(edit history: History, tender: Tender) -> List<Row> {
   claim history.is_same_as(old history) and shows_opening(result, history, tender)
 
   bids = history.keys_with_prefix(tender.prefix)
-  bids.filter_map(key => Row { key, version: try history.version_at(key, tender.closes - 1) })
+  rows_in_force(history, bids, tender.closes - 1)
 }
 
 pub fn state(history: History, query: Query) -> List<Row> {
   proved require is_settled(history, query, history.tenders)
   claim shows_state(result, history, query, history.tenders)
 
-  keys(history, query)
-    .filter_map(key => Row { key, version: try history.version_at(key, query.moment) })
+  rows_in_force(history, keys(history, query), query.moment)
+}
+
+fn rows_in_force(history: History, keys: [Text], moment: Edge) -> List<Row> {
+  proved require every i in 0..keys.size, j in i + 1..keys.size { keys[i] < keys[j] }
+  claim every row in result {
+    keys.has(row.key)
+      and in_force(history.versions(row.key), moment) == row.version
+      and row.replaced_at is none
+  }
+
+  claim every key in keys {
+    in_force(history.versions(key), moment) is none or any row in result { row.key == key }
+  }
+
+  claim every i in 0..result.size, j in i + 1..result.size { result[i].key < result[j].key }
+
+  keys.filter_map(key => Row { key, version: try history.version_at(key, moment) })
 }
 
 pub fn versions(history: History, query: Query) -> List<Row> {
