@@ -9,8 +9,9 @@ one that's entered after closing is late or refused.
 A transaction that writes or deletes anything may be stamped at most 60 seconds before its `commit`.
 If its whole interval is further back, that `commit` is refused. So a bidder who was told 11:59 can
 commit up to 12:00:59.999999. **Within that minute a bidder can still choose between prices** that
-were entered in time, even after reading the rivals' bids. From a minute after closing, no further
-bid can come in time. A transaction that changes no record has no such limit.
+were entered in time, and can read the rivals' bids first unless they're in a sealed tender. From a
+minute after closing, no further bid can come in time. A transaction that changes no record has no
+such limit.
 
 ## Try it
 
@@ -31,6 +32,46 @@ Ann and Bob are both told that it's 11:59, enter their prices, and commit after 
       in time, stands    2027-03-01T11:59:59.999999Z  bid/ann = "41000"  by ann, committed at 2027-03-01T12:00:01.000000Z
       late               2027-03-01T12:00:01.000005Z  bid/ann = "39000"  by ann
 
+## A sealed tender
+
+    tmp/bids init tmp/roads --scripted-clock
+    tmp/bids run tmp/roads examples/sealed-tender.txt
+
+The office declares it with `tender roads/ 2027-04-01T12:00:00Z`. Its bids are the records whose keys
+start with `roads/`, and they're sealed until 60 seconds after closing, by the store's clock:
+
+    tender roads/ closes at 2027-04-01T12:00:00.000000Z, and is sealed until 2027-04-01T12:01:00.000000Z
+
+Ann bids, and Cy bids and withdraws. Bob tries to read Ann's price before he enters his own:
+
+    bob: read roads/ann = sealed  [2027-04-01T11:59:58.000000Z ..]
+
+A second after closing, the office asks for `closing`. That leaves the sealed bids out and doesn't
+settle them, so Bob's commit is still in time:
+
+    all records against closing time 2027-04-01T12:00:00.000000Z:
+      roads/ is sealed until 2027-04-01T12:01:00.000000Z
+    bob: committed, stamped 2027-04-01T11:59:59.999999Z
+
+From 12:01, `opening roads/` gives each bid's last version before closing, and always the same:
+
+    opening of roads/, which closed at 2027-04-01T12:00:00.000000Z:
+      stands     2027-04-01T09:00:00.000003Z  roads/ann = "41000"  by ann
+      stands     2027-04-01T11:59:59.999999Z  roads/bob = "42000"  by bob, committed at 2027-04-01T12:00:01.000001Z
+      withdrawn  2027-04-01T09:00:00.000009Z  roads/cy = nothing  by cy
+
+- A tender is refused if its closing time has come, if its prefix starts with another tender's or
+  the other way round, or if one of its bids has already been written.
+- While it's sealed, a transaction can only read back its own uncommitted change of a bid. `opening`
+  is refused, and so is a question that names a bid. Names, keys and stamps aren't secret, and
+  anybody can still overwrite or delete a bid.
+- Once it's open, its bids are ordinary records, but whoever reads one can't be stamped before the
+  opening.
+
+**The store's files aren't encrypted.** The seal only covers what `bids` replies. Anyone who can read
+`log` can read every sealed price, and anyone who can move the store's clock forward, or a copy's,
+can open a tender early.
+
 ## Commands and scripts
 
 `bids init STORE` makes a store that follows the system clock. With `--scripted-clock`, scripts move
@@ -45,17 +86,19 @@ runs may use one store at once, and their transactions race as those in one scri
 | `NAME: write KEY VALUE`, `NAME: delete KEY` | Changes a record at the commit. The stamp can't be before this step. The value is the rest of the line. |
 | `clock TIME` | Moves a scripted clock forward. A TIME is like `2027-03-01T12:00:00Z`. |
 | `wait 1.5s` | Moves a scripted clock, or else sleeps. |
+| `tender PREFIX TIME` | Declares a tender that closes at TIME, and seals its bids. |
+| `opening PREFIX` | Shows the bids that a tender had when it closed, once it's open. |
 | `as-of TIME [KEY]` | Shows what a record, or every record, held at a past moment. |
 | `history [KEY]` | Lists every version. |
 | `closing TIME [KEY]` | Lists every version as in time or late. |
 | `explain NAME` | Shows why each transaction of that name got its stamp, or was refused. |
 
-The last four are also commands, as in `bids as-of STORE TIME [KEY]`. A line that starts with `#` is
+The last six are also commands, as in `bids as-of STORE TIME [KEY]`. A line that starts with `#` is
 a comment. An open transaction's replies end with its interval, as `[earliest .. latest]`.
 
-The exit code is 0 if all went well, 1 if a transaction or a question was refused or a transaction
-was left open, 2 for a mistake in the command or the script, 3 if the store couldn't be used or
-its clock is too far ahead for a transaction, and 4 if output was lost.
+The exit code is 0 if all went well, 1 if a transaction, a tender or a question was refused or a
+transaction was left open, 2 for a mistake in the command or the script, 3 if the store couldn't be
+used or its clock is too far ahead for a transaction or a tender, and 4 if output was lost.
 
 A store is a folder with two files, `head` and `log`. To back it up, copy `head` first. To restore
 it, stop every run, and always put back both. Each run reads the whole log into memory. With a
@@ -65,22 +108,24 @@ Stores from older releases still open, and their saved stamps and explanations s
 **The rules for new commits don't vouch for those.** They may be dated back by more than a minute,
 and in the oldest releases to before their price was entered. `closing` doesn't flag them, but shows
 when each was `committed at`. If that's after closing, the price may have been chosen that late.
-Older releases don't keep these rules, and report a store that has one of the new explanations as
-damaged, so replace every copy of `bids` that shares a store.
+Older releases don't keep these rules, and report a store that has a tender or one of the new
+explanations as damaged, so replace every copy of `bids` that shares a store.
 
 ## If the store's clock is ahead
 
 A store's clock never goes back, since that could change answers about the past. So if the system
 clock was fast and has been put right, the store's stays ahead until it's caught up with. While it's
-more than five seconds ahead, a run stops with exit code 3 at any step of a transaction:
+more than five seconds ahead, a run stops with exit code 3 at any step of a transaction, or at
+a `tender`:
 
     bids: line 1: the store can't take bids, as its clock is ahead of the system's: it reads 2027-03-01T19:38:00.000000Z, and the system's reads 2027-03-01T18:38:00.000000Z
 
-Questions are still answered, by the store's clock, with that warning once in a run. Scripted clocks
-aren't affected. In the meantime, an office can:
+Questions are still answered, by the store's clock, with that warning once in a run. So a tender may
+open early. Scripted clocks aren't affected. In the meantime, an office can:
 - Check the system clock. If that's the one that's slow, putting it right is enough.
-- Get its bids out with `closing`, `history` and `as-of`. Those that were committed while the system
-  clock was fast keep their stamps, so they may be listed as late when they weren't.
+- Get its bids out with `closing`, `history` and `as-of`, unless they're sealed. Those that were
+  committed while the system clock was fast keep their stamps, so they may be listed as late when
+  they weren't.
 - Wait. The store takes bids again by itself once the system clock is within five seconds of the
   reading in the message. Until it has caught up, a stamp may be up to five seconds ahead.
 - If that's too long, take bids another way, or in a new store from `bids init`, and keep the old
@@ -109,35 +154,50 @@ Proved of transactions:
   limit refuses nothing at an earlier step, and no transaction that changes no record.
 - A commit is stamped after each version that it read, before the version that replaced it, and
   after every earlier commit that read or wrote a record that it writes. No update is lost.
-- An interval loses only the moments that those rules or an answer about the past forbid, and the
-  stamp is the latest that's left and has come. A transaction is refused only if none is left,
-  whether at a step, at its commit or by another's commit, and it then changes no record.
+- An interval loses only the moments that those rules, an opening or an answer about the past forbid,
+  and the stamp is the latest that's left and has come. A transaction is refused only if none is
+  left, whether at a step, at its commit or by another's commit, and it then changes no record.
 
 Proved of questions:
 - `as-of` gives the version that was in force for every record that was asked about and had one.
   `history` and `closing` give every version so far. There are no other rows, none is repeated, and
-  they're in order.
+  they're in order. A question with no key is about every record but the sealed bids.
 - A version is late just if it's stamped at or after closing, and stands just if its record held it
   in the last moment before closing. Otherwise it was replaced.
-- A question about the future is refused, and settles nothing. Any other of those three settles just
-  what it covers, and no later step or event changes what it said about those moments.
+- A question about the future or a sealed bid is refused, and settles nothing. Any other of those
+  three settles just what it covers, and no later step or event changes what it said about those
+  moments.
 - `explain` lists the transactions that its run knows of under that name, in the order they ended.
+
+Proved of tenders:
+- A tender is refused just for the first of its three reasons that applies, which names the first
+  prefix or key in byte order. Declaring one settles nothing and unsettles nothing. No later step or
+  event changes it or takes it away.
+- Until 60 seconds after closing, no reply shows the value of a bid, other than a transaction's own
+  uncommitted change. Any other read of one leaves its transaction as it was. A question with no key
+  names just the sealed tenders, in order.
+- From then on, such a read takes away the moments before the opening, as well as those that any
+  read does.
+- `opening` is answered just for an open tender's exact prefix, and settles nothing. It has the last
+  version before closing of each bid that has one, in order, and no other row.
+- No later step changes an opening record. Nor does another run's commit, provided that it was made
+  after the record was given. That runs take turns in that way is only tested.
 
 Proved of time and saving:
 - Each step is later than every step and event that its run has seen. If the store follows the
   system clock, a step is never dated before a fresh reading of it, and is only later than that to
   follow the step before. No step turns the store's clock back, and a script can't set one that
   follows the system.
-- On a store that follows the system clock, no step of a transaction, and so no new stamp, is more
-  than five seconds ahead of the reading taken for that step. A step is only stopped for this if
-  it's a transaction's and the store's clock is further ahead, and it then has no effect.
-- Before the replies to some steps are printed, a line for each of their commits, refusals and
-  queries has been written to the log and synced, and then a head that covers them has been saved.
-  Each line decodes to what it was made from. Taking in such an event changes a run's history just
-  as making it did.
+- On a store that follows the system clock, no tender and no step of a transaction, and so no new
+  stamp, is more than five seconds ahead of the reading taken for that step. A step is only stopped
+  for this if it's one of those and the store's clock is further ahead, and it then has no effect.
+- Before the replies to some steps are printed, a line for each of their commits, refused
+  transactions, tenders and queries has been written to the log and synced, and then a head that
+  covers them has been saved. Each line decodes to what it was made from. Taking in such an event
+  changes a run's history just as making it did.
 
 Checked at run time:
-- A commit that's read from the log touches no settled moment.
+- A commit that's read from the log touches no settled moment, and a tender overlaps no other.
 - The head's clock is later than all that the run has seen. The proof that steps are in order starts
   from this check.
 - The files match their checksums as they're read. That finds damage, but not forgery.
@@ -145,7 +205,8 @@ Checked at run time:
 Only tested:
 - Parsing, that a script's lines each run once and in order, the words and digits that replies are
   printed in, and how long a date, a minute and a second are. Random scripts check the printed
-  answers, stamps and listings against each other, and against what later runs print.
+  answers, stamps and listings against each other, and against what later runs print. A tender's
+  words, such as `stands` and `withdrawn`, are checked by examples.
 - That the facts in a refusal or an explanation really happened, which of two equal ones is named,
   that the 60-second limit is only named when nothing else refuses the transaction,
   that `explain` knows of every commit and refusal, and that a reader is told at once when it's
