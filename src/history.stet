@@ -270,12 +270,6 @@ pub fn History.add(edit self, commit: Commit) {
   claim adds(old self, self, commit)
 
   for key, value in commit.writes {
-    invariant every other: Text {
-      is_done = commit.writes.has(other) and not _rest.has(other)
-      @versions(other)
-        == (old self).versions(other) + if is_done { commit.new_versions(other) } else { [] }
-    }
-
     invariant every other: Text, moment: Stamp {
       is_done = commit.writes.has(other) and not _rest.has(other)
       @is_settled(other, moment)

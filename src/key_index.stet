@@ -29,7 +29,6 @@ pub fn KeyIndex.with_prefix(edit self, prefix: Str) -> List<Text> {
   claim every i in 0..result.size, j in i + 1..result.size { result[i] < result[j] }
 
   @sort_recent()
-  proof @in_order.is_ascending_when_valid()
   proof picks_by_prefix(@in_order.entries(), prefix)
   sorted.with_prefix(@in_order.iter(), prefix).map((key, _) => key)
 }

@@ -247,6 +247,4 @@ pub proof fn openings_never_change(
 
   prove every row in first { second.has(row) }
   prove every row in second { first.has(row) }
-
-  same_members_sorted(first, second, (row, other) => row.key < other.key)
 }
