@@ -49,6 +49,8 @@ pub fn KeyIndex.first_with_prefix(edit self, prefix: Str) -> Text? {
 fn KeyIndex.sort_recent(edit self) {
   claim @recent.is_empty() and every key: Text { @has(key) == (old self).has(key) }
 
+  // A run's first search holds up the others for this, and keys go in much faster in order.
+  @recent.sort()
   for key in replace(edit @recent, []) { _ = @in_order.put(key, ()) }
 }
 
