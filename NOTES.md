@@ -1,7 +1,11 @@
 # Notes
 
 ## Open questions about the spec
-None.
+- Should a tender that has already opened be postponed? The ticket for `postpone` gives no reason to
+  refuse that, but it would change an opening record (rule 11), and seal prices that have been shown
+  (rule 10). The store doesn't save who has seen either. So from the very moment of the opening, the
+  reply is `postponement refused, as PREFIX already opened at OPENING`, unless one of the ticket's
+  reasons applies. An office has 60 seconds after closing to postpone, and then needs a new tender.
 
 ## Rules that must always hold
 1. My commit's stamp agrees with every date, minute and second that my transaction was told.
@@ -20,6 +24,9 @@ None.
    of that clock.
 10. Until a tender opens, no reply shows a value that was committed to one of its bids.
 11. An opening record is the same whenever it's given.
+12. Once I'm told that a tender is postponed, every run goes by its new closing time, even after a
+    crash.
+13. Postponing loses no bid and changes no stamp.
 
 ## Other rules
 - Dates, minutes and seconds are those of UTC. Times may be given with an offset.
@@ -44,29 +51,31 @@ None.
   it, or by the 60-second limit. Those are found at the commit.
 - The 60-second limit is only named in a refusal that nothing else would have caused, and never in
   the explanation of a commit. Any `write` or `delete` brings it in, even of what's already there.
-- Each step of a transaction, each `tender` and each question takes one microsecond of the store's
-  clock, even if it's refused. If the system clock is set back, the store's moves only by those
-  microseconds until it's caught up with.
+- Each step of a transaction, each `tender` or `postpone` and each question takes one microsecond of
+  the store's clock, even if it's refused. If the system clock is set back, the store's moves only
+  by those microseconds until it's caught up with.
 - The two clocks are compared at each of those, but not at a `wait`. The store's reads the moment
   that the step would get.
 - A clock that's too far ahead also stops an `abort`, a step that would be skipped, and one whose
   name isn't open. That isn't a refusal: open transactions are abandoned, and `explain` doesn't list
   them. The message gives the readings of that moment, even if a question has already warned.
 - A scripted clock starts in 1970. Times are in the years 0 to 9999, to the microsecond, apart from
-  the very first and last. Finer digits are dropped. A `tender` that would open after the year 9999
-  is a mistake.
+  the very first and last. Finer digits are dropped. A `tender` or `postpone` that would open after
+  the year 9999 is a mistake.
 - `as-of` includes a version stamped at that very moment. `closing` calls such a version late.
 - `as-of` settles its record up to the moment asked about. `history` and `closing` settle it up to
   now. With no key they settle every record but the sealed bids, even ones that don't exist yet.
-  `explain`, `opening` and `tender` settle none.
+  `explain`, `opening`, `tender` and `postpone` settle none.
 - A question about the future is refused as that, even if it's about a sealed bid, and settles
   nothing.
 - What a question left out as sealed stays unsettled when the tender opens. What was settled before
   a tender was declared stays settled, so such a question can still get a bid refused.
 - A read that's answered `sealed` doesn't count as a read, so its transaction may be stamped after
   the opening. A read that was made before the tender was declared still counts, and still conflicts.
-- A tender's closing time has already come if it's the very moment of the `tender` step. A tender
-  can't be changed or taken back, and a refused one isn't saved.
+- A closing time has already come if it's the very moment of the `tender` or `postpone` step, and a
+  refused one isn't saved. A tender can be postponed, but not brought forward or taken back.
+- After a postponement, whatever is stamped before the new closing time counts, including a
+  withdrawal or an amendment that missed the old one.
 - For `tender` and `opening`, a deletion is a version, even of a record that held nothing. A change
   that isn't committed yet doesn't refuse a tender, and becomes a sealed bid.
 - Every question needs write access to the store.
@@ -78,8 +87,8 @@ None.
   of the same name. A name can be used again, and proves nothing about who used it.
 - Values are printed as JSON strings.
 - A script stops at its first mistake. What it had committed stays.
-- After a crash or exit code 3 or 4, a commit or a tender that wasn't reported may still have been
-  saved. `explain` or `opening` tells whether it was.
+- After a crash or exit code 3 or 4, a commit, a tender or a postponement that wasn't reported may
+  still have been saved. `explain` or `opening` tells whether it was.
 - Whatever the log has beyond what its head covers is erased. So restoring only `head` drops every
   later commit, just as restoring both files does.
 - A damaged store isn't used or repaired. A run takes it as damage if the head's clock is behind a
