@@ -389,8 +389,7 @@ fn Engine.versions_so_far(edit self, key: Text?, now: Stamp) -> List<Row> {
 }
 
 fn Engine.opening(edit self, prefix: Str, now: Stamp) -> Reply {
-  tender = @history.tenders.of_bid(prefix) else return :no_tender(prefix)
-  if tender.prefix != prefix { return :no_tender(prefix) }
+  tender = @history.tenders.named(prefix) else return :no_tender(prefix)
   if tender.is_sealed(now) { return :still_sealed(tender) }
   :opening(tender, past.opening(edit @history, tender))
 }

@@ -78,6 +78,17 @@ pub fn Tenders.of_bid(self, key: Str) -> Tender? {
   if key.starts_with(entry.key) { Tender { prefix: entry.key, closes: entry.value } } else { none }
 }
 
+// The tender that has exactly this prefix.
+pub fn Tenders.named(self, prefix: Str) -> Tender? {
+  claim if result is some(tender) { @has(tender) and tender.prefix == prefix }
+  claim every tender: Tender {
+    if @has(tender) and tender.prefix == prefix { result == tender }
+  }
+
+  tender = try @of_bid(prefix)
+  if tender.prefix == prefix { tender } else { none }
+}
+
 // The tender that this key is a bid of, unless it has opened.
 pub fn Tenders.sealing(self, key: Str, now: Edge) -> Tender? {
   claim (result is not none) == @seals(key, now)

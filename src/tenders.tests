@@ -17,3 +17,9 @@ test "of the tenders that overlap a prefix, the first in byte order is found" {
   expect tenders.first_overlap("r")?.prefix == "rZ"
   expect tenders.first_overlap(each("a", "roads0", "rob", "s")) is none
 }
+
+test "a tender is only named by its exact prefix" {
+  tenders = declared(["roof/", "roads/"])
+  expect tenders.named("roads/") == Tender { prefix: "roads/", closes: 0 }
+  expect tenders.named(each("roads", "roads/ann", "Roads/", "s")) is none
+}
