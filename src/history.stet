@@ -5,7 +5,7 @@
 import ./key_index { KeyIndex }
 import ./stamps { Edge, Stamp }
 import ./sweeps { Sweeps }
-import ./tenders { Tender, Tenders }
+import ./tenders { Tender, Tenders, replaces }
 
 // `value` is none if the record was deleted. `made_at` is what the clock read at the commit, which
 // may be later than the stamp.
@@ -41,8 +41,8 @@ type Record { versions: List<Version> = [], mark: Mark? = none }
   claim every version in @versions { covers(@mark, version.stamp) }
 
 // `sweeps` has the queries that had no key, which also cover keys that don't exist yet. For each
-// tender's prefix, `swept_before` has how far those had reached when it was declared, if any had
-// been made.
+// tender's prefix, `swept_before` has how far those had settled its bids when it was declared or
+// last postponed, if they had at all.
 pub type History {
   records: Map<Text, Record> = Map(),
   sweeps: Sweeps = Sweeps.new(),
@@ -59,8 +59,8 @@ pub type History {
   // What's settled stays settled, and never changes.
   claim every method { keeps_the_past(old self, self) }
 
-  // A tender is never changed or taken back.
-  claim every method except [declare] { identical(@tenders, old @tenders) }
+  // A tender is never taken back, and only changes by being postponed.
+  claim every method except [declare, postpone] { identical(@tenders, old @tenders) }
 
 pub spec fn keeps_the_past(before: History, after: History) -> Bool {
   every key: Text, moment: Stamp {
@@ -242,6 +242,28 @@ pub fn History.declare(edit self, tender: Tender) {
 
   if @sweeps.reach(stamps.start_of_time) is some(last) { @swept_before[tender.prefix] = last }
   @tenders.add(tender)
+}
+
+// One tender has a new closing time. No record has changed, and just the same moments are settled.
+pub spec fn postpones(before: History, after: History, tender: Tender) -> Bool {
+  replaces(before.tenders, after.tenders, tender)
+    and (every key: Text { after.versions(key) == before.versions(key) })
+    and every key: Text, moment: Stamp {
+      after.is_settled(key, moment) == before.is_settled(key, moment)
+    }
+}
+
+// `tender` has the new closing time.
+pub fn History.postpone(edit self, tender: Tender) {
+  proved require any was: Tender {
+    @tenders.has(was) and was.prefix == tender.prefix and was.closes < tender.closes
+  }
+
+  claim postpones(old self, self, tender)
+
+  // Which queries covered its bids goes by its opening, so moving that mustn't unsettle any.
+  if @swept_through(tender.prefix) is some(last) { @swept_before[tender.prefix] = last }
+  @tenders.replace(tender)
 }
 
 // Whether the commit would leave every settled moment alone.

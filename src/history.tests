@@ -48,3 +48,24 @@ test "a search by prefix finds the keys that have a version, however late they g
   expect history.first_key_with_prefix("bid/") == "bid/Zoe"
   expect history.keys_with_prefix("bid/") == ["bid/Zoe", "bid/ann", "bid/cy"]
 }
+
+test "a postponement keeps a tender's bids, and leaves them just as settled as they were" {
+  minute = 60_000_000
+  var history = History.new()
+  history.settle(Query { key: none, moment: 5 })
+  for prefix in ["parks/", "roads/"] { history.declare(Tender { prefix, closes: minute }) }
+  history.add(write(10, "roads/ann", "900"))
+
+  (asked_at, settled) = each((2 * minute - 1, 5), (2 * minute, 20))
+  history.settle(Query { key: none, moment: 20, asked_at })
+  history.postpone(Tender { prefix: "roads/", closes: 2 * minute })
+  expect history.tenders.sealed(0).map(tender => Int(tender.closes)) == [minute, 2 * minute]
+  expect history.version_at("roads/ann", 10)?.value == "900"
+  expect history.mark("roads/bob")?.stamp == settled
+
+  // From now on, it's the new opening that counts.
+  history.settle(Query { key: none, moment: 30, asked_at: 3 * minute - 1 })
+  expect history.mark("roads/bob")?.stamp == settled and history.mark("parks/bob")?.stamp == 30
+  history.settle(Query { key: none, moment: 30, asked_at: 3 * minute })
+  expect history.mark("roads/bob")?.stamp == 30
+}

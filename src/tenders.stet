@@ -137,3 +137,18 @@ pub fn Tenders.add(edit self, tender: Tender) {
 
   _ = @by_prefix.put(tender.prefix, tender.closes)
 }
+
+// The tender has taken the place of the one that had its prefix, and the others are as they were.
+pub spec fn replaces(before: Tenders, after: Tenders, tender: Tender) -> Bool {
+  every other: Tender {
+    after.has(other)
+      == if other.prefix == tender.prefix { other == tender } else { before.has(other) }
+  }
+}
+
+pub fn Tenders.replace(edit self, tender: Tender) {
+  proved require any was: Tender { @has(was) and was.prefix == tender.prefix }
+  claim replaces(old self, self, tender)
+
+  _ = @by_prefix.put(tender.prefix, tender.closes)
+}
