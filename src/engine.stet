@@ -4,7 +4,8 @@ part promises
 
 import json { Json }
 import ./history {
-  Commit, History, Query, adds, declares, keeps_older_than_a_minute, keeps_the_past, settles,
+  Commit, History, Query, adds, declares, keeps_older_than_a_minute, keeps_the_past, postpones,
+  settles,
 }
 import ./past { Row }
 import ./script { Action, Question }
@@ -14,10 +15,17 @@ import ./transaction { Change, Transaction, fits_read }
 import ./window { Conflict, Window, is_narrower }
 
 // What has to be saved. Replaying the events in order rebuilds the history.
-pub type Event = committed(Committed) | refused(Refused) | queried(Query) | declared(Declared)
+pub type Event =
+  | committed(Committed)
+  | refused(Refused)
+  | queried(Query)
+  | declared(Declared)
+  | postponed(Postponed)
+
 pub data Committed { commit: Commit, window: Window }
 pub data Refused { name: Text, at: Stamp, window: Window }
 pub data Declared { tender: Tender, at: Stamp }
+pub data Postponed { tender: Tender, at: Stamp }  // `tender` has the new closing time
 
 pub Event is Json {
   is_saved = true
@@ -30,6 +38,7 @@ fn Event.latest_moment(self) -> Stamp {
     :refused(refusal) => refusal.at
     :queried(query) => query.moment
     :declared(declaration) => declaration.at
+    :postponed(postponement) => postponement.at
   }
 }
 
@@ -50,9 +59,17 @@ pub type Reply =
   | explained(name: Text, List<Ending>)
   | declared(Tender)
   | not_declared(Objection)
+  | postponed(Tender)
+  | not_postponed(Objection)
 
-// Why a tender is refused.
-pub type Objection = has_come(closes: Stamp) | overlaps(prefix: Text) | was_written(key: Text)
+// Why a tender or a postponement is refused.
+pub type Objection =
+  | has_come(closes: Stamp)
+  | overlaps(prefix: Text)
+  | was_written(key: Text)
+  | no_tender(prefix: Text)
+  | not_later(than: Tender)
+  | has_opened(Tender)
 
 // How a transaction ended. It has no stamp if it was refused.
 pub data Ending { at: Stamp, stamp: Stamp?, window: Window }
@@ -73,6 +90,7 @@ pub fn Reply.is_setback(self) -> Bool {
     | :still_sealed(_)
     | :no_tender(_)
     | :not_declared(_)
+    | :not_postponed(_)
 }
 
 // A step that makes no sense for the transaction that it names.
@@ -81,6 +99,7 @@ pub type Misstep = not_open(name: Text) | already_open(name: Text)
 // Events from the log that this engine would never have produced.
 pub data Backdated {}
 pub data Overlapping {}
+pub data Unpostponable {}
 
 pub type Engine {
   history: History = History.new(),
@@ -127,10 +146,22 @@ pub type Engine {
     }
   }
 
-  // No tender is changed or forgotten.
+  // No tender is changed or forgotten, except by a postponement, whether this run's or another's.
+  claim every method except [postpone, replay] { @keeps_tenders(old self) }
+
+  // Not even that changes one that has opened, so nothing that was shown is ever sealed again.
   claim every method {
     every tender: Tender {
-      not (old @history).tenders.has(tender) or @history.tenders.has(tender)
+      if (old @history).tenders.has(tender) and old @latest >= tender.closes + 60_000_000 {
+        @history.tenders.has(tender)
+      }
+    }
+  }
+
+  // No seal is lifted sooner than its bidders were told.
+  claim every method {
+    every key: Text, moment: Stamp {
+      not (old @history).tenders.seals(key, moment) or @history.tenders.seals(key, moment)
     }
   }
 
@@ -332,6 +363,39 @@ fn Engine.objection_to(edit self, tender: Tender, now: Stamp) -> Objection? {
   :was_written(try @history.first_key_with_prefix(tender.prefix))
 }
 
+// `tender` has the new closing time.
+pub fn Engine.postpone(edit self, tender: Tender, now: Stamp) {
+  proved require now > @latest
+  claim @latest == now
+  claim identical(@open, old @open) and identical(@refused, old @refused)
+  claim @replies.last() is some(reply)
+    and @replies == old @replies + [reply]
+    and @decides_postponement(old self, tender, reply, now)
+
+  // Whatever the reply, no bid is lost and no stamp changes.
+  claim every key: Text { @history.versions(key) == (old @history).versions(key) }
+
+  @latest = now
+  if @objection_to_postponing(tender, now) is some(objection) {
+    return @replies.push(:not_postponed(objection))
+  }
+
+  @unsaved.push(:postponed(Postponed { tender, at: now }))
+  @history.postpone(tender)
+  @replies.push(:postponed(tender))
+}
+
+fn Engine.objection_to_postponing(self, tender: Tender, now: Edge) -> Objection? {
+  claim (result is none) == may_postpone(@history, tender, now)
+
+  present = @history.tenders.named(tender.prefix) else return :no_tender(tender.prefix)
+  if tender.closes <= now { return :has_come(tender.closes) }
+  if tender.closes <= present.closes { return :not_later(present) }
+
+  // Anybody may have seen its prices or its opening record by now, and neither leaves a trace.
+  if present.is_sealed(now) { none } else { :has_opened(present) }
+}
+
 pub fn Engine.ask(edit self, question: Question, now: Stamp) {
   proved require now > @latest
   claim @latest == now
@@ -427,6 +491,7 @@ pub fn Engine.replay(edit self, event: Event) {
   claim fails == match event {
     :committed(done) => not (old @history).accepts(done.commit)
     :declared(declaration) => (old @history).tenders.has_overlap(declaration.tender.prefix)
+    :postponed(moved) => not may_postpone(old @history, moved.tender, max(old @latest, moved.at))
     :refused(_) | :queried(_) => false
   }
 
@@ -436,8 +501,11 @@ pub fn Engine.replay(edit self, event: Event) {
       :refused(_) => identical(@history, old @history)
       :queried(query) => settles(old @history, @history, query)
       :declared(declaration) => declares(old @history, @history, declaration.tender)
+      :postponed(moved) => postpones(old @history, @history, moved.tender)
     }
   }
+
+  claim (event is :postponed(_) and succeeds) or @keeps_tenders(old self)
 
   // Another run's commit keeps an opening record the same too, if it was made after this run's
   // steps.
@@ -454,12 +522,18 @@ pub fn Engine.replay(edit self, event: Event) {
     fail Overlapping {}
   }
 
+  if event is :postponed(moved)
+      and @objection_to_postponing(moved.tender, max(@latest, moved.at)) is not none {
+    fail Unpostponable {}
+  }
+
   @latest = max(@latest, event.latest_moment())
   match event {
     :committed(done) => @apply_commit(done)
     :refused(refusal) => @apply_refusal(refusal)
     :queried(query) => @history.settle(query)
     :declared(declaration) => @history.declare(declaration.tender)
+    :postponed(moved) => @history.postpone(moved.tender)
   }
 }
 

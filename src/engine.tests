@@ -74,6 +74,55 @@ test "another engine learns of a tender from its event, but only once" {
   expect second.replay(events[0]) fails Overlapping {}
 }
 
+// It has the tender roads/, which closes after a minute and opens after two.
+fn with_roads() -> Engine {
+  var engine = Engine.new()
+  engine.declare(roads(minute), 10)
+  _ = engine.take_events()
+  _ = engine.take_replies()
+  engine
+}
+
+fn roads(closes: Stamp) -> Tender { Tender { prefix: "roads/", closes } }
+
+test "a postponement is refused for the first reason that applies, and isn't saved" {
+  (tender, now, objection) = each(
+    (Tender { prefix: "roads", closes: 5 }, 20, Objection.no_tender("roads")),
+    (roads(20), 20, Objection.has_come(20)),
+    (roads(21), 20, Objection.not_later(roads(minute))),
+    (roads(minute), 20, Objection.not_later(roads(minute))),
+    (roads(2 * minute), 2 * minute, Objection.has_come(2 * minute)),
+    (roads(9 * minute), 2 * minute, Objection.has_opened(roads(minute))),
+  )
+
+  var engine = with_roads()
+  engine.postpone(tender, now)
+  expect engine.take_events().is_empty() and engine.take_replies() == [:not_postponed(objection)]
+  expect engine.history.tenders.named("roads/") == roads(minute)
+}
+
+test "another engine learns of a postponement from its event, but only once" {
+  var first = with_roads(), second = with_roads()
+  first.postpone(roads(2 * minute), 2 * minute - 1)
+  events = first.take_events()
+  expect events.map(event => json.encode(event))
+    == [`{"event":"postponed","tender":{"prefix":"roads/","closes":120000000},"at":119999999}`]
+  expect first.take_replies() == [:postponed(roads(2 * minute))]
+
+  second.replay(events[0])
+  expect second.history.tenders.named("roads/") == roads(2 * minute)
+  expect second.latest == 2 * minute - 1
+  expect second.replay(events[0]) fails Unpostponable {}
+}
+
+test "no event postpones a tender that's unknown, or that this engine has seen open" {
+  event = Event.postponed(Postponed { tender: roads(9 * minute), at: 20 })
+  var unaware = Engine.new(), opened = with_roads()
+  opened.ask(:opening("roads/"), 2 * minute)
+  expect unaware.replay(event) fails Unpostponable {}
+  expect opened.replay(event) fails Unpostponable {}
+}
+
 test "a query is only saved with its time if that decides what it's about" {
   var engine = Engine.new()
   engine.ask(:history(none), 10)

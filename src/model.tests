@@ -422,8 +422,13 @@ fn Model.check(edit self, reply: Reply, expected_read: Text?, at: Int, now: Int)
     }
     :not_yet(moment, clock) => expect clock == now and moment > now
     :explained(name, endings) => @check_explanation(name, endings)
-    :declared(_) | :not_declared(_) | :still_sealed(_) | :opening(_, _) | :no_tender(_) =>
-      panic("the model foresaw no reply about a tender")
+    :declared(_)
+      | :not_declared(_)
+      | :still_sealed(_)
+      | :opening(_, _)
+      | :no_tender(_)
+      | :postponed(_)
+      | :not_postponed(_) => panic("the model foresaw no reply about a tender")
     :skipped(_) => panic("the race begins again as soon as it's refused")
   }
 }

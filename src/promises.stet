@@ -22,7 +22,7 @@ spec fn Reply.shows(self, key: Text) -> Bool {
       | :aborted(_)
       | :abandoned(_) => false
     :not_yet(_, _) | :still_sealed(_) | :no_tender(_) | :explained(_, _) => false
-    :declared(_) | :not_declared(_) => false
+    :declared(_) | :not_declared(_) | :postponed(_) | :not_postponed(_) => false
   }
 }
 
@@ -177,6 +177,59 @@ spec fn Engine.decides(self, before: Engine, tender: Tender, reply: Reply, now: 
 
 spec fn has_version(history: History, tender: Tender, key: Text) -> Bool {
   key.starts_with(tender.prefix) and not history.versions(key).is_empty()
+}
+
+spec fn Engine.keeps_tenders(self, before: Engine) -> Bool {
+  every tender: Tender {
+    not before.history.tenders.has(tender) or @history.tenders.has(tender)
+  }
+}
+
+// A tender has just that prefix and is still sealed, and the new time is later and yet to come.
+spec fn may_postpone(history: History, tender: Tender, now: Int) -> Bool {
+  now < tender.closes and any was: Tender {
+    history.tenders.has(was)
+      and was.prefix == tender.prefix
+      and was.closes < tender.closes
+      and now < was.closes + 60_000_000
+  }
+}
+
+// A postponement is refused for the first reason that applies, and then nothing changes. If none
+// applies, the tender has its new time, which is the step's one event.
+spec fn Engine.decides_postponement(
+  self,
+  before: Engine,
+  tender: Tender,
+  reply: Reply,
+  now: Stamp,
+) -> Bool {
+  tenders = before.history.tenders
+  if may_postpone(before.history, tender, now) {
+    return reply == :postponed(tender)
+      and postpones(before.history, @history, tender)
+      and identical(@unsaved, before.unsaved + [:postponed(Postponed { tender, at: now })])
+  }
+
+  @records_nothing(before)
+    and (reply == :not_postponed(:no_tender(tender.prefix))
+      or any was: Tender { tenders.has(was) and was.prefix == tender.prefix })
+    and every was: Tender {
+      if tenders.has(was) and was.prefix == tender.prefix {
+        reply == :not_postponed(first_objection(was, tender, now))
+      }
+    }
+}
+
+// Of a postponement that isn't allowed, though there's such a tender.
+spec fn first_objection(was: Tender, tender: Tender, now: Stamp) -> Objection {
+  if tender.closes <= now {
+    :has_come(tender.closes)
+  } else if tender.closes <= was.closes {
+    :not_later(was)
+  } else {
+    :has_opened(was)
+  }
 }
 
 // The reply is about what was asked, and has exactly the rows that the history gives for that.

@@ -34,9 +34,15 @@ pub fn describe(reply: Reply) -> Text {
     :no_tender(prefix) => "question refused, as there's no tender {prefix}\n"
     :explained(name, []) => "{name}: no transaction of that name has committed or been refused\n"
     :explained(name, endings) => endings.map(ending => describe_ending(name, ending)).join("")
-    :declared(tender) => "tender {tender.prefix} closes at {format(tender.closes)}, and is sealed until {format(tender.opens())}\n"
+    :declared(tender) => "tender {tender.prefix} {describe_times(tender)}\n"
     :not_declared(objection) => "tender refused, as {describe_objection(objection)}\n"
+    :postponed(tender) => "tender {tender.prefix} now {describe_times(tender)}\n"
+    :not_postponed(objection) => "postponement refused, as {describe_objection(objection)}\n"
   }
+}
+
+fn describe_times(tender: Tender) -> Text {
+  "closes at {format(tender.closes)}, and is sealed until {format(tender.opens())}"
 }
 
 fn describe_seal(tender: Tender) -> Text {
@@ -48,6 +54,9 @@ fn describe_objection(objection: Objection) -> Text {
     :has_come(closes) => "{format(closes)} has already come"
     :overlaps(prefix) => "it overlaps {prefix}"
     :was_written(key) => "{key} has already been written"
+    :no_tender(prefix) => "there's no tender {prefix}"
+    :not_later(tender) => "{tender.prefix} already closes at {format(tender.closes)}"
+    :has_opened(tender) => "{tender.prefix} already opened at {format(tender.opens())}"
   }
 }
 
