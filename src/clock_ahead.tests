@@ -84,6 +84,27 @@ test "a tender isn't declared while the store's clock is ahead, even one that wo
   })
 }
 
+test "a tender isn't postponed while the store's clock is ahead, even if that would be refused"
+    with scenarios {
+  scenarios.run(main.main, autostart: false, () => {
+    expect run_command("init s") == CommandResult {}
+    expect run_command("tender s roads/ 2998-01-01T00:00:00Z").exit_code == 0
+    move_clock(-1h)
+
+    operands = each("roads/ 2999-01-01T00:00:00Z", "parks/ 1999-01-01T00:00:00Z")
+    for result in [
+      run_command("postpone s {operands}"),
+      run_command("run s", input: "postpone {operands}\nhistory\n"),
+    ] {
+      expect result.exit_code == 3 and result.stdout == ""
+      expect result.stderr.starts_with("bids: line 1: the store can't take bids")
+    }
+
+    move_clock(1h)
+    expect run_command("postpone s roads/ 2999-01-01T00:00:00Z").exit_code == 0
+  })
+}
+
 // This store's clock reads the year 2999, and an older release dated its one bid back three hours.
 const fast_head = `{"clock":{"is_scripted":false,"next":32472144000000000},"log":{"size":388,"checksum":2389783528}}`
 const fast_head_checksum = 3843149538

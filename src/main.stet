@@ -13,10 +13,11 @@ import ./tenders { ClosingTime, Tender }
 claim never uses engine.Engine.take_replies except [store.Store.take_turn]
 claim never uses engine.Engine.take_events except [store.Store.take_turn]
 
-// Every step of a transaction and every tender is timed in one place, whose claims compare the two
-// clocks.
+// Every step of a transaction, every tender and every postponement is timed in one place, whose
+// claims compare the two clocks.
 claim never uses engine.Engine.act except [session.run_step]
 claim never uses engine.Engine.declare except [session.run_step]
+claim never uses engine.Engine.postpone except [session.run_step]
 
 // Apart from the help, only replies are printed.
 claim never uses Stdout except [session.Session.print, cli.read, cli.report]
@@ -32,6 +33,7 @@ type Command =
   | explain(store: cli.File, name: Word)  // show why a transaction got its stamp, or was refused
   // declare a tender, whose bids are sealed until a minute after it closes
   | tender(store: cli.File, prefix: Word, time: Closing)
+  | postpone(store: cli.File, prefix: Word, time: Closing)  // give a tender a later closing time
   | opening(store: cli.File, prefix: Word)  // show the bids that a tender had when it closed
 
 type Time = Text where stamps.parse(it) is not none, "must be a time such as 2027-03-01T12:00:00Z"
@@ -73,6 +75,8 @@ fn run(command: Command) -> Exit {
     :opening(folder, prefix) => ask(folder.path(), :opening(prefix))
     :tender(folder, prefix, time) =>
       run_one(folder.path(), :declare(Tender { prefix, closes: stamp_of(time) }))
+    :postpone(folder, prefix, time) =>
+      run_one(folder.path(), :postpone(Tender { prefix, closes: stamp_of(time) }))
   }
 }
 

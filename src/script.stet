@@ -9,6 +9,7 @@ pub type Word = Text where is_word(it), "must be one word, with no control chara
 pub type Step =
   | act(name: Word, Action)
   | declare(Tender)
+  | postpone(Tender)  // with its new closing time
   | ask(Question)
   | set_clock(Stamp)
   | wait(Duration)
@@ -31,7 +32,7 @@ pub type Question =
 
 pub table SyntaxError | message: Str {
   not_utf8            | "the line isn't UTF-8"
-  bad_step            | "expected NAME: ACTION, clock TIME, wait DURATION, tender PREFIX TIME, as-of TIME [KEY], history [KEY], closing TIME [KEY], opening PREFIX or explain NAME"
+  bad_step            | "expected NAME: ACTION, clock TIME, wait DURATION, tender PREFIX TIME, postpone PREFIX TIME, as-of TIME [KEY], history [KEY], closing TIME [KEY], opening PREFIX or explain NAME"
   bad_action          | "expected begin, ask UNIT, read KEY, write KEY VALUE, delete KEY, commit or abort"
   bad_unit            | "expected date, minute or second"
   bad_word            | "a name or a key must be one word, with no control characters"
@@ -55,8 +56,8 @@ pub fn parse_line(line: [u8]) -> Step? {
   match text.words().list() {
     ["clock", at] => :set_clock(parse_time(at))
     ["wait", length] => :wait(parse_wait(length))
-    ["tender", prefix, at] =>
-      :declare(Tender { prefix: parse_word(prefix), closes: parse_closing(at) })
+    ["tender", prefix, at] => :declare(parse_tender(prefix, at))
+    ["postpone", prefix, at] => :postpone(parse_tender(prefix, at))
     ["as-of", at] => :ask(:as_of(parse_time(at), none))
     ["as-of", at, key] => :ask(:as_of(parse_time(at), parse_word(key)))
     ["history"] => :ask(:history(none))
@@ -94,6 +95,10 @@ fn split_word(text: Str) -> (Str, Str) {
 fn parse_word(text: Str) -> Word { Word.of(text) else fail SyntaxError.bad_word }
 
 fn parse_time(text: Str) -> Stamp { stamps.parse(text) else fail SyntaxError.bad_time }
+
+fn parse_tender(prefix: Str, closes: Str) -> Tender {
+  Tender { prefix: parse_word(prefix), closes: parse_closing(closes) }
+}
 
 fn parse_closing(text: Str) -> ClosingTime {
   ClosingTime.of(parse_time(text)) else fail SyntaxError.bad_closing

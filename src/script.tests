@@ -30,6 +30,15 @@ test "a tender has a prefix and a closing time, and has to open at a time that c
   expect parse_line("tender roads/ 9999-12-31T23:59:00Z") fails :bad_closing
 }
 
+test "a postponement is written as a tender is" {
+  expect parse_line("postpone roads/ 1970-01-01T00:00:01Z")
+    == :postpone(Tender { prefix: "roads/", closes: 1_000_000 })
+  expect parse_line(each("postpone roads/", "postpone 1970-01-01T00:00:01Z")) fails :bad_step
+  expect parse_line("postpone roads/ noon") fails :bad_time
+  expect parse_line("postpone roads/ 9999-12-31T23:58:59.999999Z") is some(:postpone(_))
+  expect parse_line("postpone roads/ 9999-12-31T23:59:00Z") fails :bad_closing
+}
+
 test "blank lines and comments are no step" {
   expect parse_line(each("", " \t", "# ann: begin", "  #x")) is none
 }

@@ -2,15 +2,15 @@
 import server/scenarios { CommandResult, run_command }
 import ./late_changes { printing, with_new_store }
 
-fn run_script(lines: [Str]) -> CommandResult { run_command("run s", input: lines.join("\n")) }
+pub fn run_script(lines: [Str]) -> CommandResult { run_command("run s", input: lines.join("\n")) }
 
 // The lines of the output, without the date that the tests share.
-fn printed(result: CommandResult) -> List<Text> {
+pub fn printed(result: CommandResult) -> List<Text> {
   result.stdout.replace("2027-04-01T", "").lines().map(line => "{line}")
 }
 
 // Runs a scene on the store s, which has had the tender roads/ since 09:00. It closes at noon.
-fn with_roads(scene: fn()) {
+pub fn with_roads(scene: fn()) {
   with_new_store(() => {
     result = run_script(["clock 2027-04-01T09:00:00Z", "tender roads/ 2027-04-01T12:00:00Z"])
     expect result.exit_code == 0
@@ -71,7 +71,7 @@ test "a command's prefix and closing time are checked" with scenarios {
   })
 }
 
-fn bid(name: Str, price: Int) -> List<Text> {
+pub fn bid(name: Str, price: Int) -> List<Text> {
   ["{name}: begin", "{name}: write roads/{name} {price}", "{name}: commit"]
 }
 
@@ -162,7 +162,7 @@ test "a read from before the declaration can't be repeated, but still conflicts"
 }
 
 // Eve's price is entered in time, and it's a second after closing. She hasn't committed yet.
-const last_minute_bid: [Str] = [
+pub const last_minute_bid: [Str] = [
   "clock 2027-04-01T11:59:58Z",
   "eve: begin",
   "eve: ask minute",

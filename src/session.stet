@@ -136,8 +136,8 @@ fn run_until_stop(edit engine: Engine, edit clock: StoreClock, lines: [Line]) ->
   Turn { steps: lines.size, warning }
 }
 
-// If the store's clock is too far ahead, a step of a transaction or a tender fails with both
-// readings, and a question is answered and returns them.
+// If the store's clock is too far ahead, a step of a transaction, a tender or a postponement fails
+// with both readings, and a question is answered and returns them.
 fn run_step(edit engine: Engine, edit clock: StoreClock, step: Step) -> Ahead? {
   proved require clock.next > engine.latest
   claim clock.next > engine.latest
@@ -164,13 +164,21 @@ fn run_step(edit engine: Engine, edit clock: StoreClock, step: Step) -> Ahead? {
     (old clock).is_scripted or (last Clock.now returned read and now <= read.micros() + 5_000_000)
   }
 
+  claim before Engine.postpone(_, tender, now) {
+    step == :postpone(tender) and last StoreClock.tick returned ticked and ticked == now
+  }
+
+  claim before Engine.postpone(_, _, now) {
+    (old clock).is_scripted or (last Clock.now returned read and now <= read.micros() + 5_000_000)
+  }
+
   claim before Engine.ask(_, question, now) {
     step == :ask(question) and last StoreClock.tick returned ticked and ticked == now
   }
 
   // Nothing else is stopped for that reason, and the step that is has no effect.
   claim if fails Ahead(_) {
-    step is :act(_, _) | :declare(_)
+    step is :act(_, _) | :declare(_) | :postpone(_)
       and not (old clock).is_scripted
       and (last Clock.now returned read and (old clock).next > read.micros() + 5_000_000)
       and identical(engine, old engine)
@@ -180,6 +188,7 @@ fn run_step(edit engine: Engine, edit clock: StoreClock, step: Step) -> Ahead? {
   match step {
     :act(name, action) => engine.act(name, action, tick_unless_ahead(edit clock))
     :declare(tender) => engine.declare(tender, tick_unless_ahead(edit clock))
+    :postpone(tender) => engine.postpone(tender, tick_unless_ahead(edit clock))
     :ask(question) => {
       system_time = Clock.now()
       ahead = clock.too_far_ahead(system_time)
