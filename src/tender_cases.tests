@@ -2,11 +2,11 @@
 import server/scenarios { run_command }
 import ./late_changes { printing, with_new_store }
 
-fn expect_command(command: Str, output: Str, exit_code: Int) {
+pub fn expect_command(command: Str, output: Str, exit_code: Int) {
   expect run_command(command) == printing(output, exit_code)
 }
 
-fn expect_script(script: Str, output: Str, exit_code: Int) {
+pub fn expect_script(script: Str, output: Str, exit_code: Int) {
   expect run_command("run s", input: script) == printing(output, exit_code)
 }
 
