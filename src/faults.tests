@@ -121,6 +121,67 @@ test "a tender binds a transaction that's already open in another run" with scen
   })
 }
 
+const postponement = "postpone s bid/ 2027-03-01T13:00:00Z"
+
+test "whatever fails, a postponement that was reported holds after a power cut, and loses no bid"
+    with scenarios {
+  with_store(() => {
+    expect run_command(tender).exit_code == 0
+    expect run_command("run s", input: bid("ann")).exit_code == 0
+    var reported = ""
+    simulate(() => { reported = run_command(postponement).stdout })
+
+    power_loss()
+    again = run_command(postponement)
+    expect again.stdout
+        == "postponement refused, as bid/ already closes at 2027-03-01T13:00:00.000000Z\n"
+      or (reported.is_empty() and again.exit_code == 0)
+    expect run_command("run s", input: "wait 2h\nopening bid/\n").stdout.lines() == [
+      "opening of bid/, which closed at 2027-03-01T13:00:00.000000Z:",
+      `  stands     2027-03-01T11:59:58.000008Z  bid/ann = "900"  by ann`,
+    ]
+  })
+}
+
+test "a postponement that races another, a bid or the opening comes either before it or after it"
+    with scenarios {
+  with_store(() => {
+    expect run_command(tender).exit_code == 0
+    write_file("ann", bid("ann"))
+    write_file("open", "clock 2027-03-01T12:01:00Z\nopening bid/\n")
+    rival = each("postpone s bid/ 2027-03-01T14:00:00Z", "run s ann", "run s open")
+    check_concurrent(postponement, rival, reads: ["history s"])
+  })
+}
+
+test "a run that's under way goes by another's postponement, and its transaction carries on"
+    with scenarios {
+  with_store(() => {
+    expect run_command(tender).exit_code == 0
+    rival = start_session()
+    send(rival, "bob: begin\nbob: write bid/bob 900\n", "will write")
+    expect run_command(postponement).exit_code == 0
+    send(rival, "clock 2027-03-01T12:30:00Z\nbob: read bid/ann\n", "read bid/ann = sealed")
+    send(rival, "bob: commit\nwait 1h\nopening bid/\n", "stands     2027-03-01T12:30:00.000001Z")
+  })
+}
+
+test "whatever fails, a tender whose opening record was given can't be postponed" with scenarios {
+  with_store(() => {
+    expect run_command(tender).exit_code == 0
+    var record = ""
+    simulate(() => {
+      record = run_command("run s", input: "clock 2027-03-01T12:01:00Z\nopening bid/\n").stdout
+    })
+
+    power_loss()
+    if not record.is_empty() {
+      expect run_command(postponement).stdout.contains("already opened")
+      expect run_command("opening s bid/").stdout == record
+    }
+  })
+}
+
 test "two runs at once act as if one ran after the other" with scenarios {
   with_store(() => {
     write_file("ann", bid("ann"))
