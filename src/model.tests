@@ -134,6 +134,15 @@ fn Model.foresee_declaration(self, tender: Tender, now: Int) -> Reply {
   :declared(tender)
 }
 
+fn Model.foresee_postponement(self, to: Tender, now: Int) -> Reply {
+  from = @tenders.first_where(tender => tender.prefix == to.prefix)
+    else return :not_postponed(:no_tender(to.prefix))
+  if to.closes <= now { return :not_postponed(:has_come(to.closes)) }
+  if to.closes <= from.closes { return :not_postponed(:not_later(from)) }
+  if not @sealed(now).has(from) { return :not_postponed(:has_opened(from)) }
+  :postponed(to)
+}
+
 // Returns none if it should get an answer that has nothing to do with a tender.
 fn Model.foresee_answer(self, question: Question, now: Int) -> Reply? {
   match question {
@@ -377,6 +386,12 @@ fn Model.check(edit self, reply: Reply, expected_read: Text?, at: Int, now: Int)
   if @foreseen.take() is some(foreseen) {
     expect reply == foreseen
     if reply is :declared(tender) { @tenders.push(tender) }
+    if reply is :postponed(to) {
+      for edit tender in @tenders {
+        if tender.prefix == to.prefix { tender.closes = to.closes }
+      }
+    }
+
     return @tender_replies.push(reply)
   }
 
@@ -543,6 +558,18 @@ fn Race.declare(edit self, edit rng: random.Rng, prefix: Str) {
   })
 }
 
+// It's moved to about now, or to about the newest tender's closing, or to the end of this minute.
+fn Race.postpone(edit self, edit rng: random.Rng, prefix: Str) {
+  closes = @model.tenders.last()?.closes else @now
+  moments = [@now + rng.below(4), closes + rng.below(3) - 1, (@now + 9).round_up(60 * second)]
+  tender = Tender { prefix, closes: moments[rng.below(moments.size)] }
+  @turn(rng.below(2), (edit engine, edit model, now) => {
+    model.foreseen = model.foresee_postponement(tender, now)
+    engine.postpone(tender, now)
+    none
+  })
+}
+
 // Some steps race for the bids of a new tender, a bid of the one before, and another record.
 fn Race.run_tender(edit self, edit rng: random.Rng, number: Int) {
   prefix = "t{number}/"
@@ -551,8 +578,8 @@ fn Race.run_tender(edit self, edit rng: random.Rng, number: Int) {
   @declare(edit rng, prefix)
 
   prefixes: [Str] = [prefix, prefix, "t{number - 1}/", "{prefix}x", "t{number}", "t", "a"]
-  for _ in 0..70 {
-    match rng.below(30) {
+  for _ in 0..77 {
+    match rng.below(33) {
       0 => @declare(edit rng, pick(edit rng, prefixes))
       1..=2 => @ask(rng.below(2), :opening(pick(edit rng, prefixes)))
       3 => {
@@ -561,6 +588,7 @@ fn Race.run_tender(edit self, edit rng: random.Rng, number: Int) {
         @now = max(@now, moment - rng.below(6))
       }
       4..=5 => @ask(rng.below(2), :as_of(@random_moment(edit rng), none))
+      6..=8 => @postpone(edit rng, pick(edit rng, prefixes))
       else => @step(edit rng)
     }
   }
@@ -606,8 +634,22 @@ fn check_afterward(model: Model) {
     }
   }
 
+  // Whatever was postponed since, each opening record would still be given just as it was, and
+  // nobody has seen a bid before the opening that its tender ended up with.
   for reply in model.tender_replies {
-    if reply is :opening(tender, rows) { expect model.opening_record(tender) == rows }
+    if reply is :opening(tender, rows) {
+      expect model.tenders.has(tender) and model.opening_record(tender) == rows
+    }
+  }
+
+  for answer in model.answered {
+    expect answer.value is none or model.seal_on(answer.key, answer.at) is none
+  }
+
+  for ended in model.ended {
+    for read in ended.did.reads {
+      expect read.value is none or model.seal_on(read.key, read.at) is none
+    }
   }
 }
 
@@ -674,4 +716,9 @@ test "the races with tenders have each kind of reply, and bids that a seal let t
   expect replies.any(reply => reply is :still_sealed(_))
   expect replies.any(reply => reply is :no_tender(_))
   expect replies.count(reply => reply is :opening(_, [_, _])) > 10
+  expect replies.count(reply => reply is :postponed(_)) > 50
+  objections = replies.filter_map(reply => if reply is :not_postponed(why) { why } else { none })
+  expect objections.any(why => why is :no_tender(_)) and objections.any(why => why is :has_come(_))
+  expect objections.any(why => why is :not_later(_))
+    and objections.any(why => why is :has_opened(_))
 }
