@@ -72,6 +72,22 @@ From 12:01, `opening roads/` gives each bid's last version before closing, and a
 `log` can read every sealed price, and anyone who can move the store's clock forward, or a copy's,
 can open a tender early.
 
+## Postponing a tender
+
+To give bidders more time, the office runs `postpone roads/ 2027-04-01T15:00:00Z`:
+
+    tender roads/ now closes at 2027-04-01T15:00:00.000000Z, and is sealed until 2027-04-01T15:01:00.000000Z
+
+The seal and the opening then go by the new time. The bids are kept, and one that missed the old
+closing time counts if it's stamped before the new one. Open transactions carry on, and a tender can
+be postponed again.
+
+A postponement is refused if no tender has exactly that prefix, if the new time has come, or if it's
+no later than the present one. **It's also refused once the tender has opened,** 60 seconds after
+closing, since its prices may have been seen and its opening record can't change:
+
+    postponement refused, as roads/ already opened at 2027-04-01T12:01:00.000000Z
+
 ## Commands and scripts
 
 `bids init STORE` makes a store that follows the system clock. With `--scripted-clock`, scripts move
@@ -87,18 +103,20 @@ runs may use one store at once, and their transactions race as those in one scri
 | `clock TIME` | Moves a scripted clock forward. A TIME is like `2027-03-01T12:00:00Z`. |
 | `wait 1.5s` | Moves a scripted clock, or else sleeps. |
 | `tender PREFIX TIME` | Declares a tender that closes at TIME, and seals its bids. |
+| `postpone PREFIX TIME` | Makes a later TIME the closing time of a tender that's still sealed. |
 | `opening PREFIX` | Shows the bids that a tender had when it closed, once it's open. |
 | `as-of TIME [KEY]` | Shows what a record, or every record, held at a past moment. |
 | `history [KEY]` | Lists every version. |
 | `closing TIME [KEY]` | Lists every version as in time or late. |
 | `explain NAME` | Shows why each transaction of that name got its stamp, or was refused. |
 
-The last six are also commands, as in `bids as-of STORE TIME [KEY]`. A line that starts with `#` is
+The last seven are also commands, as in `bids as-of STORE TIME [KEY]`. A line that starts with `#` is
 a comment. An open transaction's replies end with its interval, as `[earliest .. latest]`.
 
-The exit code is 0 if all went well, 1 if a transaction, a tender or a question was refused or a
-transaction was left open, 2 for a mistake in the command or the script, 3 if the store couldn't be
-used or its clock is too far ahead for a transaction or a tender, and 4 if output was lost.
+The exit code is 0 if all went well, 1 if a transaction, a tender, a postponement or a question was
+refused or a transaction was left open, 2 for a mistake in the command or the script, 3 if the store
+couldn't be used or its clock is too far ahead for a transaction, a tender or a postponement, and 4
+if output was lost.
 
 A store is a folder with two files, `head` and `log`. To back it up, copy `head` first. To restore
 it, stop every run, and always put back both. Each run reads the whole log into memory. With a
@@ -108,20 +126,21 @@ Stores from older releases still open, and their saved stamps and explanations s
 **The rules for new commits don't vouch for those.** They may be dated back by more than a minute,
 and in the oldest releases to before their price was entered. `closing` doesn't flag them, but shows
 when each was `committed at`. If that's after closing, the price may have been chosen that late.
-Older releases don't keep these rules, and report a store that has a tender or one of the new
-explanations as damaged, so replace every copy of `bids` that shares a store.
+Older releases don't keep these rules, and report a store that has a tender, a postponement or one of
+the new explanations as damaged, so replace every copy of `bids` that shares a store.
 
 ## If the store's clock is ahead
 
 A store's clock never goes back, since that could change answers about the past. So if the system
 clock was fast and has been put right, the store's stays ahead until it's caught up with. While it's
 more than five seconds ahead, a run stops with exit code 3 at any step of a transaction, or at
-a `tender`:
+a `tender` or `postpone`:
 
     bids: line 1: the store can't take bids, as its clock is ahead of the system's: it reads 2027-03-01T19:38:00.000000Z, and the system's reads 2027-03-01T18:38:00.000000Z
 
 Questions are still answered, by the store's clock, with that warning once in a run. So a tender may
-open early. Scripted clocks aren't affected. In the meantime, an office can:
+open early, and can't be postponed to prevent that. Scripted clocks aren't affected. In the meantime,
+an office can:
 - Check the system clock. If that's the one that's slow, putting it right is enough.
 - Get its bids out with `closing`, `history` and `as-of`, unless they're sealed. Those that were
   committed while the system clock was fast keep their stamps, so they may be listed as late when
@@ -172,7 +191,12 @@ Proved of questions:
 Proved of tenders:
 - A tender is refused just for the first of its three reasons that applies, which names the first
   prefix or key in byte order. Declaring one settles nothing and unsettles nothing. No later step or
-  event changes it or takes it away.
+  event takes it away, and only a postponement changes it.
+- A postponement is refused just for the first of its four reasons that applies, and then changes no
+  tender and adds nothing to the log. Otherwise it changes that one tender's closing time, which is
+  the time that the other rules here go by. Either way, every version keeps its value and its stamp,
+  open transactions are left as they were, and just the same moments are settled.
+- No step or event shortens a seal, or changes a tender that had opened by its run's last step.
 - Until 60 seconds after closing, no reply shows the value of a bid, other than a transaction's own
   uncommitted change. Any other read of one leaves its transaction as it was. A question with no key
   names just the sealed tenders, in order.
@@ -188,16 +212,18 @@ Proved of time and saving:
   system clock, a step is never dated before a fresh reading of it, and is only later than that to
   follow the step before. No step turns the store's clock back, and a script can't set one that
   follows the system.
-- On a store that follows the system clock, no tender and no step of a transaction, and so no new
-  stamp, is more than five seconds ahead of the reading taken for that step. A step is only stopped
-  for this if it's one of those and the store's clock is further ahead, and it then has no effect.
+- On a store that follows the system clock, no tender, no postponement and no step of a transaction,
+  and so no new stamp, is more than five seconds ahead of the reading taken for that step. A step is
+  only stopped for this if it's one of those and the store's clock is further ahead, and it then has
+  no effect.
 - Before the replies to some steps are printed, a line for each of their commits, refused
-  transactions, tenders and queries has been written to the log and synced, and then a head that
-  covers them has been saved. Each line decodes to what it was made from. Taking in such an event
-  changes a run's history just as making it did.
+  transactions, tenders, postponements and queries has been written to the log and synced, and then
+  a head that covers them has been saved. Each line decodes to what it was made from. Taking in such
+  an event changes a run's history just as making it did.
 
 Checked at run time:
-- A commit that's read from the log touches no settled moment, and a tender overlaps no other.
+- A commit that's read from the log touches no settled moment, a tender overlaps no other, and a
+  postponement is one that wouldn't have been refused.
 - The head's clock is later than all that the run has seen. The proof that steps are in order starts
   from this check.
 - The files match their checksums as they're read. That finds damage, but not forgery.
