@@ -110,8 +110,8 @@ runs may use one store at once, and their transactions race as those in one scri
 | `closing TIME [KEY]` | Lists every version as in time or late. |
 | `explain NAME` | Shows why each transaction of that name got its stamp, or was refused. |
 
-The last seven are also commands, as in `bids as-of STORE TIME [KEY]`. A line that starts with `#` is
-a comment. An open transaction's replies end with its interval, as `[earliest .. latest]`.
+The last seven are also commands, as in `bids as-of STORE TIME [KEY]`. A line that starts with `#`
+is a comment. An open transaction's replies end with its interval, as `[earliest .. latest]`.
 
 The exit code is 0 if all went well, 1 if a transaction, a tender, a postponement or a question was
 refused or a transaction was left open, 2 for a mistake in the command or the script, 3 if the store
@@ -126,8 +126,8 @@ Stores from older releases still open, and their saved stamps and explanations s
 **The rules for new commits don't vouch for those.** They may be dated back by more than a minute,
 and in the oldest releases to before their price was entered. `closing` doesn't flag them, but shows
 when each was `committed at`. If that's after closing, the price may have been chosen that late.
-Older releases don't keep these rules, and report a store that has a tender, a postponement or one of
-the new explanations as damaged, so replace every copy of `bids` that shares a store.
+Older releases don't keep these rules, and report a store that has a tender, a postponement or one
+of the new explanations as damaged, so replace every copy of `bids` that shares a store.
 
 ## If the store's clock is ahead
 
@@ -139,8 +139,8 @@ a `tender` or `postpone`:
     bids: line 1: the store can't take bids, as its clock is ahead of the system's: it reads 2027-03-01T19:38:00.000000Z, and the system's reads 2027-03-01T18:38:00.000000Z
 
 Questions are still answered, by the store's clock, with that warning once in a run. So a tender may
-open early, and can't be postponed to prevent that. Scripted clocks aren't affected. In the meantime,
-an office can:
+open early, and can't be postponed to prevent that. Scripted clocks aren't affected. In the
+meantime, an office can:
 - Check the system clock. If that's the one that's slow, putting it right is enough.
 - Get its bids out with `closing`, `history` and `as-of`, unless they're sealed. Those that were
   committed while the system clock was fast keep their stamps, so they may be listed as late when
@@ -173,9 +173,10 @@ Proved of transactions:
   limit refuses nothing at an earlier step, and no transaction that changes no record.
 - A commit is stamped after each version that it read, before the version that replaced it, and
   after every earlier commit that read or wrote a record that it writes. No update is lost.
-- An interval loses only the moments that those rules, an opening or an answer about the past forbid,
-  and the stamp is the latest that's left and has come. A transaction is refused only if none is
-  left, whether at a step, at its commit or by another's commit, and it then changes no record.
+- An interval loses only the moments that those rules, an opening or an answer about the past
+  forbid, and the stamp is the latest that's left and has come. A transaction is refused only if
+  none is left, whether at a step, at its commit or by another's commit, and it then changes no
+  record.
 
 Proved of questions:
 - `as-of` gives the version that was in force for every record that was asked about and had one.
