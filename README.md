@@ -155,14 +155,24 @@ older `head` either, which erases every later commit.
 
 ## What's proved, and what's tested
 
-The proofs cover every input, from a step that has been parsed to its reply before that's put into
-words, and to the lines that it adds to the log. They're about steps that finish, and don't rule out
-a panic.
+A *run* is one use of `bids`, and a *step* is one line of its script, or its one command. A record
+is *settled* up to a moment once a question or a commit has relied on what it held then. No new
+version of it can be stamped at or before that moment.
+
+The proofs hold for every input. They cover what a step decides, what its reply holds and what it
+adds to the log. They all have these limits:
+- Reading a script and putting replies into words are only tested.
+- They're about one run, and what it has read from the log. That a rule also holds between runs, or
+  after a crash, depends on runs taking turns and getting back what was saved, which is only tested.
+- Times are by the store's clock. If that's ahead, a tender can open early.
+- They're about steps that finish, and don't rule out a crash of `bids` itself.
 
 Proved of transactions:
 - The date, minute or second in a reply is the one that the step's time falls in, and the one that
-  narrows the interval. The value in the reply to a read is that of the version that the stamp has
-  to follow, or the transaction's own. The interval in a step's own reply is the one that's left.
+  narrows the interval. A read gives the value of the version that the stamp has to follow, or the
+  transaction's own change.
+- The interval in a step's own reply is what's left so far. It's no promise of a commit, which may
+  narrow it further, or find nothing left.
 - The stamp in a commit's reply is that of the commit that's saved, which writes just what its
   transaction entered last for each record.
 - That stamp is within every date, minute and second that the transaction was told. It's no earlier
@@ -172,55 +182,59 @@ Proved of transactions:
 - A new commit that changes a record is stamped at most 60 seconds before its `commit` step. That
   limit refuses nothing at an earlier step, and no transaction that changes no record.
 - A commit is stamped after each version that it read, before the version that replaced it, and
-  after every earlier commit that read or wrote a record that it writes. No update is lost.
+  after every earlier commit that read or wrote a record that it writes. So it can't read a record
+  and then overwrite a newer version. A write with no read replaces whatever is there.
 - An interval loses only the moments that those rules, an opening or an answer about the past
-  forbid, and the stamp is the latest that's left and has come. A transaction is refused only if
-  none is left, whether at a step, at its commit or by another's commit, and it then changes no
-  record.
+  forbid. A transaction is refused only if none is left, whether at a step, at its commit or by
+  another's commit, and it then changes no record.
+- The stamp is the latest moment that's left and has come. So a bid that's committed after closing
+  is only in time if its interval ends before closing.
 
 Proved of questions:
 - `as-of` gives the version that was in force for every record that was asked about and had one.
   `history` and `closing` give every version so far. There are no other rows, none is repeated, and
   they're in order. A question with no key is about every record but the sealed bids.
-- A version is late just if it's stamped at or after closing, and stands just if its record held it
-  in the last moment before closing. Otherwise it was replaced.
-- A question about the future or a sealed bid is refused, and settles nothing. Any other of those
-  three settles just what it covers, and no later step or event changes what it said about those
-  moments.
-- `explain` lists the transactions that its run knows of under that name, in the order they ended.
+- A version is late if it's stamped at or after closing, and stands if its record held it in the
+  last moment before closing. Otherwise it was replaced. That `closing` prints this verdict, for the
+  time that was asked about, is only tested.
+- A question about the future or a sealed bid is refused, and settles nothing. Any other `as-of`,
+  `history` or `closing` settles just what it covers, and nothing later changes what it said about
+  those moments.
+- `explain` lists transactions in the order they ended. That it has them all, with the right stamps
+  and reasons, is only tested.
 
 Proved of tenders:
-- A tender is refused just for the first of its three reasons that applies, which names the first
-  prefix or key in byte order. Declaring one settles nothing and unsettles nothing. No later step or
-  event takes it away, and only a postponement changes it.
-- A postponement is refused just for the first of its four reasons that applies, and then changes no
-  tender and adds nothing to the log. Otherwise it changes that one tender's closing time, which is
-  the time that the other rules here go by. Either way, every version keeps its value and its stamp,
-  open transactions are left as they were, and just the same moments are settled.
-- No step or event shortens a seal, or changes a tender that had opened by its run's last step.
+- A tender or a postponement is refused exactly when one of the reasons given above applies, and the
+  reply has the first that does. If several prefixes or keys are in the way, it names the first in
+  byte order. Such a refusal changes no tender and adds nothing to the log.
+- A postponement changes that one tender's closing time, and the other rules here go by the new one.
+- Declaring or postponing a tender leaves every version, stamp and open transaction as it was, and
+  just the same moments settled.
+- A tender is never taken away, and its seal is never shortened. Only a postponement changes it, and
+  not once it has opened.
 - Until 60 seconds after closing, no reply shows the value of a bid, other than a transaction's own
-  uncommitted change. Any other read of one leaves its transaction as it was. A question with no key
-  names just the sealed tenders, in order.
-- From then on, such a read takes away the moments before the opening, as well as those that any
-  read does.
+  uncommitted change. A read that's answered `sealed` leaves its transaction as it was. A question
+  with no key names just the sealed tenders, in order.
+- A transaction that reads a bid after the opening, other than its own change, can't be stamped
+  before the opening.
 - `opening` is answered just for an open tender's exact prefix, and settles nothing. It has the last
   version before closing of each bid that has one, in order, and no other row.
-- No later step changes an opening record. Nor does another run's commit, provided that it was made
-  after the record was given. That runs take turns in that way is only tested.
+- Once an opening record has been given, no later step changes it. Nor does a later commit by
+  another run that keeps the 60-second limit.
 
 Proved of time and saving:
-- Each step is later than every step and event that its run has seen. If the store follows the
-  system clock, a step is never dated before a fresh reading of it, and is only later than that to
-  follow the step before. No step turns the store's clock back, and a script can't set one that
-  follows the system.
-- On a store that follows the system clock, no tender, no postponement and no step of a transaction,
-  and so no new stamp, is more than five seconds ahead of the reading taken for that step. A step is
-  only stopped for this if it's one of those and the store's clock is further ahead, and it then has
-  no effect.
-- Before the replies to some steps are printed, a line for each of their commits, refused
-  transactions, tenders, postponements and queries has been written to the log and synced, and then
-  a head that covers them has been saved. Each line decodes to what it was made from. Taking in such
-  an event changes a run's history just as making it did.
+- Each step is timed later than all that its run has done or read from the log. No step turns the
+  store's clock back.
+- If the store follows the system clock, a script can't set it. A step gets a fresh reading of the
+  system clock, or the store's next microsecond if that's later.
+- On such a store, a `tender`, a `postpone` or a step of a transaction is stopped, with no effect,
+  if it would be timed more than five seconds ahead of that reading. So no new stamp is further
+  ahead. Nothing else is stopped for this reason.
+- Each commit, refused transaction, new tender and postponement is written to the log and synced
+  before it's reported, and so is each question that settles anything. A `head` that covers it is
+  also saved first. That the `head` has the right clock and checksum is only tested.
+- Each line of the log says just what was done. A run that accepts the line gets the same change to
+  its versions, tenders and settled moments as the run that wrote it.
 
 Checked at run time:
 - A commit that's read from the log touches no settled moment, a tender overlaps no other, and a
@@ -230,10 +244,10 @@ Checked at run time:
 - The files match their checksums as they're read. That finds damage, but not forgery.
 
 Only tested:
-- Parsing, that a script's lines each run once and in order, the words and digits that replies are
-  printed in, and how long a date, a minute and a second are. Random scripts check the printed
-  answers, stamps and listings against each other, and against what later runs print. A tender's
-  words, such as `stands` and `withdrawn`, are checked by examples.
+- Reading commands and scripts, that a script's lines each run once and in order, the words and
+  digits of replies, exit codes, and how long a date, a minute and a second are. Random scripts
+  check the printed answers, stamps and listings against each other, and against what later runs
+  print. A tender's words, such as `stands` and `withdrawn`, are checked by examples.
 - That the facts in a refusal or an explanation really happened, which of two equal ones is named,
   that the 60-second limit is only named when nothing else refuses the transaction,
   that `explain` knows of every commit and refusal, and that a reader is told at once when it's
