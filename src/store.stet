@@ -8,6 +8,7 @@
 // The folder is opened once, and both files are reached through it. By its path, a rename or a
 // changed link could pair one store's log with another's head.
 import crc
+import file_details
 import io
 import json { Json }
 import ./engine { Engine, Event, Reply }
@@ -144,6 +145,13 @@ fn Store.append(edit self, log: io.File, events: [Event]) {
   claim if succeeds and not events.is_empty() { io.File.sync returned _ }
   claim if succeeds {
     after io.File.write_at returned _ { io.File.sync returned _ }
+  }
+
+  // A copy of the store may have the same file, or be reading it. So it's only written to if it has
+  // no other name, and none of its bytes is ever changed or cut off.
+  claim io.File.resize never called
+  claim before io.File.write_at(_, at, _) {
+    last file_details.metadata_of returned found and found.links == 1 and found.size == at
   }
 
   // The events go right after the part of the log that counts, which grows to cover just them.
