@@ -26,7 +26,8 @@
 11. An opening record is the same whenever it's given.
 12. Once I'm told that a tender is postponed, every run goes by its new closing time, even after a
     crash.
-13. Postponing loses no bid and changes no stamp.
+13. No bid that I was told was committed is lost or restamped, by a postponement or anything else.
+14. Using a copy of a store never changes what another store holds or answers.
 
 ## Other rules
 - Dates, minutes and seconds are those of UTC. Times may be given with an offset.
@@ -97,4 +98,4 @@
   copied into a store during a turn can leave it damaged.
 - A run keeps to the folder that it opened. If that's moved, or its name is given to another, the
   turn that's under way is saved where it began, and the next ends the run with exit code 3.
-- A store may be reached through a symbolic link, but its `head` and `log` can't be links.
+- A store may be reached through a symbolic link, but its `head` and `log` can't be symbolic links.

@@ -122,6 +122,11 @@ A store is a folder with two files, `head` and `log`. To back it up, copy `head`
 it, stop every run, and always put back both. Each run reads the whole log into memory. With a
 million commits that took about a second and 450 MB, and making them from one script took 8 seconds.
 
+A copy that shares its files through hard links, as after `cp -al`, carries on as a store of its own.
+The first step that adds to a shared log writes a new one in its place, and so does the first after a
+save that was cut short. That needs room on the disk for the whole log, and other runs wait for it:
+about half a second with a million commits.
+
 Stores from older releases still open, and their saved stamps and explanations stay as they are.
 **The rules for new commits don't vouch for those.** They may be dated back by more than a minute,
 and in the oldest releases to before their price was entered. `closing` doesn't flag them, but shows

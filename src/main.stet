@@ -21,8 +21,14 @@ claim never uses engine.Engine.postpone except [session.run_step]
 
 // Only `append` changes a file in place, and its claims keep that from harming a copy of the store.
 claim never uses files except [
-  files.read, io.Folder.open_or_create, io.Folder.open_to_edit, io.Folder.open_to_write,
-  io.Folder.lock, io.Folder.sync, io.Folder.save, store.Store.append,
+  files.read,
+  io.Folder.open_or_create,
+  io.Folder.open_to_edit,
+  io.Folder.open_to_write,
+  io.Folder.lock,
+  io.Folder.sync,
+  io.Folder.save,
+  store.Store.append,
 ]
 
 // Apart from the help, only replies are printed.

@@ -5,6 +5,11 @@
 // head is the one step that makes a turn count. So whatever lies past its size was never reported
 // and can be dropped, and anything wrong before that is damage, never a crash's leftovers.
 //
+// After `cp -al`, two folders have the same log, and what lies past one's head may be the other's
+// commits. That's so even once the other has let go of the file, since its runs may still be
+// reading it. So a log that has another name, or anything past the head, is replaced and not
+// written to.
+//
 // The folder is opened once, and both files are reached through it. By its path, a rename or a
 // changed link could pair one store's log with another's head.
 import crc
@@ -142,33 +147,56 @@ fn Store.catch_up(edit self, log: io.File, target: Prefix) {
 }
 
 fn Store.append(edit self, log: io.File, events: [Event]) {
-  claim if succeeds and not events.is_empty() { io.File.sync returned _ }
+  claim if succeeds and not events.is_empty() {
+    io.File.sync returned _ or io.Folder.save returned _
+  }
+
   claim if succeeds {
     after io.File.write_at returned _ { io.File.sync returned _ }
   }
 
   // A copy of the store may have the same file, or be reading it. So it's only written to if it has
   // no other name, and none of its bytes is ever changed or cut off.
-  claim io.File.resize never called
+  claim never uses files except [files.read, io.File.write_at, io.File.sync, io.Folder.save]
   claim before io.File.write_at(_, at, _) {
     last file_details.metadata_of returned found and found.links == 1 and found.size == at
   }
 
   // The events go right after the part of the log that counts, which grows to cover just them.
-  claim before io.File.resize(_, size) { size == old @known.size and io.File.write_at never called }
   claim before io.File.write_at(_, at, lines) {
     at == old @known.size and spells_log(lines, events)
   }
 
+  claim before io.Folder.save(_, name, whole, _, durable) {
+    at = old @known.size
+    name == "log"
+      and durable
+      and at <= whole.size
+      and (any io.File.read_exact(_, from, _) returned some(kept) {
+        from == 0 and whole[..at] == kept
+      })
+      and spells_log(whole[at..], events)
+  }
+
   claim if succeeds and not events.is_empty() {
-    any io.File.write_at(_, at, lines) returned _ { @known.size == at + lines.size }
+    (any io.File.write_at(_, at, lines) returned _ { @known.size == at + lines.size })
+      or any io.Folder.save(_, _, whole, _, _) returned _ { @known.size == whole.size }
   }
 
   if events.is_empty() { return }
   lines = encode(events)
-  if log.size() > @known.size { log.resize(@known.size) }
-  log.write_at(@known.size, lines)
-  log.sync()
+  details = file_details.metadata_of(log)
+  if details.links == 1 and details.size == @known.size {
+    log.write_at(@known.size, lines)
+    log.sync()
+  } else {
+    // The new file has the events from the start. So if this run is killed before its name is
+    // durable, it's longer than the head says, and is replaced again before anything relies on it.
+    var whole = log.read_exact(0, @known.size) else fail StoreError.damaged_log
+    whole.extend(lines)
+    @folder.save("log", whole)
+  }
+
   @known.extend(lines)
 }
 
