@@ -43,6 +43,8 @@
 - Nobody waits for another transaction. Of two that can't both commit, the first to commit wins.
 - Runs take turns, in no fixed order, and a step is timed when its run has the turn. A turn starts
   no new step after 20 ms, but a single large question or commit may take longer.
+- What was saved while one run sat idle doesn't keep others from their turns. An idle run prints and
+  saves nothing, and only reports a damaged or moved store at its next step.
 - A run waits for its turn without limit. So one that's suspended in its turn, as by Ctrl-Z, holds
   everybody up, and their bids may become late or be refused.
 - Every `wait` ends a turn, which syncs the disk. On a scripted clock, `clock` is much quicker.
@@ -83,7 +85,7 @@
 - Once a transaction is refused, its steps are skipped up to its `commit` or `abort`, or a new
   `begin`. Aborted and abandoned transactions aren't saved, so `explain` doesn't list them.
 - `explain` lists transactions in the order they ended. One that another run's commit refuses is
-  only listed once its own run has taken another step.
+  only listed once its own run has taken another step, and is abandoned if there's none.
 - Names and keys are single words, compared byte for byte. Runs don't share open transactions, even
   of the same name. A name can be used again, and proves nothing about who used it.
 - Values are printed as JSON strings.

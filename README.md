@@ -124,8 +124,8 @@ million commits that took about a second and 450 MB, and making them from one sc
 
 A copy that shares its files through hard links, as after `cp -al`, carries on as a store of its own.
 The first step that adds to a shared log writes a new one in its place, and so does the first after a
-save that was cut short. That needs room on the disk for the whole log, and other runs wait for it:
-about half a second with a million commits.
+save that was cut short. That needs room on the disk for the whole log, and other runs wait for it.
+With a million commits it took a tenth of a second on a fast disk, and 220 MB more memory.
 
 Stores from older releases still open, and their saved stamps and explanations stay as they are.
 **The rules for new commits don't vouch for those.** They may be dated back by more than a minute,
@@ -133,6 +133,22 @@ and in the oldest releases to before their price was entered. `closing` doesn't 
 when each was `committed at`. If that's after closing, the price may have been chosen that late.
 Older releases don't keep these rules, and report a store that has a tender, a postponement or one
 of the new explanations as damaged, so replace every copy of `bids` that shares a store.
+
+## How long a step waits
+
+Runs take turns at the store, and a step is timed when its run has the turn. A run reads what the
+others have saved before it asks for a turn, and four times a second during a `wait` or while it
+waits for input. So 100 runs that had sat idle during an import of 100,000 commits all got their bids
+in within a tenth of a second. These delays remain:
+- Every run still has to read an import, which takes the machine's time and memory. Those 100 runs
+  needed about 3 seconds on four cores, and 5 GB between them. A step that comes meanwhile waits for
+  its own run to finish reading, so **don't import a lot just before closing.** A run that's
+  suspended, or whose output isn't being read, does its reading when it goes on.
+- A turn starts by reading what was saved while it waited, up to 512 KB or a few milliseconds' worth.
+  If there's more, the run gives way and reads it first. Each time that happens in a row the limit
+  doubles, so that busy scripts can't keep it out.
+- A step waits for the turns that come first. A busy script's lasts about 20 ms, and a single large
+  question or commit takes as long as it needs.
 
 ## If the store's clock is ahead
 

@@ -480,9 +480,15 @@ pub fn Engine.abandon_all(edit self) -> List<Reply> {
   claim every reply in result { reply is :abandoned(_) }
   claim @records_nothing(old self)
 
-  names = @open.keys().sorted()
+  var names = @open.keys()
   for name in names { _ = @close(name) }
-  names.map(name => Reply.abandoned(name))
+
+  // Another run's commit has refused these since the last step, but that won't be saved or shown.
+  for reply in @replies {
+    if reply is :refused(name, _) { names.push(name) }
+  }
+
+  names.sorted().map(name => Reply.abandoned(name))
 }
 
 // Takes in an event that was saved by an earlier run, or by one that's running beside this one.

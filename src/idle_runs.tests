@@ -102,3 +102,48 @@ test "however and whenever a run is idle, it reads an import without keeping oth
   // Otherwise many runs that wake together would all have it to read, and make each other late.
   if ended <= 4s { expect read_early > 2 * megabyte }
 }
+
+test "reading while it's idle makes a run's next step no sooner or later" {
+  store.create("s", is_scripted: false)
+  each(Idleness.wait, :no_input, :half_a_line).feed("ann: begin\n", "ann: commit\n")
+  start = Clock.monotonic()
+  _ = run_input()
+  expect 5s <= Clock.monotonic() - start < 5050ms
+}
+
+// The office's commit is dated back to before Ann began, which refuses her since she read `rules`.
+test "what an idle run has read is only saved and reported if it takes another step" {
+  store.create("s", is_scripted: false)
+  var office = Store.open("s")
+  office.act_slowly([:begin, :ask(:second), :write("rules", "new")], 1s)
+
+  (last_line, reply) = each(("", "ann: abandoned"), ("ann: commit\n", "ann: refused"))
+  each(Idleness.wait, :no_input).feed("ann: begin\nann: read rules\n", last_line)
+  (_, had_setback) = tasks.all(
+    () => {
+      _ = tasks.sleep(1s)
+      office.act_slowly([:commit], 0s)
+    },
+    () => run_input().had_setback,
+  )
+
+  expect had_setback and printed().lines()[2].starts_with(reply)
+  expect io.read_text("s/log").contains("refused") == (reply == "ann: refused")
+}
+
+test "damage that an idle run comes across stops its next step" {
+  store.create("s", is_scripted: false)
+  each(Idleness.wait, :no_input).feed("ann: begin\n", "ann: write bid 900\nann: commit\n")
+  at = each(0, megabyte)  // Only the checksum shows the second.
+  expect tasks.all(
+    () => {
+      _ = tasks.sleep(1100ms)
+      var office = Store.open("s")
+      office.act_slowly([:begin, :write("old", "x".repeat(2 * megabyte)), :commit], 0s)
+      io.open_to_write("s/log").write_at(at, "y")
+    },
+    () => { _ = run_input() },
+  ) fails store.StoreError.damaged_log
+
+  expect printed().lines().size == 1
+}

@@ -20,6 +20,10 @@ const turn_limit = 20ms
 // A run that's waiting for the lock tries about every millisecond, and there's no queue.
 const pause_for_others = 3ms
 
+// An idle run reads what others have saved this often. If it left that until its next step, many
+// runs that wake at closing time would all be reading it then.
+const idle_interval = 250ms
+
 pub type Session { store: Store, pub readonly had_setback: Bool = false, has_warned: Bool = false }
 
 // The lines before this one have run and been saved, and none after it does.
@@ -44,11 +48,11 @@ pub fn Session.open(take folder: Path) -> Session { Session { store: Store.open(
 pub fn Session.run_script(edit self, take script: io.Reader) {
   var line_number = 0
   loop {
-    batch = read_batch(edit script, edit line_number)
+    batch = tasks.limit_waits(idle_interval, () => read_batch(edit script, edit line_number))
     sequel = if @run_lines(batch.lines) is some(halt) { :halt(halt) } else { batch.then }
     match sequel {
-      :more => {}
-      :wait(length) => if not @store.is_scripted { sleep(length) }
+      :more => if batch.lines.is_empty() { @store.read_ahead() }
+      :wait(length) => if not @store.is_scripted { @sit_idle(length) }
       :end => return @print(@store.close())
       :halt(halt) => {
         @print(@store.close())
@@ -62,10 +66,28 @@ pub fn Session.run_one(edit self, step: Step) {
   if @run_lines([Line { number: 1, step }]) is some(halt) { fail halt }
 }
 
+fn Session.sit_idle(edit self, length: Duration) {
+  end = Clock.monotonic() + length
+  while end - Clock.monotonic() > idle_interval {
+    sleep(idle_interval)
+    @store.read_ahead()
+  }
+
+  sleep(end - Clock.monotonic())
+}
+
+// If the caller's time limit ends its wait, any part of a line is left for the next call.
 fn read_batch(edit input: io.Reader, edit number: Int) -> Batch {
   var lines = List<Line>()
   loop {
-    next = input.read_line() catch e { fail StreamError.input(e) }
+    next = input.read_line() catch e {
+      if e.reason is :busy | :canceled and tasks.is_canceled() {
+        return Batch { lines, then: :more }
+      }
+
+      fail StreamError.input(e)
+    }
+
     text = next else return Batch { lines, then: :end }
     number += 1
     parsed = script.parse_line(text) catch e {

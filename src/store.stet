@@ -19,6 +19,9 @@ import json { Json }
 import ./engine { Engine, Event, Reply }
 import ./store_clock { StoreClock }
 
+// How many bytes of other runs' events a turn may start by reading, which takes a few milliseconds.
+const max_backlog = 1 << 19
+
 data Head { clock: StoreClock, log: Prefix }
 Head is Json { is_saved = true }
 
@@ -72,6 +75,15 @@ pub fn Store.open(take path: Path) -> Store {
   store
 }
 
+// Takes in what other runs have saved, with no lock, as `open` does. If that affects this run's
+// transactions, its next turn saves and reports it.
+pub fn Store.read_ahead(edit self) {
+  {
+    head = read_head(@folder)
+    if head.log != @known { @catch_up(@folder.open("log"), head.log) }
+  } catch _ {}  // The next turn reads on from where this stopped, and fails if anything is wrong.
+}
+
 // Does some work while other processes are kept out, saves it, and returns its replies. After a
 // failure the engine may be ahead of the files, so the Store mustn't be used again.
 pub fn Store.take_turn(edit self, work: fn(edit Engine, edit StoreClock)) -> List<Reply> {
@@ -95,12 +107,7 @@ pub fn Store.take_turn(edit self, work: fn(edit Engine, edit StoreClock)) -> Lis
     last Engine.take_replies returned replies and replies == result
   }
 
-  _lock = @folder.lock()
-
-  // Nobody would look for a commit in a store that has been put away.
-  if @has_moved() { fail StoreError.moved }
-
-  var head = read_head(@folder)
+  var (_lock, head) = @wait_for_turn()
   log = @folder.open_to_write("log", create: false)
   @catch_up(log, head.log)
 
@@ -120,6 +127,25 @@ pub fn Store.take_turn(edit self, work: fn(edit Engine, edit StoreClock)) -> Lis
   head.log = @known
   save_head(@folder, head) catch e { fail StoreError.unsure(e) }
   @engine.take_replies()
+}
+
+// Locks the store at a moment when there's little left to read, since everybody else waits for
+// that.
+fn Store.wait_for_turn(edit self) -> (io.Lock, Head) {
+  var allowed = max_backlog
+  loop {
+    @read_ahead()
+    lock = @folder.lock()
+
+    // Nobody would look for a commit in a store that has been put away.
+    if @has_moved() { fail StoreError.moved }
+
+    head = read_head(@folder)
+    if head.log.size - @known.size <= allowed { return (lock, head) }
+
+    // Otherwise runs that save a lot in every turn could keep this one out for good.
+    allowed *= 2
+  }
 }
 
 // Abandons the transactions that are still open, which needs no saving.
