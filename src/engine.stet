@@ -475,6 +475,15 @@ fn Engine.settle(edit self, key: Text?, moment: Stamp, now: Stamp) -> Query {
   query
 }
 
+// A `tender` or an `opening` searches the keys by prefix. This does the slow part of that
+// beforehand.
+pub fn Engine.prepare_search(edit self) {
+  claim @history.is_same_as(old @history)
+  claim identical(self, Engine { ..old self, history: @history })
+
+  @history.prepare_search()
+}
+
 // Ends the transactions that are still open. They leave no trace, so their replies needn't wait.
 pub fn Engine.abandon_all(edit self) -> List<Reply> {
   claim every reply in result { reply is :abandoned(_) }

@@ -144,6 +144,12 @@ pub spec fn History.is_same_as(self, other: History) -> Bool {
     and identical(@tenders, other.tenders)
 }
 
+pub fn History.prepare_search(edit self) {
+  claim @is_same_as(old self)
+
+  @written.sort_recent()
+}
+
 // Like `keys`, but only those with the prefix, which it finds without looking at the others.
 pub fn History.keys_with_prefix(edit self, prefix: Str) -> List<Text> {
   claim @is_same_as(old self)

@@ -46,10 +46,10 @@ pub fn KeyIndex.first_with_prefix(edit self, prefix: Str) -> Text? {
   if entry.key.starts_with(prefix) { entry.key } else { none }
 }
 
-fn KeyIndex.sort_recent(edit self) {
+pub fn KeyIndex.sort_recent(edit self) {
   claim @recent.is_empty() and every key: Text { @has(key) == (old self).has(key) }
 
-  // A run's first search holds up the others for this, and keys go in much faster in order.
+  // Keys go in much faster in order.
   @recent.sort()
   for key in replace(edit @recent, []) { _ = @in_order.put(key, ()) }
 }

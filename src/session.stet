@@ -124,7 +124,8 @@ fn Session.run_turn(edit self, lines: [Line]) -> Turn {
   claim if succeeds { Session.print returned _ }
 
   var turn = Turn {}
-  replies = @store.take_turn((edit engine, edit clock) => {
+  will_search = lines.any(line => line.step is :declare(_) | :ask(:opening(_)))
+  replies = @store.take_turn(will_search, (edit engine, edit clock) => {
     turn = run_until_stop(edit engine, edit clock, lines)
     sleep(clock.pause_after(turn.steps, Clock.now()))
   })

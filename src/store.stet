@@ -85,8 +85,13 @@ pub fn Store.read_ahead(edit self) {
 }
 
 // Does some work while other processes are kept out, saves it, and returns its replies. After a
-// failure the engine may be ahead of the files, so the Store mustn't be used again.
-pub fn Store.take_turn(edit self, work: fn(edit Engine, edit StoreClock)) -> List<Reply> {
+// failure the engine may be ahead of the files, so the Store mustn't be used again. If the work
+// `will_search` the keys, they're sorted before anybody is kept out.
+pub fn Store.take_turn(
+  edit self,
+  will_search: Bool = false,
+  work: fn(edit Engine, edit StoreClock),
+) -> List<Reply> {
   // The head is saved even if there's no event. The clock has moved, and the head that this turn
   // relied on may not be durable yet, if its writer was killed.
   claim if succeeds { io.Folder.save returned _ }
@@ -107,7 +112,7 @@ pub fn Store.take_turn(edit self, work: fn(edit Engine, edit StoreClock)) -> Lis
     last Engine.take_replies returned replies and replies == result
   }
 
-  var (_lock, head) = @wait_for_turn()
+  var (_lock, head) = @wait_for_turn(will_search)
   log = @folder.open_to_write("log", create: false)
   @catch_up(log, head.log)
 
@@ -131,10 +136,11 @@ pub fn Store.take_turn(edit self, work: fn(edit Engine, edit StoreClock)) -> Lis
 
 // Locks the store at a moment when there's little left to read, since everybody else waits for
 // that.
-fn Store.wait_for_turn(edit self) -> (io.Lock, Head) {
+fn Store.wait_for_turn(edit self, will_search: Bool) -> (io.Lock, Head) {
   var allowed = max_backlog
   loop {
     @read_ahead()
+    if will_search { @engine.prepare_search() }
     lock = @folder.lock()
 
     // Nobody would look for a commit in a store that has been put away.
