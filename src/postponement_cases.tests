@@ -1,6 +1,6 @@
-// The office's own cases for postponements, which follow one another on one store.
-import server/scenarios { run_command }
-import ./late_changes { with_new_store }
+// The office's own cases for postponements.
+import server/scenarios { run_command, write_file }
+import ./late_changes { printing, with_new_store }
 import ./tender_cases { expect_command, expect_script }
 
 fn postpone_while_bidding() {
@@ -131,6 +131,9 @@ fn postpone_after_closing() {
       stands     2027-05-03T12:01:00.000006Z  roads/cy = "40000"  by cy
       stands     2027-05-03T16:00:10.000002Z  roads/dee = "39500"  by dee
       stands     2027-05-03T16:59:59.999999Z  roads/eve = "39000"  by eve, committed at 2027-05-03T17:00:05.000000Z
+      postponed  2027-05-03T09:00:00.000008Z  from 2027-05-03T12:00:00.000000Z to 2027-05-03T15:00:00.000000Z
+      postponed  2027-05-03T09:00:00.000012Z  from 2027-05-03T15:00:00.000000Z to 2027-05-03T16:00:00.000000Z
+      postponed  2027-05-03T16:00:30.000000Z  from 2027-05-03T16:00:00.000000Z to 2027-05-03T17:00:00.000000Z, after it had closed
     fay: read roads/bob = "42000"  [2027-05-03T17:01:00.000000Z ..]
     fay: aborted
     """
@@ -161,5 +164,85 @@ test "a tender that's postponed three times, from its declaration to its opening
     pass_old_opening()
     postpone_after_closing()
     postpone_too_far()
+  })
+}
+
+test "an opening lists its tender's postponements, and marks those that came after closing"
+    with scenarios {
+  with_new_store(() => {
+    script = """
+      clock 2027-05-03T09:00:00Z
+      tender r/ 2027-05-03T12:00:00Z
+      tender p/ 2027-05-03T11:00:00Z
+      tender q/ 2027-05-03T11:00:00Z
+      ann: begin
+      ann: write r/ann 41000
+      ann: commit
+      clock 2027-05-03T10:59:59.999999Z
+      postpone p/ 2027-05-03T11:30:00Z
+      clock 2027-05-03T11:30:00Z
+      postpone p/ 2027-05-03T11:45:00Z
+      clock 2027-05-03T12:00:30Z
+      bob: begin
+      bob: write r/bob 40000
+      bob: commit
+      postpone r/ 2027-05-03T12:00:31Z
+      clock 2027-05-03T12:02:00Z
+      opening r/
+      opening p/
+      opening q/
+      """
+    output = """
+      tender r/ closes at 2027-05-03T12:00:00.000000Z, and is sealed until 2027-05-03T12:01:00.000000Z
+      tender p/ closes at 2027-05-03T11:00:00.000000Z, and is sealed until 2027-05-03T11:01:00.000000Z
+      tender q/ closes at 2027-05-03T11:00:00.000000Z, and is sealed until 2027-05-03T11:01:00.000000Z
+      ann: began  [2027-05-03T09:00:00.000003Z ..]
+      ann: will write r/ann = "41000"  [2027-05-03T09:00:00.000004Z ..]
+      ann: committed, stamped 2027-05-03T09:00:00.000005Z
+      tender p/ now closes at 2027-05-03T11:30:00.000000Z, and is sealed until 2027-05-03T11:31:00.000000Z
+      tender p/ now closes at 2027-05-03T11:45:00.000000Z, and is sealed until 2027-05-03T11:46:00.000000Z
+      bob: began  [2027-05-03T12:00:30.000000Z ..]
+      bob: will write r/bob = "40000"  [2027-05-03T12:00:30.000001Z ..]
+      bob: committed, stamped 2027-05-03T12:00:30.000002Z
+      tender r/ now closes at 2027-05-03T12:00:31.000000Z, and is sealed until 2027-05-03T12:01:31.000000Z
+      opening of r/, which closed at 2027-05-03T12:00:31.000000Z:
+        stands     2027-05-03T09:00:00.000005Z  r/ann = "41000"  by ann
+        stands     2027-05-03T12:00:30.000002Z  r/bob = "40000"  by bob
+        postponed  2027-05-03T12:00:30.000003Z  from 2027-05-03T12:00:00.000000Z to 2027-05-03T12:00:31.000000Z, after it had closed
+      opening of p/, which closed at 2027-05-03T11:45:00.000000Z:
+        postponed  2027-05-03T10:59:59.999999Z  from 2027-05-03T11:00:00.000000Z to 2027-05-03T11:30:00.000000Z
+        postponed  2027-05-03T11:30:00.000000Z  from 2027-05-03T11:30:00.000000Z to 2027-05-03T11:45:00.000000Z, after it had closed
+      opening of q/, which closed at 2027-05-03T11:00:00.000000Z: nothing
+      """
+    expect_script(script, output, exit_code: 0)
+  })
+}
+
+test "an older release's postponement by 45 years still holds, and is listed" with scenarios {
+  with_new_store(() => {
+    head = [
+      `{"clock":{"is_scripted":true,"next":1809334800000005},"log":{"size":440,"checksum":1955134401}}`,
+      `4227115127`,
+    ]
+    log = [
+      `{"event":"declared","tender":{"prefix":"r/","closes":1809345600000000},"at":1809334800000000}`,
+      `{"event":"committed","commit":{"author":"ann","stamp":1809334800000003,"made_at":1809334800000003,"reads":[],"writes":{"r/ann":"41000"}},"window":{"began":1809334800000001,"answers":[],"floor":{"changed":["r/ann",1809334800000002]},"ceiling":"open"}}`,
+      `{"event":"postponed","tender":{"prefix":"r/","closes":3229513200000000},"at":1809334800000004}`,
+    ]
+    write_file("old/head", head.join("\n") + "\n")
+    write_file("old/log", log.join("\n") + "\n")
+
+    script = "clock 2028-05-03T12:00:00Z\nopening r/\nclock 2072-05-03T15:01:00Z\n"
+    expect run_command("run old", input: script) == printing(
+      "question refused, as r/ is sealed until 2072-05-03T15:01:00.000000Z",
+      exit_code: 1,
+    )
+
+    output = """
+      opening of r/, which closed at 2072-05-03T15:00:00.000000Z:
+        stands     2027-05-03T09:00:00.000003Z  r/ann = "41000"  by ann
+        postponed  2027-05-03T09:00:00.000004Z  from 2027-05-03T12:00:00.000000Z to 2072-05-03T15:00:00.000000Z
+      """
+    expect_command("opening old r/", output, exit_code: 0)
   })
 }
