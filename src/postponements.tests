@@ -2,6 +2,7 @@
 import server/scenarios { run_command }
 import ./late_changes { printing }
 import ./sealed_tenders { bid, last_minute_bid, printed, run_script, with_roads }
+import ./stamps { format }
 
 const until_three = "postpone roads/ 2027-04-01T15:00:00Z"
 
@@ -76,5 +77,46 @@ test "a withdrawal that missed the old closing time counts, as a bid does" with 
       "opening of roads/, which closed at 15:00:00.000000Z:",
       "  withdrawn  12:00:10.000002Z  roads/ann = nothing  by ann",
     ]
+  })
+}
+
+type Nudge = Int where -1 <= it <= 1
+type Minutes = Int where -1 <= it <= 3
+
+// A postponement's step and its new time, both counted from its tender's present closing time.
+data Attempt { is_parks: Bool, minute: Nudge, microsecond: Nudge, delay: Minutes }
+type Attempts = List<Attempt> where it.size <= 10
+
+test "an opening shows every closing time that was reported, and is then always the same" (
+  attempts: Attempts,
+) with scenarios {
+  with_roads(() => {
+    expect run_command("tender s parks/ 2027-04-01T12:00:00Z").exit_code == 0
+    minute = 60_000_000
+    noon: Int = stamps.parse("2027-04-01T12:00:00Z") else panic("that's a time")
+    prefixes = ["roads/", "parks/"]
+    var closings = [noon, noon], listings: List<Text> = ["", ""], now = 0
+    for attempt in attempts {
+      which = if attempt.is_parks { 1 } else { 0 }
+      from = closings[which]
+      to = from + attempt.delay * minute
+      now = max(now + 1, from + attempt.minute * minute + attempt.microsecond)
+      result = run_script(["clock {format(now)}", "postpone {prefixes[which]} {format(to)}"])
+      if not result.stdout.contains("now closes") { continue }
+
+      ending = if now >= from { ", after it had closed" } else { "" }
+      listings[which].add(
+        "\n  postponed  {format(now)}  from {format(from)} to {format(to)}{ending}"
+      )
+      closings[which] = to
+    }
+
+    for which, prefix in prefixes {
+      listing = if listings[which].is_empty() { " nothing" } else { listings[which] }
+      record = "opening of {prefix}, which closed at {format(closings[which])}:{listing}\n"
+      expect run_script(["wait 24h", "opening {prefix}"]).stdout == record
+      expect run_command("postpone s {prefix} 2027-05-01T12:00:00Z").exit_code == 1
+      expect run_command("opening s {prefix}").stdout == record
+    }
   })
 }
