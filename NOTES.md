@@ -23,7 +23,8 @@
 9. On a store that follows the system clock, no new commit is stamped more than five seconds ahead
    of that clock.
 10. Until a tender opens, no reply shows a value that was committed to one of its bids.
-11. An opening record is the same whenever it's given.
+11. An opening record shows every closing time that its tender has had, and is the same whenever
+    it's given.
 12. Once I'm told that a tender is postponed, every run goes by its new closing time, even after a
     crash.
 13. No bid that I was told was committed is lost or restamped, by a postponement or anything else.

@@ -82,6 +82,11 @@ The seal and the opening then go by the new time. The bids are kept, and one tha
 closing time counts if it's stamped before the new one. Open transactions carry on, and a tender can
 be postponed again.
 
+After its bids, `opening` lists each postponement, oldest first, with the moment of its step. It marks
+one that came at or after the closing time that it moved:
+
+      postponed  2027-04-01T12:00:30.000003Z  from 2027-04-01T12:00:00.000000Z to 2027-04-01T15:00:00.000000Z, after it had closed
+
 A postponement is refused if no tender has exactly that prefix, if the new time has come, or if it's
 no later than the present one. **It's also refused once the tender has opened,** 60 seconds after
 closing, since its prices may have been seen and its opening record can't change:
@@ -104,7 +109,7 @@ runs may use one store at once, and their transactions race as those in one scri
 | `wait 1.5s` | Moves a scripted clock, or else sleeps. |
 | `tender PREFIX TIME` | Declares a tender that closes at TIME, and seals its bids. |
 | `postpone PREFIX TIME` | Makes a later TIME the closing time of a tender that's still sealed. |
-| `opening PREFIX` | Shows the bids that a tender had when it closed, once it's open. |
+| `opening PREFIX` | Shows the bids that a tender had when it closed, and its postponements, once it's open. |
 | `as-of TIME [KEY]` | Shows what a record, or every record, held at a past moment. |
 | `history [KEY]` | Lists every version. |
 | `closing TIME [KEY]` | Lists every version as in time or late. |
@@ -240,6 +245,9 @@ Proved of tenders:
   before the opening.
 - `opening` is answered just for an open tender's exact prefix, and settles nothing. It has the last
   version before closing of each bid that has one, in order, and no other row.
+- It also has just that tender's accepted postponements, in the order they were made, each with its
+  moment and both closing times. So none of its closing times is left out. Which ones are marked
+  `after it had closed` is only tested.
 - Once an opening record has been given, no later step changes it. Nor does a later commit by
   another run that keeps the 60-second limit.
 

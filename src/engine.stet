@@ -10,7 +10,7 @@ import ./history {
 import ./past { Row }
 import ./script { Action, Question }
 import ./stamps { Edge, Period, Stamp }
-import ./tenders { Tender, overlap }
+import ./tenders { Postponement, Tender, overlap }
 import ./transaction { Change, Transaction, fits_read }
 import ./window { Conflict, Window, is_narrower }
 
@@ -52,7 +52,7 @@ pub type Reply =
   | as_of(Stamp, key: Text?, List<Row>, left_out: List<Tender>)
   | history(key: Text?, List<Row>, left_out: List<Tender>)
   | closing(Stamp, key: Text?, List<Row>, left_out: List<Tender>)
-  | opening(Tender, List<Row>)
+  | opening(Tender, List<Row>, List<Postponement>)
   | not_yet(moment: Stamp, now: Stamp)  // a question about the future
   | still_sealed(Tender)                // a question about its bids
   | no_tender(prefix: Text)
@@ -149,12 +149,21 @@ pub type Engine {
   // No tender is changed or forgotten, except by a postponement, whether this run's or another's.
   claim every method except [postpone, replay] { @keeps_tenders(old self) }
 
-  // Not even that changes one that has opened, so nothing that was shown is ever sealed again.
+  // Not even that changes one that has opened, so nothing that was shown is ever sealed again, and
+  // its opening record gains no postponement.
   claim every method {
     every tender: Tender {
       if (old @history).tenders.has(tender) and old @latest >= tender.closes + 60_000_000 {
         @history.tenders.has(tender)
+          and @history.postponements(tender.prefix) == (old @history).postponements(tender.prefix)
       }
+    }
+  }
+
+  // No closing time that a tender has had is ever left out of its opening record.
+  claim every method {
+    every tender: Tender {
+      not is_on_record(old @history, tender) or is_on_record(@history, tender)
     }
   }
 
@@ -381,7 +390,7 @@ pub fn Engine.postpone(edit self, tender: Tender, now: Stamp) {
   }
 
   @unsaved.push(:postponed(Postponed { tender, at: now }))
-  @history.postpone(tender)
+  @history.postpone(tender, now)
   @replies.push(:postponed(tender))
 }
 
@@ -455,7 +464,7 @@ fn Engine.versions_so_far(edit self, key: Text?, now: Stamp) -> List<Row> {
 fn Engine.opening(edit self, prefix: Str, now: Stamp) -> Reply {
   tender = @history.tenders.named(prefix) else return :no_tender(prefix)
   if tender.is_sealed(now) { return :still_sealed(tender) }
-  :opening(tender, past.opening(edit @history, tender))
+  :opening(tender, past.opening(edit @history, tender), @history.postponements(prefix))
 }
 
 fn Engine.left_out(self, key: Text?, now: Stamp) -> List<Tender> {
@@ -516,7 +525,7 @@ pub fn Engine.replay(edit self, event: Event) {
       :refused(_) => identical(@history, old @history)
       :queried(query) => settles(old @history, @history, query)
       :declared(declaration) => declares(old @history, @history, declaration.tender)
-      :postponed(moved) => postpones(old @history, @history, moved.tender)
+      :postponed(moved) => postpones(old @history, @history, moved.tender, moved.at)
     }
   }
 
@@ -548,7 +557,7 @@ pub fn Engine.replay(edit self, event: Event) {
     :refused(refusal) => @apply_refusal(refusal)
     :queried(query) => @history.settle(query)
     :declared(declaration) => @history.declare(declaration.tender)
-    :postponed(moved) => @history.postpone(moved.tender)
+    :postponed(moved) => @history.postpone(moved.tender, moved.at)
   }
 }
 

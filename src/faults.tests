@@ -139,6 +139,7 @@ test "whatever fails, a postponement that was reported holds after a power cut, 
     expect run_command("run s", input: "wait 2h\nopening bid/\n").stdout.lines() == [
       "opening of bid/, which closed at 2027-03-01T13:00:00.000000Z:",
       `  stands     2027-03-01T11:59:58.000008Z  bid/ann = "900"  by ann`,
+      "  postponed  2027-03-01T11:59:58.000009Z  from 2027-03-01T12:00:00.000000Z to 2027-03-01T13:00:00.000000Z",
     ]
   })
 }

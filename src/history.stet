@@ -5,7 +5,7 @@
 import ./key_index { KeyIndex }
 import ./stamps { Edge, Stamp }
 import ./sweeps { Sweeps }
-import ./tenders { Tender, Tenders, replaces }
+import ./tenders { Postponement, Tender, Tenders, replaces }
 
 // `value` is none if the record was deleted. `made_at` is what the clock read at the commit, which
 // may be later than the stamp.
@@ -49,6 +49,7 @@ pub type History {
   swept_before: Map<Text, Stamp> = Map(),
   written: KeyIndex = KeyIndex.new(),
   pub readonly tenders: Tenders = Tenders.new(),
+  postponed: Map<Text, List<Postponement>> = Map(),
 }
   claim every key: Text {
     @written.has(key) == (@records.get(key) is some(record) and not record.versions.is_empty())
@@ -61,6 +62,7 @@ pub type History {
 
   // A tender is never taken back, and only changes by being postponed.
   claim every method except [declare, postpone] { identical(@tenders, old @tenders) }
+  claim every method except [postpone] { identical(@postponed, old @postponed) }
 
 pub spec fn keeps_the_past(before: History, after: History) -> Bool {
   every key: Text, moment: Stamp {
@@ -142,6 +144,7 @@ pub spec fn History.is_same_as(self, other: History) -> Bool {
     and identical(@sweeps, other.sweeps)
     and identical(@swept_before, other.swept_before)
     and identical(@tenders, other.tenders)
+    and identical(@postponed, other.postponed)
 }
 
 pub fn History.prepare_search(edit self) {
@@ -250,9 +253,26 @@ pub fn History.declare(edit self, tender: Tender) {
   @tenders.add(tender)
 }
 
-// One tender has a new closing time. No record has changed, and just the same moments are settled.
-pub spec fn postpones(before: History, after: History, tender: Tender) -> Bool {
+// Those of the tender that has this prefix, oldest first.
+pub fn History.postponements(self, prefix: Str) -> [Postponement] {
+  moves = @postponed.get(prefix) else return []
+  moves
+}
+
+// One tender has a new closing time, and one more postponement that says so. No record has changed,
+// and just the same moments are settled.
+pub spec fn postpones(before: History, after: History, tender: Tender, at: Stamp) -> Bool {
   replaces(before.tenders, after.tenders, tender)
+    and (every was: Tender {
+      if before.tenders.has(was) and was.prefix == tender.prefix {
+        after.postponements(was.prefix)
+          == before.postponements(was.prefix)
+            + [Postponement { at, from: was.closes, to: tender.closes }]
+      }
+    })
+    and (every other: Text {
+      other == tender.prefix or after.postponements(other) == before.postponements(other)
+    })
     and (every key: Text { after.versions(key) == before.versions(key) })
     and every key: Text, moment: Stamp {
       after.is_settled(key, moment) == before.is_settled(key, moment)
@@ -260,12 +280,16 @@ pub spec fn postpones(before: History, after: History, tender: Tender) -> Bool {
 }
 
 // `tender` has the new closing time.
-pub fn History.postpone(edit self, tender: Tender) {
+pub fn History.postpone(edit self, tender: Tender, at: Stamp) {
   proved require any was: Tender {
     @tenders.has(was) and was.prefix == tender.prefix and was.closes < tender.closes
   }
 
-  claim postpones(old self, self, tender)
+  claim postpones(old self, self, tender, at)
+
+  present = @tenders.named(tender.prefix) else panic("only a declared tender is postponed")
+  @postponed.get_or_insert(tender.prefix, [])
+    .push(Postponement { at, from: present.closes, to: tender.closes })
 
   // Which queries covered its bids goes by its opening, so moving that mustn't unsettle any.
   if @swept_through(tender.prefix) is some(last) { @swept_before[tender.prefix] = last }

@@ -8,7 +8,7 @@ import ./history { Version }
 import ./past { Row, Verdict }
 import ./script { Action, Question }
 import ./stamps { Period, Unit }
-import ./tenders { Tender }
+import ./tenders { Postponement, Tender }
 import ./window { Ceiling, Conflict, Floor, Window }
 
 const second = 1_000_000
@@ -45,6 +45,7 @@ data Ended { name: Text, did: Open, at: Int, stamp: Int?, earliest: Int? }
 data Model {
   keys: List<Text> = plain_keys,
   tenders: List<Tender> = [],
+  postponed: List<(Text, Postponement)> = [],
   foreseen: Reply? = none,
   tender_replies: List<Reply> = [],
   open: Map<Text, Open> = Map(),
@@ -116,6 +117,13 @@ fn Model.opening_record(self, tender: Tender) -> List<Row> {
   @state(@keys.filter(key => key.starts_with(tender.prefix)), tender.closes - 1)
 }
 
+fn Model.postponements_of(self, tender: Tender) -> List<Postponement> {
+  @postponed
+    .filter(pair => pair.0 == tender.prefix)
+    .map(pair => pair.1)
+    .sorted_by(moved => moved.at)
+}
+
 fn Model.foresee_declaration(self, tender: Tender, now: Int) -> Reply {
   if tender.closes <= now { return :not_declared(:has_come(tender.closes)) }
   prefixes = @tenders.map(other => other.prefix).sorted()
@@ -153,7 +161,7 @@ fn Model.foresee_answer(self, question: Question, now: Int) -> Reply? {
       tender =
         @tenders.first_where(tender => tender.prefix == prefix) else return :no_tender(prefix)
       if now < opening_time(tender) { return :still_sealed(tender) }
-      :opening(tender, @opening_record(tender))
+      :opening(tender, @opening_record(tender), @postponements_of(tender))
     }
   }
 }
@@ -388,7 +396,9 @@ fn Model.check(edit self, reply: Reply, expected_read: Text?, at: Int, now: Int)
     if reply is :declared(tender) { @tenders.push(tender) }
     if reply is :postponed(to) {
       for edit tender in @tenders {
-        if tender.prefix == to.prefix { tender.closes = to.closes }
+        if tender.prefix != to.prefix { continue }
+        @postponed.push((to.prefix, Postponement { at: now, from: tender.closes, to: to.closes }))
+        tender.closes = to.closes
       }
     }
 
@@ -440,7 +450,7 @@ fn Model.check(edit self, reply: Reply, expected_read: Text?, at: Int, now: Int)
     :declared(_)
       | :not_declared(_)
       | :still_sealed(_)
-      | :opening(_, _)
+      | :opening(_, _, _)
       | :no_tender(_)
       | :postponed(_)
       | :not_postponed(_) => panic("the model foresaw no reply about a tender")
@@ -637,8 +647,9 @@ fn check_afterward(model: Model) {
   // Whatever was postponed since, each opening record would still be given just as it was, and
   // nobody has seen a bid before the opening that its tender ended up with.
   for reply in model.tender_replies {
-    if reply is :opening(tender, rows) {
+    if reply is :opening(tender, rows, postponements) {
       expect model.tenders.has(tender) and model.opening_record(tender) == rows
+      expect model.postponements_of(tender) == postponements
     }
   }
 
@@ -715,7 +726,8 @@ test "the races with tenders have each kind of reply, and bids that a seal let t
   expect replies.any(reply => reply is :not_declared(:was_written(_)))
   expect replies.any(reply => reply is :still_sealed(_))
   expect replies.any(reply => reply is :no_tender(_))
-  expect replies.count(reply => reply is :opening(_, [_, _])) > 10
+  expect replies.count(reply => reply is :opening(_, [_, _], _)) > 10
+  expect replies.any(reply => reply is :opening(_, _, [_, _, ..]))
   expect replies.count(reply => reply is :postponed(_)) > 50
   objections = replies.filter_map(reply => if reply is :not_postponed(why) { why } else { none })
   expect objections.any(why => why is :no_tender(_)) and objections.any(why => why is :has_come(_))

@@ -76,6 +76,7 @@ test "a withdrawal that missed the old closing time counts, as a bid does" with 
     expect printed(run_command("opening s roads/")) == [
       "opening of roads/, which closed at 15:00:00.000000Z:",
       "  withdrawn  12:00:10.000002Z  roads/ann = nothing  by ann",
+      "  postponed  12:00:10.000003Z  from 12:00:00.000000Z to 15:00:00.000000Z, after it had closed",
     ]
   })
 }

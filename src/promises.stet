@@ -14,7 +14,7 @@ spec fn Reply.shows(self, key: Text) -> Bool {
     :as_of(_, _, rows, _)
       | :history(_, rows, _)
       | :closing(_, _, rows, _)
-      | :opening(_, rows) => any row in rows { row.key == key }
+      | :opening(_, rows, _) => any row in rows { row.key == key }
     :progress(_, _, _, _)
       | :committed(_, _)
       | :refused(_, _)
@@ -180,9 +180,18 @@ spec fn has_version(history: History, tender: Tender, key: Text) -> Bool {
 }
 
 spec fn Engine.keeps_tenders(self, before: Engine) -> Bool {
-  every tender: Tender {
+  (every tender: Tender {
     not before.history.tenders.has(tender) or @history.tenders.has(tender)
-  }
+  })
+    and every prefix: Text {
+      @history.postponements(prefix) == before.history.postponements(prefix)
+    }
+}
+
+// The tender still has that closing time, or one of its postponements is from then.
+spec fn is_on_record(history: History, tender: Tender) -> Bool {
+  history.tenders.has(tender)
+    or any moved in history.postponements(tender.prefix) { moved.from == tender.closes }
 }
 
 // A tender has just that prefix and is still sealed, and the new time is later and yet to come.
@@ -207,7 +216,7 @@ spec fn Engine.decides_postponement(
   tenders = before.history.tenders
   if may_postpone(before.history, tender, now) {
     return reply == :postponed(tender)
-      and postpones(before.history, @history, tender)
+      and postpones(before.history, @history, tender, now)
       and identical(@unsaved, before.unsaved + [:postponed(Postponed { tender, at: now })])
   }
 
@@ -269,10 +278,11 @@ spec fn Engine.answers(self, before: Engine, question: Question, reply: Reply, n
 // ago.
 spec fn gives_opening(reply: Reply, history: History, prefix: Text, now: Stamp) -> Bool {
   match reply {
-    :opening(tender, rows) => history.tenders.has(tender)
+    :opening(tender, rows, postponements) => history.tenders.has(tender)
       and tender.prefix == prefix
       and now >= tender.closes + 60_000_000
       and past.shows_opening(rows, history, tender)
+      and postponements == history.postponements(prefix)
     :still_sealed(tender) =>
       history.tenders.has(tender) and tender.prefix == prefix and now < tender.closes + 60_000_000
     else => reply == :no_tender(prefix)

@@ -2,7 +2,7 @@
 import ./engine { Ending, Objection, Progress, Reply }
 import ./past { Row }
 import ./stamps { Edge, Period, Stamp, format }
-import ./tenders { Tender }
+import ./tenders { Postponement, Tender }
 import ./window { Ceiling, Floor, Window }
 
 // Returns whole lines.
@@ -24,9 +24,9 @@ pub fn describe(reply: Reply) -> Text {
       title = "{subject(key)} against closing time {format(moment)}"
       section(title, judged_rows(rows, moment), left_out)
     }
-    :opening(tender, rows) => section(
+    :opening(tender, rows, postponements) => section(
       "opening of {tender.prefix}, which closed at {format(tender.closes)}",
-      opened_rows(rows),
+      opened_rows(rows) + postponements.map(moved => describe_postponement(moved)),
     )
     :not_yet(moment, now) =>
       "question refused, as {format(moment)} hasn't come yet: the clock reads {format(now)}\n"
@@ -89,6 +89,11 @@ fn opened_rows(rows: [Row]) -> List<Text> {
     standing = if row.version.value is none { "withdrawn" } else { "stands" }
     "{standing.pad_end(9)}  {describe_row(row)}"
   })
+}
+
+fn describe_postponement(moved: Postponement) -> Text {
+  line = "postponed  {format(moved.at)}  from {format(moved.from)} to {format(moved.to)}"
+  if moved.at < moved.from { line } else { "{line}, after it had closed" }
 }
 
 fn describe_ending(name: Str, ending: Ending) -> Text {

@@ -1,7 +1,7 @@
 // The tenders that have been declared. A tender's bids are the records whose keys start with its
 // prefix, and no key is a bid of two tenders.
 import sorted
-import ./stamps { Edge }
+import ./stamps { Edge, Stamp }
 
 // How long after closing a tender stays sealed, in microseconds. A change can be dated back just as
 // far, so no bid can come in time once the others can be seen.
@@ -19,6 +19,9 @@ pub fn Tender.opens(self) -> Edge {
 }
 
 pub fn Tender.is_sealed(self, now: Edge) -> Bool { now < @opens() }
+
+// `at` is the moment of the step that moved the closing time.
+pub data Postponement { at: Stamp, from: ClosingTime, to: ClosingTime }
 
 pub spec fn overlap(prefix: Str, other: Str) -> Bool {
   prefix.starts_with(other) or other.starts_with(prefix)

@@ -32,4 +32,6 @@ awk 'BEGIN {
 }' | "$PROGRAM" run postponed > out
 [ "$(grep -c '^  stands.*/early' out)" -eq 10000 ] || fail "an opening lost a bid"
 [ "$(grep -c '^  stands.*[02468]/late' out)" -eq 5000 ] || fail "a bid before the new time is missing"
-[ "$(wc -l < out)" -eq 25000 ] || fail "a late bid was counted"
+[ "$(grep -c '^  postponed' out)" -eq 50000 ] || fail "an opening lost a postponement"
+[ "$(grep -c 'after it had closed' out)" -eq 5000 ] || fail "the wrong postponements are marked"
+[ "$(wc -l < out)" -eq 75000 ] || fail "a late bid was counted"
