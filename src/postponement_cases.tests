@@ -246,3 +246,35 @@ test "an older release's postponement by 45 years still holds, and is listed" wi
     expect_command("opening old r/", output, exit_code: 0)
   })
 }
+
+test "a postponement may be by 180 days and no more, though a tender may close at any time"
+    with scenarios {
+  with_new_store(() => {
+    expect run_command("tender s q/ 2027-05-03T11:00:00Z").exit_code == 0
+    script = """
+      clock 2027-05-03T13:00:00Z
+      postpone q/ 2072-05-03T15:00:00Z
+      tender docks/ 2027-06-01T12:00:00Z
+      postpone docks/ 2072-06-01T15:00:00Z
+      postpone docks/ 2027-11-28T12:00:00.000001Z
+      postpone docks/ 2027-11-28T12:00:00Z
+      postpone docks/ 2028-05-26T12:00:00Z
+      tender far/ 2072-05-03T12:00:00Z
+      clock 2028-05-26T12:01:00Z
+      opening docks/
+      """
+    output = """
+      postponement refused, as q/ already opened at 2027-05-03T11:01:00.000000Z
+      tender docks/ closes at 2027-06-01T12:00:00.000000Z, and is sealed until 2027-06-01T12:01:00.000000Z
+      postponement refused, as 2072-06-01T15:00:00.000000Z is more than 180 days after 2027-06-01T12:00:00.000000Z
+      postponement refused, as 2027-11-28T12:00:00.000001Z is more than 180 days after 2027-06-01T12:00:00.000000Z
+      tender docks/ now closes at 2027-11-28T12:00:00.000000Z, and is sealed until 2027-11-28T12:01:00.000000Z
+      tender docks/ now closes at 2028-05-26T12:00:00.000000Z, and is sealed until 2028-05-26T12:01:00.000000Z
+      tender far/ closes at 2072-05-03T12:00:00.000000Z, and is sealed until 2072-05-03T12:01:00.000000Z
+      opening of docks/, which closed at 2028-05-26T12:00:00.000000Z:
+        postponed  2027-05-03T13:00:00.000004Z  from 2027-06-01T12:00:00.000000Z to 2027-11-28T12:00:00.000000Z
+        postponed  2027-05-03T13:00:00.000005Z  from 2027-11-28T12:00:00.000000Z to 2028-05-26T12:00:00.000000Z
+      """
+    expect_script(script, output, exit_code: 1)
+  })
+}
