@@ -384,6 +384,15 @@ pub fn Engine.postpone(edit self, tender: Tender, now: Stamp) {
   // Whatever the reply, no bid is lost and no stamp changes.
   claim every key: Text { @history.versions(key) == (old @history).versions(key) }
 
+  // No slip in one step keeps a tender's bids sealed for more than 180 days longer.
+  claim every was: Tender, moved: Tender {
+    if (old @history).tenders.has(was)
+        and @history.tenders.has(moved)
+        and moved.prefix == was.prefix {
+      moved.closes - was.closes <= 180 * 86_400_000_000
+    }
+  }
+
   @latest = now
   if @objection_to_postponing(tender, now) is some(objection) {
     return @replies.push(:not_postponed(objection))
