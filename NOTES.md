@@ -1,11 +1,7 @@
 # Notes
 
 ## Open questions about the spec
-- Should a tender that has already opened be postponed? The ticket for `postpone` gives no reason to
-  refuse that, but it would change an opening record (rule 11), and seal prices that have been shown
-  (rule 10). The store doesn't save who has seen either. So from the very moment of the opening, the
-  reply is `postponement refused, as PREFIX already opened at OPENING`, unless one of the ticket's
-  reasons applies. An office has 60 seconds after closing to postpone, and then needs a new tender.
+None.
 
 ## Rules that must always hold
 1. My commit's stamp agrees with every date, minute and second that my transaction was told.

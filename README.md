@@ -93,6 +93,14 @@ closing, since its prices may have been seen and its opening record can't change
 
     postponement refused, as roads/ already opened at 2027-04-01T12:01:00.000000Z
 
+Last, it's refused if the new time is more than 180 days, of 24 hours each, after the present one:
+
+    postponement refused, as 2072-04-01T15:00:00.000000Z is more than 180 days after 2027-04-01T12:00:00.000000Z
+
+That catches a mistyped year, but **a smaller slip still can't be undone.** A longer delay takes
+several postponements. `tender` has no such limit, and longer postponements that an older release
+saved still hold.
+
 ## Commands and scripts
 
 `bids init STORE` makes a store that follows the system clock. With `--scripted-clock`, scripts move
@@ -108,7 +116,7 @@ runs may use one store at once, and their transactions race as those in one scri
 | `clock TIME` | Moves a scripted clock forward. A TIME is like `2027-03-01T12:00:00Z`. |
 | `wait 1.5s` | Moves a scripted clock, or else sleeps. |
 | `tender PREFIX TIME` | Declares a tender that closes at TIME, and seals its bids. |
-| `postpone PREFIX TIME` | Makes a later TIME the closing time of a tender that's still sealed. |
+| `postpone PREFIX TIME` | Makes a later TIME the closing time of a tender that's still sealed. It may be up to 180 days later. |
 | `opening PREFIX` | Shows the bids that a tender had when it closed, and its postponements, once it's open. |
 | `as-of TIME [KEY]` | Shows what a record, or every record, held at a past moment. |
 | `history [KEY]` | Lists every version. |
@@ -267,7 +275,7 @@ Proved of time and saving:
 
 Checked at run time:
 - A commit that's read from the log touches no settled moment, a tender overlaps no other, and a
-  postponement is one that wouldn't have been refused.
+  postponement is one that wouldn't have been refused, unless for being by over 180 days.
 - The head's clock is later than all that the run has seen. The proof that steps are in order starts
   from this check.
 - The files match their checksums as they're read. That finds damage, but not forgery.

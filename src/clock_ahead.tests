@@ -88,7 +88,7 @@ test "a tender isn't postponed while the store's clock is ahead, even if that wo
     with scenarios {
   scenarios.run(main.main, autostart: false, () => {
     expect run_command("init s") == CommandResult {}
-    expect run_command("tender s roads/ 2998-01-01T00:00:00Z").exit_code == 0
+    expect run_command("tender s roads/ 2998-12-01T00:00:00Z").exit_code == 0
     move_clock(-1h)
 
     operands = each("roads/ 2999-01-01T00:00:00Z", "parks/ 1999-01-01T00:00:00Z")

@@ -14,6 +14,9 @@ import ./tenders { Postponement, Tender, overlap }
 import ./transaction { Change, Transaction, fits_read }
 import ./window { Conflict, Window, is_narrower }
 
+// A postponement can't be undone, so it may be by this many microseconds at most.
+const max_delay = 180 * 86_400_000_000
+
 // What has to be saved. Replaying the events in order rebuilds the history.
 pub type Event =
   | committed(Committed)
@@ -70,6 +73,7 @@ pub type Objection =
   | no_tender(prefix: Text)
   | not_later(than: Tender)
   | has_opened(Tender)
+  | too_far(closes: Stamp, after: Tender)
 
 // How a transaction ended. It has no stamp if it was refused.
 pub data Ending { at: Stamp, stamp: Stamp?, window: Window }
@@ -404,14 +408,15 @@ pub fn Engine.postpone(edit self, tender: Tender, now: Stamp) {
 }
 
 fn Engine.objection_to_postponing(self, tender: Tender, now: Edge) -> Objection? {
-  claim (result is none) == may_postpone(@history, tender, now)
+  claim (result is none | some(:too_far(_, _))) == may_postpone(@history, tender, now)
 
   present = @history.tenders.named(tender.prefix) else return :no_tender(tender.prefix)
   if tender.closes <= now { return :has_come(tender.closes) }
   if tender.closes <= present.closes { return :not_later(present) }
 
   // Anybody may have seen its prices or its opening record by now, and neither leaves a trace.
-  if present.is_sealed(now) { none } else { :has_opened(present) }
+  if not present.is_sealed(now) { return :has_opened(present) }
+  if tender.closes - present.closes > max_delay { :too_far(tender.closes, present) } else { none }
 }
 
 pub fn Engine.ask(edit self, question: Question, now: Stamp) {
@@ -555,8 +560,10 @@ pub fn Engine.replay(edit self, event: Event) {
     fail Overlapping {}
   }
 
+  // Older releases had no limit on how far, and what they saved still holds.
   if event is :postponed(moved)
-      and @objection_to_postponing(moved.tender, max(@latest, moved.at)) is not none {
+      and @objection_to_postponing(moved.tender, max(@latest, moved.at)) is some(objection)
+      and objection is not :too_far(_, _) {
     fail Unpostponable {}
   }
 

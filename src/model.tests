@@ -148,6 +148,7 @@ fn Model.foresee_postponement(self, to: Tender, now: Int) -> Reply {
   if to.closes <= now { return :not_postponed(:has_come(to.closes)) }
   if to.closes <= from.closes { return :not_postponed(:not_later(from)) }
   if not @sealed(now).has(from) { return :not_postponed(:has_opened(from)) }
+  if to.closes > from.closes + 180 * day { return :not_postponed(:too_far(to.closes, from)) }
   :postponed(to)
 }
 
@@ -568,10 +569,12 @@ fn Race.declare(edit self, edit rng: random.Rng, prefix: Str) {
   })
 }
 
-// It's moved to about now, or to about the newest tender's closing, or to the end of this minute.
+// It's moved to about now, or to about the newest tender's closing or 180 days after it, or to the
+// end of this minute.
 fn Race.postpone(edit self, edit rng: random.Rng, prefix: Str) {
   closes = @model.tenders.last()?.closes else @now
-  moments = [@now + rng.below(4), closes + rng.below(3) - 1, (@now + 9).round_up(60 * second)]
+  around = closes + rng.below(3) - 1
+  moments = [@now + rng.below(4), around, around + 180 * day, (@now + 9).round_up(60 * second)]
   tender = Tender { prefix, closes: moments[rng.below(moments.size)] }
   @turn(rng.below(2), (edit engine, edit model, now) => {
     model.foreseen = model.foresee_postponement(tender, now)
@@ -733,4 +736,5 @@ test "the races with tenders have each kind of reply, and bids that a seal let t
   expect objections.any(why => why is :no_tender(_)) and objections.any(why => why is :has_come(_))
   expect objections.any(why => why is :not_later(_))
     and objections.any(why => why is :has_opened(_))
+  expect objections.any(why => why is :too_far(_, _))
 }

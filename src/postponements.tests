@@ -17,7 +17,8 @@ test "the help lists the command, whose prefix and closing time are checked" wit
 
     result = run_command("postpone s {operands}")
     expect result.exit_code == 2 and result.stderr.contains(complaint)
-    expect run_command("postpone s roads/ 9999-12-31T23:58:59.999999Z").stdout
+    expect run_command("tender s far/ 9999-12-01T12:00:00Z").exit_code == 0
+    expect run_command("postpone s far/ 9999-12-31T23:58:59.999999Z").stdout
       .ends_with("sealed until 9999-12-31T23:59:59.999999Z\n")
   })
 }

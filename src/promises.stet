@@ -204,6 +204,15 @@ spec fn may_postpone(history: History, tender: Tender, now: Int) -> Bool {
   }
 }
 
+// The new time is at most 180 days, of 24 hours each, after the present one.
+spec fn is_near_enough(history: History, tender: Tender) -> Bool {
+  any was: Tender {
+    history.tenders.has(was)
+      and was.prefix == tender.prefix
+      and tender.closes <= was.closes + 180 * 24 * 3_600_000_000
+  }
+}
+
 // A postponement is refused for the first reason that applies, and then nothing changes. If none
 // applies, the tender has its new time, which is the step's one event.
 spec fn Engine.decides_postponement(
@@ -214,7 +223,7 @@ spec fn Engine.decides_postponement(
   now: Stamp,
 ) -> Bool {
   tenders = before.history.tenders
-  if may_postpone(before.history, tender, now) {
+  if may_postpone(before.history, tender, now) and is_near_enough(before.history, tender) {
     return reply == :postponed(tender)
       and postpones(before.history, @history, tender, now)
       and identical(@unsaved, before.unsaved + [:postponed(Postponed { tender, at: now })])
@@ -236,8 +245,10 @@ spec fn first_objection(was: Tender, tender: Tender, now: Stamp) -> Objection {
     :has_come(tender.closes)
   } else if tender.closes <= was.closes {
     :not_later(was)
-  } else {
+  } else if now >= was.closes + 60_000_000 {
     :has_opened(was)
+  } else {
+    :too_far(tender.closes, was)
   }
 }
 

@@ -57,6 +57,8 @@ fn describe_objection(objection: Objection) -> Text {
     :no_tender(prefix) => "there's no tender {prefix}"
     :not_later(tender) => "{tender.prefix} already closes at {format(tender.closes)}"
     :has_opened(tender) => "{tender.prefix} already opened at {format(tender.opens())}"
+    :too_far(closes, tender) =>
+      "{format(closes)} is more than 180 days after {format(tender.closes)}"
   }
 }
 
