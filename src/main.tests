@@ -255,3 +255,35 @@ test "the README's example" with scenarios {
     ]
   })
 }
+
+test "a transaction whose name starts with # is a mistake, and isn't skipped" with scenarios {
+  with_store(() => {
+    lines: [Str] = [
+      "# my bid",
+      "#note: hello",
+      "# ann: begin",
+      "  #x\r ",
+      "clock 2028-06-01T09:00:00Z",
+    ]
+      + ["cy: begin", "cy: write bid/#7 39000", "cy: commit"]
+      + ["#7: begin", "#7: write bid/7 41000", "#7: commit", "history bid/7", ""]
+    result = run_command("run s", input: lines.join("\r\n"))
+    expect result.exit_code == 2
+    expect result.stderr.starts_with("bids: line 9: a name can't start with #")
+    expect printed(result) == [
+      "cy: began  [2028-06-01T09:00:00.000000Z ..]",
+      `cy: will write bid/#7 = "39000"  [2028-06-01T09:00:00.000001Z ..]`,
+      "cy: committed, stamped 2028-06-01T09:00:00.000002Z",
+    ]
+  })
+}
+
+test "a script whose lines end with CR alone isn't taken for one comment" with scenarios {
+  with_store(() => {
+    result =
+      run_command("run s", input: "# my bid\rdee: begin\rdee: write bid/dee 41000\rdee: commit\r")
+    expect result.exit_code == 2
+      and result.stdout == ""
+      and result.stderr.contains("carriage return")
+  })
+}
