@@ -43,6 +43,43 @@ test "blank lines and comments are no step" {
   expect parse_line(each("", " \t", "# ann: begin", "  #x")) is none
 }
 
+// Returns none for a line that's a step or is skipped.
+fn mistake_in(line: Str) -> SyntaxError? {
+  _ = parse_line(line) catch e { return e }
+  none
+}
+
+// What can change how a line is read. Random text would seldom have these in the right places.
+const pieces: [Str] = ["#", "7", ":", " ", "\t", "\r", "\u{a0}", "\u{1b}", "é"]
+
+type Piece = Int where 0 <= it < pieces.size
+
+fn spell(chosen: [Piece]) -> Text { chosen.map(piece => pieces[piece]).join("") }
+
+const actions: [Str] = ["begin", "ask date", "read a", "write a 1 2", "delete a", "commit", "abort"]
+
+test "whatever its name, a transaction's step is never skipped" (chosen: List<Piece>) {
+  name = each("", "#") + spell(chosen).words().list().join("")
+  line = "{each("", " ")}{name}: {each(actions)}"
+  if name.starts_with("#") {
+    expect mistake_in(line) is some(mistake) and mistake.message.contains("can't start with #")
+  } else {
+    expect mistake_in(line) == :bad_word or parse_line(line) is some(:act(_, _))
+  }
+}
+
+test "a comment hides nothing after a CR, but may end with one" (
+  before: List<Piece>,
+  after: List<Piece>,
+) {
+  blank = spell(after.filter(piece => pieces[piece].is_blank()))
+  comment = each("# {spell(before).replace("\r", "")}", "#note: hello", "#7: begin now")
+  expect parse_line("{comment}\r{blank}") is none
+
+  line = "{each(comment, "#7: write bid")}\r{spell(after)}{each("history", "# more")}{blank}"
+  expect mistake_in(line) is some(mistake) and mistake.message.contains("carriage return")
+}
+
 test "each mistake is named" {
   expect parse_line([0xff]) fails :not_utf8
   expect parse_line(each("begin", "ann:begin", "clock", "explain a b")) fails :bad_step
