@@ -86,6 +86,7 @@ None.
 - Names and keys are single words, compared byte for byte. Runs don't share open transactions, even
   of the same name. A name can be used again, and proves nothing about who used it.
 - Values are printed as JSON strings.
+- Any of Unicode's white space may follow a carriage return in a comment.
 - A script stops at its first mistake. What it had committed stays.
 - After a crash or exit code 3 or 4, a commit, a tender or a postponement that wasn't reported may
   still have been saved. `explain` or `opening` tells whether it was.

@@ -123,8 +123,14 @@ runs may use one store at once, and their transactions race as those in one scri
 | `closing TIME [KEY]` | Lists every version as in time or late. |
 | `explain NAME` | Shows why each transaction of that name got its stamp, or was refused. |
 
-The last seven are also commands, as in `bids as-of STORE TIME [KEY]`. A line that starts with `#`
-is a comment. An open transaction's replies end with its interval, as `[earliest .. latest]`.
+The last seven are also commands, as in `bids as-of STORE TIME [KEY]`. An open transaction's replies
+end with its interval, as `[earliest .. latest]`.
+
+Lines end with LF or CRLF. One whose first word starts with `#` is a comment, such as `# ann: begin`
+or `#note: hello`. But it's a mistake, which stops the script, in two cases:
+- It has a carriage return with anything but white space after it, as when lines end with CR alone.
+- Its first word ends with a colon and the rest is a valid action, as in `#7: begin`. A name can't
+  start with `#`.
 
 The exit code is 0 if all went well, 1 if a transaction, a tender, a postponement or a question was
 refused or a transaction was left open, 2 for a mistake in the command or the script, 3 if the store

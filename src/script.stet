@@ -39,6 +39,8 @@ pub table SyntaxError | message: Str {
   bad_time            | "expected a time such as 2027-03-01T12:00:00Z"
   bad_closing         | "a tender has to open by the end of the year 9999"
   bad_wait            | "expected a duration such as 1.5s"
+  name_like_comment   | "a name can't start with #, and a step that's commented out needs a space after its #"
+  lone_cr             | "this comment goes on after a carriage return, but lines have to end with LF or CRLF"
 }
 
 pub fn is_word(text: Str) -> Bool {
@@ -50,7 +52,17 @@ pub fn is_word(text: Str) -> Bool {
 pub fn parse_line(line: [u8]) -> Step? {
   text = line.utf8() else fail SyntaxError.not_utf8
   (first, rest) = split_word(text)
-  if first.is_empty() or first.starts_with("#") { return none }
+  if first.is_empty() { return none }
+  if first.starts_with("#") {
+    // Skipping either of these could lose a bid without a word.
+    if text.cut('\r') is (_, some(after)) and not after.chars.all(char => char.is_space()) {
+      fail SyntaxError.lone_cr
+    }
+
+    if first.ends_with(":") and is_action(rest) { fail SyntaxError.name_like_comment }
+    return none
+  }
+
   if first.strip_suffix(":") is some(name) { return :act(parse_word(name), parse_action(rest)) }
 
   match text.words().list() {
@@ -68,6 +80,11 @@ pub fn parse_line(line: [u8]) -> Step? {
     ["opening", prefix] => :ask(:opening(parse_word(prefix)))
     else => fail SyntaxError.bad_step
   }
+}
+
+fn is_action(text: Str) -> Bool {
+  _ = parse_action(text) catch _ { return false }
+  true
 }
 
 fn parse_action(text: Str) -> Action {
