@@ -82,8 +82,8 @@ The seal and the opening then go by the new time. The bids are kept, and one tha
 closing time counts if it's stamped before the new one. Open transactions carry on, and a tender can
 be postponed again.
 
-After its bids, `opening` lists each postponement, oldest first, with the moment of its step. It marks
-one that came at or after the closing time that it moved:
+After its bids, `opening` lists each postponement, oldest first, with the moment of its step. It
+marks one that came at or after the closing time that it moved:
 
       postponed  2027-04-01T12:00:30.000003Z  from 2027-04-01T12:00:00.000000Z to 2027-04-01T15:00:00.000000Z, after it had closed
 
@@ -127,7 +127,7 @@ The last seven are also commands, as in `bids as-of STORE TIME [KEY]`. An open t
 end with its interval, as `[earliest .. latest]`.
 
 Lines end with LF or CRLF. One whose first word starts with `#` is a comment, such as `# ann: begin`
-or `#note: hello`. But it's a mistake, which stops the script, in two cases:
+or `#note: hello`. But it's a script's mistake, with exit code 2, in two cases:
 - It has a carriage return with anything but white space after it, as when lines end with CR alone.
 - Its first word ends with a colon and the rest is a valid action, as in `#7: begin`. A name can't
   start with `#`.
@@ -141,10 +141,10 @@ A store is a folder with two files, `head` and `log`. To back it up, copy `head`
 it, stop every run, and always put back both. Each run reads the whole log into memory. With a
 million commits that took about a second and 450 MB, and making them from one script took 8 seconds.
 
-A copy that shares its files through hard links, as after `cp -al`, carries on as a store of its own.
-The first step that adds to a shared log writes a new one in its place, and so does the first after a
-save that was cut short. That needs room on the disk for the whole log, and other runs wait for it.
-With a million commits it took a tenth of a second on a fast disk, and 220 MB more memory.
+A copy that shares its files through hard links, as after `cp -al`, carries on as a store of its
+own. The first step that adds to a shared log writes a new one in its place, and so does the first
+after a save that was cut short. That needs room on the disk for the whole log, and other runs wait
+for it. With a million commits it took a tenth of a second on a fast disk, and 220 MB more memory.
 
 Stores from older releases still open, and their saved stamps and explanations stay as they are.
 **The rules for new commits don't vouch for those.** They may be dated back by more than a minute,
@@ -157,15 +157,15 @@ of the new explanations as damaged, so replace every copy of `bids` that shares 
 
 Runs take turns at the store, and a step is timed when its run has the turn. A run reads what the
 others have saved before it asks for a turn, and four times a second during a `wait` or while it
-waits for input. So 100 runs that had sat idle during an import of 100,000 commits all got their bids
-in within a tenth of a second. These delays remain:
+waits for input. So 100 runs that had sat idle during an import of 100,000 commits all got their
+bids in within a tenth of a second. These delays remain:
 - Every run still has to read an import, which takes the machine's time and memory. Those 100 runs
   needed about 3 seconds on four cores, and 5 GB between them. A step that comes meanwhile waits for
   its own run to finish reading, so **don't import a lot just before closing.** A run that's
   suspended, or whose output isn't being read, does its reading when it goes on.
-- A turn starts by reading what was saved while it waited, up to 512 KB or a few milliseconds' worth.
-  If there's more, the run gives way and reads it first. Each time that happens in a row the limit
-  doubles, so that busy scripts can't keep it out.
+- A turn starts by reading what was saved while it waited, up to 512 KB or a few milliseconds'
+  worth. If there's more, the run gives way and reads it first. Each time that happens in a row the
+  limit doubles, so that busy scripts can't keep it out.
 - A step waits for the turns that come first. A busy script's lasts about 20 ms, and a single large
   question or commit takes as long as it needs.
 
@@ -247,7 +247,8 @@ Proved of tenders:
 - A tender or a postponement is refused exactly when one of the reasons given above applies, and the
   reply has the first that does. If several prefixes or keys are in the way, it names the first in
   byte order. Such a refusal changes no tender and adds nothing to the log.
-- A postponement changes that one tender's closing time, and the other rules here go by the new one.
+- A postponement changes that one tender's closing time, by 180 days at most, and the other rules
+  here go by the new one.
 - Declaring or postponing a tender leaves every version, stamp and open transaction as it was, and
   just the same moments settled.
 - A tender is never taken away, and its seal is never shortened. Only a postponement changes it, and
@@ -276,6 +277,9 @@ Proved of time and saving:
 - Each commit, refused transaction, new tender and postponement is written to the log and synced
   before it's reported, and so is each question that settles anything. A `head` that covers it is
   also saved first. That the `head` has the right clock and checksum is only tested.
+- No byte of a file is changed or cut off in place. The log is only added to if it has just been
+  seen to have one name, and to end where the new lines go. Otherwise it's replaced by a file that
+  has the part that counts, and then those lines.
 - Each line of the log says just what was done. A run that accepts the line gets the same change to
   its versions, tenders and settled moments as the run that wrote it.
 
@@ -302,5 +306,8 @@ Only tested:
   whatever was reported survives, and that a transaction is saved whole or not at all. The tests
   simulate kills, power cuts, failing disks and stores that are moved, and race and kill real
   processes.
+- That hard-linked copies behave as ordinary ones do, even with runs under way and after crashes.
+- That idle runs keep up with the log, and don't hold others up while they read it. The scripts in
+  slow/ time this on the built program, and have to be run by hand.
 - That a busy script neither keeps other runs out nor leaves the store's clock ahead of the
   system's, and that older stores open.

@@ -1,7 +1,8 @@
 #!/usr/bin/env python3
 """Thirty runs that sat idle during an import each declare a tender, and a bidder isn't held up.
 
-It needs a quiet machine and 6 GB. Run it in an empty folder, with the built program's path in PROGRAM.
+It needs a quiet machine and 6 GB. Run it in an empty folder, with the built program's path in
+PROGRAM.
 """
 import os
 import random
