@@ -2,7 +2,7 @@
 import server/scenarios {
   CommandResult, becomes_true, move_clock, run_command, start_command, write_file,
 }
-import ./main
+import ../main
 
 const bid = "ann: begin\nann: write bid/ann 41000\nann: commit\n"
 

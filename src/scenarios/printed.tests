@@ -3,7 +3,7 @@
 // only compared as text, as a bidder would compare them.
 import random
 import server/scenarios { CommandResult, run_command }
-import ./main
+import ../main
 
 const names: [Str] = ["ann", "bob", "cy"]
 const keys: [Str] = ["a", "b"]

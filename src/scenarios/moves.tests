@@ -3,7 +3,7 @@ import file_details
 import io
 import sim
 import server/scenarios { CommandResult, main_host, read_file, run_command }
-import ./main
+import ../main
 
 // How the name s leads to the store `first`, and then to the store `second`.
 type Naming = folder | link

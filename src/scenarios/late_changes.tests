@@ -1,6 +1,6 @@
 // These tests run the real main on values and deletions that are entered around closing time.
 import server/scenarios { CommandResult, run_command, write_file }
-import ./main
+import ../main
 
 pub fn with_new_store(scene: fn()) {
   scenarios.run(main.main, autostart: false, () => {

@@ -2,7 +2,7 @@
 import server/scenarios { run_command }
 import ./late_changes { printing }
 import ./sealed_tenders { bid, last_minute_bid, printed, run_script, with_roads }
-import ./stamps { format }
+import ../stamps { format }
 
 const until_three = "postpone roads/ 2027-04-01T15:00:00Z"
 

@@ -3,7 +3,7 @@ import server/scenarios {
   CommandResult, HostProcess, becomes_true, check_all_or_nothing, check_concurrent, power_loss,
   run_command, start_command, write_file,
 }
-import ./main
+import ../main
 
 // The store s has one commit, and its scripted clock reads 11:59:58.
 fn with_store(scene: fn()) {

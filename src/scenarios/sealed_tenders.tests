@@ -339,7 +339,7 @@ test "an opening needs exactly a tender's prefix, whether it's sealed or not" wi
   })
 }
 
-const example: [u8] = embed "../examples/sealed-tender.txt"
+const example: [u8] = embed "../../examples/sealed-tender.txt"
 
 test "the README's tender" with scenarios {
   with_new_store(() => {
