@@ -37,28 +37,28 @@ Ann and Bob are both told that it's 11:59, enter their prices, and commit after 
     tmp/bids init tmp/roads --scripted-clock
     tmp/bids run tmp/roads examples/sealed-tender.txt
 
-The office declares it with `tender roads/ 2027-04-01T12:00:00Z`. Its bids are the records whose keys
+The office declares it with `tender roads/ 2027-03-01T12:00:00Z`. Its bids are the records whose keys
 start with `roads/`, and they're sealed until 60 seconds after closing, by the store's clock:
 
-    tender roads/ closes at 2027-04-01T12:00:00.000000Z, and is sealed until 2027-04-01T12:01:00.000000Z
+    tender roads/ closes at 2027-03-01T12:00:00.000000Z, and is sealed until 2027-04-01T12:01:00.000000Z
 
 Ann bids, and Cy bids and withdraws. Bob tries to read Ann's price before he enters his own:
 
-    bob: read roads/ann = sealed  [2027-04-01T11:59:58.000000Z ..]
+    bob: read roads/ann = sealed  [2027-03-01T11:59:58.000000Z ..]
 
 A second after closing, the office asks for `closing`. That leaves the sealed bids out and doesn't
 settle them, so Bob's commit is still in time:
 
-    all records against closing time 2027-04-01T12:00:00.000000Z:
-      roads/ is sealed until 2027-04-01T12:01:00.000000Z
-    bob: committed, stamped 2027-04-01T11:59:59.999999Z
+    all records against closing time 2027-03-01T12:00:00.000000Z:
+      roads/ is sealed until 2027-03-01T12:01:00.000000Z
+    bob: committed, stamped 2027-03-01T11:59:59.999999Z
 
 From 12:01, `opening roads/` gives each bid's last version before closing, and always the same:
 
-    opening of roads/, which closed at 2027-04-01T12:00:00.000000Z:
-      stands     2027-04-01T09:00:00.000003Z  roads/ann = "41000"  by ann
-      stands     2027-04-01T11:59:59.999999Z  roads/bob = "42000"  by bob, committed at 2027-04-01T12:00:01.000001Z
-      withdrawn  2027-04-01T09:00:00.000009Z  roads/cy = nothing  by cy
+    opening of roads/, which closed at 2027-03-01T12:00:00.000000Z:
+      stands     2027-03-01T09:00:00.000003Z  roads/ann = "41000"  by ann
+      stands     2027-03-01T11:59:59.999999Z  roads/bob = "42000"  by bob, committed at 2027-04-01T12:00:01.000001Z
+      withdrawn  2027-03-01T09:00:00.000009Z  roads/cy = nothing  by cy
 
 - A tender is refused if its closing time has come, if its prefix starts with another tender's or
   the other way round, or if one of its bids has already been written.
@@ -74,9 +74,9 @@ can open a tender early.
 
 ## Postponing a tender
 
-To give bidders more time, the office runs `postpone roads/ 2027-04-01T15:00:00Z`:
+To give bidders more time, the office runs `postpone roads/ 2027-03-01T15:00:00Z`:
 
-    tender roads/ now closes at 2027-04-01T15:00:00.000000Z, and is sealed until 2027-04-01T15:01:00.000000Z
+    tender roads/ now closes at 2027-03-01T15:00:00.000000Z, and is sealed until 2027-04-01T15:01:00.000000Z
 
 The seal and the opening then go by the new time. The bids are kept, and one that missed the old
 closing time counts if it's stamped before the new one. Open transactions carry on, and a tender can
@@ -85,17 +85,17 @@ be postponed again.
 After its bids, `opening` lists each postponement, oldest first, with the moment of its step. It
 marks one that came at or after the closing time that it moved:
 
-      postponed  2027-04-01T12:00:30.000003Z  from 2027-04-01T12:00:00.000000Z to 2027-04-01T15:00:00.000000Z, after it had closed
+      postponed  2027-03-01T12:00:30.000003Z  from 2027-04-01T12:00:00.000000Z to 2027-04-01T15:00:00.000000Z, after it had closed
 
 A postponement is refused if no tender has exactly that prefix, if the new time has come, or if it's
 no later than the present one. **It's also refused once the tender has opened,** 60 seconds after
 closing, since its prices may have been seen and its opening record can't change:
 
-    postponement refused, as roads/ already opened at 2027-04-01T12:01:00.000000Z
+    postponement refused, as roads/ already opened at 2027-03-01T12:01:00.000000Z
 
 Last, it's refused if the new time is more than 180 days, of 24 hours each, after the present one:
 
-    postponement refused, as 2072-04-01T15:00:00.000000Z is more than 180 days after 2027-04-01T12:00:00.000000Z
+    postponement refused, as 2072-04-01T15:00:00.000000Z is more than 180 days after 2027-03-01T12:00:00.000000Z
 
 That catches a mistyped year, but **a smaller slip still can't be undone.** A longer delay takes
 several postponements. `tender` has no such limit, and longer postponements that an older release

@@ -1,28 +1,9 @@
 // These tests run the real main on a simulated machine.
 import server/scenarios { CommandResult, run_command, start_command, write_file }
-
-// Runs a scene on a machine that has the store s, whose scripted clock reads 11:59:58.
-fn with_store(scene: fn()) {
-  scenarios.run(main, autostart: false, () => {
-    expect run_command("init s --scripted-clock") == CommandResult {}
-    expect run_script(["clock 2027-03-01T11:59:58Z"]) == CommandResult {}
-    scene()
-  })
-}
-
-fn run_script(lines: [Str]) -> CommandResult { run_command("run s", input: lines.join("\n")) }
-
-// The lines of the output, without the date that most tests share.
-fn printed(result: CommandResult) -> List<Text> {
-  result.stdout.replace("2027-03-01T", "").lines().map(line => "{line}")
-}
-
-fn failure(exit_code: Int, message: Str) -> CommandResult {
-  CommandResult { exit_code, stderr: "bids: {message}\n" }
-}
+import ./scenarios/helpers { failure, printed, run_script, with_closing_minute }
 
 test "a bid that's committed after noon is stamped in the minute that it was told" with scenarios {
-  with_store(() => {
+  with_closing_minute(() => {
     result =
       run_script(["ann: begin", "ann: ask minute", "ann: write bid 900", "wait 5s", "ann: commit"])
     expect result.exit_code == 0
@@ -42,7 +23,7 @@ test "a bid that's committed after noon is stamped in the minute that it was tol
 }
 
 test "answers that no one moment can satisfy refuse a transaction" with scenarios {
-  with_store(() => {
+  with_closing_minute(() => {
     result =
       run_script(["ann: begin", "ann: ask second", "wait 13h", "ann: ask date", "ann: commit"])
     expect result.exit_code == 1
@@ -56,7 +37,7 @@ test "answers that no one moment can satisfy refuse a transaction" with scenario
 }
 
 test "a mistake stops the script, and keeps what was committed before it" with scenarios {
-  with_store(() => {
+  with_closing_minute(() => {
     (line, message) = each(
       ("bob: ask hour", "expected date, minute or second"),
       ("bob: begin", "bob has already begun"),
@@ -81,7 +62,7 @@ test "a mistake stops the script, and keeps what was committed before it" with s
 }
 
 test "a store on the system clock really waits, and no script can set its clock" with scenarios {
-  with_store(() => {
+  with_closing_minute(() => {
     expect run_command("init real") == CommandResult {}
     expect run_command("run real", input: "clock 2999-01-01T00:00:00Z")
       == failure(2, "line 1: this store follows the system clock, which a script can't set")
@@ -92,7 +73,7 @@ test "a store on the system clock really waits, and no script can set its clock"
 }
 
 test "a wait on a scripted clock takes no time" with scenarios {
-  with_store(() => {
+  with_closing_minute(() => {
     start = Clock.now()
     expect run_script(["wait 30s"]) == CommandResult {}
     expect Clock.now() - start < 1s
@@ -100,7 +81,7 @@ test "a wait on a scripted clock takes no time" with scenarios {
 }
 
 test "each exit code" with scenarios {
-  with_store(() => {
+  with_closing_minute(() => {
     expect run_script(["ann: begin"]).exit_code == 1
     expect run_command("run s nothing") == failure(2, `"nothing": no such file or folder`)
     expect run_command("init s") == failure(3, "that folder already has a store")
@@ -137,7 +118,7 @@ const tender: [Str] = [
 ]
 
 test "questions about the past" with scenarios {
-  with_store(() => {
+  with_closing_minute(() => {
     expect run_script(tender).exit_code == 0
     expect printed(run_script(["as-of 2027-03-01T11:59:59Z", "as-of 2027-03-01T11:59:59Z bid/bob"]))
       == [
@@ -159,7 +140,7 @@ test "questions about the past" with scenarios {
 }
 
 test "each kind of question shuts out a commit that would change its answer" with scenarios {
-  with_store(() => {
+  with_closing_minute(() => {
     question = each("as-of 2027-03-01T12:00:00Z", "closing 2027-03-01T12:00:00Z", "history")
       + each("", " bid")
     result = run_script([
@@ -177,7 +158,7 @@ test "each kind of question shuts out a commit that would change its answer" wit
 }
 
 test "a question about the future is refused, and settles nothing" with scenarios {
-  with_store(() => {
+  with_closing_minute(() => {
     result = run_script([
       each("as-of", "closing") + " 2027-03-01T12:00:00Z",
       "ann: begin",
@@ -192,7 +173,7 @@ test "a question about the future is refused, and settles nothing" with scenario
 }
 
 test "a later run explains each commit and refusal of a name" with scenarios {
-  with_store(() => {
+  with_closing_minute(() => {
     _ = run_script(
       ["ann: begin", "ann: ask minute", "bob: begin", "bob: write rules new", "wait 5s"]
         + ["bob: commit", "ann: read rules", "ann: begin", "ann: commit"]
@@ -210,7 +191,7 @@ test "a later run explains each commit and refusal of a name" with scenarios {
 }
 
 test "each question is also a command" with scenarios {
-  with_store(() => {
+  with_closing_minute(() => {
     _ = run_script(tender + ["wait 1s"])
     (verb, operands) = each(
       ("as-of", "2027-03-01T13:00:00+01:00"),
@@ -229,7 +210,7 @@ test "each question is also a command" with scenarios {
 }
 
 test "a command's time and key are checked" with scenarios {
-  with_store(() => {
+  with_closing_minute(() => {
     expect run_command("as-of s noon").stderr.contains("must be a time such as")
     expect run_command("history s 'a b'").stderr.contains("must be one word")
     expect run_command("closing s 2027-03-01T12:00:00Z").exit_code == 1
@@ -239,7 +220,7 @@ test "a command's time and key are checked" with scenarios {
 const example: [u8] = embed "../examples/closing-minute.txt"
 
 test "the README's example" with scenarios {
-  with_store(() => {
+  with_closing_minute(() => {
     expect run_command("init demo --scripted-clock") == CommandResult {}
     result = run_command("run demo", input: example)
     expect result.exit_code == 1
@@ -257,7 +238,7 @@ test "the README's example" with scenarios {
 }
 
 test "a transaction whose name starts with # is a mistake, and isn't skipped" with scenarios {
-  with_store(() => {
+  with_closing_minute(() => {
     lines: [Str] = [
       "# my bid",
       "#note: hello",
@@ -279,7 +260,7 @@ test "a transaction whose name starts with # is a mistake, and isn't skipped" wi
 }
 
 test "a script whose lines end with CR alone isn't taken for one comment" with scenarios {
-  with_store(() => {
+  with_closing_minute(() => {
     result =
       run_command("run s", input: "# my bid\rdee: begin\rdee: write bid/dee 41000\rdee: commit\r")
     expect result.exit_code == 2

@@ -1,24 +1,19 @@
 // These tests run the real main on a store whose clock is ahead of the system's.
-import server/scenarios {
-  CommandResult, becomes_true, move_clock, run_command, start_command, write_file,
-}
-import ../main
-
-const bid = "ann: begin\nann: write bid/ann 41000\nann: commit\n"
+import server/scenarios { CommandResult, move_clock, run_command }
+import ./helpers { bid, send, start_session, with_system_clock, write_store }
 
 test "a bid isn't taken while the store's clock is an hour ahead, and is once that has passed"
     with scenarios {
-  scenarios.run(main.main, autostart: false, () => {
-    expect run_command("init s") == CommandResult {}
+  with_system_clock(() => {
     move_clock(1h)
     expect run_command("history s") == CommandResult { stdout: "history of all records: nothing\n" }
     move_clock(-1h)
 
-    result = run_command("run s", input: bid)
+    result = run_command("run s", input: bid("ann"))
     expect result.exit_code == 3 and result.stdout == "" and result.stderr.contains("ahead")
 
     move_clock(1h)
-    result_later = run_command("run s", input: bid)
+    result_later = run_command("run s", input: bid("ann"))
     expect result_later.exit_code == 0 and result_later.stderr == ""
     expect run_command("history s").stdout.count("bid/ann") == 1
   })
@@ -26,11 +21,9 @@ test "a bid isn't taken while the store's clock is an hour ahead, and is once th
 
 test "a run that's under way stops at its next step once the system clock is set back"
     with scenarios {
-  scenarios.run(main.main, autostart: false, () => {
-    expect run_command("init s") == CommandResult {}
-    bidder = start_command("run s")
-    bidder.type_text(bid + "bob: begin\nbob: write bid/bob 40000\n")
-    expect becomes_true(1s, () => bidder.stdout().contains("will write bid/bob"))
+  with_system_clock(() => {
+    bidder = start_session()
+    send(bidder, bid("ann") + "bob: begin\nbob: write bid/bob 40000\n", "will write bid/bob")
 
     move_clock(-1h)
     step = each("bob: commit", "bob: abort", "bob: ask date", "cy: begin", "cy: commit")
@@ -48,8 +41,7 @@ test "a run that's under way stops at its next step once the system clock is set
 
 test "a run warns once however many turns it takes, and can wait until the store takes bids"
     with scenarios {
-  scenarios.run(main.main, autostart: false, () => {
-    expect run_command("init s") == CommandResult {}
+  with_system_clock(() => {
     expect run_command("history s").stderr == ""
     move_clock(-10s)
 
@@ -57,7 +49,7 @@ test "a run warns once however many turns it takes, and can wait until the store
     expect future.exit_code == 1 and future.stderr.count("ahead") == 1
     expect run_command("run s", input: "wait 1s\n") == CommandResult {}
 
-    result = run_command("run s", input: "history\nwait 1s\nexplain ann\nwait 4s\n" + bid)
+    result = run_command("run s", input: "history\nwait 1s\nexplain ann\nwait 4s\n" + bid("ann"))
     expect result.exit_code == 0 and result.stdout.contains("ann: committed")
     expect result.stderr.lines().size == 1 and result.stderr.starts_with("bids: warning: ")
   })
@@ -65,8 +57,7 @@ test "a run warns once however many turns it takes, and can wait until the store
 
 test "a tender isn't declared while the store's clock is ahead, even one that would be refused"
     with scenarios {
-  scenarios.run(main.main, autostart: false, () => {
-    expect run_command("init s") == CommandResult {}
+  with_system_clock(() => {
     expect run_command("history s").stderr == ""
     move_clock(-1h)
 
@@ -86,8 +77,7 @@ test "a tender isn't declared while the store's clock is ahead, even one that wo
 
 test "a tender isn't postponed while the store's clock is ahead, even if that would be refused"
     with scenarios {
-  scenarios.run(main.main, autostart: false, () => {
-    expect run_command("init s") == CommandResult {}
+  with_system_clock(() => {
     expect run_command("tender s roads/ 2998-12-01T00:00:00Z").exit_code == 0
     move_clock(-1h)
 
@@ -112,19 +102,17 @@ const fast_log = `{"event":"committed","commit":{"author":"hal","stamp":17750447
 
 test "a store that's far ahead takes no bid, but the office can still get its bids out"
     with scenarios {
-  scenarios.run(main.main, autostart: false, () => {
-    expect run_command("init fast") == CommandResult {}
-    write_file("fast/head", "{fast_head}\n{fast_head_checksum}\n")
-    write_file("fast/log", "{fast_log}\n")
+  with_system_clock(() => {
+    write_store("s", [fast_head, "{fast_head_checksum}"], [fast_log])
 
-    result = run_command("run fast", input: bid)
+    result = run_command("run s", input: bid("ann"))
     expect result.exit_code == 3 and result.stdout == "" and result.stderr.contains("ahead")
 
     listing = """
       all records against closing time 2026-04-01T12:00:00.000000Z:
         in time, stands    2026-04-01T11:59:59.999999Z  bid/hal = "900"  by hal, committed at 2026-04-01T15:00:00.000000Z
       """
-    answer = run_command("closing fast 2026-04-01T12:00:00Z")
+    answer = run_command("closing s 2026-04-01T12:00:00Z")
     expect answer.exit_code == 0
       and answer.stdout == "{listing}\n"
       and answer.stderr.contains("ahead")

@@ -1,12 +1,10 @@
 // These tests run the real main on stores that share their files through hard links.
 import file_details
 import io
-import sim
 import server/scenarios {
-  HostProcess, becomes_true, check_all_or_nothing, main_host, power_loss, read_file, run_command,
-  start_command,
+  HostProcess, check_all_or_nothing, main_host, power_loss, read_file, run_command, start_command,
 }
-import ./late_changes { with_new_store }
+import ./helpers { bid, interrupt_anywhere, run_script, send, with_new_store }
 
 // Does what `cp -al` does.
 fn link_copy(from: Str, to: Str) {
@@ -18,10 +16,6 @@ fn link_copy(from: Str, to: Str) {
 
     io.sync("./{to}")
   })
-}
-
-fn bid(name: Str) -> Text {
-  "{name}: begin\n{name}: write bid/{name} 900\n{name}: commit\n"
 }
 
 fn commit_bid(store: Str, name: Str) {
@@ -88,8 +82,7 @@ fn transcript(first: Str, steps: [Use], copy_store: fn(Str, Str) fails io.Error)
       :ask(which) => printed.push(history(offices[which % offices.size].store))
       :bid_in_old_run(which) => {
         run = offices[which % offices.size].run
-        run.type_text("history\n" + bid("b{at}"))
-        expect becomes_true(1s, () => run.stdout().contains("b{at}: committed"))
+        send(run, "history\n" + bid("b{at}"), "b{at}: committed")
       }
     }
   }
@@ -114,12 +107,8 @@ test "however they're used, hard-linked copies answer as ordinary ones do" (step
 
 // Cy bids in s, and `meanwhile` comes just before one of that run's file operations.
 fn interrupt_bid(meanwhile: concurrent fn()) {
-  last_operation = 90
-  operation = each(1..=last_operation)
-  (_, paused) =
-    sim.pause_at_file_operation(operation, 1s, () => commit_bid("s", "cy"), _ => meanwhile())
-  if operation == last_operation { expect paused is none }  // So no operation was left out.
-  if paused is none { meanwhile() }
+  (result, _) = interrupt_anywhere(1s, () => run_script([bid("cy")]), () => meanwhile())
+  expect result.exit_code == 0
 }
 
 // Once Dee has bid, the log that Cy's run is reading may be the copy's alone.

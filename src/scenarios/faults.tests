@@ -1,61 +1,31 @@
 // These tests run the real main while the machine fails, or while other runs share its store.
 import server/scenarios {
-  CommandResult, HostProcess, becomes_true, check_all_or_nothing, check_concurrent, power_loss,
-  run_command, start_command, write_file,
+  check_all_or_nothing, check_concurrent, power_loss, run_command, write_file,
 }
-import ../main
-
-// The store s has one commit, and its scripted clock reads 11:59:58.
-fn with_store(scene: fn()) {
-  scenarios.run(main.main, autostart: false, () => {
-    expect run_command("init s --scripted-clock") == CommandResult {}
-    setup = "clock 2027-03-01T11:59:58Z\noffice: begin\noffice: write best 1000\noffice: commit\n"
-    expect run_command("run s", input: setup).exit_code == 0
-    scene()
-  })
-}
-
-fn bid(name: Str) -> Text {
-  steps = ["begin", "read best", "write best {name}", "write bid/{name} 900", "commit"]
-  steps.map(step => "{name}: {step}\n").join("")
-}
-
-// Starts a run that takes its script a few lines at a time.
-fn start_session() -> HostProcess { start_command("run s") }
-
-fn send(process: HostProcess, lines: Str, expected: Str) {
-  process.type_text(lines)
-  expect becomes_true(1s, () => process.stdout().contains(expected))
-}
+import ./helpers { best_bid, send, start_session, with_best_price, with_no_store }
 
 test "whatever fails, a transaction is saved whole or not at all" with scenarios {
-  with_store(() => {
+  with_best_price(() => {
     // Setting the clock gives the commit the same stamp however many reads came before it.
-    script = "clock 2027-03-01T11:59:59Z\n" + bid("ann")
+    script = "clock 2027-03-01T11:59:59Z\n" + best_bid("ann")
     check_all_or_nothing("run s", input: script, reads: ["history s"])
   })
 }
 
 test "whatever fails, a store is made or can be made again" with scenarios {
-  scenarios.run(main.main, autostart: false, () => check_all_or_nothing("init s", reads: [
-    "history s",
-  ]))
+  with_no_store(() => check_all_or_nothing("init s", reads: ["history s"]))
 }
 
 test "a store whose init couldn't sync survives a power cut during its first turn" with scenarios {
   faults = "error(Disk.sync_yielding, 3, failed(other)), late_power_loss(after_failed_sync, 1), power_loss_in_reads_at_{each(10..=28)}(recovery, 1)"
-  scenarios.run(
-    main.main,
-    autostart: false,
-    () => check_all_or_nothing("init s", reads: ["history s"], replay: faults),
-  )
+  with_no_store(() => check_all_or_nothing("init s", reads: ["history s"], replay: faults))
 }
 
 test "whatever fails, all that was reported is still true after a power cut" with scenarios {
-  with_store(() => {
+  with_best_price(() => {
     var reported = "", answer = ""
     simulate(() => {
-      reported = run_command("run s", input: bid("ann") + "wait 1s\n" + bid("bob")).stdout
+      reported = run_command("run s", input: best_bid("ann") + "wait 1s\n" + best_bid("bob")).stdout
       answer = run_command("history s").stdout
     })
 
@@ -71,7 +41,7 @@ test "whatever fails, all that was reported is still true after a power cut" wit
 }
 
 test "whatever fails, a question that was answered shuts out a bid in another run" with scenarios {
-  with_store(() => {
+  with_best_price(() => {
     bidder = start_session()
     send(bidder, "ann: begin\nann: ask minute\nann: write bid 900\nwait 5s\n", "will write")
 
@@ -92,7 +62,7 @@ test "whatever fails, a question that was answered shuts out a bid in another ru
 const tender = "tender s bid/ 2027-03-01T12:00:00Z"
 
 test "whatever fails, a tender that was reported is still there after a power cut" with scenarios {
-  with_store(() => {
+  with_best_price(() => {
     var reported = ""
     simulate(() => { reported = run_command(tender).stdout })
 
@@ -104,19 +74,19 @@ test "whatever fails, a tender that was reported is still there after a power cu
 }
 
 test "a tender that races a rival or a bid comes either before it or after it" with scenarios {
-  with_store(() => {
-    write_file("ann", bid("ann"))
+  with_best_price(() => {
+    write_file("ann", best_bid("ann"))
     rival = each("tender s bid/north/ 2027-03-01T13:00:00Z", "run s ann")
     check_concurrent(tender, rival, reads: ["history s"])
   })
 }
 
 test "a tender binds a transaction that's already open in another run" with scenarios {
-  with_store(() => {
+  with_best_price(() => {
     rival = start_session()
     send(rival, "bob: begin\n", "began")
     expect run_command(tender).exit_code == 0
-    expect run_command("run s", input: bid("ann")).exit_code == 0
+    expect run_command("run s", input: best_bid("ann")).exit_code == 0
     send(rival, "bob: read bid/ann\n", "read bid/ann = sealed")
   })
 }
@@ -125,9 +95,9 @@ const postponement = "postpone s bid/ 2027-03-01T13:00:00Z"
 
 test "whatever fails, a postponement that was reported holds after a power cut, and loses no bid"
     with scenarios {
-  with_store(() => {
+  with_best_price(() => {
     expect run_command(tender).exit_code == 0
-    expect run_command("run s", input: bid("ann")).exit_code == 0
+    expect run_command("run s", input: best_bid("ann")).exit_code == 0
     var reported = ""
     simulate(() => { reported = run_command(postponement).stdout })
 
@@ -146,9 +116,9 @@ test "whatever fails, a postponement that was reported holds after a power cut, 
 
 test "a postponement that races another, a bid or the opening comes either before it or after it"
     with scenarios {
-  with_store(() => {
+  with_best_price(() => {
     expect run_command(tender).exit_code == 0
-    write_file("ann", bid("ann"))
+    write_file("ann", best_bid("ann"))
     write_file("open", "clock 2027-03-01T12:01:00Z\nopening bid/\n")
     rival = each("postpone s bid/ 2027-03-01T14:00:00Z", "run s ann", "run s open")
     check_concurrent(postponement, rival, reads: ["history s"])
@@ -157,7 +127,7 @@ test "a postponement that races another, a bid or the opening comes either befor
 
 test "a run that's under way goes by another's postponement, and its transaction carries on"
     with scenarios {
-  with_store(() => {
+  with_best_price(() => {
     expect run_command(tender).exit_code == 0
     rival = start_session()
     send(rival, "bob: begin\nbob: write bid/bob 900\n", "will write")
@@ -168,7 +138,7 @@ test "a run that's under way goes by another's postponement, and its transaction
 }
 
 test "whatever fails, a tender whose opening record was given can't be postponed" with scenarios {
-  with_store(() => {
+  with_best_price(() => {
     expect run_command(tender).exit_code == 0
     var record = ""
     simulate(() => {
@@ -184,9 +154,9 @@ test "whatever fails, a tender whose opening record was given can't be postponed
 }
 
 test "two runs at once act as if one ran after the other" with scenarios {
-  with_store(() => {
-    write_file("ann", bid("ann"))
-    write_file("bob", bid("bob"))
+  with_best_price(() => {
+    write_file("ann", best_bid("ann"))
+    write_file("bob", best_bid("bob"))
     (first, second) =
       each(("run s ann", "run s bob"), ("run s ann", "history s"), ("history s", "run s ann"))
     check_concurrent(first, second, reads: ["history s"])
@@ -194,7 +164,7 @@ test "two runs at once act as if one ran after the other" with scenarios {
 }
 
 test "transactions in different runs race, and no update is lost" with scenarios {
-  with_store(() => {
+  with_best_price(() => {
     (ann, bob, cy) = (start_session(), start_session(), start_session())
     send(ann, "ann: begin\nann: read best\nann: write best 900\n", "will write")
     send(bob, "bob: begin\nbob: read best\nbob: write best 800\n", "will write")
@@ -209,13 +179,13 @@ test "transactions in different runs race, and no update is lost" with scenarios
 }
 
 test "every run explains a name's transactions in the order they ended" with scenarios {
-  with_store(() => {
+  with_best_price(() => {
     (idle, busy) = (start_session(), start_session())
     send(busy, "bob: begin\nbob: ask minute\nbob: write best 900\nwait 5s\n", "will write")
     send(idle, "ann: begin\nann: read best\n", "read best")
 
     // Bob's commit refuses Ann, but her run only saves that after she has bid again elsewhere.
-    send(busy, "bob: commit\nwait 1h\n" + bid("ann"), "ann: committed")
+    send(busy, "bob: commit\nwait 1h\n" + best_bid("ann"), "ann: committed")
     send(idle, "explain ann\n", "and committed at")
 
     explanation = run_command("explain s ann").stdout

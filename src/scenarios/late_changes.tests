@@ -1,17 +1,6 @@
 // These tests run the real main on values and deletions that are entered around closing time.
-import server/scenarios { CommandResult, run_command, write_file }
-import ../main
-
-pub fn with_new_store(scene: fn()) {
-  scenarios.run(main.main, autostart: false, () => {
-    expect run_command("init s --scripted-clock") == CommandResult {}
-    scene()
-  })
-}
-
-pub fn printing(lines: Str, exit_code: Int) -> CommandResult {
-  CommandResult { exit_code, stdout: "{lines}\n" }
-}
+import server/scenarios { run_command }
+import ./helpers { expect_command, expect_script, with_new_store, write_store }
 
 test "a price that's entered after the minute that was told is refused" with scenarios {
   with_new_store(() => {
@@ -33,7 +22,7 @@ test "a price that's entered after the minute that was told is refused" with sce
       ann: step skipped, as the transaction was refused
       all records against closing time 2027-03-01T12:00:00.000000Z: nothing
       """
-    expect run_command("run s", input: script) == printing(output, exit_code: 1)
+    expect_script(script, output, exit_code: 1)
 
     explanation = """
       ann: began at 2027-03-01T11:59:58.000000Z and was refused at 2027-03-01T15:00:00.000000Z
@@ -41,7 +30,7 @@ test "a price that's entered after the minute that was told is refused" with sce
         not before 2027-03-01T15:00:00.000000Z: it changed bid/ann then
         not after  2027-03-01T11:59:59.999999Z: it asked for the minute during 2027-03-01T11:59Z
       """
-    expect run_command("explain s ann") == printing(explanation, exit_code: 0)
+    expect_command("explain s ann", explanation, exit_code: 0)
   })
 }
 
@@ -79,7 +68,7 @@ test "a late deletion is refused if what it read was replaced before closing" wi
       bid/bob against closing time 2027-03-02T12:00:00.000000Z:
         in time, stands    2027-03-02T11:00:00.000002Z  bid/bob = "40000"  by bob
       """
-    expect run_command("run s", input: script) == printing(output, exit_code: 1)
+    expect_script(script, output, exit_code: 1)
   })
 }
 
@@ -119,7 +108,7 @@ test "a price in the last microsecond may be committed later, and one in the nex
         not before 2027-03-03T11:59:59.999999Z: it changed bid/cy then
         not after  2027-03-03T11:59:59.999999Z: it asked for the minute during 2027-03-03T11:59Z
       """
-    expect run_command("run s", input: script) == printing(output, exit_code: 1)
+    expect_script(script, output, exit_code: 1)
   })
 }
 
@@ -147,7 +136,7 @@ test "entering the same price again after closing refuses the whole transaction"
       eve: step skipped, as the transaction was refused
       history of bond/eve: nothing
       """
-    expect run_command("run s", input: script) == printing(output, exit_code: 1)
+    expect_script(script, output, exit_code: 1)
   })
 }
 
@@ -189,7 +178,7 @@ test "a late read narrows nothing, and a late price that has a moment left is li
         not before 2027-03-05T12:00:05.000003Z: it changed bid/gus then
         not after  2027-03-05T23:59:59.999999Z: it asked for the date during 2027-03-05
       """
-    expect run_command("run s", input: script) == printing(output, exit_code: 0)
+    expect_script(script, output, exit_code: 0)
   })
 }
 
@@ -214,7 +203,7 @@ test "a question that's later than the change is still the reason for a refusal"
         not before 2027-03-06T12:00:00.000001Z: it writes bid/hal, which was queried as of 2027-03-06T12:00:00.000000Z
         not after  2027-03-06T11:59:59.999999Z: it asked for the minute during 2027-03-06T11:59Z
       """
-    expect run_command("run s", input: script) == printing(output, exit_code: 1)
+    expect_script(script, output, exit_code: 1)
   })
 }
 
@@ -228,8 +217,7 @@ const old_log = `{"event":"committed","commit":{"author":"ann","stamp":180390239
 test "an older store keeps its stamps and explanations, and its new commits obey the rule"
     with scenarios {
   with_new_store(() => {
-    write_file("s/head", "{old_head}\n{old_head_checksum}\n")
-    write_file("s/log", "{old_log}\n")
+    write_store("s", [old_head, "{old_head_checksum}"], [old_log])
 
     script = "bob: begin\nbob: ask minute\nwait 1h\nbob: write bid/bob 39998\nbob: commit\n"
     expect run_command("run s", input: script).stdout.contains("it changed bid/bob then")
@@ -238,7 +226,7 @@ test "an older store keeps its stamps and explanations, and its new commits obey
       all records against closing time 2027-03-01T12:00:00.000000Z:
         in time, stands    2027-03-01T11:59:59.999999Z  bid/ann = "39999"  by ann, committed at 2027-03-01T15:00:00.000001Z
       """
-    expect run_command("closing s 2027-03-01T12:00:00Z") == printing(listing, exit_code: 0)
+    expect_command("closing s 2027-03-01T12:00:00Z", listing, exit_code: 0)
 
     explanation = """
       ann: began at 2027-03-01T11:59:58.000000Z and committed at 2027-03-01T15:00:00.000001Z, stamped 2027-03-01T11:59:59.999999Z
@@ -246,6 +234,6 @@ test "an older store keeps its stamps and explanations, and its new commits obey
         not before 2027-03-01T11:59:58.000000Z: it began then
         not after  2027-03-01T11:59:59.999999Z: it asked for the minute during 2027-03-01T11:59Z
       """
-    expect run_command("explain s ann") == printing(explanation, exit_code: 0)
+    expect_command("explain s ann", explanation, exit_code: 0)
   })
 }

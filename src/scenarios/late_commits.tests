@@ -1,6 +1,6 @@
 // These tests run the real main on transactions that come to commit long after their last moment.
 import server/scenarios { run_command }
-import ./late_changes { printing, with_new_store }
+import ./helpers { expect_command, expect_script, with_new_store }
 
 test "a price that's chosen three hours after closing is refused" with scenarios {
   with_new_store(() => {
@@ -43,7 +43,7 @@ test "a price that's chosen three hours after closing is refused" with scenarios
       all records against closing time 2027-04-01T12:00:00.000000Z:
         in time, stands    2027-04-01T11:59:00.000002Z  bid/bob = "40000"  by bob
       """
-    expect run_command("run s", input: script) == printing(output, exit_code: 1)
+    expect_script(script, output, exit_code: 1)
 
     explanation = """
       ann-high: began at 2027-04-01T11:59:00.000003Z and was refused at 2027-04-01T15:00:00.000004Z
@@ -51,7 +51,7 @@ test "a price that's chosen three hours after closing is refused" with scenarios
         not before 2027-04-01T14:59:00.000004Z: it came to commit at 2027-04-01T15:00:00.000004Z, and may be dated back a minute at most
         not after  2027-04-01T11:59:59.999999Z: it asked for the minute during 2027-04-01T11:59Z
       """
-    expect run_command("explain s ann-high") == printing(explanation, exit_code: 0)
+    expect_command("explain s ann-high", explanation, exit_code: 0)
   })
 }
 
@@ -93,7 +93,7 @@ test "a commit may be dated back exactly a minute, and not a microsecond more" w
         not before 2027-04-02T11:59:58.000002Z: it changed bid/cy then
         not after  2027-04-02T11:59:59.999999Z: it asked for the minute during 2027-04-02T11:59Z
       """
-    expect run_command("run s", input: script) == printing(output, exit_code: 1)
+    expect_script(script, output, exit_code: 1)
   })
 }
 
@@ -126,7 +126,7 @@ test "the minute also limits a conflict, and nothing is refused before its commi
         not after  2027-04-03T11:00:00.000004Z: it read notice before office wrote it at 2027-04-03T11:00:00.000005Z
       history of bid/dee: nothing
       """
-    expect run_command("run s", input: script) == printing(output, exit_code: 1)
+    expect_script(script, output, exit_code: 1)
   })
 }
 
@@ -170,6 +170,6 @@ test "a reader has no limit, and other commits and refusals keep their reasons" 
       fay: began at 2027-04-04T11:59:58.000003Z and committed at 2027-04-04T15:00:00.000002Z, stamped 2027-04-04T15:00:00.000002Z
         not before 2027-04-04T11:59:58.000004Z: it changed bid/fay then
       """
-    expect run_command("run s", input: script) == printing(output, exit_code: 1)
+    expect_script(script, output, exit_code: 1)
   })
 }

@@ -1,9 +1,8 @@
 // These tests run the real main while another store takes the name of the one that it's using.
 import file_details
 import io
-import sim
 import server/scenarios { CommandResult, main_host, read_file, run_command }
-import ../main
+import ./helpers { bid, interrupt_anywhere, with_no_store }
 
 // How the name s leads to the store `first`, and then to the store `second`.
 type Naming = folder | link
@@ -36,10 +35,6 @@ fn Naming.finish(self) {
 
 fn files_of(store: Str) -> List<Text?> { [read_file("{store}/head"), read_file("{store}/log")] }
 
-fn bid(name: Str) -> Text {
-  "{name}: begin\n{name}: write bid/{name} 900\n{name}: commit\n"
-}
-
 // Switches the stores just before one of the command's file operations. It may use either store,
 // but has to leave the other alone. Returns what it printed.
 fn run_during_switch(command: Str, input: Str) -> Text {
@@ -49,20 +44,9 @@ fn run_during_switch(command: Str, input: Str) -> Text {
 
   naming = each(Naming.all)
   naming.start()
-  last_operation = 90
-  operation = each(1..=last_operation)
-  (result, switched) = sim.pause_at_file_operation(
-    operation,
-    1m,
-    () => run_command(command, input: input),
-    _ => naming.switch(),
-  )
-
-  if operation == last_operation { expect switched is none }  // So no operation was left out.
-  if switched is none {
-    expect result.exit_code == 0
-    naming.switch()
-  }
+  (result, was_interrupted) =
+    interrupt_anywhere(1m, () => run_command(command, input: input), () => naming.switch())
+  expect was_interrupted or result.exit_code == 0
 
   naming.finish()
   expect result.exit_code == 0 or (result.exit_code == 3 and not result.stderr.contains("damaged"))
@@ -73,7 +57,7 @@ fn run_during_switch(command: Str, input: Str) -> Text {
 
 test "whenever stores are switched, a run keeps to one, which has all that it reported"
     with scenarios {
-  scenarios.run(main.main, autostart: false, () => {
+  with_no_store(() => {
     expect run_command("init first --scripted-clock") == CommandResult {}
     expect run_command("run first", input: each("", bid("cy"))).exit_code == 0
 
@@ -90,7 +74,7 @@ test "whenever stores are switched, a run keeps to one, which has all that it re
 }
 
 test "whenever folders are switched, making a store harms no other" with scenarios {
-  scenarios.run(main.main, autostart: false, () => {
+  with_no_store(() => {
     on_disk(() => io.make_folders("first"))
     _ = run_during_switch("init s", "")
   })

@@ -1,7 +1,6 @@
 // The office's own cases for postponements.
-import server/scenarios { run_command, write_file }
-import ./late_changes { printing, with_new_store }
-import ./tender_cases { expect_command, expect_script }
+import server/scenarios { run_command }
+import ./helpers { expect_command, expect_script, with_new_store, write_store }
 
 fn postpone_while_bidding() {
   script = """
@@ -229,14 +228,11 @@ test "an older release's postponement by 45 years still holds, and is listed" wi
       `{"event":"committed","commit":{"author":"ann","stamp":1809334800000003,"made_at":1809334800000003,"reads":[],"writes":{"r/ann":"41000"}},"window":{"began":1809334800000001,"answers":[],"floor":{"changed":["r/ann",1809334800000002]},"ceiling":"open"}}`,
       `{"event":"postponed","tender":{"prefix":"r/","closes":3229513200000000},"at":1809334800000004}`,
     ]
-    write_file("old/head", head.join("\n") + "\n")
-    write_file("old/log", log.join("\n") + "\n")
+    write_store("old", head, log)
 
     script = "clock 2028-05-03T12:00:00Z\nopening r/\nclock 2072-05-03T15:01:00Z\n"
-    expect run_command("run old", input: script) == printing(
-      "question refused, as r/ is sealed until 2072-05-03T15:01:00.000000Z",
-      exit_code: 1,
-    )
+    refusal = "question refused, as r/ is sealed until 2072-05-03T15:01:00.000000Z"
+    expect_script(script, refusal, exit_code: 1, store: "old")
 
     output = """
       opening of r/, which closed at 2072-05-03T15:00:00.000000Z:

@@ -3,7 +3,7 @@
 // only compared as text, as a bidder would compare them.
 import random
 import server/scenarios { CommandResult, run_command }
-import ../main
+import ./helpers { with_new_store }
 
 const names: [Str] = ["ann", "bob", "cy"]
 const keys: [Str] = ["a", "b"]
@@ -126,8 +126,7 @@ fn Transcript.check_explanations(self, name: Str) {
 
 // Three runs follow one another, and midnight usually comes during them.
 fn check_runs(seed: Int) {
-  scenarios.run(main.main, autostart: false, () => {
-    expect run_command("init s --scripted-clock") == CommandResult {}
+  with_new_store(() => {
     expect run_command("run s", input: "clock 2027-03-01T23:59:58Z") == CommandResult {}
 
     var rng = random.new(seed), transcript = Transcript {}

@@ -1,28 +1,15 @@
 // These tests run the real main on tenders, from their declaration to their opening.
-import server/scenarios { CommandResult, run_command }
-import ./late_changes { printing, with_new_store }
-
-pub fn run_script(lines: [Str]) -> CommandResult { run_command("run s", input: lines.join("\n")) }
-
-// The lines of the output, without the date that the tests share.
-pub fn printed(result: CommandResult) -> List<Text> {
-  result.stdout.replace("2027-04-01T", "").lines().map(line => "{line}")
-}
-
-// Runs a scene on the store s, which has had the tender roads/ since 09:00. It closes at noon.
-pub fn with_roads(scene: fn()) {
-  with_new_store(() => {
-    result = run_script(["clock 2027-04-01T09:00:00Z", "tender roads/ 2027-04-01T12:00:00Z"])
-    expect result.exit_code == 0
-    scene()
-  })
+import server/scenarios { run_command }
+import ./helpers {
+  bid, expect_command, last_minute_bid, printed, run_script, with_new_store, with_roads,
 }
 
 test "a tender is refused for the first reason that applies, and the script goes on"
     with scenarios {
   with_roads(() => {
-    expect run_command("tender s roof/ 2027-04-01T16:00:00+02:00") == printing(
-      "tender roof/ closes at 2027-04-01T14:00:00.000000Z, and is sealed until 2027-04-01T14:01:00.000000Z",
+    expect_command(
+      "tender s roof/ 2027-03-01T16:00:00+02:00",
+      "tender roof/ closes at 2027-03-01T14:00:00.000000Z, and is sealed until 2027-03-01T14:01:00.000000Z",
       exit_code: 0,
     )
 
@@ -34,14 +21,14 @@ test "a tender is refused for the first reason that applies, and the script goes
       "cy: commit",
     ])
     result = run_script([
-      "clock 2027-04-01T13:00:00Z",
-      "tender roof/ 2027-04-01T13:00:00Z",
-      "tender roof/ 2027-04-01T15:00:00Z",
-      "tender r 2027-04-01T15:00:00Z",
-      "tender roads/north/ 2027-04-01T15:00:00Z",
-      "tender note/ 2027-04-01T15:00:00Z",
-      "tender note/a 2027-04-01T13:00:00.000005Z",
-      "tender note/a 2027-04-01T13:00:00.000007Z",
+      "clock 2027-03-01T13:00:00Z",
+      "tender roof/ 2027-03-01T13:00:00Z",
+      "tender roof/ 2027-03-01T15:00:00Z",
+      "tender r 2027-03-01T15:00:00Z",
+      "tender roads/north/ 2027-03-01T15:00:00Z",
+      "tender note/ 2027-03-01T15:00:00Z",
+      "tender note/a 2027-03-01T13:00:00.000005Z",
+      "tender note/a 2027-03-01T13:00:00.000007Z",
     ])
     expect result.exit_code == 1
     expect printed(result) == [
@@ -59,7 +46,7 @@ test "a tender is refused for the first reason that applies, and the script goes
 test "a command's prefix and closing time are checked" with scenarios {
   with_new_store(() => {
     (operands, complaint) = each(
-      ("'a b' 2027-04-01T12:00:00Z", "must be one word"),
+      ("'a b' 2027-03-01T12:00:00Z", "must be one word"),
       ("roads/ noon", "must be a time such as"),
       ("roads/ 9999-12-31T23:59:00Z", "by the end of the year 9999"),
     )
@@ -71,14 +58,10 @@ test "a command's prefix and closing time are checked" with scenarios {
   })
 }
 
-pub fn bid(name: Str, price: Int) -> List<Text> {
-  ["{name}: begin", "{name}: write roads/{name} {price}", "{name}: commit"]
-}
-
 test "a sealed bid can only be read as one's own change, and trying conflicts with nobody"
     with scenarios {
   with_roads(() => {
-    _ = run_script(bid("ann", 41000))
+    _ = run_script([bid("ann", 41000, "roads/")])
     result = run_script([
       "bob: begin",
       "bob: read roads/ann",
@@ -111,14 +94,14 @@ test "a sealed bid can only be read as one's own change, and trying conflicts wi
 
 test "whoever reads a bid once it's open can't be dated before the opening" with scenarios {
   with_roads(() => {
-    _ = run_script(bid("ann", 41000))
+    _ = run_script([bid("ann", 41000, "roads/")])
     result = run_script([
-      "clock 2027-04-01T12:00:59Z",
+      "clock 2027-03-01T12:00:59Z",
       "gus: begin",
       "gus: ask minute",
       "gus: write roads/gus 1",
       "hal: begin",
-      "clock 2027-04-01T12:00:59.999999Z",
+      "clock 2027-03-01T12:00:59.999999Z",
       "hal: read roads/ann",
       "hal: read roads/ann",
       "gus: read roads/gus",
@@ -146,7 +129,7 @@ test "a read from before the declaration can't be repeated, but still conflicts"
     result = run_script([
       "bob: begin",
       "bob: read roof/ann",
-      "tender roof/ 2027-04-01T12:00:00Z",
+      "tender roof/ 2027-03-01T12:00:00Z",
       "bob: read roof/ann",
       "ann: begin",
       "ann: write roof/ann 900",
@@ -161,22 +144,13 @@ test "a read from before the declaration can't be repeated, but still conflicts"
   })
 }
 
-// Eve's price is entered in time, and it's a second after closing. She hasn't committed yet.
-pub const last_minute_bid: [Str] = [
-  "clock 2027-04-01T11:59:58Z",
-  "eve: begin",
-  "eve: ask minute",
-  "eve: write roads/eve 39000",
-  "clock 2027-04-01T12:00:01Z",
-]
-
 test "a question about a sealed bid is refused, and settles nothing" with scenarios {
   with_roads(() => {
     question = each(
-      "as-of 2027-04-01T12:00:00Z",
+      "as-of 2027-03-01T12:00:00Z",
       "as-of 2000-01-01T00:00:00Z",
       "history",
-      "closing 2027-04-01T12:00:00Z",
+      "closing 2027-03-01T12:00:00Z",
     )
     result = run_script(last_minute_bid + ["{question} roads/eve", "eve: commit"])
     expect result.exit_code == 1
@@ -189,10 +163,10 @@ test "a question about a sealed bid is refused, and settles nothing" with scenar
 
 test "a question about a bid is answered from the very moment of the opening" with scenarios {
   with_roads(() => {
-    _ = run_script(bid("ann", 41000))
+    _ = run_script([bid("ann", 41000, "roads/")])
     result = run_script([
-      "clock 2027-04-01T12:00:59.999998Z",
-      "as-of 2027-04-01T13:00:00Z roads/ann",
+      "clock 2027-03-01T12:00:59.999998Z",
+      "as-of 2027-03-01T13:00:00Z roads/ann",
       "history roads/ann",
       "history roads/ann",
     ])
@@ -208,13 +182,18 @@ test "a question about a bid is answered from the very moment of the opening" wi
 test "a question with no key names each sealed tender after its rows, even if it has none"
     with scenarios {
   with_roads(() => {
-    _ = run_script(bid("ann", 41000) + ["cy: begin", "cy: write site/cy visited", "cy: commit"])
-    _ = run_script(["tender paths/ 2027-04-01T13:00:00Z"])
+    _ = run_script([
+      bid("ann", 41000, "roads/"),
+      "cy: begin",
+      "cy: write site/cy visited",
+      "cy: commit",
+    ])
+    _ = run_script(["tender paths/ 2027-03-01T13:00:00Z"])
     result = run_script([
       "history",
       "as-of 2000-01-01T00:00:00Z",
-      "clock 2027-04-01T12:01:00Z",
-      "closing 2027-04-01T12:00:00Z",
+      "clock 2027-03-01T12:01:00Z",
+      "closing 2027-03-01T12:00:00Z",
     ])
     expect result.exit_code == 0
     expect printed(result) == [
@@ -235,9 +214,9 @@ test "a question with no key names each sealed tender after its rows, even if it
 
 test "a question with no key settles every record but the sealed bids" with scenarios {
   with_roads(() => {
-    question = each("as-of 2027-04-01T12:00:00Z", "history", "closing 2027-04-01T12:00:00Z")
+    question = each("as-of 2027-03-01T12:00:00Z", "history", "closing 2027-03-01T12:00:00Z")
     note = [
-      "clock 2027-04-01T11:59:00Z",
+      "clock 2027-03-01T11:59:00Z",
       "fay: begin",
       "fay: ask minute",
       "fay: write note/fay called",
@@ -256,13 +235,13 @@ test "what was left out stays unsettled after the opening, until it's asked abou
     )
 
     result = run_script([
-      "clock 2027-04-01T12:00:10Z",
+      "clock 2027-03-01T12:00:10Z",
       "eve: begin",
       "eve: ask second",
       "eve: write roads/eve 39000",
-      "clock 2027-04-01T12:00:59.999999Z",
+      "clock 2027-03-01T12:00:59.999999Z",
       "history",
-      "as-of 2027-04-01T{moment}",
+      "as-of 2027-03-01T{moment}",
       "eve: commit",
     ])
     expect printed(result)[6] == reply
@@ -276,9 +255,9 @@ test "a tender doesn't unsettle what was answered before it was declared" with s
       "eve: begin",
       "eve: ask second",
       "eve: write roof/eve 39000",
-      "clock 2027-04-01T09:00:01Z",
+      "clock 2027-03-01T09:00:01Z",
       "history",
-      "tender roof/ 2027-04-01T12:00:00Z",
+      "tender roof/ 2027-03-01T12:00:00Z",
       "history",
       "eve: commit",
     ])
@@ -290,14 +269,21 @@ test "a tender doesn't unsettle what was answered before it was declared" with s
 test "the opening record is the same at once and later, though a bid is still on its way"
     with scenarios {
   with_roads(() => {
-    _ = run_script(
-      bid("bob", 42000) + bid("Zoe", 1) + ["cy: begin", "cy: delete roads/cy", "cy: commit"]
-    )
+    _ = run_script([
+      bid("bob", 42000, "roads/"),
+      bid("Zoe", 1, "roads/"),
+      "cy: begin",
+      "cy: delete roads/cy",
+      "cy: commit",
+    ])
     result = run_script(
-      last_minute_bid
-        + ["clock 2027-04-01T12:01:00Z", "opening roads/", "eve: commit"]
-        + bid("bob", 1)
-        + bid("late", 2)
+      last_minute_bid + [
+        "clock 2027-03-01T12:01:00Z",
+        "opening roads/",
+        "eve: commit",
+        bid("bob", 1, "roads/"),
+        bid("late", 2, "roads/"),
+      ]
     )
     record: List<Text> = [
       "opening of roads/, which closed at 12:00:00.000000Z:",
@@ -320,7 +306,7 @@ test "a bid that's stamped at closing time exactly isn't in the opening record" 
       "ann: write roads/ann 1",
       "bob: begin",
       "bob: write roads/bob 2",
-      "clock 2027-04-01T11:59:59.999999Z",
+      "clock 2027-03-01T11:59:59.999999Z",
       "ann: commit",
       "bob: commit",
       "wait 1m",
@@ -334,8 +320,11 @@ test "an opening needs exactly a tender's prefix, whether it's sealed or not" wi
   with_roads(() => {
     _ = run_script([each("wait 1s", "wait 4h")])
     prefix = each("roads", "roads/ann", "paths/")
-    expect run_command("opening s {prefix}")
-      == printing("question refused, as there's no tender {prefix}", exit_code: 1)
+    expect_command(
+      "opening s {prefix}",
+      "question refused, as there's no tender {prefix}",
+      exit_code: 1,
+    )
   })
 }
 

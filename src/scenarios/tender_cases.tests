@@ -1,14 +1,6 @@
 // The office's own cases for sealed tenders, which follow one another on one store.
-import server/scenarios { run_command }
-import ./late_changes { printing, with_new_store }
-
-pub fn expect_command(command: Str, output: Str, exit_code: Int) {
-  expect run_command(command) == printing(output, exit_code)
-}
-
-pub fn expect_script(script: Str, output: Str, exit_code: Int) {
-  expect run_command("run s", input: script) == printing(output, exit_code)
-}
+import server/scenarios
+import ./helpers { expect_command, expect_script, with_new_store }
 
 fn bid_while_sealed() {
   script = """
