@@ -65,6 +65,10 @@ pub fn best_bid(name: Str) -> Text {
   steps.map(step => "{name}: {step}\n").join("")
 }
 
+// Commands that put those bids in a tender that closes at noon, and postpone it by an hour.
+pub const declare_bids = "tender s bid/ 2027-03-01T12:00:00Z"
+pub const postpone_bids = "postpone s bid/ 2027-03-01T13:00:00Z"
+
 // Eve's price is entered in time, and it's a second after closing. She hasn't committed yet.
 pub const last_minute_bid: [Str] = [
   "clock 2027-03-01T11:59:58Z",
