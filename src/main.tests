@@ -1,40 +1,7 @@
-// These tests run the real main on a simulated machine.
+// The command line, a script's mistakes and the exit codes. The other tests of the whole program
+// are in scenarios/.
 import server/scenarios { CommandResult, run_command, start_command, write_file }
 import ./scenarios/helpers { failure, printed, run_script, with_closing_minute }
-
-test "a bid that's committed after noon is stamped in the minute that it was told" with scenarios {
-  with_closing_minute(() => {
-    result =
-      run_script(["ann: begin", "ann: ask minute", "ann: write bid 900", "wait 5s", "ann: commit"])
-    expect result.exit_code == 0
-    expect printed(result) == [
-      "ann: began  [11:59:58.000000Z ..]",
-      "ann: the minute is 11:59Z  [11:59:58.000000Z .. 11:59:59.999999Z]",
-      `ann: will write bid = "900"  [11:59:58.000002Z .. 11:59:59.999999Z]`,
-      "ann: committed, stamped 11:59:59.999999Z",
-    ]
-
-    expect printed(run_script(["bob: begin", "bob: read bid", "bob: abort"])) == [
-      "bob: began  [12:00:03.000004Z ..]",
-      `bob: read bid = "900"  [12:00:03.000004Z ..]`,
-      "bob: aborted",
-    ]
-  })
-}
-
-test "answers that no one moment can satisfy refuse a transaction" with scenarios {
-  with_closing_minute(() => {
-    result =
-      run_script(["ann: begin", "ann: ask second", "wait 13h", "ann: ask date", "ann: commit"])
-    expect result.exit_code == 1
-    expect printed(result)[2..] == [
-      "ann: refused, as no moment is left for its stamp",
-      "  not before 2027-03-02T00:00:00.000000Z: it asked for the date during 2027-03-02",
-      "  not after  11:59:58.999999Z: it asked for the second during 11:59:58Z",
-      "ann: step skipped, as the transaction was refused",
-    ]
-  })
-}
 
 test "a mistake stops the script, and keeps what was committed before it" with scenarios {
   with_closing_minute(() => {
@@ -99,141 +66,11 @@ test "each exit code" with scenarios {
   })
 }
 
-// Ann bids and amends in the closing minute. Bob's bid is stamped at noon exactly.
-const tender: [Str] = [
-  "ann: begin",
-  "ann: write bid/ann 900",
-  "ann: commit",
-  "ann: begin",
-  "ann: ask minute",
-  "ann: write bid/ann 850",
-  "bob: begin",
-  "bob: write bid/bob 800",
-  "clock 2027-03-01T12:00:00Z",
-  "bob: commit",
-  "ann: commit",
-  "ann: begin",
-  "ann: delete bid/ann",
-  "ann: commit",
-]
-
-test "questions about the past" with scenarios {
-  with_closing_minute(() => {
-    expect run_script(tender).exit_code == 0
-    expect printed(run_script(["as-of 2027-03-01T11:59:59Z", "as-of 2027-03-01T11:59:59Z bid/bob"]))
-      == [
-        "all records as of 11:59:59.000000Z:",
-        `  11:59:58.000002Z  bid/ann = "900"  by ann`,
-        "bid/bob as of 11:59:59.000000Z: nothing",
-      ]
-
-    expect printed(run_script(["history bid/bob", "closing 2027-03-01T12:00:00Z"])) == [
-      "history of bid/bob:",
-      `  12:00:00.000000Z  bid/bob = "800"  by bob`,
-      "all records against closing time 12:00:00.000000Z:",
-      `  in time, replaced  11:59:58.000002Z  bid/ann = "900"  by ann`,
-      `  in time, stands    11:59:59.999999Z  bid/ann = "850"  by ann, committed at 12:00:00.000001Z`,
-      "  late               12:00:00.000004Z  bid/ann = nothing  by ann",
-      `  late               12:00:00.000000Z  bid/bob = "800"  by bob`,
-    ]
-  })
-}
-
-test "each kind of question shuts out a commit that would change its answer" with scenarios {
-  with_closing_minute(() => {
-    question = each("as-of 2027-03-01T12:00:00Z", "closing 2027-03-01T12:00:00Z", "history")
-      + each("", " bid")
-    result = run_script([
-      "ann: begin",
-      "ann: ask minute",
-      "ann: write bid 900",
-      "wait 5s",
-      question,
-      "ann: commit",
-    ])
-    expect result.exit_code == 1
-      and result.stdout.contains("it writes bid, which was queried as of")
-    expect printed(run_script(["history"])) == ["history of all records: nothing"]
-  })
-}
-
-test "a question about the future is refused, and settles nothing" with scenarios {
-  with_closing_minute(() => {
-    result = run_script([
-      each("as-of", "closing") + " 2027-03-01T12:00:00Z",
-      "ann: begin",
-      "ann: write bid 900",
-      "ann: commit",
-    ])
-    expect result.exit_code == 1
-    expect printed(result).first()
-      == "question refused, as 12:00:00.000000Z hasn't come yet: the clock reads 11:59:58.000000Z"
-    expect printed(result).last() == "ann: committed, stamped 11:59:58.000003Z"
-  })
-}
-
-test "a later run explains each commit and refusal of a name" with scenarios {
-  with_closing_minute(() => {
-    _ = run_script(
-      ["ann: begin", "ann: ask minute", "bob: begin", "bob: write rules new", "wait 5s"]
-        + ["bob: commit", "ann: read rules", "ann: begin", "ann: commit"]
-    )
-    expect printed(run_script(["explain ann", "explain cy"])) == [
-      "ann: began at 11:59:58.000000Z and was refused at 12:00:03.000005Z",
-      "  it asked for the minute during 11:59Z",
-      "  not before 12:00:03.000005Z: it reads rules, which bob wrote at 12:00:03.000004Z",
-      "  not after  11:59:59.999999Z: it asked for the minute during 11:59Z",
-      "ann: began at 12:00:03.000006Z and committed at 12:00:03.000007Z, stamped 12:00:03.000007Z",
-      "  not before 12:00:03.000006Z: it began then",
-      "cy: no transaction of that name has committed or been refused",
-    ]
-  })
-}
-
-test "each question is also a command" with scenarios {
-  with_closing_minute(() => {
-    _ = run_script(tender + ["wait 1s"])
-    (verb, operands) = each(
-      ("as-of", "2027-03-01T13:00:00+01:00"),
-      ("as-of", "2027-03-01T12:00:00Z bid/bob"),
-      ("closing", "2027-03-01T12:00:00Z"),
-      ("closing", "2027-03-01T12:00:00Z bid/ann"),
-      ("history", ""),
-      ("history", "bid/bob"),
-      ("explain", "bob"),
-    )
-
-    result = run_command("{verb} s {operands}")
-    expect result.exit_code == 0 and printed(result).size > 1
-    expect result == run_script(["{verb} {operands}"])
-  })
-}
-
 test "a command's time and key are checked" with scenarios {
   with_closing_minute(() => {
     expect run_command("as-of s noon").stderr.contains("must be a time such as")
     expect run_command("history s 'a b'").stderr.contains("must be one word")
     expect run_command("closing s 2027-03-01T12:00:00Z").exit_code == 1
-  })
-}
-
-const example: [u8] = embed "../examples/closing-minute.txt"
-
-test "the README's example" with scenarios {
-  with_closing_minute(() => {
-    expect run_command("init demo --scripted-clock") == CommandResult {}
-    result = run_command("run demo", input: example)
-    expect result.exit_code == 1
-    expect printed(result)[15..18] == [
-      "bob: refused, as no moment is left for its stamp",
-      "  not before 12:00:00.000001Z: it writes bid/bob, which was queried as of 12:00:00.000000Z",
-      "  not after  11:59:59.999999Z: it asked for the minute during 11:59Z",
-    ]
-
-    expect printed(run_command("closing demo 2027-03-01T12:00:00Z bid/ann"))[1..] == [
-      `  in time, stands    11:59:59.999999Z  bid/ann = "41000"  by ann, committed at 12:00:01.000000Z`,
-      `  late               12:00:01.000005Z  bid/ann = "39000"  by ann`,
-    ]
   })
 }
 

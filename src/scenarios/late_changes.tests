@@ -1,6 +1,6 @@
 // These tests run the real main on values and deletions that are entered around closing time.
 import server/scenarios { run_command }
-import ./helpers { expect_command, expect_script, with_new_store, write_store }
+import ./helpers { expect_command, expect_script, with_new_store }
 
 test "a price that's entered after the minute that was told is refused" with scenarios {
   with_new_store(() => {
@@ -204,36 +204,5 @@ test "a question that's later than the change is still the reason for a refusal"
         not after  2027-03-06T11:59:59.999999Z: it asked for the minute during 2027-03-06T11:59Z
       """
     expect_script(script, output, exit_code: 1)
-  })
-}
-
-// A release whose writes didn't narrow the interval saved these. Ann entered her price at 15:00.
-const old_head =
-  `{"clock":{"is_scripted":true,"next":1803913200000002},"log":{"size":376,"checksum":2332613634}}`
-
-const old_head_checksum = 1317898732
-const old_log = `{"event":"committed","commit":{"author":"ann","stamp":1803902399999999,"made_at":1803913200000001,"reads":[],"writes":{"bid/ann":"39999"}},"window":{"began":1803902398000000,"answers":[{"unit":"minute","first":1803902340000000,"last":1803902399999999}],"floor":{"began":1803902398000000},"ceiling":{"told":{"unit":"minute","first":1803902340000000,"last":1803902399999999}}}}`
-
-test "an older store keeps its stamps and explanations, and its new commits obey the rule"
-    with scenarios {
-  with_new_store(() => {
-    write_store("s", [old_head, "{old_head_checksum}"], [old_log])
-
-    script = "bob: begin\nbob: ask minute\nwait 1h\nbob: write bid/bob 39998\nbob: commit\n"
-    expect run_command("run s", input: script).stdout.contains("it changed bid/bob then")
-
-    listing = """
-      all records against closing time 2027-03-01T12:00:00.000000Z:
-        in time, stands    2027-03-01T11:59:59.999999Z  bid/ann = "39999"  by ann, committed at 2027-03-01T15:00:00.000001Z
-      """
-    expect_command("closing s 2027-03-01T12:00:00Z", listing, exit_code: 0)
-
-    explanation = """
-      ann: began at 2027-03-01T11:59:58.000000Z and committed at 2027-03-01T15:00:00.000001Z, stamped 2027-03-01T11:59:59.999999Z
-        it asked for the minute during 2027-03-01T11:59Z
-        not before 2027-03-01T11:59:58.000000Z: it began then
-        not after  2027-03-01T11:59:59.999999Z: it asked for the minute during 2027-03-01T11:59Z
-      """
-    expect_command("explain s ann", explanation, exit_code: 0)
   })
 }

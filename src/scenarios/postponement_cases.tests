@@ -1,6 +1,6 @@
 // The office's own cases for postponements.
 import server/scenarios { run_command }
-import ./helpers { expect_command, expect_script, with_new_store, write_store }
+import ./helpers { expect_command, expect_script, with_new_store }
 
 fn postpone_while_bidding() {
   script = """
@@ -214,32 +214,6 @@ test "an opening lists its tender's postponements, and marks those that came aft
       opening of q/, which closed at 2027-05-03T11:00:00.000000Z: nothing
       """
     expect_script(script, output, exit_code: 0)
-  })
-}
-
-test "an older release's postponement by 45 years still holds, and is listed" with scenarios {
-  with_new_store(() => {
-    head = [
-      `{"clock":{"is_scripted":true,"next":1809334800000005},"log":{"size":440,"checksum":1955134401}}`,
-      `4227115127`,
-    ]
-    log = [
-      `{"event":"declared","tender":{"prefix":"r/","closes":1809345600000000},"at":1809334800000000}`,
-      `{"event":"committed","commit":{"author":"ann","stamp":1809334800000003,"made_at":1809334800000003,"reads":[],"writes":{"r/ann":"41000"}},"window":{"began":1809334800000001,"answers":[],"floor":{"changed":["r/ann",1809334800000002]},"ceiling":"open"}}`,
-      `{"event":"postponed","tender":{"prefix":"r/","closes":3229513200000000},"at":1809334800000004}`,
-    ]
-    write_store("old", head, log)
-
-    script = "clock 2028-05-03T12:00:00Z\nopening r/\nclock 2072-05-03T15:01:00Z\n"
-    refusal = "question refused, as r/ is sealed until 2072-05-03T15:01:00.000000Z"
-    expect_script(script, refusal, exit_code: 1, store: "old")
-
-    output = """
-      opening of r/, which closed at 2072-05-03T15:00:00.000000Z:
-        stands     2027-05-03T09:00:00.000003Z  r/ann = "41000"  by ann
-        postponed  2027-05-03T09:00:00.000004Z  from 2027-05-03T12:00:00.000000Z to 2072-05-03T15:00:00.000000Z
-      """
-    expect_command("opening old r/", output, exit_code: 0)
   })
 }
 

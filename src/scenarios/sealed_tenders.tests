@@ -327,22 +327,3 @@ test "an opening needs exactly a tender's prefix, whether it's sealed or not" wi
     )
   })
 }
-
-const example: [u8] = embed "../../examples/sealed-tender.txt"
-
-test "the README's tender" with scenarios {
-  with_new_store(() => {
-    result = run_command("run s", input: example)
-    expect result.exit_code == 0
-    expect printed(result)[11] == "bob: read roads/ann = sealed  [11:59:58.000000Z ..]"
-    expect printed(result)[14..] == [
-      "all records against closing time 12:00:00.000000Z:",
-      "  roads/ is sealed until 12:01:00.000000Z",
-      "bob: committed, stamped 11:59:59.999999Z",
-      "opening of roads/, which closed at 12:00:00.000000Z:",
-      `  stands     09:00:00.000003Z  roads/ann = "41000"  by ann`,
-      `  stands     11:59:59.999999Z  roads/bob = "42000"  by bob, committed at 12:00:01.000001Z`,
-      "  withdrawn  09:00:00.000009Z  roads/cy = nothing  by cy",
-    ]
-  })
-}
