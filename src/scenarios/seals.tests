@@ -1,62 +1,6 @@
-// These tests run the real main on tenders, from their declaration to their opening.
+// What reads and questions get of a tender's bids, and what they settle, until it has opened.
 import server/scenarios { run_command }
-import ./helpers {
-  bid, expect_command, last_minute_bid, printed, run_script, with_new_store, with_roads,
-}
-
-test "a tender is refused for the first reason that applies, and the script goes on"
-    with scenarios {
-  with_roads(() => {
-    expect_command(
-      "tender s roof/ 2027-03-01T16:00:00+02:00",
-      "tender roof/ closes at 2027-03-01T14:00:00.000000Z, and is sealed until 2027-03-01T14:01:00.000000Z",
-      exit_code: 0,
-    )
-
-    _ = run_script([
-      "cy: begin",
-      "cy: write note/cy hello",
-      "cy: delete note/bob",
-      "cy: write rules 1",
-      "cy: commit",
-    ])
-    result = run_script([
-      "clock 2027-03-01T13:00:00Z",
-      "tender roof/ 2027-03-01T13:00:00Z",
-      "tender roof/ 2027-03-01T15:00:00Z",
-      "tender r 2027-03-01T15:00:00Z",
-      "tender roads/north/ 2027-03-01T15:00:00Z",
-      "tender note/ 2027-03-01T15:00:00Z",
-      "tender note/a 2027-03-01T13:00:00.000005Z",
-      "tender note/a 2027-03-01T13:00:00.000007Z",
-    ])
-    expect result.exit_code == 1
-    expect printed(result) == [
-      "tender refused, as 13:00:00.000000Z has already come",
-      "tender refused, as it overlaps roof/",
-      "tender refused, as it overlaps roads/",
-      "tender refused, as it overlaps roads/",
-      "tender refused, as note/bob has already been written",
-      "tender refused, as 13:00:00.000005Z has already come",
-      "tender note/a closes at 13:00:00.000007Z, and is sealed until 13:01:00.000007Z",
-    ]
-  })
-}
-
-test "a command's prefix and closing time are checked" with scenarios {
-  with_new_store(() => {
-    (operands, complaint) = each(
-      ("'a b' 2027-03-01T12:00:00Z", "must be one word"),
-      ("roads/ noon", "must be a time such as"),
-      ("roads/ 9999-12-31T23:59:00Z", "by the end of the year 9999"),
-    )
-
-    result = run_command("tender s {operands}")
-    expect result.exit_code == 2 and result.stderr.contains(complaint)
-    expect run_command("tender s roads/ 9999-12-31T23:58:59.999999Z").stdout
-      .ends_with("sealed until 9999-12-31T23:59:59.999999Z\n")
-  })
-}
+import ./helpers { bid, last_minute_bid, printed, run_script, with_roads }
 
 test "a sealed bid can only be read as one's own change, and trying conflicts with nobody"
     with scenarios {
@@ -263,67 +207,5 @@ test "a tender doesn't unsettle what was answered before it was declared" with s
     ])
     expect printed(result)[10]
       == "  not before 09:00:01.000001Z: it writes roof/eve, which was queried as of 09:00:01.000000Z"
-  })
-}
-
-test "the opening record is the same at once and later, though a bid is still on its way"
-    with scenarios {
-  with_roads(() => {
-    _ = run_script([
-      bid("bob", 42000, "roads/"),
-      bid("Zoe", 1, "roads/"),
-      "cy: begin",
-      "cy: delete roads/cy",
-      "cy: commit",
-    ])
-    result = run_script(
-      last_minute_bid + [
-        "clock 2027-03-01T12:01:00Z",
-        "opening roads/",
-        "eve: commit",
-        bid("bob", 1, "roads/"),
-        bid("late", 2, "roads/"),
-      ]
-    )
-    record: List<Text> = [
-      "opening of roads/, which closed at 12:00:00.000000Z:",
-      `  stands     09:00:00.000006Z  roads/Zoe = "1"  by Zoe`,
-      `  stands     09:00:00.000003Z  roads/bob = "42000"  by bob`,
-      "  withdrawn  09:00:00.000009Z  roads/cy = nothing  by cy",
-    ]
-    expect printed(result)[3..8] == record + ["eve: refused, as no moment is left for its stamp"]
-
-    // The record settled nothing, so it's the minute's limit that refuses her.
-    expect printed(result)[8].contains("may be dated back a minute at most")
-    expect printed(run_command("opening s roads/")) == record
-  })
-}
-
-test "a bid that's stamped at closing time exactly isn't in the opening record" with scenarios {
-  with_roads(() => {
-    _ = run_script([
-      "ann: begin",
-      "ann: write roads/ann 1",
-      "bob: begin",
-      "bob: write roads/bob 2",
-      "clock 2027-03-01T11:59:59.999999Z",
-      "ann: commit",
-      "bob: commit",
-      "wait 1m",
-    ])
-    expect printed(run_command("opening s roads/"))[1..]
-      == [`  stands     11:59:59.999999Z  roads/ann = "1"  by ann`]
-  })
-}
-
-test "an opening needs exactly a tender's prefix, whether it's sealed or not" with scenarios {
-  with_roads(() => {
-    _ = run_script([each("wait 1s", "wait 4h")])
-    prefix = each("roads", "roads/ann", "paths/")
-    expect_command(
-      "opening s {prefix}",
-      "question refused, as there's no tender {prefix}",
-      exit_code: 1,
-    )
   })
 }

@@ -1,4 +1,4 @@
-// The office's own cases for sealed tenders, which follow one another on one store.
+// Every reply of two tenders, from their declaration to their opening, over several runs.
 import server/scenarios
 import ./helpers { expect_command, expect_script, with_new_store }
 

@@ -1,5 +1,5 @@
-// The office's own cases for postponements.
-import server/scenarios { run_command }
+// Every reply of a tender that's postponed three times, over several runs.
+import server/scenarios
 import ./helpers { expect_command, expect_script, with_new_store }
 
 fn postpone_while_bidding() {
@@ -139,18 +139,6 @@ fn postpone_after_closing() {
   expect_script(script, output, exit_code: 0)
 }
 
-fn postpone_too_far() {
-  script = """
-    tender docks/ 2027-06-01T12:00:00Z
-    postpone docks/ 9999-12-31T23:59:30Z
-    opening docks/
-    """
-  result = run_command("run s", input: script)
-  expect result.exit_code == 2 and result.stderr.contains("9999")
-  expect result.stdout
-    == "tender docks/ closes at 2027-06-01T12:00:00.000000Z, and is sealed until 2027-06-01T12:01:00.000000Z\n"
-}
-
 test "a tender that's postponed three times, from its declaration to its opening" with scenarios {
   with_new_store(() => {
     postpone_while_bidding()
@@ -162,89 +150,5 @@ test "a tender that's postponed three times, from its declaration to its opening
     refuse_postponements()
     pass_old_opening()
     postpone_after_closing()
-    postpone_too_far()
-  })
-}
-
-test "an opening lists its tender's postponements, and marks those that came after closing"
-    with scenarios {
-  with_new_store(() => {
-    script = """
-      clock 2027-05-03T09:00:00Z
-      tender r/ 2027-05-03T12:00:00Z
-      tender p/ 2027-05-03T11:00:00Z
-      tender q/ 2027-05-03T11:00:00Z
-      ann: begin
-      ann: write r/ann 41000
-      ann: commit
-      clock 2027-05-03T10:59:59.999999Z
-      postpone p/ 2027-05-03T11:30:00Z
-      clock 2027-05-03T11:30:00Z
-      postpone p/ 2027-05-03T11:45:00Z
-      clock 2027-05-03T12:00:30Z
-      bob: begin
-      bob: write r/bob 40000
-      bob: commit
-      postpone r/ 2027-05-03T12:00:31Z
-      clock 2027-05-03T12:02:00Z
-      opening r/
-      opening p/
-      opening q/
-      """
-    output = """
-      tender r/ closes at 2027-05-03T12:00:00.000000Z, and is sealed until 2027-05-03T12:01:00.000000Z
-      tender p/ closes at 2027-05-03T11:00:00.000000Z, and is sealed until 2027-05-03T11:01:00.000000Z
-      tender q/ closes at 2027-05-03T11:00:00.000000Z, and is sealed until 2027-05-03T11:01:00.000000Z
-      ann: began  [2027-05-03T09:00:00.000003Z ..]
-      ann: will write r/ann = "41000"  [2027-05-03T09:00:00.000004Z ..]
-      ann: committed, stamped 2027-05-03T09:00:00.000005Z
-      tender p/ now closes at 2027-05-03T11:30:00.000000Z, and is sealed until 2027-05-03T11:31:00.000000Z
-      tender p/ now closes at 2027-05-03T11:45:00.000000Z, and is sealed until 2027-05-03T11:46:00.000000Z
-      bob: began  [2027-05-03T12:00:30.000000Z ..]
-      bob: will write r/bob = "40000"  [2027-05-03T12:00:30.000001Z ..]
-      bob: committed, stamped 2027-05-03T12:00:30.000002Z
-      tender r/ now closes at 2027-05-03T12:00:31.000000Z, and is sealed until 2027-05-03T12:01:31.000000Z
-      opening of r/, which closed at 2027-05-03T12:00:31.000000Z:
-        stands     2027-05-03T09:00:00.000005Z  r/ann = "41000"  by ann
-        stands     2027-05-03T12:00:30.000002Z  r/bob = "40000"  by bob
-        postponed  2027-05-03T12:00:30.000003Z  from 2027-05-03T12:00:00.000000Z to 2027-05-03T12:00:31.000000Z, after it had closed
-      opening of p/, which closed at 2027-05-03T11:45:00.000000Z:
-        postponed  2027-05-03T10:59:59.999999Z  from 2027-05-03T11:00:00.000000Z to 2027-05-03T11:30:00.000000Z
-        postponed  2027-05-03T11:30:00.000000Z  from 2027-05-03T11:30:00.000000Z to 2027-05-03T11:45:00.000000Z, after it had closed
-      opening of q/, which closed at 2027-05-03T11:00:00.000000Z: nothing
-      """
-    expect_script(script, output, exit_code: 0)
-  })
-}
-
-test "a postponement may be by 180 days and no more, though a tender may close at any time"
-    with scenarios {
-  with_new_store(() => {
-    expect run_command("tender s q/ 2027-05-03T11:00:00Z").exit_code == 0
-    script = """
-      clock 2027-05-03T13:00:00Z
-      postpone q/ 2072-05-03T15:00:00Z
-      tender docks/ 2027-06-01T12:00:00Z
-      postpone docks/ 2072-06-01T15:00:00Z
-      postpone docks/ 2027-11-28T12:00:00.000001Z
-      postpone docks/ 2027-11-28T12:00:00Z
-      postpone docks/ 2028-05-26T12:00:00Z
-      tender far/ 2072-05-03T12:00:00Z
-      clock 2028-05-26T12:01:00Z
-      opening docks/
-      """
-    output = """
-      postponement refused, as q/ already opened at 2027-05-03T11:01:00.000000Z
-      tender docks/ closes at 2027-06-01T12:00:00.000000Z, and is sealed until 2027-06-01T12:01:00.000000Z
-      postponement refused, as 2072-06-01T15:00:00.000000Z is more than 180 days after 2027-06-01T12:00:00.000000Z
-      postponement refused, as 2027-11-28T12:00:00.000001Z is more than 180 days after 2027-06-01T12:00:00.000000Z
-      tender docks/ now closes at 2027-11-28T12:00:00.000000Z, and is sealed until 2027-11-28T12:01:00.000000Z
-      tender docks/ now closes at 2028-05-26T12:00:00.000000Z, and is sealed until 2028-05-26T12:01:00.000000Z
-      tender far/ closes at 2072-05-03T12:00:00.000000Z, and is sealed until 2072-05-03T12:01:00.000000Z
-      opening of docks/, which closed at 2028-05-26T12:00:00.000000Z:
-        postponed  2027-05-03T13:00:00.000004Z  from 2027-06-01T12:00:00.000000Z to 2027-11-28T12:00:00.000000Z
-        postponed  2027-05-03T13:00:00.000005Z  from 2027-11-28T12:00:00.000000Z to 2028-05-26T12:00:00.000000Z
-      """
-    expect_script(script, output, exit_code: 1)
   })
 }

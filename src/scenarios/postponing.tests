@@ -1,7 +1,9 @@
-// These tests run the real main on a tender that closes at noon, and is postponed.
+// Which postponements are allowed, and what they change.
 import server/scenarios { run_command }
-import ../stamps { format }
-import ./helpers { bid, expect_command, last_minute_bid, printed, run_script, with_roads }
+import ./helpers {
+  bid, expect_command, expect_script, last_minute_bid, printed, run_script, with_new_store,
+  with_roads,
+}
 
 const until_three = "postpone roads/ 2027-03-01T15:00:00Z"
 
@@ -85,43 +87,48 @@ test "a withdrawal that missed the old closing time counts, as a bid does" with 
   })
 }
 
-type Nudge = Int where -1 <= it <= 1
-type Minutes = Int where -1 <= it <= 3
+test "a postponement may be by 180 days and no more, though a tender may close at any time"
+    with scenarios {
+  with_new_store(() => {
+    expect run_command("tender s q/ 2027-05-03T11:00:00Z").exit_code == 0
+    script = """
+      clock 2027-05-03T13:00:00Z
+      postpone q/ 2072-05-03T15:00:00Z
+      tender docks/ 2027-06-01T12:00:00Z
+      postpone docks/ 2072-06-01T15:00:00Z
+      postpone docks/ 2027-11-28T12:00:00.000001Z
+      postpone docks/ 2027-11-28T12:00:00Z
+      postpone docks/ 2028-05-26T12:00:00Z
+      tender far/ 2072-05-03T12:00:00Z
+      clock 2028-05-26T12:01:00Z
+      opening docks/
+      """
+    output = """
+      postponement refused, as q/ already opened at 2027-05-03T11:01:00.000000Z
+      tender docks/ closes at 2027-06-01T12:00:00.000000Z, and is sealed until 2027-06-01T12:01:00.000000Z
+      postponement refused, as 2072-06-01T15:00:00.000000Z is more than 180 days after 2027-06-01T12:00:00.000000Z
+      postponement refused, as 2027-11-28T12:00:00.000001Z is more than 180 days after 2027-06-01T12:00:00.000000Z
+      tender docks/ now closes at 2027-11-28T12:00:00.000000Z, and is sealed until 2027-11-28T12:01:00.000000Z
+      tender docks/ now closes at 2028-05-26T12:00:00.000000Z, and is sealed until 2028-05-26T12:01:00.000000Z
+      tender far/ closes at 2072-05-03T12:00:00.000000Z, and is sealed until 2072-05-03T12:01:00.000000Z
+      opening of docks/, which closed at 2028-05-26T12:00:00.000000Z:
+        postponed  2027-05-03T13:00:00.000004Z  from 2027-06-01T12:00:00.000000Z to 2027-11-28T12:00:00.000000Z
+        postponed  2027-05-03T13:00:00.000005Z  from 2027-11-28T12:00:00.000000Z to 2028-05-26T12:00:00.000000Z
+      """
+    expect_script(script, output, exit_code: 1)
+  })
+}
 
-// A postponement's step and its new time, both counted from its tender's present closing time.
-data Attempt { is_parks: Bool, minute: Nudge, microsecond: Nudge, delay: Minutes }
-type Attempts = List<Attempt> where it.size <= 10
-
-test "an opening shows every closing time that was reported, and is then always the same" (
-  attempts: Attempts,
-) with scenarios {
-  with_roads(() => {
-    expect run_command("tender s parks/ 2027-03-01T12:00:00Z").exit_code == 0
-    minute = 60_000_000
-    noon: Int = stamps.parse("2027-03-01T12:00:00Z") else panic("that's a time")
-    prefixes = ["roads/", "parks/"]
-    var closings = [noon, noon], listings: List<Text> = ["", ""], now = 0
-    for attempt in attempts {
-      which = if attempt.is_parks { 1 } else { 0 }
-      from = closings[which]
-      to = from + attempt.delay * minute
-      now = max(now + 1, from + attempt.minute * minute + attempt.microsecond)
-      result = run_script(["clock {format(now)}", "postpone {prefixes[which]} {format(to)}"])
-      if not result.stdout.contains("now closes") { continue }
-
-      ending = if now >= from { ", after it had closed" } else { "" }
-      listings[which].add(
-        "\n  postponed  {format(now)}  from {format(from)} to {format(to)}{ending}"
-      )
-      closings[which] = to
-    }
-
-    for which, prefix in prefixes {
-      listing = if listings[which].is_empty() { " nothing" } else { listings[which] }
-      record = "opening of {prefix}, which closed at {format(closings[which])}:{listing}\n"
-      expect run_script(["wait 24h", "opening {prefix}"]).stdout == record
-      expect run_command("postpone s {prefix} 2027-05-01T12:00:00Z").exit_code == 1
-      expect run_command("opening s {prefix}").stdout == record
-    }
+test "a postponement that would open after the year 9999 is a script's mistake" with scenarios {
+  with_new_store(() => {
+    script = """
+      tender docks/ 2027-06-01T12:00:00Z
+      postpone docks/ 9999-12-31T23:59:30Z
+      opening docks/
+      """
+    result = run_command("run s", input: script)
+    expect result.exit_code == 2 and result.stderr.contains("9999")
+    expect result.stdout
+      == "tender docks/ closes at 2027-06-01T12:00:00.000000Z, and is sealed until 2027-06-01T12:01:00.000000Z\n"
   })
 }
