@@ -1,7 +1,7 @@
 // The command line, a script's mistakes and the exit codes. The other tests of the whole program
 // are in scenarios/.
 import server/scenarios { CommandResult, run_command, start_command, write_file }
-import ./scenarios/helpers { failure, printed, run_script, with_closing_minute }
+import ./scenarios/helpers { failure, printed, run_script, with_closing_minute, with_new_store }
 
 test "a mistake stops the script, and keeps what was committed before it" with scenarios {
   with_closing_minute(() => {
@@ -25,6 +25,18 @@ test "a mistake stops the script, and keeps what was committed before it" with s
     expect result.exit_code == 2 and result.stderr.starts_with("bids: line 6: {message}")
     expect printed(result).last() == "bob: abandoned, as the script ended before it committed"
     expect run_script(["cy: begin", "cy: read bid"]).stdout.contains(`read bid = "900"`)
+  })
+}
+
+test "a clock that would go back stops the script, and abandons its transaction" with scenarios {
+  with_new_store(() => {
+    _ = run_script(["clock 2027-06-01T12:01:00.000001Z"])
+    result = run_script(["fay: begin", "clock 2027-06-01T12:00:00Z", "fay: commit"])
+    expect result.exit_code == 2 and result.stderr.contains("back")
+    expect result.stdout.lines() == [
+      "fay: began  [2027-06-01T12:01:00.000001Z ..]",
+      "fay: abandoned, as the script ended before it committed",
+    ]
   })
 }
 

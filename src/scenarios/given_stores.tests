@@ -1,6 +1,8 @@
 // Stores whose files are written out here, such as those that older releases saved.
 import server/scenarios { run_command }
-import ./helpers { expect_command, expect_script, with_new_store, write_store }
+import ./helpers {
+  expect_command, expect_script, failure, with_new_store, with_no_store, write_store,
+}
 
 // A release whose writes didn't narrow the interval saved these. Ann entered her price at 15:00.
 const old_head =
@@ -56,5 +58,22 @@ test "an older release's postponement by 45 years still holds, and is listed" wi
         postponed  2027-05-03T09:00:00.000004Z  from 2027-05-03T12:00:00.000000Z to 2072-05-03T15:00:00.000000Z
       """
     expect_command("opening old r/", output, exit_code: 0)
+  })
+}
+
+test "a saved postponement of an open tender is damage, even if it's by over 180 days too"
+    with scenarios {
+  with_no_store(() => {
+    head = [
+      `{"clock":{"is_scripted":true,"next":1809345660000001},"log":{"size":189,"checksum":623185074}}`,
+      `3504162317`,
+    ]
+    log = [
+      `{"event":"declared","tender":{"prefix":"r/","closes":1809345600000000},"at":1809334800000000}`,
+      `{"event":"postponed","tender":{"prefix":"r/","closes":3229513200000000},"at":1809345660000000}`,
+    ]
+    write_store("bad", head, log)
+    expect run_command("opening bad r/")
+      == failure(3, "the store's log is damaged or cut short, so the store wasn't used")
   })
 }

@@ -1,6 +1,6 @@
 // What README.md shows.
 import server/scenarios { CommandResult, run_command }
-import ./helpers { printed, with_closing_minute, with_new_store }
+import ./helpers { expect_script, printed, run_script, with_closing_minute, with_new_store }
 
 const closing_minute: [u8] = embed "../../examples/closing-minute.txt"
 
@@ -38,5 +38,81 @@ test "the README's tender" with scenarios {
       `  stands     11:59:59.999999Z  roads/bob = "42000"  by bob, committed at 12:00:01.000001Z`,
       "  withdrawn  09:00:00.000009Z  roads/cy = nothing  by cy",
     ]
+  })
+}
+
+// Bob has no interval that ends before closing, the amendment commits second, Cy also writes an
+// unsealed record, and Dee misspells the prefix twice.
+test "the ways in which a timely bid can miss its tender" with scenarios {
+  with_new_store(() => {
+    _ = run_script([
+      "clock 2027-06-01T09:00:00.000004Z",
+      "bob: begin",
+      "bob: write best 800",
+      "bob: commit",
+    ])
+    script = """
+      clock 2027-06-01T11:59:10Z
+      tender lot1 2027-06-01T12:00:00Z
+      ann: begin
+      ann: ask minute
+      ann: write lot1/ann 41000
+      amend: begin
+      amend: ask minute
+      amend: write lot1/ann 39000
+      bob: begin
+      bob: write lot1/bob 40000
+      cy: begin
+      cy: ask minute
+      cy: write lot1/cy 42000
+      cy: write contact/cy phone
+      dee: begin
+      dee: write lot10/dee 500
+      dee: write Lot1/dee 600
+      dee: commit
+      clock 2027-06-01T12:00:01Z
+      ann: commit
+      amend: commit
+      bob: commit
+      closing 2027-06-01T12:00:00Z
+      cy: commit
+      clock 2027-06-01T12:01:00Z
+      opening lot1
+      """
+    output = """
+      tender lot1 closes at 2027-06-01T12:00:00.000000Z, and is sealed until 2027-06-01T12:01:00.000000Z
+      ann: began  [2027-06-01T11:59:10.000001Z ..]
+      ann: the minute is 2027-06-01T11:59Z  [2027-06-01T11:59:10.000001Z .. 11:59:59.999999Z]
+      ann: will write lot1/ann = "41000"  [2027-06-01T11:59:10.000003Z .. 11:59:59.999999Z]
+      amend: began  [2027-06-01T11:59:10.000004Z ..]
+      amend: the minute is 2027-06-01T11:59Z  [2027-06-01T11:59:10.000004Z .. 11:59:59.999999Z]
+      amend: will write lot1/ann = "39000"  [2027-06-01T11:59:10.000006Z .. 11:59:59.999999Z]
+      bob: began  [2027-06-01T11:59:10.000007Z ..]
+      bob: will write lot1/bob = "40000"  [2027-06-01T11:59:10.000008Z ..]
+      cy: began  [2027-06-01T11:59:10.000009Z ..]
+      cy: the minute is 2027-06-01T11:59Z  [2027-06-01T11:59:10.000009Z .. 11:59:59.999999Z]
+      cy: will write lot1/cy = "42000"  [2027-06-01T11:59:10.000011Z .. 11:59:59.999999Z]
+      cy: will write contact/cy = "phone"  [2027-06-01T11:59:10.000012Z .. 11:59:59.999999Z]
+      dee: began  [2027-06-01T11:59:10.000013Z ..]
+      dee: will write lot10/dee = "500"  [2027-06-01T11:59:10.000014Z ..]
+      dee: will write Lot1/dee = "600"  [2027-06-01T11:59:10.000015Z ..]
+      dee: committed, stamped 2027-06-01T11:59:10.000016Z
+      ann: committed, stamped 2027-06-01T11:59:59.999999Z
+      amend: refused, as no moment is left for its stamp
+        not before 2027-06-01T12:00:00.000000Z: it writes lot1/ann, which ann wrote at 2027-06-01T11:59:59.999999Z
+        not after  2027-06-01T11:59:59.999999Z: it asked for the minute during 2027-06-01T11:59Z
+      bob: committed, stamped 2027-06-01T12:00:01.000002Z
+      all records against closing time 2027-06-01T12:00:00.000000Z:
+        in time, stands    2027-06-01T11:59:10.000016Z  Lot1/dee = "600"  by dee
+        in time, stands    2027-06-01T09:00:00.000006Z  best = "800"  by bob
+        lot1 is sealed until 2027-06-01T12:01:00.000000Z
+      cy: refused, as no moment is left for its stamp
+        not before 2027-06-01T12:00:01.000004Z: it writes contact/cy, which was queried as of 2027-06-01T12:00:01.000003Z
+        not after  2027-06-01T11:59:59.999999Z: it asked for the minute during 2027-06-01T11:59Z
+      opening of lot1, which closed at 2027-06-01T12:00:00.000000Z:
+        stands     2027-06-01T11:59:59.999999Z  lot1/ann = "41000"  by ann, committed at 2027-06-01T12:00:01.000000Z
+        stands     2027-06-01T11:59:10.000016Z  lot10/dee = "500"  by dee
+      """
+    expect_script(script, output, exit_code: 1)
   })
 }
