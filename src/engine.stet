@@ -2,100 +2,21 @@
 // in the time, saves the events that each step leaves, and only then shows the replies.
 part promises
 
-import json { Json }
+import ./events { Committed, Declared, Event, Postponed, Refused }
 import ./history {
   Commit, History, Query, adds, declares, keeps_older_than_a_minute, keeps_the_past, postpones,
   settles,
 }
 import ./past { Row }
+import ./replies { Ending, Objection, Progress, Reply }
 import ./script { Action, Question }
 import ./stamps { Edge, Period, Stamp }
-import ./tenders { Postponement, Tender, overlap }
+import ./tenders { Tender, overlap }
 import ./transaction { Change, Transaction, fits_read }
-import ./window { Conflict, Window, is_narrower }
+import ./window { is_narrower }
 
 // A postponement can't be undone, so it may be by this many microseconds at most.
 const max_delay = 180 * 86_400_000_000
-
-// What has to be saved. Replaying the events in order rebuilds the history.
-pub type Event =
-  | committed(Committed)
-  | refused(Refused)
-  | queried(Query)
-  | declared(Declared)
-  | postponed(Postponed)
-
-pub data Committed { commit: Commit, window: Window }
-pub data Refused { name: Text, at: Stamp, window: Window }
-pub data Declared { tender: Tender, at: Stamp }
-pub data Postponed { tender: Tender, at: Stamp }  // `tender` has the new closing time
-
-pub Event is Json {
-  is_saved = true
-  tag = :member("event")
-}
-
-fn Event.latest_moment(self) -> Stamp {
-  match self {
-    :committed(done) => max(done.commit.made_at, done.commit.stamp)
-    :refused(refusal) => refusal.at
-    :queried(query) => query.moment
-    :declared(declaration) => declaration.at
-    :postponed(postponement) => postponement.at
-  }
-}
-
-pub type Reply =
-  | progress(name: Text, Progress, earliest: Edge, latest: Edge)
-  | committed(name: Text, stamp: Stamp)
-  | refused(name: Text, Window)
-  | skipped(name: Text)  // a step of a transaction that has been refused
-  | aborted(name: Text)
-  | abandoned(name: Text)  // it was still open when the script ended
-  | as_of(Stamp, key: Text?, List<Row>, left_out: List<Tender>)
-  | history(key: Text?, List<Row>, left_out: List<Tender>)
-  | closing(Stamp, key: Text?, List<Row>, left_out: List<Tender>)
-  | opening(Tender, List<Row>, List<Postponement>)
-  | not_yet(moment: Stamp, now: Stamp)  // a question about the future
-  | still_sealed(Tender)                // a question about its bids
-  | no_tender(prefix: Text)
-  | explained(name: Text, List<Ending>)
-  | declared(Tender)
-  | not_declared(Objection)
-  | postponed(Tender)
-  | not_postponed(Objection)
-
-// Why a tender or a postponement is refused.
-pub type Objection =
-  | has_come(closes: Stamp)
-  | overlaps(prefix: Text)
-  | was_written(key: Text)
-  | no_tender(prefix: Text)
-  | not_later(than: Tender)
-  | has_opened(Tender)
-  | too_far(closes: Stamp, after: Tender)
-
-// How a transaction ended. It has no stamp if it was refused.
-pub data Ending { at: Stamp, stamp: Stamp?, window: Window }
-
-pub type Progress =
-  | began
-  | told(Period)
-  | read(key: Text, value: Text?)
-  | sealed(key: Text)  // what it would have read can't be seen yet
-  | wrote(key: Text, value: Text?)
-  | overtaken(Conflict)
-
-// Whether something that the script asked for didn't happen.
-pub fn Reply.is_setback(self) -> Bool {
-  self is :refused(_, _)
-    | :abandoned(_)
-    | :not_yet(_, _)
-    | :still_sealed(_)
-    | :no_tender(_)
-    | :not_declared(_)
-    | :not_postponed(_)
-}
 
 // A step that makes no sense for the transaction that it names.
 pub type Misstep = not_open(name: Text) | already_open(name: Text)

@@ -1,4 +1,6 @@
+import json
 import ./script
+import ./window { Conflict }
 
 const minute = 60_000_000
 

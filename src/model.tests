@@ -3,9 +3,11 @@
 // it remembers everything that happened, and tries moments one by one.
 import json
 import random
-import ./engine { Ending, Engine, Event, Progress, Reply }
+import ./engine { Engine }
+import ./events { Event }
 import ./history { Version }
 import ./past { Row, Verdict }
+import ./replies { Ending, Progress, Reply }
 import ./script { Action, Question }
 import ./stamps { Period, Unit }
 import ./tenders { Postponement, Tender }

@@ -7,25 +7,6 @@ spec fn Engine.leaves(self, name: Text, moment: Int) -> Bool {
   @open.get(name) is some(transaction) and transaction.window.has(moment)
 }
 
-// Whether the reply gives a value that was looked up under that key.
-spec fn Reply.shows(self, key: Text) -> Bool {
-  match self {
-    :progress(_, :read(shown, _), _, _) => shown == key
-    :as_of(_, _, rows, _)
-      | :history(_, rows, _)
-      | :closing(_, _, rows, _)
-      | :opening(_, rows, _) => any row in rows { row.key == key }
-    :progress(_, _, _, _)
-      | :committed(_, _)
-      | :refused(_, _)
-      | :skipped(_)
-      | :aborted(_)
-      | :abandoned(_) => false
-    :not_yet(_, _) | :still_sealed(_) | :no_tender(_) | :explained(_, _) => false
-    :declared(_) | :not_declared(_) | :postponed(_) | :not_postponed(_) => false
-  }
-}
-
 // Whether the transaction may not read the record at that moment.
 spec fn Engine.hides(self, key: Text, reader: Transaction, moment: Int) -> Bool {
   @history.tenders.seals(key, moment) and not reader.writes.has(key)

@@ -1,6 +1,6 @@
 // Puts the engine's replies into words.
-import ./engine { Ending, Objection, Progress, Reply }
 import ./past { Row }
+import ./replies { Ending, Objection, Progress, Reply }
 import ./stamps { Edge, Period, Stamp, format }
 import ./tenders { Postponement, Tender }
 import ./window { Ceiling, Floor, Window }

@@ -6,7 +6,8 @@
 import io
 import system
 import tasks
-import ./engine { Engine, Misstep, Reply }
+import ./engine { Engine, Misstep }
+import ./replies { Reply }
 import ./report
 import ./script { Step, SyntaxError }
 import ./stamps

@@ -16,7 +16,9 @@ import crc
 import file_details
 import io
 import json { Json }
-import ./engine { Engine, Event, Reply }
+import ./engine { Engine }
+import ./events { Event }
+import ./replies { Reply }
 import ./store_clock { StoreClock }
 
 // How many bytes of other runs' events a turn may start by reading, which takes a few milliseconds.
