@@ -1,0 +1,87 @@
+// Declaring, postponing and opening a tender.
+part of engine
+
+// A postponement can't be undone, so it may be by this many microseconds at most.
+const max_delay = 180 * 86_400_000_000
+
+pub fn Engine.declare(edit self, tender: Tender, now: Stamp) {
+  proved require now > @latest
+  claim @latest == now
+  claim identical(@open, old @open) and identical(@refused, old @refused)
+  claim @replies.last() is some(reply)
+    and @replies == old @replies + [reply]
+    and @decides_declaration(old self, tender, reply, now)
+
+  @latest = now
+  if @objection_to(tender, now) is some(objection) {
+    return @replies.push(:not_declared(objection))
+  }
+
+  @unsaved.push(:declared(Declared { tender, at: now }))
+  @history.declare(tender)
+  @replies.push(:declared(tender))
+}
+
+fn Engine.objection_to(edit self, tender: Tender, now: Stamp) -> Objection? {
+  if tender.closes <= now { return :has_come(tender.closes) }
+  if @history.tenders.first_overlap(tender.prefix) is some(other) { return :overlaps(other.prefix) }
+  :was_written(try @history.first_key_with_prefix(tender.prefix))
+}
+
+// `tender` has the new closing time.
+pub fn Engine.postpone(edit self, tender: Tender, now: Stamp) {
+  proved require now > @latest
+  claim @latest == now
+  claim identical(@open, old @open) and identical(@refused, old @refused)
+  claim @replies.last() is some(reply)
+    and @replies == old @replies + [reply]
+    and @decides_postponement(old self, tender, reply, now)
+
+  // Whatever the reply, no bid is lost and no stamp changes.
+  claim every key: Text { @history.versions(key) == (old @history).versions(key) }
+
+  // No slip in one step keeps a tender's bids sealed for more than 180 days longer.
+  claim every was: Tender, moved: Tender {
+    if (old @history).tenders.has(was)
+        and @history.tenders.has(moved)
+        and moved.prefix == was.prefix {
+      moved.closes - was.closes <= 180 * 86_400_000_000
+    }
+  }
+
+  @latest = now
+  if @objection_to_postponing(tender, now) is some(objection) {
+    return @replies.push(:not_postponed(objection))
+  }
+
+  @unsaved.push(:postponed(Postponed { tender, at: now }))
+  @history.postpone(tender, now)
+  @replies.push(:postponed(tender))
+}
+
+fn Engine.objection_to_postponing(self, tender: Tender, now: Edge) -> Objection? {
+  claim (result is none | some(:too_far(_, _))) == may_postpone(@history, tender, now)
+
+  present = @history.tenders.named(tender.prefix) else return :no_tender(tender.prefix)
+  if tender.closes <= now { return :has_come(tender.closes) }
+  if tender.closes <= present.closes { return :not_later(present) }
+
+  // Anybody may have seen its prices or its opening record by now, and neither leaves a trace.
+  if not present.is_sealed(now) { return :has_opened(present) }
+  if tender.closes - present.closes > max_delay { :too_far(tender.closes, present) } else { none }
+}
+
+fn Engine.opening(edit self, prefix: Str, now: Stamp) -> Reply {
+  tender = @history.tenders.named(prefix) else return :no_tender(prefix)
+  if tender.is_sealed(now) { return :still_sealed(tender) }
+  :opening(tender, past.opening(edit @history, tender), @history.postponements(prefix))
+}
+
+// A `tender` or an `opening` searches the keys by prefix. This does the slow part of that
+// beforehand.
+pub fn Engine.prepare_search(edit self) {
+  claim @history.is_same_as(old @history)
+  claim identical(self, Engine { ..old self, history: @history })
+
+  @history.prepare_search()
+}
