@@ -15,7 +15,7 @@ import ./history {
 import ./past { Row }
 import ./replies { Ending, Objection, Progress, Reply }
 import ./script { Action, Question }
-import ./stamps { Edge, Period, Stamp }
+import ./stamps { Edge, Period, Stamp, Unit }
 import ./tenders { Tender, overlap }
 import ./transaction { Change, Transaction, fits_read }
 import ./window { is_narrower }

@@ -28,6 +28,14 @@ spec fn Engine.ends(self, before: Engine, was: Transaction, now: Stamp) -> Bool 
     }
 }
 
+// Any stamp that's given agrees with every answer, and isn't before anything was entered.
+spec fn Engine.gives_agreeing_stamp(self, before: Engine, was: Transaction, now: Stamp) -> Bool {
+  some(:committed(_, stamp)) = @replies.get(before.replies.size) else return true
+  was.window.began <= stamp <= now
+    and (every answer in was.window.answers { answer.first <= stamp <= answer.last })
+    and every change in was.changes { change.at <= stamp }
+}
+
 // The commit that's the step's first event, if it's one.
 spec fn Engine.new_commit(self, before: Engine) -> Commit? {
   if @unsaved.get(before.unsaved.size) is some(:committed(done)) { done.commit } else { none }
