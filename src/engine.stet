@@ -13,10 +13,10 @@ import ./history {
   settles,
 }
 import ./past { Row }
-import ./replies { Ending, Objection, Progress, Reply }
+import ./replies { DeclarationObjection, Ending, PostponementObjection, Progress, Reply }
 import ./script { Action, Question }
 import ./stamps { Edge, Period, Stamp, Unit }
-import ./tenders { Tender, overlap }
+import ./tenders { ClosingTime, Tender, overlap }
 import ./transaction { Change, Transaction, fits_read }
 import ./window { is_narrower }
 

@@ -89,12 +89,12 @@ fn roads(closes: Stamp) -> Tender { Tender { prefix: "roads/", closes } }
 
 test "a postponement is refused for the first reason that applies, and isn't saved" {
   (tender, now, objection) = each(
-    (Tender { prefix: "roads", closes: 5 }, 20, Objection.no_tender("roads")),
-    (roads(20), 20, Objection.has_come(20)),
-    (roads(21), 20, Objection.not_later(roads(minute))),
-    (roads(minute), 20, Objection.not_later(roads(minute))),
-    (roads(2 * minute), 2 * minute, Objection.has_come(2 * minute)),
-    (roads(9 * minute), 2 * minute, Objection.has_opened(roads(minute))),
+    (Tender { prefix: "roads", closes: 5 }, 20, PostponementObjection.no_tender("roads")),
+    (roads(20), 20, PostponementObjection.has_come(20)),
+    (roads(21), 20, PostponementObjection.not_later(roads(minute))),
+    (roads(minute), 20, PostponementObjection.not_later(roads(minute))),
+    (roads(2 * minute), 2 * minute, PostponementObjection.has_come(2 * minute)),
+    (roads(9 * minute), 2 * minute, PostponementObjection.has_opened(roads(minute))),
   )
 
   var engine = with_roads()

@@ -20,16 +20,18 @@ pub type Reply =
   | no_tender(prefix: Text)
   | explained(name: Text, List<Ending>)
   | declared(Tender)
-  | not_declared(Objection)
+  | not_declared(DeclarationObjection)
   | postponed(Tender)
-  | not_postponed(Objection)
+  | not_postponed(PostponementObjection)
 
-// Why a tender or a postponement is refused.
-pub type Objection =
+pub type DeclarationObjection =
   | has_come(closes: Stamp)
   | overlaps(prefix: Text)
   | was_written(key: Text)
+
+pub type PostponementObjection =
   | no_tender(prefix: Text)
+  | has_come(closes: Stamp)
   | not_later(than: Tender)
   | has_opened(Tender)
   | too_far(closes: Stamp, after: Tender)

@@ -1,6 +1,6 @@
 // Puts the engine's replies into words.
 import ./past { Row }
-import ./replies { Ending, Objection, Progress, Reply }
+import ./replies { DeclarationObjection, Ending, PostponementObjection, Progress, Reply }
 import ./stamps { Edge, Period, Stamp, format }
 import ./tenders { Postponement, Tender }
 import ./window { Ceiling, Floor, Window }
@@ -35,9 +35,9 @@ pub fn describe(reply: Reply) -> Text {
     :explained(name, []) => "{name}: no transaction of that name has committed or been refused\n"
     :explained(name, endings) => endings.map(ending => describe_ending(name, ending)).join("")
     :declared(tender) => "tender {tender.prefix} {describe_times(tender)}\n"
-    :not_declared(objection) => "tender refused, as {describe_objection(objection)}\n"
+    :not_declared(objection) => "tender refused, as {why_not_declared(objection)}\n"
     :postponed(tender) => "tender {tender.prefix} now {describe_times(tender)}\n"
-    :not_postponed(objection) => "postponement refused, as {describe_objection(objection)}\n"
+    :not_postponed(objection) => "postponement refused, as {why_not_postponed(objection)}\n"
   }
 }
 
@@ -49,12 +49,18 @@ fn describe_seal(tender: Tender) -> Text {
   "{tender.prefix} is sealed until {format(tender.opens())}"
 }
 
-fn describe_objection(objection: Objection) -> Text {
+fn why_not_declared(objection: DeclarationObjection) -> Text {
   match objection {
     :has_come(closes) => "{format(closes)} has already come"
     :overlaps(prefix) => "it overlaps {prefix}"
     :was_written(key) => "{key} has already been written"
+  }
+}
+
+fn why_not_postponed(objection: PostponementObjection) -> Text {
+  match objection {
     :no_tender(prefix) => "there's no tender {prefix}"
+    :has_come(closes) => "{format(closes)} has already come"
     :not_later(tender) => "{tender.prefix} already closes at {format(tender.closes)}"
     :has_opened(tender) => "{tender.prefix} already opened at {format(tender.opens())}"
     :too_far(closes, tender) =>

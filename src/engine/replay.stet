@@ -12,7 +12,7 @@ pub fn Engine.replay(edit self, event: Event) {
   claim fails == match event {
     :committed(done) => not (old @history).accepts(done.commit)
     :declared(declaration) => (old @history).tenders.has_overlap(declaration.tender.prefix)
-    :postponed(moved) => not may_postpone(old @history, moved.tender, max(old @latest, moved.at))
+    :postponed(moved) => not is_movable(old @history, moved.tender, max(old @latest, moved.at))
     :refused(_) | :queried(_) => false
   }
 
@@ -43,10 +43,8 @@ pub fn Engine.replay(edit self, event: Event) {
     fail Overlapping {}
   }
 
-  // Older releases had no limit on how far, and what they saved still holds.
   if event is :postponed(moved)
-      and @objection_to_postponing(moved.tender, max(@latest, moved.at)) is some(objection)
-      and objection is not :too_far(_, _) {
+      and not @accepts_saved_postponement(moved.tender, max(@latest, moved.at)) {
     fail Unpostponable {}
   }
 

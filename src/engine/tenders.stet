@@ -13,7 +13,7 @@ pub fn Engine.declare(edit self, tender: Tender, now: Stamp) {
     and @decides_declaration(old self, tender, reply, now)
 
   @latest = now
-  if @objection_to(tender, now) is some(objection) {
+  if @objection_to_declaring(tender, now) is some(objection) {
     return @replies.push(:not_declared(objection))
   }
 
@@ -22,7 +22,7 @@ pub fn Engine.declare(edit self, tender: Tender, now: Stamp) {
   @replies.push(:declared(tender))
 }
 
-fn Engine.objection_to(edit self, tender: Tender, now: Stamp) -> Objection? {
+fn Engine.objection_to_declaring(edit self, tender: Tender, now: Stamp) -> DeclarationObjection? {
   if tender.closes <= now { return :has_come(tender.closes) }
   if @history.tenders.first_overlap(tender.prefix) is some(other) { return :overlaps(other.prefix) }
   :was_written(try @history.first_key_with_prefix(tender.prefix))
@@ -59,16 +59,29 @@ pub fn Engine.postpone(edit self, tender: Tender, now: Stamp) {
   @replies.push(:postponed(tender))
 }
 
-fn Engine.objection_to_postponing(self, tender: Tender, now: Edge) -> Objection? {
-  claim (result is none | some(:too_far(_, _))) == may_postpone(@history, tender, now)
+fn Engine.objection_to_postponing(self, tender: Tender, now: Stamp) -> PostponementObjection? {
+  claim (result is none) == may_postpone(@history, tender, now)
 
   present = @history.tenders.named(tender.prefix) else return :no_tender(tender.prefix)
-  if tender.closes <= now { return :has_come(tender.closes) }
-  if tender.closes <= present.closes { return :not_later(present) }
+  if objection_to_moving(present, tender.closes, now) is some(objection) { return objection }
+  if tender.closes - present.closes > max_delay { :too_far(tender.closes, present) } else { none }
+}
+
+// Older releases had no limit on how far, and what they saved still holds.
+fn Engine.accepts_saved_postponement(self, tender: Tender, at: Edge) -> Bool {
+  claim result == is_movable(@history, tender, at)
+
+  present = @history.tenders.named(tender.prefix) else return false
+  objection_to_moving(present, tender.closes, at) is none
+}
+
+// What every release has asked of a postponement.
+fn objection_to_moving(present: Tender, to: ClosingTime, now: Edge) -> PostponementObjection? {
+  if to <= now { return :has_come(to) }
+  if to <= present.closes { return :not_later(present) }
 
   // Anybody may have seen its prices or its opening record by now, and neither leaves a trace.
-  if not present.is_sealed(now) { return :has_opened(present) }
-  if tender.closes - present.closes > max_delay { :too_far(tender.closes, present) } else { none }
+  if present.is_sealed(now) { none } else { :has_opened(present) }
 }
 
 fn Engine.opening(edit self, prefix: Str, now: Stamp) -> Reply {

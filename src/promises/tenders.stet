@@ -45,8 +45,12 @@ spec fn has_version(history: History, tender: Tender, key: Text) -> Bool {
   key.starts_with(tender.prefix) and not history.versions(key).is_empty()
 }
 
-// A tender has just that prefix and is still sealed, and the new time is later and yet to come.
 spec fn may_postpone(history: History, tender: Tender, now: Int) -> Bool {
+  is_movable(history, tender, now) and is_near_enough(history, tender)
+}
+
+// A tender has just that prefix and is still sealed, and the new time is later and yet to come.
+spec fn is_movable(history: History, tender: Tender, now: Int) -> Bool {
   now < tender.closes and any was: Tender {
     history.tenders.has(was)
       and was.prefix == tender.prefix
@@ -74,7 +78,7 @@ spec fn Engine.decides_postponement(
   now: Stamp,
 ) -> Bool {
   tenders = before.history.tenders
-  if may_postpone(before.history, tender, now) and is_near_enough(before.history, tender) {
+  if may_postpone(before.history, tender, now) {
     return reply == :postponed(tender)
       and postpones(before.history, @history, tender, now)
       and identical(@unsaved, before.unsaved + [:postponed(Postponed { tender, at: now })])
@@ -91,7 +95,7 @@ spec fn Engine.decides_postponement(
 }
 
 // Of a postponement that isn't allowed, though there's such a tender.
-spec fn first_objection(was: Tender, tender: Tender, now: Stamp) -> Objection {
+spec fn first_objection(was: Tender, tender: Tender, now: Stamp) -> PostponementObjection {
   if tender.closes <= now {
     :has_come(tender.closes)
   } else if tender.closes <= was.closes {
