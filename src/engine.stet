@@ -16,7 +16,7 @@ import ./past { Row }
 import ./replies { DeclarationObjection, Ending, PostponementObjection, Progress, Reply }
 import ./script { Action, Question }
 import ./stamps { Edge, Period, Stamp, Unit }
-import ./tenders { ClosingTime, Tender, overlap }
+import ./tenders { ClosingTime, PostponeRequest, Tender, overlap }
 import ./transaction { Change, Transaction, fits_read }
 import ./window { is_narrower }
 

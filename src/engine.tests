@@ -87,25 +87,33 @@ fn with_roads() -> Engine {
 
 fn roads(closes: Stamp) -> Tender { Tender { prefix: "roads/", closes } }
 
+fn until(new_closing: Stamp) -> PostponeRequest {
+  PostponeRequest { prefix: "roads/", new_closing }
+}
+
 test "a postponement is refused for the first reason that applies, and isn't saved" {
-  (tender, now, objection) = each(
-    (Tender { prefix: "roads", closes: 5 }, 20, PostponementObjection.no_tender("roads")),
-    (roads(20), 20, PostponementObjection.has_come(20)),
-    (roads(21), 20, PostponementObjection.not_later(roads(minute))),
-    (roads(minute), 20, PostponementObjection.not_later(roads(minute))),
-    (roads(2 * minute), 2 * minute, PostponementObjection.has_come(2 * minute)),
-    (roads(9 * minute), 2 * minute, PostponementObjection.has_opened(roads(minute))),
+  (request, now, objection) = each(
+    (
+      PostponeRequest { prefix: "roads", new_closing: 5 },
+      20,
+      PostponementObjection.no_tender("roads"),
+    ),
+    (until(20), 20, PostponementObjection.has_come(20)),
+    (until(21), 20, PostponementObjection.not_later(roads(minute))),
+    (until(minute), 20, PostponementObjection.not_later(roads(minute))),
+    (until(2 * minute), 2 * minute, PostponementObjection.has_come(2 * minute)),
+    (until(9 * minute), 2 * minute, PostponementObjection.has_opened(roads(minute))),
   )
 
   var engine = with_roads()
-  engine.postpone(tender, now)
+  engine.postpone(request, now)
   expect engine.take_events().is_empty() and engine.take_replies() == [:not_postponed(objection)]
   expect engine.history.tenders.named("roads/") == roads(minute)
 }
 
 test "another engine learns of a postponement from its event, but only once" {
   var first = with_roads(), second = with_roads()
-  first.postpone(roads(2 * minute), 2 * minute - 1)
+  first.postpone(until(2 * minute), 2 * minute - 1)
   events = first.take_events()
   expect events.map(event => json.encode(event))
     == [`{"event":"postponed","tender":{"prefix":"roads/","closes":120000000},"at":119999999}`]
@@ -118,7 +126,7 @@ test "another engine learns of a postponement from its event, but only once" {
 }
 
 test "no event postpones a tender that's unknown, or that this engine has seen open" {
-  event = Event.postponed(Postponed { tender: roads(9 * minute), at: 20 })
+  event = Event.postponed(Postponed { request: until(9 * minute), at: 20 })
   var unaware = Engine.new(), opened = with_roads()
   opened.ask(:opening("roads/"), 2 * minute)
   expect unaware.replay(event) fails Unpostponable {}

@@ -3,7 +3,7 @@
 import json { Json }
 import ./history { Commit, Query }
 import ./stamps { Stamp }
-import ./tenders { Tender }
+import ./tenders { PostponeRequest, Tender }
 import ./window { Window }
 
 pub type Event =
@@ -16,7 +16,8 @@ pub type Event =
 pub data Committed { commit: Commit, window: Window }
 pub data Refused { name: Text, at: Stamp, window: Window }
 pub data Declared { tender: Tender, at: Stamp }
-pub data Postponed { tender: Tender, at: Stamp }  // `tender` has the new closing time
+pub data Postponed { request: PostponeRequest, at: Stamp }
+pub Postponed is Json { request as "tender" }
 
 pub Event is Json {
   is_saved = true

@@ -5,7 +5,7 @@
 import ./key_index { KeyIndex }
 import ./stamps { Edge, Stamp }
 import ./sweeps { Sweeps }
-import ./tenders { Postponement, Tender, Tenders, replaces }
+import ./tenders { PostponeRequest, Postponement, Tender, Tenders, replaces }
 
 // `value` is none if the record was deleted. `made_at` is what the clock read at the commit, which
 // may be later than the stamp.
@@ -261,17 +261,25 @@ pub fn History.postponements(self, prefix: Str) -> [Postponement] {
 
 // One tender has a new closing time, and one more postponement that says so. No record has changed,
 // and just the same moments are settled.
-pub spec fn postpones(before: History, after: History, tender: Tender, at: Stamp) -> Bool {
-  replaces(before.tenders, after.tenders, tender)
+pub spec fn postpones(
+  before: History,
+  after: History,
+  request: PostponeRequest,
+  at: Stamp,
+) -> Bool {
+  replaces(before.tenders, after.tenders, Tender {
+    prefix: request.prefix,
+    closes: request.new_closing,
+  })
     and (every was: Tender {
-      if before.tenders.has(was) and was.prefix == tender.prefix {
+      if before.tenders.has(was) and was.prefix == request.prefix {
         after.postponements(was.prefix)
           == before.postponements(was.prefix)
-            + [Postponement { at, from: was.closes, to: tender.closes }]
+            + [Postponement { at, from: was.closes, to: request.new_closing }]
       }
     })
     and (every other: Text {
-      other == tender.prefix or after.postponements(other) == before.postponements(other)
+      other == request.prefix or after.postponements(other) == before.postponements(other)
     })
     and (every key: Text { after.versions(key) == before.versions(key) })
     and every key: Text, moment: Stamp {
@@ -279,21 +287,20 @@ pub spec fn postpones(before: History, after: History, tender: Tender, at: Stamp
     }
 }
 
-// `tender` has the new closing time.
-pub fn History.postpone(edit self, tender: Tender, at: Stamp) {
+pub fn History.postpone(edit self, request: PostponeRequest, at: Stamp) {
   proved require any was: Tender {
-    @tenders.has(was) and was.prefix == tender.prefix and was.closes < tender.closes
+    @tenders.has(was) and was.prefix == request.prefix and was.closes < request.new_closing
   }
 
-  claim postpones(old self, self, tender, at)
+  claim postpones(old self, self, request, at)
 
-  present = @tenders.named(tender.prefix) else panic("only a declared tender is postponed")
-  @postponed.get_or_insert(tender.prefix, [])
-    .push(Postponement { at, from: present.closes, to: tender.closes })
+  present = @tenders.named(request.prefix) else panic("only a declared tender is postponed")
+  @postponed.get_or_insert(request.prefix, [])
+    .push(Postponement { at, from: present.closes, to: request.new_closing })
 
   // Which queries covered its bids goes by its opening, so moving that mustn't unsettle any.
-  if @swept_through(tender.prefix) is some(last) { @swept_before[tender.prefix] = last }
-  @tenders.replace(tender)
+  if @swept_through(request.prefix) is some(last) { @swept_before[request.prefix] = last }
+  @tenders.replace(Tender { prefix: request.prefix, closes: request.new_closing })
 }
 
 // Whether the commit would leave every settled moment alone.

@@ -58,7 +58,7 @@ test "a postponement keeps a tender's bids, and leaves them just as settled as t
 
   (asked_at, settled) = each((2 * minute - 1, 5), (2 * minute, 20))
   history.settle(Query { key: none, moment: 20, asked_at })
-  history.postpone(Tender { prefix: "roads/", closes: 2 * minute }, at: 15)
+  history.postpone(PostponeRequest { prefix: "roads/", new_closing: 2 * minute }, at: 15)
   expect history.tenders.sealed(0).map(tender => Int(tender.closes)) == [minute, 2 * minute]
   expect history.version_at("roads/ann", 10)?.value == "900"
   expect history.mark("roads/bob")?.stamp == settled

@@ -7,7 +7,7 @@ import ./script { Question, Step, Word }
 import ./session { Halt, Session, StreamError }
 import ./stamps { Stamp }
 import ./store { StoreError }
-import ./tenders { ClosingTime, Tender }
+import ./tenders { ClosingTime, PostponeRequest, Tender }
 
 // A reply can only come from a turn that has been saved, and no event can get around the log.
 claim never uses engine.Engine.take_replies except [store.Store.take_turn]
@@ -88,7 +88,7 @@ fn run(command: Command) -> Exit {
     :tender(folder, prefix, time) =>
       run_one(folder.path(), :declare(Tender { prefix, closes: stamp_of(time) }))
     :postpone(folder, prefix, time) =>
-      run_one(folder.path(), :postpone(Tender { prefix, closes: stamp_of(time) }))
+      run_one(folder.path(), :postpone(PostponeRequest { prefix, new_closing: stamp_of(time) }))
   }
 }
 

@@ -10,7 +10,7 @@ import ./past { Row, Verdict }
 import ./replies { Ending, Progress, Reply }
 import ./script { Action, Question }
 import ./stamps { Period, Unit }
-import ./tenders { Postponement, Tender }
+import ./tenders { PostponeRequest, Postponement, Tender }
 import ./window { Ceiling, Conflict, Floor, Window }
 
 const second = 1_000_000
@@ -144,14 +144,14 @@ fn Model.foresee_declaration(self, tender: Tender, now: Int) -> Reply {
   :declared(tender)
 }
 
-fn Model.foresee_postponement(self, to: Tender, now: Int) -> Reply {
-  from = @tenders.first_where(tender => tender.prefix == to.prefix)
-    else return :not_postponed(:no_tender(to.prefix))
-  if to.closes <= now { return :not_postponed(:has_come(to.closes)) }
-  if to.closes <= from.closes { return :not_postponed(:not_later(from)) }
+fn Model.foresee_postponement(self, prefix: Text, to: Int, now: Int) -> Reply {
+  from = @tenders.first_where(tender => tender.prefix == prefix)
+    else return :not_postponed(:no_tender(prefix))
+  if to <= now { return :not_postponed(:has_come(to)) }
+  if to <= from.closes { return :not_postponed(:not_later(from)) }
   if not @sealed(now).has(from) { return :not_postponed(:has_opened(from)) }
-  if to.closes > from.closes + 180 * day { return :not_postponed(:too_far(to.closes, from)) }
-  :postponed(to)
+  if to > from.closes + 180 * day { return :not_postponed(:too_far(to, from)) }
+  :postponed(Tender { prefix, closes: to })
 }
 
 // Returns none if it should get an answer that has nothing to do with a tender.
@@ -577,10 +577,10 @@ fn Race.postpone(edit self, edit rng: random.Rng, prefix: Str) {
   closes = @model.tenders.last()?.closes else @now
   around = closes + rng.below(3) - 1
   moments = [@now + rng.below(4), around, around + 180 * day, (@now + 9).round_up(60 * second)]
-  tender = Tender { prefix, closes: moments[rng.below(moments.size)] }
+  new_closing = moments[rng.below(moments.size)]
   @turn(rng.below(2), (edit engine, edit model, now) => {
-    model.foreseen = model.foresee_postponement(tender, now)
-    engine.postpone(tender, now)
+    model.foreseen = model.foresee_postponement(prefix, new_closing, now)
+    engine.postpone(PostponeRequest { prefix, new_closing }, now)
     none
   })
 }

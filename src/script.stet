@@ -1,7 +1,7 @@
 // The script language, which has one step on each line.
 import time
 import ./stamps { Stamp, Unit }
-import ./tenders { ClosingTime, Tender }
+import ./tenders { ClosingTime, PostponeRequest, Tender }
 
 // A record's key or a transaction's name.
 pub type Word = Text where is_word(it), "must be one word, with no control characters"
@@ -9,7 +9,7 @@ pub type Word = Text where is_word(it), "must be one word, with no control chara
 pub type Step =
   | act(name: Word, Action)
   | declare(Tender)
-  | postpone(Tender)  // with its new closing time
+  | postpone(PostponeRequest)
   | ask(Question)
   | set_clock(Stamp)
   | wait(Duration)
@@ -68,8 +68,10 @@ pub fn parse_line(line: [u8]) -> Step? {
   match text.words().list() {
     ["clock", at] => :set_clock(parse_time(at))
     ["wait", length] => :wait(parse_wait(length))
-    ["tender", prefix, at] => :declare(parse_tender(prefix, at))
-    ["postpone", prefix, at] => :postpone(parse_tender(prefix, at))
+    ["tender", prefix, at] =>
+      :declare(Tender { prefix: parse_word(prefix), closes: parse_closing(at) })
+    ["postpone", prefix, at] =>
+      :postpone(PostponeRequest { prefix: parse_word(prefix), new_closing: parse_closing(at) })
     ["as-of", at] => :ask(:as_of(parse_time(at), none))
     ["as-of", at, key] => :ask(:as_of(parse_time(at), parse_word(key)))
     ["history"] => :ask(:history(none))
@@ -112,10 +114,6 @@ fn split_word(text: Str) -> (Str, Str) {
 fn parse_word(text: Str) -> Word { Word.of(text) else fail SyntaxError.bad_word }
 
 fn parse_time(text: Str) -> Stamp { stamps.parse(text) else fail SyntaxError.bad_time }
-
-fn parse_tender(prefix: Str, closes: Str) -> Tender {
-  Tender { prefix: parse_word(prefix), closes: parse_closing(closes) }
-}
 
 fn parse_closing(text: Str) -> ClosingTime {
   ClosingTime.of(parse_time(text)) else fail SyntaxError.bad_closing

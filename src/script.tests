@@ -32,7 +32,7 @@ test "a tender has a prefix and a closing time, and has to open at a time that c
 
 test "a postponement is written as a tender is" {
   expect parse_line("postpone roads/ 1970-01-01T00:00:01Z")
-    == :postpone(Tender { prefix: "roads/", closes: 1_000_000 })
+    == :postpone(PostponeRequest { prefix: "roads/", new_closing: 1_000_000 })
   expect parse_line(each("postpone roads/", "postpone 1970-01-01T00:00:01Z")) fails :bad_step
   expect parse_line("postpone roads/ noon") fails :bad_time
   expect parse_line("postpone roads/ 9999-12-31T23:58:59.999999Z") is some(:postpone(_))

@@ -188,8 +188,8 @@ fn run_step(edit engine: Engine, edit clock: StoreClock, step: Step) -> Ahead? {
     (old clock).is_scripted or (last Clock.now returned read and now <= read.micros() + 5_000_000)
   }
 
-  claim before Engine.postpone(_, tender, now) {
-    step == :postpone(tender) and last StoreClock.tick returned ticked and ticked == now
+  claim before Engine.postpone(_, request, now) {
+    step == :postpone(request) and last StoreClock.tick returned ticked and ticked == now
   }
 
   claim before Engine.postpone(_, _, now) {
@@ -212,7 +212,7 @@ fn run_step(edit engine: Engine, edit clock: StoreClock, step: Step) -> Ahead? {
   match step {
     :act(name, action) => engine.act(name, action, tick_unless_ahead(edit clock))
     :declare(tender) => engine.declare(tender, tick_unless_ahead(edit clock))
-    :postpone(tender) => engine.postpone(tender, tick_unless_ahead(edit clock))
+    :postpone(request) => engine.postpone(request, tick_unless_ahead(edit clock))
     :ask(question) => {
       system_time = Clock.now()
       ahead = clock.too_far_ahead(system_time)

@@ -1,5 +1,6 @@
 // The tenders that have been declared. A tender's bids are the records whose keys start with its
 // prefix, and no key is a bid of two tenders.
+import json { Json }
 import sorted
 import ./stamps { Edge, Stamp }
 
@@ -19,6 +20,9 @@ pub fn Tender.opens(self) -> Edge {
 }
 
 pub fn Tender.is_sealed(self, now: Edge) -> Bool { now < @opens() }
+
+pub data PostponeRequest { prefix: Text, new_closing: ClosingTime }
+pub PostponeRequest is Json { new_closing as "closes" }
 
 // `at` is the moment of the step that moved the closing time.
 pub data Postponement { at: Stamp, from: ClosingTime, to: ClosingTime }

@@ -12,7 +12,7 @@ pub fn Engine.replay(edit self, event: Event) {
   claim fails == match event {
     :committed(done) => not (old @history).accepts(done.commit)
     :declared(declaration) => (old @history).tenders.has_overlap(declaration.tender.prefix)
-    :postponed(moved) => not is_movable(old @history, moved.tender, max(old @latest, moved.at))
+    :postponed(moved) => not is_movable(old @history, moved.request, max(old @latest, moved.at))
     :refused(_) | :queried(_) => false
   }
 
@@ -22,7 +22,7 @@ pub fn Engine.replay(edit self, event: Event) {
       :refused(_) => identical(@history, old @history)
       :queried(query) => settles(old @history, @history, query)
       :declared(declaration) => declares(old @history, @history, declaration.tender)
-      :postponed(moved) => postpones(old @history, @history, moved.tender, moved.at)
+      :postponed(moved) => postpones(old @history, @history, moved.request, moved.at)
     }
   }
 
@@ -44,7 +44,7 @@ pub fn Engine.replay(edit self, event: Event) {
   }
 
   if event is :postponed(moved)
-      and not @accepts_saved_postponement(moved.tender, max(@latest, moved.at)) {
+      and not @accepts_saved_postponement(moved.request, max(@latest, moved.at)) {
     fail Unpostponable {}
   }
 
@@ -54,6 +54,6 @@ pub fn Engine.replay(edit self, event: Event) {
     :refused(refusal) => @apply_refusal(refusal)
     :queried(query) => @history.settle(query)
     :declared(declaration) => @history.declare(declaration.tender)
-    :postponed(moved) => @history.postpone(moved.tender, moved.at)
+    :postponed(moved) => @history.postpone(moved.request, moved.at)
   }
 }

@@ -28,14 +28,13 @@ fn Engine.objection_to_declaring(edit self, tender: Tender, now: Stamp) -> Decla
   :was_written(try @history.first_key_with_prefix(tender.prefix))
 }
 
-// `tender` has the new closing time.
-pub fn Engine.postpone(edit self, tender: Tender, now: Stamp) {
+pub fn Engine.postpone(edit self, request: PostponeRequest, now: Stamp) {
   proved require now > @latest
   claim @latest == now
   claim identical(@open, old @open) and identical(@refused, old @refused)
   claim @replies.last() is some(reply)
     and @replies == old @replies + [reply]
-    and @decides_postponement(old self, tender, reply, now)
+    and @decides_postponement(old self, request, reply, now)
 
   // Whatever the reply, no bid is lost and no stamp changes.
   claim every key: Text { @history.versions(key) == (old @history).versions(key) }
@@ -50,29 +49,34 @@ pub fn Engine.postpone(edit self, tender: Tender, now: Stamp) {
   }
 
   @latest = now
-  if @objection_to_postponing(tender, now) is some(objection) {
+  if @objection_to_postponing(request, now) is some(objection) {
     return @replies.push(:not_postponed(objection))
   }
 
-  @unsaved.push(:postponed(Postponed { tender, at: now }))
-  @history.postpone(tender, now)
-  @replies.push(:postponed(tender))
+  @unsaved.push(:postponed(Postponed { request, at: now }))
+  @history.postpone(request, now)
+  @replies.push(:postponed(Tender { prefix: request.prefix, closes: request.new_closing }))
 }
 
-fn Engine.objection_to_postponing(self, tender: Tender, now: Stamp) -> PostponementObjection? {
-  claim (result is none) == may_postpone(@history, tender, now)
+fn Engine.objection_to_postponing(
+  self,
+  request: PostponeRequest,
+  now: Stamp,
+) -> PostponementObjection? {
+  claim (result is none) == may_postpone(@history, request, now)
 
-  present = @history.tenders.named(tender.prefix) else return :no_tender(tender.prefix)
-  if objection_to_moving(present, tender.closes, now) is some(objection) { return objection }
-  if tender.closes - present.closes > max_delay { :too_far(tender.closes, present) } else { none }
+  present = @history.tenders.named(request.prefix) else return :no_tender(request.prefix)
+  to = request.new_closing
+  if objection_to_moving(present, to, now) is some(objection) { return objection }
+  if to - present.closes > max_delay { :too_far(to, present) } else { none }
 }
 
 // Older releases had no limit on how far, and what they saved still holds.
-fn Engine.accepts_saved_postponement(self, tender: Tender, at: Edge) -> Bool {
-  claim result == is_movable(@history, tender, at)
+fn Engine.accepts_saved_postponement(self, request: PostponeRequest, at: Edge) -> Bool {
+  claim result == is_movable(@history, request, at)
 
-  present = @history.tenders.named(tender.prefix) else return false
-  objection_to_moving(present, tender.closes, at) is none
+  present = @history.tenders.named(request.prefix) else return false
+  objection_to_moving(present, request.new_closing, at) is none
 }
 
 // What every release has asked of a postponement.

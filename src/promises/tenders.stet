@@ -45,26 +45,26 @@ spec fn has_version(history: History, tender: Tender, key: Text) -> Bool {
   key.starts_with(tender.prefix) and not history.versions(key).is_empty()
 }
 
-spec fn may_postpone(history: History, tender: Tender, now: Int) -> Bool {
-  is_movable(history, tender, now) and is_near_enough(history, tender)
+spec fn may_postpone(history: History, request: PostponeRequest, now: Int) -> Bool {
+  is_movable(history, request, now) and is_near_enough(history, request)
 }
 
 // A tender has just that prefix and is still sealed, and the new time is later and yet to come.
-spec fn is_movable(history: History, tender: Tender, now: Int) -> Bool {
-  now < tender.closes and any was: Tender {
+spec fn is_movable(history: History, request: PostponeRequest, now: Int) -> Bool {
+  now < request.new_closing and any was: Tender {
     history.tenders.has(was)
-      and was.prefix == tender.prefix
-      and was.closes < tender.closes
+      and was.prefix == request.prefix
+      and was.closes < request.new_closing
       and now < was.closes + 60_000_000
   }
 }
 
 // The new time is at most 180 days, of 24 hours each, after the present one.
-spec fn is_near_enough(history: History, tender: Tender) -> Bool {
+spec fn is_near_enough(history: History, request: PostponeRequest) -> Bool {
   any was: Tender {
     history.tenders.has(was)
-      and was.prefix == tender.prefix
-      and tender.closes <= was.closes + 180 * 24 * 3_600_000_000
+      and was.prefix == request.prefix
+      and request.new_closing <= was.closes + 180 * 24 * 3_600_000_000
   }
 }
 
@@ -73,37 +73,41 @@ spec fn is_near_enough(history: History, tender: Tender) -> Bool {
 spec fn Engine.decides_postponement(
   self,
   before: Engine,
-  tender: Tender,
+  request: PostponeRequest,
   reply: Reply,
   now: Stamp,
 ) -> Bool {
   tenders = before.history.tenders
-  if may_postpone(before.history, tender, now) {
-    return reply == :postponed(tender)
-      and postpones(before.history, @history, tender, now)
-      and identical(@unsaved, before.unsaved + [:postponed(Postponed { tender, at: now })])
+  if may_postpone(before.history, request, now) {
+    return reply == :postponed(Tender { prefix: request.prefix, closes: request.new_closing })
+      and postpones(before.history, @history, request, now)
+      and identical(@unsaved, before.unsaved + [:postponed(Postponed { request, at: now })])
   }
 
   @records_nothing(before)
-    and (reply == :not_postponed(:no_tender(tender.prefix))
-      or any was: Tender { tenders.has(was) and was.prefix == tender.prefix })
+    and (reply == :not_postponed(:no_tender(request.prefix))
+      or any was: Tender { tenders.has(was) and was.prefix == request.prefix })
     and every was: Tender {
-      if tenders.has(was) and was.prefix == tender.prefix {
-        reply == :not_postponed(first_objection(was, tender, now))
+      if tenders.has(was) and was.prefix == request.prefix {
+        reply == :not_postponed(first_objection(was, request, now))
       }
     }
 }
 
 // Of a postponement that isn't allowed, though there's such a tender.
-spec fn first_objection(was: Tender, tender: Tender, now: Stamp) -> PostponementObjection {
-  if tender.closes <= now {
-    :has_come(tender.closes)
-  } else if tender.closes <= was.closes {
+spec fn first_objection(
+  was: Tender,
+  request: PostponeRequest,
+  now: Stamp,
+) -> PostponementObjection {
+  if request.new_closing <= now {
+    :has_come(request.new_closing)
+  } else if request.new_closing <= was.closes {
     :not_later(was)
   } else if now >= was.closes + 60_000_000 {
     :has_opened(was)
   } else {
-    :too_far(tender.closes, was)
+    :too_far(request.new_closing, was)
   }
 }
 
