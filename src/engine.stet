@@ -74,7 +74,8 @@ pub type Engine {
     every tender: Tender {
       if (old @history).tenders.has(tender) and old @latest >= tender.closes + 60_000_000 {
         @history.tenders.has(tender)
-          and @history.postponements(tender.prefix) == (old @history).postponements(tender.prefix)
+          and @history.tenders.postponements(tender.prefix)
+            == (old @history).tenders.postponements(tender.prefix)
       }
     }
   }
@@ -125,14 +126,14 @@ spec fn Engine.keeps_tenders(self, before: Engine) -> Bool {
     not before.history.tenders.has(tender) or @history.tenders.has(tender)
   })
     and every prefix: Text {
-      @history.postponements(prefix) == before.history.postponements(prefix)
+      @history.tenders.postponements(prefix) == before.history.tenders.postponements(prefix)
     }
 }
 
 // The tender still has that closing time, or one of its postponements is from then.
 spec fn is_on_record(history: History, tender: Tender) -> Bool {
   history.tenders.has(tender)
-    or any moved in history.postponements(tender.prefix) { moved.from == tender.closes }
+    or any moved in history.tenders.postponements(tender.prefix) { moved.from == tender.closes }
 }
 
 spec fn Engine.records_nothing(self, before: Engine) -> Bool {

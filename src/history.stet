@@ -5,7 +5,7 @@
 import ./key_index { KeyIndex }
 import ./stamps { Edge, Stamp }
 import ./sweeps { Sweeps }
-import ./tenders { PostponeRequest, Postponement, Tender, Tenders, replaces }
+import ./tenders { PostponeRequest, Tender, Tenders }
 
 // `value` is none if the record was deleted. `made_at` is what the clock read at the commit, which
 // may be later than the stamp.
@@ -40,29 +40,29 @@ type Record { versions: List<Version> = [], mark: Mark? = none }
   claim is_in_order(@versions)
   claim every version in @versions { covers(@mark, version.stamp) }
 
-// `sweeps` has the queries that had no key, which also cover keys that don't exist yet. For each
-// tender's prefix, `swept_before` has how far those had settled its bids when it was declared or
-// last postponed, if they had at all.
+// `sweeps` has the queries that had no key, which also cover keys that don't exist yet.
 pub type History {
   records: Map<Text, Record> = Map(),
   sweeps: Sweeps = Sweeps.new(),
-  swept_before: Map<Text, Stamp> = Map(),
   written: KeyIndex = KeyIndex.new(),
   pub readonly tenders: Tenders = Tenders.new(),
-  postponed: Map<Text, List<Postponement>> = Map(),
 }
   claim every key: Text {
     @written.has(key) == (@records.get(key) is some(record) and not record.versions.is_empty())
   }
 
-  claim every _, last in @swept_before { @sweeps.covers(stamps.start_of_time, last) }
+  claim @tenders.agree_with(@sweeps)
 
   // What's settled stays settled, and never changes.
   claim every method { keeps_the_past(old self, self) }
 
   // A tender is never taken back, and only changes by being postponed.
   claim every method except [declare, postpone] { identical(@tenders, old @tenders) }
-  claim every method except [postpone] { identical(@postponed, old @postponed) }
+  claim every method except [postpone] {
+    every prefix: Text {
+      @tenders.postponements(prefix) == (old @tenders).postponements(prefix)
+    }
+  }
 
 pub spec fn keeps_the_past(before: History, after: History) -> Bool {
   every key: Text, moment: Stamp {
@@ -83,15 +83,8 @@ pub spec fn keeps_older_than_a_minute(before: History, after: History, now: Int)
 }
 
 pub spec fn History.is_settled(self, key: Text, moment: Int) -> Bool {
-  @is_swept(key, moment) or (@records.get(key) is some(record) and covers(record.mark, moment))
-}
-
-// A bid is settled by the queries with no key from before its tender was declared, and by those
-// from its opening on.
-spec fn History.is_swept(self, key: Text, moment: Int) -> Bool {
-  tender = @tenders.of_bid(key) else return @sweeps.covers(stamps.start_of_time, moment)
-  (@swept_before.get(tender.prefix) is some(last) and moment <= last)
-    or @sweeps.covers(tender.opens(), moment)
+  @tenders.is_swept(@sweeps, key, moment)
+    or (@records.get(key) is some(record) and covers(record.mark, moment))
 }
 
 // Nothing has been stamped, read or asked about at this moment or after it.
@@ -142,9 +135,7 @@ pub fn History.keys(self) -> List<Text> {
 pub spec fn History.is_same_as(self, other: History) -> Bool {
   identical(@records, other.records)
     and identical(@sweeps, other.sweeps)
-    and identical(@swept_before, other.swept_before)
     and identical(@tenders, other.tenders)
-    and identical(@postponed, other.postponed)
 }
 
 pub fn History.prepare_search(edit self) {
@@ -184,20 +175,9 @@ pub fn History.first_key_with_prefix(edit self, prefix: Str) -> Text? {
 pub fn History.mark(self, key: Str) -> Mark? {
   claim every moment: Int { covers(result, moment) == @is_settled(key, moment) }
 
-  var mark = @swept_through(key).map(stamp => Mark { stamp, reason: :queried })
+  var mark = @tenders.swept_through(@sweeps, key).map(stamp => Mark { stamp, reason: :queried })
   if @records.get(key)?.mark is some(own) { raise(edit mark, own) }
   mark
-}
-
-fn History.swept_through(self, key: Str) -> Stamp? {
-  claim every moment: Int {
-    @is_swept(key, moment) == (result is some(last) and moment <= last)
-  }
-
-  tender = @tenders.of_bid(key) else return @sweeps.reach(stamps.start_of_time)
-  before: Stamp? = @swept_before.get(tender.prefix)
-  since = @sweeps.reach(tender.opens()) else return before
-  if before is some(last) { max(last, since) } else { since }
 }
 
 // Of two marks at the same moment, the first stays.
@@ -249,38 +229,17 @@ pub fn History.declare(edit self, tender: Tender) {
   proved require not @tenders.has_overlap(tender.prefix)
   claim declares(old self, self, tender)
 
-  if @sweeps.reach(stamps.start_of_time) is some(last) { @swept_before[tender.prefix] = last }
-  @tenders.add(tender)
+  @tenders.add(tender, @sweeps)
 }
 
-// Those of the tender that has this prefix, oldest first.
-pub fn History.postponements(self, prefix: Str) -> [Postponement] {
-  moves = @postponed.get(prefix) else return []
-  moves
-}
-
-// One tender has a new closing time, and one more postponement that says so. No record has changed,
-// and just the same moments are settled.
+// One tender has been moved. No record has changed, and just the same moments are settled.
 pub spec fn postpones(
   before: History,
   after: History,
   request: PostponeRequest,
   at: Stamp,
 ) -> Bool {
-  replaces(before.tenders, after.tenders, Tender {
-    prefix: request.prefix,
-    closes: request.new_closing,
-  })
-    and (every was: Tender {
-      if before.tenders.has(was) and was.prefix == request.prefix {
-        after.postponements(was.prefix)
-          == before.postponements(was.prefix)
-            + [Postponement { at, from: was.closes, to: request.new_closing }]
-      }
-    })
-    and (every other: Text {
-      other == request.prefix or after.postponements(other) == before.postponements(other)
-    })
+  tenders.moves(before.tenders, after.tenders, request, at)
     and (every key: Text { after.versions(key) == before.versions(key) })
     and every key: Text, moment: Stamp {
       after.is_settled(key, moment) == before.is_settled(key, moment)
@@ -294,13 +253,7 @@ pub fn History.postpone(edit self, request: PostponeRequest, at: Stamp) {
 
   claim postpones(old self, self, request, at)
 
-  present = @tenders.named(request.prefix) else panic("only a declared tender is postponed")
-  @postponed.get_or_insert(request.prefix, [])
-    .push(Postponement { at, from: present.closes, to: request.new_closing })
-
-  // Which queries covered its bids goes by its opening, so moving that mustn't unsettle any.
-  if @swept_through(request.prefix) is some(last) { @swept_before[request.prefix] = last }
-  @tenders.replace(Tender { prefix: request.prefix, closes: request.new_closing })
+  @tenders.postpone(request, at, @sweeps)
 }
 
 // Whether the commit would leave every settled moment alone.

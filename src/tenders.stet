@@ -3,6 +3,7 @@
 import json { Json }
 import sorted
 import ./stamps { Edge, Stamp }
+import ./sweeps { Sweeps }
 
 // How long after closing a tender stays sealed, in microseconds. A change can be dated back just as
 // far, so no bid can come in time once the others can be seen.
@@ -31,14 +32,21 @@ pub spec fn overlap(prefix: Str, other: Str) -> Bool {
   prefix.starts_with(other) or other.starts_with(prefix)
 }
 
-pub type Tenders { by_prefix: sorted.SortedMap<Text, ClosingTime> = sorted.SortedMap.new() }
+// All that's known of a tender, apart from its prefix. `postponements` has the oldest first.
+// `swept_before` is how far the queries with no key had settled its bids when it was declared or
+// last postponed, if they had at all.
+data Facts { closes: ClosingTime, postponements: List<Postponement> = [], swept_before: Stamp? }
+
+pub type Tenders { by_prefix: sorted.SortedMap<Text, Facts> = sorted.SortedMap.new() }
   claim @by_prefix.is_valid()
   claim every entry in @by_prefix.entries(), other in @by_prefix.entries() {
     entry.key == other.key or not entry.key.starts_with(other.key)
   }
 
 pub spec fn Tenders.has(self, tender: Tender) -> Bool {
-  any entry in @by_prefix.entries() { entry.key == tender.prefix and entry.value == tender.closes }
+  any entry in @by_prefix.entries() {
+    entry.key == tender.prefix and entry.value.closes == tender.closes
+  }
 }
 
 pub spec fn Tenders.has_overlap(self, prefix: Str) -> Bool {
@@ -59,6 +67,28 @@ pub spec fn Tenders.are_sealed(self, list: [Tender], moment: Int) -> Bool {
   }) and every i in 0..list.size, j in i + 1..list.size { list[i].prefix < list[j].prefix }
 }
 
+// Whether a query with no key has settled that moment of the record. A bid is settled by those from
+// before its tender was declared, and by those from its opening on.
+pub spec fn Tenders.is_swept(self, sweeps: Sweeps, key: Text, moment: Int) -> Bool {
+  tender = @of_bid(key) else return sweeps.covers(stamps.start_of_time, moment)
+  (@by_prefix.get(tender.prefix)?.swept_before is some(last) and moment <= last)
+    or sweeps.covers(tender.opens(), moment)
+}
+
+// Each moment that a tender has kept as settled is one that a query really covered.
+pub spec fn Tenders.agree_with(self, sweeps: Sweeps) -> Bool {
+  every entry in @by_prefix.entries() {
+    if entry.value.swept_before is some(last) { sweeps.covers(stamps.start_of_time, last) }
+  }
+}
+
+// The queries with no key have settled just the same moments of each record.
+spec fn keeps_swept(before: Tenders, after: Tenders, sweeps: Sweeps) -> Bool {
+  after.agree_with(sweeps) and every key: Text, moment: Int {
+    after.is_swept(sweeps, key, moment) == before.is_swept(sweeps, key, moment)
+  }
+}
+
 pub fn Tenders.new() -> Tenders {
   claim every tender: Tender { not result.has(tender) }
 
@@ -73,16 +103,22 @@ pub fn Tenders.is_empty(self) -> Bool {
   @by_prefix.is_empty()
 }
 
-// The tender that this key is a bid of. No other prefix can come between a key and its own.
+// The tender that this key is a bid of.
 pub fn Tenders.of_bid(self, key: Str) -> Tender? {
   claim if result is some(tender) { @has(tender) and key.starts_with(tender.prefix) }
   claim every tender: Tender {
     if @has(tender) and key.starts_with(tender.prefix) { result == tender }
   }
 
+  entry = try @entry_of_bid(key)
+  Tender { prefix: entry.key, closes: entry.value.closes }
+}
+
+// No other prefix can come between a key and its own.
+fn Tenders.entry_of_bid(self, key: Str) -> read sorted.Entry<Text, Facts>? {
   var earlier = @by_prefix.iter().at_most(key).descending()
   entry = try earlier.next()
-  if key.starts_with(entry.key) { Tender { prefix: entry.key, closes: entry.value } } else { none }
+  if key.starts_with(entry.key) { entry } else { none }
 }
 
 // The tender that has exactly this prefix.
@@ -110,7 +146,7 @@ pub fn Tenders.sealed(self, now: Edge) -> List<Tender> {
   claim @are_sealed(result, now)
 
   @by_prefix.iter()
-    .map((prefix, closes) => Tender { prefix, closes })
+    .map((prefix, facts) => Tender { prefix, closes: facts.closes })
     .filter(tender => tender.is_sealed(now))
 }
 
@@ -127,35 +163,83 @@ pub fn Tenders.first_overlap(self, prefix: Str) -> Tender? {
   var later = @by_prefix.iter().at_least(prefix)
   entry = try later.next()
   if entry.key.starts_with(prefix) {
-    Tender { prefix: entry.key, closes: entry.value }
+    Tender { prefix: entry.key, closes: entry.value.closes }
   } else {
     none
   }
 }
 
-pub fn Tenders.add(edit self, tender: Tender) {
-  proved require not @has_overlap(tender.prefix)
+// Those of the tender that has exactly this prefix, oldest first.
+pub fn Tenders.postponements(self, prefix: Str) -> [Postponement] {
+  facts = @by_prefix.get(prefix) else return []
+  facts.postponements
+}
+
+// The last moment of the record that a query with no key has settled.
+pub fn Tenders.swept_through(self, sweeps: Sweeps, key: Str) -> Stamp? {
+  claim every moment: Int {
+    @is_swept(sweeps, key, moment) == (result is some(last) and moment <= last)
+  }
+
+  entry = @entry_of_bid(key) else return sweeps.reach(stamps.start_of_time)
+  entry.value.swept_through(sweeps)
+}
+
+// The same for a tender's bids, which are all swept alike.
+fn Facts.swept_through(self, sweeps: Sweeps) -> Stamp? {
+  since = sweeps.reach(@closes + sealed_for) else return @swept_before
+  if @swept_before is some(last) { max(last, since) } else { since }
+}
+
+pub fn Tenders.add(edit self, tender: Tender, sweeps: Sweeps) {
+  proved require not @has_overlap(tender.prefix) and @agree_with(sweeps)
   claim every other: Tender { @has(other) == ((old self).has(other) or other == tender) }
+  claim every prefix: Text { @postponements(prefix) == (old self).postponements(prefix) }
+  claim keeps_swept(old self, self, sweeps)
 
   prove every entry in @by_prefix.entries() {
-    @has(Tender { prefix: entry.key, closes: entry.value })
+    @has(Tender { prefix: entry.key, closes: entry.value.closes })
       and not overlap(entry.key, tender.prefix)
   }
 
-  _ = @by_prefix.put(tender.prefix, tender.closes)
+  facts = Facts { closes: tender.closes, swept_before: sweeps.reach(stamps.start_of_time) }
+  _ = @by_prefix.put(tender.prefix, facts)
 }
 
-// The tender has taken the place of the one that had its prefix, and the others are as they were.
-pub spec fn replaces(before: Tenders, after: Tenders, tender: Tender) -> Bool {
-  every other: Tender {
-    after.has(other)
-      == if other.prefix == tender.prefix { other == tender } else { before.has(other) }
+// One tender has a new closing time, and one more postponement that says so. The others are as they
+// were.
+pub spec fn moves(before: Tenders, after: Tenders, request: PostponeRequest, at: Stamp) -> Bool {
+  (every tender: Tender {
+    after.has(tender)
+      == if tender.prefix == request.prefix {
+        tender.closes == request.new_closing
+      } else {
+        before.has(tender)
+      }
+  })
+    and (every was: Tender {
+      if before.has(was) and was.prefix == request.prefix {
+        after.postponements(was.prefix)
+          == before.postponements(was.prefix)
+            + [Postponement { at, from: was.closes, to: request.new_closing }]
+      }
+    })
+    and every other: Text {
+      other == request.prefix or after.postponements(other) == before.postponements(other)
+    }
+}
+
+pub fn Tenders.postpone(edit self, request: PostponeRequest, at: Stamp, sweeps: Sweeps) {
+  proved require @agree_with(sweeps) and any was: Tender {
+    @has(was) and was.prefix == request.prefix and was.closes < request.new_closing
   }
-}
 
-pub fn Tenders.replace(edit self, tender: Tender) {
-  proved require any was: Tender { @has(was) and was.prefix == tender.prefix }
-  claim replaces(old self, self, tender)
+  claim moves(old self, self, request, at) and keeps_swept(old self, self, sweeps)
 
-  _ = @by_prefix.put(tender.prefix, tender.closes)
+  edit facts = @by_prefix.get(request.prefix) else panic("only a declared tender is postponed")
+
+  // Which queries covered its bids goes by its opening, so moving that mustn't unsettle any.
+  facts.swept_before = facts.swept_through(sweeps)
+  facts.postponements.push(Postponement { at, from: facts.closes, to: request.new_closing })
+  facts.closes = request.new_closing
 }

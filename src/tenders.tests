@@ -1,6 +1,6 @@
 fn declared(prefixes: [Str]) -> Tenders {
   var tenders = Tenders.new()
-  for prefix in prefixes { tenders.add(Tender { prefix, closes: 0 }) }
+  for prefix in prefixes { tenders.add(Tender { prefix, closes: 0 }, Sweeps.new()) }
   tenders
 }
 

@@ -91,7 +91,7 @@ fn objection_to_moving(present: Tender, to: ClosingTime, now: Edge) -> Postponem
 fn Engine.opening(edit self, prefix: Str, now: Stamp) -> Reply {
   tender = @history.tenders.named(prefix) else return :no_tender(prefix)
   if tender.is_sealed(now) { return :still_sealed(tender) }
-  :opening(tender, past.opening(edit @history, tender), @history.postponements(prefix))
+  :opening(tender, past.opening(edit @history, tender), @history.tenders.postponements(prefix))
 }
 
 // A `tender` or an `opening` searches the keys by prefix. This does the slow part of that

@@ -119,7 +119,7 @@ spec fn gives_opening(reply: Reply, history: History, prefix: Text, now: Stamp) 
       and tender.prefix == prefix
       and now >= tender.closes + 60_000_000
       and past.shows_opening(rows, history, tender)
-      and postponements == history.postponements(prefix)
+      and postponements == history.tenders.postponements(prefix)
     :still_sealed(tender) =>
       history.tenders.has(tender) and tender.prefix == prefix and now < tender.closes + 60_000_000
     else => reply == :no_tender(prefix)
