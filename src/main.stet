@@ -1,10 +1,11 @@
-// The command line, the messages for failures, and the exit codes.
+// The command line and the exit codes.
 import cli
 import io
 import system
 import ./engine
+import ./failures { Halt, StreamError }
 import ./script { Question, Step, Word }
-import ./session { Halt, Session, StreamError }
+import ./session { Session }
 import ./stamps { Stamp }
 import ./store { StoreError }
 import ./tenders { ClosingTime, PostponeRequest, Tender }
@@ -104,18 +105,21 @@ fn exit_of(session: Session) -> Exit {
   if session.had_setback { :setback } else { :success }
 }
 
-fn stamp_of(time: Time) -> Stamp { stamps.parse(time) else panic("every Time parses") }
-
-fn describe_store_error(error: StoreError) -> Text {
-  match error {
-    :missing => "there's no store in that folder. Make one with `bids init`"
-    :exists => "that folder already has a store"
-    :moved => "the store was moved or replaced while it was in use, so no more steps were run"
-    :damaged_head => "the store's head is damaged or lost, so the store wasn't used"
-    :damaged_log => "the store's log is damaged or cut short, so the store wasn't used"
-    :unsure(cause) => "the steps after the last reply may or may not have been saved: {cause}"
+fn exit_of_halt(halt: Halt) -> Exit {
+  match halt.cause {
+    :syntax(_) | :misstep(_) | :clock(_) => :mistake
+    :clock_ahead(_) => :store_failed
   }
 }
+
+fn exit_of_stream_error(error: StreamError) -> Exit {
+  match error {
+    :input(_) => :mistake
+    :output(_) => :output_lost
+  }
+}
+
+fn stamp_of(time: Time) -> Stamp { stamps.parse(time) else panic("every Time parses") }
 
 fn complain(exit: Exit, message: Str) -> u8 {
   io.report(exit.code, "bids: {system.unquoted_line(message)}")
@@ -125,15 +129,10 @@ fn main() -> u8 {
   command = cli.read<Command>("bids") catch e { return cli.report(e) }
   exit = run(command) catch e {
     return match e {
-      Halt(halt) => match halt.cause {
-        :mistake(message) => complain(:mistake, "line {halt.line_number}: {message}")
-        :clock_ahead(ahead) =>
-          complain(:store_failed, "line {halt.line_number}: {session.describe_ahead(ahead)}")
-      }
-      StreamError(:input(cause)) => complain(:mistake, "{cause}")
-      StreamError(:output(cause)) =>
-        complain(:output_lost, "steps were saved, but their replies were lost: {cause}")
-      StoreError(error) => complain(:store_failed, describe_store_error(error))
+      Halt(halt) => complain(exit_of_halt(halt), failures.describe_halt(halt))
+      StreamError(error) =>
+        complain(exit_of_stream_error(error), failures.describe_stream_error(error))
+      StoreError(error) => complain(:store_failed, failures.describe_store_error(error))
       io.Error(cause) => complain(:store_failed, "{cause}")
     }
   }

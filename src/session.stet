@@ -7,9 +7,10 @@ import io
 import system
 import tasks
 import ./engine { Engine, Misstep }
+import ./failures { Cause, Halt, StreamError }
 import ./replies { Reply }
 import ./report
-import ./script { Step, SyntaxError }
+import ./script { Step }
 import ./stamps
 import ./store { Store }
 import ./store_clock { Ahead, ClockError, StoreClock }
@@ -26,12 +27,6 @@ const pause_for_others = 3ms
 const idle_interval = 250ms
 
 pub type Session { store: Store, pub readonly had_setback: Bool = false, has_warned: Bool = false }
-
-// The lines before this one have run and been saved, and none after it does.
-pub data Halt { line_number: Int, cause: Cause }
-pub type Cause = mistake(message: Text) | clock_ahead(Ahead)
-
-pub type StreamError = input(io.Error) | output(io.Error)
 
 data Line { number: Int, step: Step }
 
@@ -92,7 +87,7 @@ fn read_batch(edit input: io.Reader, edit number: Int) -> Batch {
     text = next else return Batch { lines, then: :end }
     number += 1
     parsed = script.parse_line(text) catch e {
-      return Batch { lines, then: :halt(Halt { line_number: number, cause: :mistake(e.message) }) }
+      return Batch { lines, then: :halt(Halt { line_number: number, cause: :syntax(e) }) }
     }
 
     if parsed is some(step) { lines.push(Line { number, step }) }
@@ -145,8 +140,8 @@ fn run_until_stop(edit engine: Engine, edit clock: StoreClock, lines: [Line]) ->
   for at, line in lines {
     ahead = run_step(edit engine, edit clock, line.step) catch e {
       cause: Cause = match e {
-        Misstep(misstep) => :mistake(describe_misstep(misstep))
-        ClockError(error) => :mistake(describe_clock_error(error))
+        Misstep(misstep) => :misstep(misstep)
+        ClockError(error) => :clock(error)
         Ahead(readings) => :clock_ahead(readings)
       }
 
@@ -235,7 +230,7 @@ fn tick_unless_ahead(edit clock: StoreClock) -> stamps.Stamp {
 fn Session.warn_once(edit self, ahead: Ahead) {
   if @has_warned { return }
   @has_warned = true
-  Log.line("bids: warning: {system.unquoted_line(describe_ahead(ahead))}")
+  Log.line("bids: warning: {system.unquoted_line(failures.describe_ahead(ahead))}")
 }
 
 fn Session.print(edit self, replies: [Reply]) {
@@ -250,25 +245,4 @@ fn Session.print(edit self, replies: [Reply]) {
 
 fn sleep(length: Duration) {
   if length > 0s and tasks.sleep(length) is not :woke { panic("nothing cancels a session") }
-}
-
-fn describe_misstep(misstep: Misstep) -> Text {
-  match misstep {
-    :not_open(name) => "{name} isn't an open transaction"
-    :already_open(name) => "{name} has already begun"
-  }
-}
-
-fn describe_clock_error(error: ClockError) -> Text {
-  match error {
-    :not_scripted => "this store follows the system clock, which a script can't set"
-    :backward(next) => "the clock can't go back, and already reads {stamps.format(next)}"
-    :out_of_range => "the clock can't go past the year 9999"
-  }
-}
-
-pub fn describe_ahead(ahead: Ahead) -> Text {
-  "the store can't take bids, as its clock is ahead of the system's: "
-    + "it reads {stamps.format(ahead.store_time)}, "
-    + "and the system's reads {stamps.format_moment(ahead.system_time)}"
 }

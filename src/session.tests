@@ -46,7 +46,7 @@ test "however slow its steps are, a script runs whole and in order, in short tur
   var session = Session.open("s")
   expect session.run_script(io.reader("script")) fails Halt {
     line_number: kinds.size + 2,
-    cause: :mistake("bob isn't an open transaction"),
+    cause: :misstep(:not_open("bob")),
   }
 
   turns = Stdout.write_unbuffered.calls.map(call => call.args.data.utf8_lossy())
