@@ -32,7 +32,13 @@ data Line { number: Int, step: Step }
 
 // The steps that have arrived, and what comes after them.
 data Batch { lines: List<Line>, then: Sequel }
-type Sequel = more | wait(Duration) | end | halt(Halt)
+
+type Sequel =
+  | more
+  | idle  // no step has arrived, though comments or part of a line may have
+  | wait(Duration)
+  | end
+  | halt(Halt)
 
 // How many lines a turn ran, and why it stopped, if it wasn't for lack of more. `warning` is from
 // the first question that it answered while the store's clock was too far ahead.
@@ -47,7 +53,8 @@ pub fn Session.run_script(edit self, take script: io.Reader) {
     batch = tasks.limit_waits(idle_interval, () => read_batch(edit script, edit line_number))
     sequel = if @run_lines(batch.lines) is some(halt) { :halt(halt) } else { batch.then }
     match sequel {
-      :more => if batch.lines.is_empty() { @store.read_ahead() }
+      :more => {}
+      :idle => @store.read_ahead()
       :wait(length) => if not @store.is_scripted { @sit_idle(length) }
       :end => return @print(@store.close())
       :halt(halt) => {
@@ -77,10 +84,7 @@ fn read_batch(edit input: io.Reader, edit number: Int) -> Batch {
   var lines = List<Line>()
   loop {
     next = input.read_line() catch e {
-      if e.reason is :busy | :canceled and tasks.is_canceled() {
-        return Batch { lines, then: :more }
-      }
-
+      if e.reason is :busy | :canceled and tasks.is_canceled() { break }
       fail StreamError.input(e)
     }
 
@@ -92,8 +96,11 @@ fn read_batch(edit input: io.Reader, edit number: Int) -> Batch {
 
     if parsed is some(step) { lines.push(Line { number, step }) }
     if parsed is some(:wait(length)) { return Batch { lines, then: :wait(length) } }
-    if not input.buffered().has('\n') { return Batch { lines, then: :more } }
+    if not input.buffered().has('\n') { break }
   }
+
+  then: Sequel = if lines.is_empty() { :idle } else { :more }
+  Batch { lines, then }
 }
 
 // Returns what stopped it, if anything.
