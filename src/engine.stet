@@ -14,7 +14,7 @@ import ./history {
 }
 import ./past { Row }
 import ./replies { DeclarationObjection, Ending, PostponementObjection, Progress, Reply }
-import ./script { Action, Question }
+import ./script { Action, Question, Step }
 import ./stamps { Edge, Period, Stamp, Unit }
 import ./tenders { ClosingTime, PostponeRequest, Tender, overlap }
 import ./transaction { Change, Transaction, fits_read }

@@ -146,3 +146,30 @@ test "a query is only saved with its time if that decides what it's about" {
     `{"event":"queried","moment":5,"asked_at":13}`,
   ]
 }
+
+// None of these changes the history, except by sorting its keys.
+test "a step that has been prepared for has no keys left to sort, and no other has them sorted" {
+  var engine = with_roads()
+  _ = engine.from(20, ["ann: begin", "ann: write roads/ann 1", "ann: write a 1", "ann: commit"])
+  (line, searches) = each(
+    ("tender a 1970-01-02T00:00:00Z", true),
+    ("opening roads/", true),
+    ("postpone roads/ 1970-01-02T00:00:00Z", false),
+    ("explain ann", false),
+    ("bob: begin", false),
+  )
+
+  step = script.parse_line(line) else panic("not a step")
+  unprepared = copy engine.history
+  engine.prepare_for(step)
+  prepared = copy engine.history
+  match step {
+    :declare(tender) => engine.declare(tender, 2 * minute)
+    :postpone(request) => engine.postpone(request, 2 * minute)
+    :ask(question) => engine.ask(question, 2 * minute)
+    :act(name, action) => engine.act(name, action, 2 * minute)
+    :set_clock(_) | :wait(_) => panic("that's no step of the engine's")
+  }
+
+  expect engine.history == prepared and (prepared != unprepared) == searches
+}

@@ -45,13 +45,16 @@ fn printed() -> Text {
 
 // The office takes a turn that lasts at least that long.
 fn Store.act_slowly(edit self, actions: [Action], length: Duration) {
-  _ = @take_turn((edit engine, edit clock) => {
-    for action in actions {
-      engine.act("office", action, clock.tick(Clock.now())) catch _ { panic("a misstep") }
-    }
+  _ = @take_turn(
+    _ => {},
+    (edit engine, edit clock) => {
+      for action in actions {
+        engine.act("office", action, clock.tick(Clock.now())) catch _ { panic("a misstep") }
+      }
 
-    _ = tasks.sleep(length)
-  })
+      _ = tasks.sleep(length)
+    },
+  )
 }
 
 fn bytes_read(from: Int = 0, to: Int = Int.max_value()) -> Int {

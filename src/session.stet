@@ -127,11 +127,13 @@ fn Session.run_turn(edit self, lines: [Line]) -> Turn {
   claim if succeeds { Session.print returned _ }
 
   var turn = Turn {}
-  will_search = lines.any(line => line.step is :declare(_) | :ask(:opening(_)))
-  replies = @store.take_turn(will_search, (edit engine, edit clock) => {
-    turn = run_until_stop(edit engine, edit clock, lines)
-    sleep(clock.pause_after(turn.steps, Clock.now()))
-  })
+  replies = @store.take_turn(
+    prepare: (edit engine) => for line in lines { engine.prepare_for(line.step) },
+    work: (edit engine, edit clock) => {
+      turn = run_until_stop(edit engine, edit clock, lines)
+      sleep(clock.pause_after(turn.steps, Clock.now()))
+    },
+  )
 
   if turn.warning is some(ahead) { @warn_once(ahead) }
   @print(replies)

@@ -13,9 +13,12 @@ test "a busy script's commit isn't stamped in the future" {
   expect session.run_lines(lines) is none
 
   finished = Clock.now().micros()
-  replies = session.store.take_turn((edit engine, edit clock) => {
-    engine.ask(:explain("ann"), clock.tick(Clock.now()) catch _ { panic("time ran out") })
-  })
+  replies = session.store.take_turn(
+    _ => {},
+    (edit engine, edit clock) => {
+      engine.ask(:explain("ann"), clock.tick(Clock.now()) catch _ { panic("time ran out") })
+    },
+  )
 
   expect replies is [:explained(_, [ending])] and ending.stamp is some(stamp) and stamp <= finished
 }
@@ -112,13 +115,16 @@ fn open_with_lead(lead: Duration, is_scripted: Bool) -> Session {
   store.create("s", is_scripted)
   var session = Session.open("s")
   reading = Clock.now() + lead
-  _ = session.store.take_turn((edit _, edit clock) => {
-    {
-      if is_scripted { clock.set(reading.micros()) } else { _ = clock.tick(reading - 1us) }
-    } catch _ {
-      panic("time ran out")
-    }
-  })
+  _ = session.store.take_turn(
+    _ => {},
+    (edit _, edit clock) => {
+      {
+        if is_scripted { clock.set(reading.micros()) } else { _ = clock.tick(reading - 1us) }
+      } catch _ {
+        panic("time ran out")
+      }
+    },
+  )
 
   session
 }

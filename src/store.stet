@@ -87,11 +87,41 @@ pub fn Store.read_ahead(edit self) {
 }
 
 // Does some work while other processes are kept out, saves it, and returns its replies. After a
-// failure the engine may be ahead of the files, so the Store mustn't be used again. If the work
-// `will_search` the keys, they're sorted before anybody is kept out.
+// failure the engine may be ahead of the files, so the Store mustn't be used again.
+//
+// Everybody else waits for a turn, so what's slow comes before the lock. That's reading what others
+// have saved, and then `prepare`. Both are repeated until there's little left to read.
 pub fn Store.take_turn(
   edit self,
-  will_search: Bool = false,
+  prepare: fn(edit Engine),
+  work: fn(edit Engine, edit StoreClock),
+) -> List<Reply> {
+  claim Store.work_and_save.calls.size <= 1
+  claim if succeeds {
+    last Store.work_and_save returned replies and replies == result
+  }
+
+  var allowed = max_backlog
+  loop {
+    @read_ahead()
+    prepare(edit @engine)
+    _lock = @folder.lock()
+
+    // Nobody would look for a commit in a store that has been put away.
+    if @has_moved() { fail StoreError.moved }
+
+    head = read_head(@folder)
+    if head.log.size - @known.size <= allowed { return @work_and_save(head, work) }
+
+    // Otherwise runs that save a lot in every turn could keep this one out for good.
+    allowed *= 2
+  }
+}
+
+// The caller has the lock, and has read the head since taking it.
+fn Store.work_and_save(
+  edit self,
+  take head: Head,
   work: fn(edit Engine, edit StoreClock),
 ) -> List<Reply> {
   // The head is saved even if there's no event. The clock has moved, and the head that this turn
@@ -105,8 +135,8 @@ pub fn Store.take_turn(
     last Engine.take_events returned taken and identical(taken, events)
   }
 
-  claim before save_head(_, head) {
-    any Store.append(store, _, _) returned _ { head.log == store.known }
+  claim before save_head(_, saved) {
+    any Store.append(store, _, _) returned _ { saved.log == store.known }
   }
 
   claim before Engine.take_replies { save_head returned _ }
@@ -114,7 +144,6 @@ pub fn Store.take_turn(
     last Engine.take_replies returned replies and replies == result
   }
 
-  var (_lock, head) = @wait_for_turn(will_search)
   log = @folder.open_to_write("log", create: false)
   @catch_up(log, head.log)
 
@@ -134,26 +163,6 @@ pub fn Store.take_turn(
   head.log = @known
   save_head(@folder, head) catch e { fail StoreError.unsure(e) }
   @engine.take_replies()
-}
-
-// Locks the store at a moment when there's little left to read, since everybody else waits for
-// that.
-fn Store.wait_for_turn(edit self, will_search: Bool) -> (io.Lock, Head) {
-  var allowed = max_backlog
-  loop {
-    @read_ahead()
-    if will_search { @engine.prepare_search() }
-    lock = @folder.lock()
-
-    // Nobody would look for a commit in a store that has been put away.
-    if @has_moved() { fail StoreError.moved }
-
-    head = read_head(@folder)
-    if head.log.size - @known.size <= allowed { return (lock, head) }
-
-    // Otherwise runs that save a lot in every turn could keep this one out for good.
-    allowed *= 2
-  }
 }
 
 // Abandons the transactions that are still open, which needs no saving.

@@ -6,11 +6,12 @@ with Fs, Disk, FileInfo, FileControl = FakeDisk.new()
 // Runs lines of a script as one turn.
 fn Store.run(edit self, lines: [Str]) -> List<Reply> {
   @take_turn(
+    _ => {},
     (edit engine, edit clock) => for line in lines {
       some(:act(name, action)) =
         script.parse_line(line) catch _ { none } else panic("not an action")
       engine.act(name, action, clock.tick(Moment.epoch())) catch _ { panic("a misstep") }
-    }
+    },
   )
 }
 
@@ -75,15 +76,18 @@ test "a store that's moved during a turn keeps that turn, and the one in its pla
   var store = store_with_a_bid()
   create("next", is_scripted: true)
   _ = store.run(["bob: begin", "bob: write bid 800"])
-  replies = store.take_turn((edit engine, edit clock) => {
-    {
-      io.rename("s", "archive")
-      io.rename("next", "s")
-      engine.act("bob", :commit, clock.tick(Moment.epoch()))
-    } catch _ {
-      panic("the move or the commit failed")
-    }
-  })
+  replies = store.take_turn(
+    _ => {},
+    (edit engine, edit clock) => {
+      {
+        io.rename("s", "archive")
+        io.rename("next", "s")
+        engine.act("bob", :commit, clock.tick(Moment.epoch()))
+      } catch _ {
+        panic("the move or the commit failed")
+      }
+    },
+  )
 
   expect replies is [:committed("bob", _)]
   expect store.run(["cy: begin"]) fails StoreError.moved

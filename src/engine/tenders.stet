@@ -94,11 +94,11 @@ fn Engine.opening(edit self, prefix: Str, now: Stamp) -> Reply {
   :opening(tender, past.opening(edit @history, tender), @history.tenders.postponements(prefix))
 }
 
-// A `tender` or an `opening` searches the keys by prefix. This does the slow part of that
-// beforehand.
-pub fn Engine.prepare_search(edit self) {
+// Does the slow part of a step beforehand, which changes no answer. `objection_to_declaring` and
+// `opening` search the keys by prefix, and so need the new ones sorted.
+pub fn Engine.prepare_for(edit self, step: Step) {
   claim @history.is_same_as(old @history)
   claim identical(self, Engine { ..old self, history: @history })
 
-  @history.prepare_search()
+  if step is :declare(_) | :ask(:opening(_)) { @history.prepare_search() }
 }
