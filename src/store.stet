@@ -1,14 +1,12 @@
 // Keeps an engine in a folder, which several processes may use at once.
 //
-// The folder has two files. `log` has one event on each line, as JSON, and only grows. `head` says
-// how much of the log counts, with a checksum of that part, and what the clock reads. Replacing the
-// head is the one step that makes a turn count. So whatever lies past its size was never reported
-// and can be dropped, and anything wrong before that is damage, never a crash's leftovers.
+// The folder has two files. `log` has one event on each line, as JSON. `head` says how much of the
+// log counts, with a checksum of that part, and what the clock reads. Replacing the head is the one
+// step that makes a turn count. So whatever lies past its size was never reported and can be
+// dropped, and anything wrong before that is damage, never a crash's leftovers.
 //
-// After `cp -al`, two folders have the same log, and what lies past one's head may be the other's
-// commits. That's so even once the other has let go of the file, since its runs may still be
-// reading it. So a log that has another name, or anything past the head, is replaced and not
-// written to.
+// The part that counts never changes. New events go after it, either in place or in a new file that
+// takes the log's name and leaves out whatever didn't count.
 //
 // The folder is opened once, and both files are reached through it. By its path, a rename or a
 // changed link could pair one store's log with another's head.
@@ -189,58 +187,67 @@ fn Store.catch_up(edit self, log: io.File, target: Prefix) {
   if @known != target { fail StoreError.damaged_log }
 }
 
+// After `cp -al`, two folders have the same log, and what lies past one's head may be the other's
+// commits. That's so even once the other has let go of the file, since its runs may still be
+// reading it. So a log that has another name, or anything past the head, is replaced and not
+// written to.
 fn Store.append(edit self, log: io.File, events: [Event]) {
-  claim if succeeds and not events.is_empty() {
-    io.File.sync returned _ or io.Folder.save returned _
-  }
-
-  claim if succeeds {
-    after io.File.write_at returned _ { io.File.sync returned _ }
-  }
-
-  // A copy of the store may have the same file, or be reading it. So it's only written to if it has
-  // no other name, and none of its bytes is ever changed or cut off.
-  claim never uses files except [files.read, io.File.write_at, io.File.sync, io.Folder.save]
-  claim before io.File.write_at(_, at, _) {
+  claim never uses files except [files.read, extend_log, replace_log]
+  claim before extend_log(_, at, _) {
     last file_details.metadata_of returned found and found.links == 1 and found.size == at
   }
 
   // The events go right after the part of the log that counts, which grows to cover just them.
-  claim before io.File.write_at(_, at, lines) {
-    at == old @known.size and spells_log(lines, events)
-  }
-
-  claim before io.Folder.save(_, name, whole, _, durable) {
-    at = old @known.size
-    name == "log"
-      and durable
-      and at <= whole.size
-      and (any io.File.read_exact(_, from, _) returned some(kept) {
-        from == 0 and whole[..at] == kept
-      })
-      and spells_log(whole[at..], events)
-  }
-
+  claim before extend_log(_, at, lines) { at == old @known.size and spells_log(lines, events) }
+  claim before replace_log(_, _, at, lines) { at == old @known.size and spells_log(lines, events) }
   claim if succeeds and not events.is_empty() {
-    (any io.File.write_at(_, at, lines) returned _ { @known.size == at + lines.size })
-      or any io.Folder.save(_, _, whole, _, _) returned _ { @known.size == whole.size }
+    (any extend_log(_, at, lines) returned _ { @known.size == at + lines.size })
+      or any replace_log(_, _, at, lines) returned _ { @known.size == at + lines.size }
   }
 
   if events.is_empty() { return }
   lines = encode(events)
   details = file_details.metadata_of(log)
   if details.links == 1 and details.size == @known.size {
-    log.write_at(@known.size, lines)
-    log.sync()
+    extend_log(log, @known.size, lines)
   } else {
-    // The new file has the events from the start. So if this run is killed before its name is
-    // durable, it's longer than the head says, and is replaced again before anything relies on it.
-    var whole = log.read_exact(0, @known.size) else fail StoreError.damaged_log
-    whole.extend(lines)
-    @folder.save("log", whole)
+    replace_log(@folder, log, @known.size, lines)
   }
 
   @known.extend(lines)
+}
+
+// Writes the lines at the log's end, and syncs them. None of its bytes is changed or cut off.
+fn extend_log(log: io.File, end: Size, lines: [u8]) {
+  claim never uses files except [io.File.write_at, io.File.sync]
+  claim before io.File.write_at(_, at, written) { at == end and written == lines }
+  claim if succeeds {
+    io.File.write_at returned _ and after io.File.write_at returned _ { io.File.sync returned _ }
+  }
+
+  log.write_at(end, lines)
+  log.sync()
+}
+
+// Saves a new log, which has the old one's first `size` bytes and then the lines. They're there
+// from the start. So if this run is killed before the file's name is durable, it's longer than the
+// head says, and is replaced again before anything relies on it.
+fn replace_log(folder: io.Folder, log: io.File, size: Size, lines: [u8]) {
+  claim never uses files except [files.read, io.Folder.save]
+  claim if succeeds { io.Folder.save returned _ }
+  claim before io.Folder.save(_, name, whole, _, durable) {
+    name == "log"
+      and durable
+      and size <= whole.size
+      and (any io.File.read_exact(_, from, _) returned some(kept) {
+        from == 0 and whole[..size] == kept
+      })
+      and whole[size..] == lines
+  }
+
+  var whole = log.read_exact(0, size) else fail StoreError.damaged_log
+  whole.extend(lines)
+  folder.save("log", whole)
 }
 
 // There's a line for each event, in order, which any reader of JSON takes to be that very event.
