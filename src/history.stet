@@ -277,8 +277,11 @@ pub spec fn adds(before: History, after: History, commit: Commit) -> Bool {
 }
 
 pub fn History.add(edit self, commit: Commit) {
+  // Every caller proves this. A changed past can't be put right, so it's also checked as it runs,
+  // which covers the tests and a build that hasn't been proved.
   require @accepts(commit)
-  proved require every key, _ in commit.writes { not @is_settled(key, commit.stamp) }
+  proved require @accepts(commit)
+
   claim adds(old self, self, commit)
 
   for key, value in commit.writes {

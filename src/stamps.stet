@@ -11,6 +11,10 @@ pub type Edge = Int where start_of_time <= it <= end_of_time
 // A moment at which something can happen. The microseconds on both sides of it are Edges.
 pub type Stamp = Int where start_of_time < it < end_of_time
 
+// How long before its commit a change may be stamped, in microseconds. A tender stays sealed for
+// just as long after it closes, and saved refusals are explained by this figure too.
+pub const max_backdating = 60_000_000
+
 // What a transaction can ask the clock for.
 pub table Unit | micros: Int {
   date         | 86_400_000_000

@@ -5,9 +5,9 @@ import sorted
 import ./stamps { Edge, Stamp }
 import ./sweeps { Sweeps }
 
-// How long after closing a tender stays sealed, in microseconds. A change can be dated back just as
-// far, so no bid can come in time once the others can be seen.
-const sealed_for = 60_000_000
+// How long after closing a tender stays sealed. It's as far as a change can be dated back, so no
+// bid can come in time once the others can be seen, and an opening is final.
+const sealed_for = stamps.max_backdating
 
 // A moment that's at least that long before the end of time.
 pub type ClosingTime = Int where stamps.start_of_time < it <= stamps.end_of_time - sealed_for

@@ -4,13 +4,9 @@
 // explanation can't disagree with the interval that it explains.
 import json { Json }
 import ./history { Mark }
-import ./stamps { Edge, Period, Stamp }
+import ./stamps { Edge, Period, Stamp, max_backdating }
 
-// How long before its commit a change may be stamped, in microseconds. Saved refusals are explained
-// by this figure too.
-const max_backdating = 60_000_000
-
-// A moment that's at least that long after the start of time.
+// A moment that can be dated back from without passing the start of time.
 type CommitTime = Int where stamps.start_of_time + max_backdating <= it < stamps.end_of_time
 
 // Another transaction's write of a record.
@@ -122,8 +118,11 @@ pub fn Window.limit_backdating(edit self, now: Stamp) {
 // Chooses the stamp: the latest moment that's left and isn't in the future, so that a commit is
 // never dated further back than it has to be. Returns none if no moment is left.
 pub fn Window.choose(self, now: Stamp) -> Stamp? {
+  // Every caller proves this. A wrong stamp can't be taken back, so it's also checked as it runs,
+  // which covers the tests and a build that hasn't been proved.
   require @floor.at() <= now
   proved require @floor.at() <= now
+
   claim (result is none) == @is_empty()
   claim if result is some(stamp) { @has(stamp) and @began <= stamp <= now }
   claim if result is some(stamp) { stamp == now or not @has(stamp + 1) }
