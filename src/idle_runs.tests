@@ -39,7 +39,7 @@ fn run_input() -> Session {
   session
 }
 
-fn printed() -> Text {
+fn output() -> Text {
   Stdout.write_unbuffered.calls.map(call => call.args.data.utf8_lossy()).join("")
 }
 
@@ -99,7 +99,7 @@ test "however and whenever a run is idle, it reads an import without keeping oth
     () => { _ = run_input() },
   )
 
-  expect printed().lines().size == 3 and printed().contains("ann: committed")
+  expect output().lines().size == 3 and output().contains("ann: committed")
   expect most_read_in_a_turn() <= megabyte
 
   // Otherwise many runs that wake together would all have it to read, and make each other late.
@@ -130,7 +130,7 @@ test "what an idle run has read is only saved and reported if it takes another s
     () => run_input().had_setback,
   )
 
-  expect had_setback and printed().lines()[2].starts_with(reply)
+  expect had_setback and output().lines()[2].starts_with(reply)
   expect io.read_text("s/log").contains("refused") == (reply == "ann: refused")
 }
 
@@ -148,5 +148,5 @@ test "damage that an idle run comes across stops its next step" {
     () => { _ = run_input() },
   ) fails store.StoreError.damaged_log
 
-  expect printed().lines().size == 1
+  expect output().lines().size == 1
 }

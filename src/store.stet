@@ -116,10 +116,10 @@ pub fn Store.take_turn(
   }
 }
 
-// The caller has the lock, and has read the head since taking it.
+// The caller has the lock, and `found` is the head as it has been since taking it.
 fn Store.work_and_save(
   edit self,
-  take head: Head,
+  found: Head,
   work: fn(edit Engine, edit StoreClock),
 ) -> List<Reply> {
   // The head is saved even if there's no event. The clock has moved, and the head that this turn
@@ -142,6 +142,7 @@ fn Store.work_and_save(
     last Engine.take_replies returned replies and replies == result
   }
 
+  var head = found
   log = @folder.open_to_write("log", create: false)
   @catch_up(log, head.log)
 
