@@ -16,7 +16,7 @@ import ./past { Row }
 import ./replies { DeclarationObjection, Ending, PostponementObjection, Progress, Reply }
 import ./script { Action, Question, Step }
 import ./stamps { Edge, Period, Stamp, Unit }
-import ./tenders { ClosingTime, PostponeRequest, Tender, overlap }
+import ./tenders { ClosingTime, PostponeRequest, Tender, keeps_seals, overlap }
 import ./transaction { Change, Transaction, fits_read }
 import ./window { is_narrower }
 
@@ -88,11 +88,7 @@ pub type Engine {
   }
 
   // No seal is lifted sooner than its bidders were told.
-  claim every method {
-    every key: Text, moment: Stamp {
-      not (old @history).tenders.seals(key, moment) or @history.tenders.seals(key, moment)
-    }
-  }
+  claim every method { keeps_seals((old @history).tenders, @history.tenders) }
 
   // No step changes what a record held a minute ago, which keeps an opening record the same.
   claim every pub method except [replay] {

@@ -251,7 +251,7 @@ pub fn History.postpone(edit self, request: PostponeRequest, at: Stamp) {
     @tenders.has(was) and was.prefix == request.prefix and was.closes < request.new_closing
   }
 
-  claim postpones(old self, self, request, at)
+  claim postpones(old self, self, request, at) and tenders.keeps_seals(old @tenders, @tenders)
 
   @tenders.postpone(request, at, @sweeps)
 }

@@ -60,6 +60,11 @@ pub spec fn Tenders.seals(self, key: Str, moment: Int) -> Bool {
   }
 }
 
+// Whatever was sealed at any moment still is.
+pub spec fn keeps_seals(before: Tenders, after: Tenders) -> Bool {
+  every key: Text, moment: Stamp { not before.seals(key, moment) or after.seals(key, moment) }
+}
+
 // The list has just the tenders that haven't opened by that moment, in byte order.
 pub spec fn Tenders.are_sealed(self, list: [Tender], moment: Int) -> Bool {
   (every tender: Tender {
@@ -209,13 +214,10 @@ pub fn Tenders.add(edit self, tender: Tender, sweeps: Sweeps) {
 // One tender has a new closing time, and one more postponement that says so. The others are as they
 // were.
 pub spec fn moves(before: Tenders, after: Tenders, request: PostponeRequest, at: Stamp) -> Bool {
+  moved = Tender { prefix: request.prefix, closes: request.new_closing }
   (every tender: Tender {
     after.has(tender)
-      == if tender.prefix == request.prefix {
-        tender.closes == request.new_closing
-      } else {
-        before.has(tender)
-      }
+      == if tender.prefix == moved.prefix { tender == moved } else { before.has(tender) }
   })
     and (every was: Tender {
       if before.has(was) and was.prefix == request.prefix {
@@ -242,4 +244,23 @@ pub fn Tenders.postpone(edit self, request: PostponeRequest, at: Stamp, sweeps: 
   facts.swept_before = facts.swept_through(sweeps)
   facts.postponements.push(Postponement { at, from: facts.closes, to: request.new_closing })
   facts.closes = request.new_closing
+
+  prove @agree_with(sweeps)
+  prove moves(old self, self, request, at)
+  prove every other: Text {
+    other == request.prefix or identical(@by_prefix.get(other), (old @by_prefix).get(other))
+  }
+
+  prove every key: Text { @of_bid(key)?.prefix == (old self).of_bid(key)?.prefix }
+  prove every key: Text, moment: Int {
+    if key.starts_with(request.prefix) {
+      @is_swept(sweeps, key, moment) == (old self).is_swept(sweeps, key, moment)
+    }
+  }
+
+  prove every key: Text, moment: Int {
+    if not key.starts_with(request.prefix) {
+      @is_swept(sweeps, key, moment) == (old self).is_swept(sweeps, key, moment)
+    }
+  }
 }

@@ -24,8 +24,7 @@ pub fn Engine.act(edit self, name: Str, action: Action, now: Stamp) {
   @latest = now
   match action {
     :begin => @begin(name, now)
-    _ if @refused.has(name) => @skip(name, action)
-    _ if not @open.has(name) => fail Misstep.not_open(name)
+    _ if not @open.has(name) => @skip(name, action)
     :ask(unit) => @tell(name, unit, now)
     :read(key) => @read(name, key, now)
     :write(key, value) => @write(name, key, value, now)
@@ -44,6 +43,7 @@ fn Engine.begin(edit self, name: Str, now: Stamp) {
 }
 
 fn Engine.skip(edit self, name: Str, action: Action) {
+  if not @refused.has(name) { fail Misstep.not_open(name) }
   if action is :commit | :abort { _ = @refused.swap_remove(name) }
   @replies.push(:skipped(name))
 }
@@ -87,6 +87,10 @@ fn Engine.abort(edit self, name: Str) {
 
 // A transaction whose window is empty isn't given the answer that emptied it.
 fn Engine.report_or_refuse(edit self, name: Str, take progress: Progress, now: Stamp) {
+  claim @reports(old self, name, old progress, now) and @changes_only(old self, name)
+  claim (old @open).get(name) is some(was)
+    and if @open.get(name) is some(left) { identical(left, was) } else { was.window.is_empty() }
+
   window = @open[name].window
   if window.is_empty() {
     @refuse(@close(name), now)
