@@ -150,9 +150,20 @@ pub fn Tenders.sealing(self, key: Str, now: Edge) -> Tender? {
 pub fn Tenders.sealed(self, now: Edge) -> List<Tender> {
   claim @are_sealed(result, now)
 
-  @by_prefix.iter()
-    .map((prefix, facts) => Tender { prefix, closes: facts.closes })
-    .filter(tender => tender.is_sealed(now))
+  @all().filter(tender => tender.is_sealed(now))
+}
+
+fn Tenders.all(self) -> List<Tender> {
+  claim every tender: Tender { result.has(tender) == @has(tender) }
+  claim every i in 0..result.size, j in i + 1..result.size { result[i].prefix < result[j].prefix }
+
+  all = @by_prefix.iter().map((prefix, facts) => Tender { prefix, closes: facts.closes })
+
+  // Without this, the order is only found by a long search.
+  prove all.size == @by_prefix.entries().size
+    and every i in 0..all.size { all[i].prefix == @by_prefix.entries()[i].key }
+
+  all
 }
 
 // The first tender in byte order whose prefix starts with this one, or that this one starts with.

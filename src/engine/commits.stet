@@ -4,7 +4,9 @@ part of engine
 fn Engine.commit(edit self, name: Str, now: Stamp) {
   proved require now == @latest and @history.is_before(now)
   proved require @open.get(name) is some(open) and open.window.floor.at() <= now
-  claim if (old @open).get(name) is some(was) { @ends(old self, was, now) }
+  claim if (old @open).get(name) is some(was) {
+    @ends(old self, was, now) and @gives_agreeing_stamp(old self, was, now)
+  }
 
   var transaction = @close(name)
   commit = transaction.commit(@history, now) else return @refuse(transaction, now)

@@ -35,6 +35,9 @@ pub fn Engine.act(edit self, name: Str, action: Action, now: Stamp) {
 
 fn Engine.begin(edit self, name: Str, now: Stamp) {
   proved require now == @latest
+  claim if succeeds {
+    @begins(old self, name, now) and @changes_only(old self, name)
+  }
 
   if @open.has(name) { fail Misstep.already_open(name) }
   _ = @refused.swap_remove(name)
@@ -43,6 +46,10 @@ fn Engine.begin(edit self, name: Str, now: Stamp) {
 }
 
 fn Engine.skip(edit self, name: Str, action: Action) {
+  claim if succeeds {
+    @only_replies(old self, name, :skipped(name)) and @changes_only(old self, name)
+  }
+
   if not @refused.has(name) { fail Misstep.not_open(name) }
   if action is :commit | :abort { _ = @refused.swap_remove(name) }
   @replies.push(:skipped(name))
@@ -50,7 +57,7 @@ fn Engine.skip(edit self, name: Str, action: Action) {
 
 fn Engine.tell(edit self, name: Str, unit: Unit, now: Stamp) {
   proved require now == @latest
-  claim @tells(old self, name, unit, now)
+  claim @tells(old self, name, unit, now) and @changes_only(old self, name)
 
   answer = Period.around(unit, now)
   @open[name].tell(answer)
@@ -59,7 +66,7 @@ fn Engine.tell(edit self, name: Str, unit: Unit, now: Stamp) {
 
 fn Engine.read(edit self, name: Str, key: Str, now: Stamp) {
   proved require now == @latest
-  claim @reads(old self, name, key, now)
+  claim @reads(old self, name, key, now) and @changes_only(old self, name)
 
   edit transaction = @open[name]
   if @history.tenders.of_bid(key) is some(tender) and not transaction.writes.has(key) {
@@ -74,13 +81,15 @@ fn Engine.read(edit self, name: Str, key: Str, now: Stamp) {
 
 fn Engine.write(edit self, name: Str, key: Str, value: Text?, now: Stamp) {
   proved require now == @latest
-  claim @writes(old self, name, key, value, now)
+  claim @writes(old self, name, key, value, now) and @changes_only(old self, name)
 
   @open[name].write(key, value, now)
   @report_or_refuse(name, :wrote(key, value), now)
 }
 
 fn Engine.abort(edit self, name: Str) {
+  claim @only_replies(old self, name, :aborted(name)) and @changes_only(old self, name)
+
   _ = @close(name)
   @replies.push(:aborted(name))
 }
