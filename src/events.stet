@@ -17,7 +17,7 @@ pub data Committed { commit: Commit, window: Window }
 pub data Refused { name: Text, at: Stamp, window: Window }
 pub data Declared { tender: Tender, at: Stamp }
 pub data Postponed { request: PostponeRequest, at: Stamp }
-pub Postponed is Json { request as "tender" }
+pub Postponed is Json { request as "tender" }  // Existing logs have this name.
 
 pub Event is Json {
   is_saved = true

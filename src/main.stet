@@ -13,6 +13,7 @@ import ./tenders { ClosingTime, PostponeRequest, Tender }
 // A reply can only come from a turn that has been saved, and no event can get around the log.
 claim never uses engine.Engine.take_replies except [store.Store.work_and_save]
 claim never uses engine.Engine.take_events except [store.Store.work_and_save]
+claim never uses store.Store.work_and_save except [store.Store.take_turn]
 
 // Every step of a transaction, every tender and every postponement is timed in one place, whose
 // claims compare the two clocks.

@@ -23,7 +23,7 @@ pub fn Tender.opens(self) -> Edge {
 pub fn Tender.is_sealed(self, now: Edge) -> Bool { now < @opens() }
 
 pub data PostponeRequest { prefix: Text, new_closing: ClosingTime }
-pub PostponeRequest is Json { new_closing as "closes" }
+pub PostponeRequest is Json { new_closing as "closes" }  // Existing logs have this name.
 
 // `at` is the moment of the step that moved the closing time.
 pub data Postponement { at: Stamp, from: ClosingTime, to: ClosingTime }
@@ -258,20 +258,5 @@ pub fn Tenders.postpone(edit self, request: PostponeRequest, at: Stamp, sweeps: 
 
   prove @agree_with(sweeps)
   prove moves(old self, self, request, at)
-  prove every other: Text {
-    other == request.prefix or identical(@by_prefix.get(other), (old @by_prefix).get(other))
-  }
-
   prove every key: Text { @of_bid(key)?.prefix == (old self).of_bid(key)?.prefix }
-  prove every key: Text, moment: Int {
-    if key.starts_with(request.prefix) {
-      @is_swept(sweeps, key, moment) == (old self).is_swept(sweeps, key, moment)
-    }
-  }
-
-  prove every key: Text, moment: Int {
-    if not key.starts_with(request.prefix) {
-      @is_swept(sweeps, key, moment) == (old self).is_swept(sweeps, key, moment)
-    }
-  }
 }

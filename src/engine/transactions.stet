@@ -45,6 +45,7 @@ fn Engine.begin(edit self, name: Str, now: Stamp) {
   @report_or_refuse(name, :began, now)
 }
 
+// A name that isn't open may only go on with the steps of a transaction that was refused.
 fn Engine.skip(edit self, name: Str, action: Action) {
   claim if succeeds {
     @only_replies(old self, name, :skipped(name)) and @changes_only(old self, name)
