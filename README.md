@@ -1,80 +1,154 @@
 # Bids at the Closing Minute
 
-`bids` is a versioned store that can show whether a bid came before closing time. Each transaction
-has an interval of moments at which it may be stamped. Every answer from the clock, every conflict
-and every write or delete narrows it, and if nothing is left, the transaction is refused and told
-why. So a price that's entered in time may be committed after closing and stamped before it, but
-one that's entered after closing is late or refused.
+`bids` is a command for an office that takes sealed bids. The office declares a tender with a closing
+time, and bidders enter, amend and withdraw their prices. The program shows none of those prices
+until a minute after closing. It then gives an opening record of the bids that came in time, and
+that record never changes.
 
-A transaction that writes or deletes anything may be stamped at most 60 seconds before its `commit`.
-If its whole interval is further back, that `commit` is refused. So a bidder who was told 11:59 can
-commit up to 12:00:59.999999. **Within that minute a bidder can still choose between prices** that
-were entered in time, and can read the rivals' bids first unless they're in a sealed tender. From a
-minute after closing, no further bid can come in time. A transaction that changes no record has no
-such limit.
+Everything is kept in a *store*, which is a folder that many people can use at once. It keeps every
+version of every record, each with a *stamp* that says when it was made. So the office can show
+whether a bid or an amendment came before closing, and why any was refused.
 
-## Try it
+## Run a sealed tender
+
+These commands build the program, make a store and rehearse a whole tender in it. The store's clock
+is *scripted*, which means that the script sets it, so you needn't wait. Run them from this folder.
+Each exits with 0.
 
     stet build -o tmp/bids
-    tmp/bids init tmp/demo --scripted-clock
-    tmp/bids run tmp/demo examples/closing-minute.txt
-
-Ann and Bob are both told that it's 11:59, enter their prices, and commit after noon. Ann is stamped
-11:59:59.999999. But the office asks about noon before Bob commits, and that answer can't change:
-
-    bob: refused, as no moment is left for its stamp
-      not before 2027-03-01T12:00:00.000001Z: it writes bid/bob, which was queried as of 2027-03-01T12:00:00.000000Z
-      not after  2027-03-01T11:59:59.999999Z: it asked for the minute during 2027-03-01T11:59Z
-
-`tmp/bids closing tmp/demo 2027-03-01T12:00:00Z bid/ann` then shows:
-
-    bid/ann against closing time 2027-03-01T12:00:00.000000Z:
-      in time, stands    2027-03-01T11:59:59.999999Z  bid/ann = "41000"  by ann, committed at 2027-03-01T12:00:01.000000Z
-      late               2027-03-01T12:00:01.000005Z  bid/ann = "39000"  by ann
-
-## A sealed tender
-
     tmp/bids init tmp/roads --scripted-clock
     tmp/bids run tmp/roads examples/sealed-tender.txt
 
-The office declares it with `tender roads/ 2027-03-01T12:00:00Z`. Its bids are the records whose keys
-start with `roads/`, and they're sealed until 60 seconds after closing, by the store's clock:
+The script is below. Its `tender` line makes a sealed bid of every record whose key starts with
+`roads/`. Each bidder's lines, from `begin` to `commit`, are a *transaction*, which is saved whole or
+not at all.
 
-    tender roads/ closes at 2027-03-01T12:00:00.000000Z, and is sealed until 2027-04-01T12:01:00.000000Z
+    # A sealed tender that closes at noon. Run this on a new store with a scripted clock.
+    clock 2027-03-01T09:00:00Z
+    tender roads/ 2027-03-01T12:00:00Z
 
-Ann bids, and Cy bids and withdraws. Bob tries to read Ann's price before he enters his own:
+    ann: begin
+    ann: write roads/ann 41000
+    ann: commit
 
+    # Cy bids, and then withdraws.
+    cy: begin
+    cy: write roads/cy 43000
+    cy: commit
+    cy: begin
+    cy: delete roads/cy
+    cy: commit
+
+    # Bob can't see Ann's price. He enters his own just before noon.
+    clock 2027-03-01T11:59:58Z
+    bob: begin
+    bob: read roads/ann
+    bob: ask minute
+    bob: write roads/bob 42000
+
+    # The office asks too early. That shows no price, and doesn't get Bob refused.
+    clock 2027-03-01T12:00:01Z
+    closing 2027-03-01T12:00:00Z
+    bob: commit
+
+    clock 2027-03-01T12:01:00Z
+    opening roads/
+
+It prints the following. The brackets hold the moments at which a transaction may still be stamped,
+which are its *interval*. The last four lines are the opening record.
+
+    tender roads/ closes at 2027-03-01T12:00:00.000000Z, and is sealed until 2027-03-01T12:01:00.000000Z
+    ann: began  [2027-03-01T09:00:00.000001Z ..]
+    ann: will write roads/ann = "41000"  [2027-03-01T09:00:00.000002Z ..]
+    ann: committed, stamped 2027-03-01T09:00:00.000003Z
+    cy: began  [2027-03-01T09:00:00.000004Z ..]
+    cy: will write roads/cy = "43000"  [2027-03-01T09:00:00.000005Z ..]
+    cy: committed, stamped 2027-03-01T09:00:00.000006Z
+    cy: began  [2027-03-01T09:00:00.000007Z ..]
+    cy: will delete roads/cy  [2027-03-01T09:00:00.000008Z ..]
+    cy: committed, stamped 2027-03-01T09:00:00.000009Z
+    bob: began  [2027-03-01T11:59:58.000000Z ..]
     bob: read roads/ann = sealed  [2027-03-01T11:59:58.000000Z ..]
-
-A second after closing, the office asks for `closing`. That leaves the sealed bids out and doesn't
-settle them, so Bob's commit is still in time:
-
+    bob: the minute is 2027-03-01T11:59Z  [2027-03-01T11:59:58.000000Z .. 11:59:59.999999Z]
+    bob: will write roads/bob = "42000"  [2027-03-01T11:59:58.000003Z .. 11:59:59.999999Z]
     all records against closing time 2027-03-01T12:00:00.000000Z:
       roads/ is sealed until 2027-03-01T12:01:00.000000Z
     bob: committed, stamped 2027-03-01T11:59:59.999999Z
-
-From 12:01, `opening roads/` gives each bid's last version before closing, and always the same:
-
     opening of roads/, which closed at 2027-03-01T12:00:00.000000Z:
       stands     2027-03-01T09:00:00.000003Z  roads/ann = "41000"  by ann
-      stands     2027-03-01T11:59:59.999999Z  roads/bob = "42000"  by bob, committed at 2027-04-01T12:00:01.000001Z
+      stands     2027-03-01T11:59:59.999999Z  roads/bob = "42000"  by bob, committed at 2027-03-01T12:00:01.000001Z
       withdrawn  2027-03-01T09:00:00.000009Z  roads/cy = nothing  by cy
 
-- A tender is refused if its closing time has come, if its prefix starts with another tender's or
-  the other way round, or if one of its bids has already been written.
-- While it's sealed, a transaction can only read back its own uncommitted change of a bid. `opening`
-  is refused, and so is a question that names a bid. Names, keys and stamps aren't secret, and
-  anybody can still overwrite or delete a bid.
-- Once it's open, its bids are ordinary records, but whoever reads one can't be stamped before the
-  opening.
+Bob committed a second after closing, and his bid still stands. He had entered his price and been
+told that it was 11:59, so he was stamped in that minute.
+
+### On the system clock
+
+For a real tender, leave out `--scripted-clock`. The store then follows the system clock, and no
+script can set it. This tender closes ten seconds after it's declared, so run the first four
+commands together. The example uses GNU `date`, but you can also write the closing time out, as in
+`2027-03-01T12:00:00Z`.
+
+    tmp/bids init tmp/parks
+    tmp/bids tender tmp/parks parks/ "$(date -u -d '10 seconds' +%FT%TZ)"
+    printf 'ann: begin\nann: write parks/ann 900\nann: commit\n' | tmp/bids run tmp/parks
+    tmp/bids opening tmp/parks parks/
+    sleep 70
+    tmp/bids opening tmp/parks parks/
+
+The first `opening` is refused and **exits with 1,** because the tender is still sealed. The other
+commands exit with 0, and the second `opening` shows that Ann's bid of 900 stands. Each bidder uses
+their own `bids run` on the same store, and may type the lines one at a time.
+
+## What bidders and the office should know
+
+**A price that's entered in time is late if it's committed after closing, unless its interval ends
+before closing.** The reply still says `committed`, but the opening record leaves the bid out. So
+commit before closing, and check the stamp in the reply. If time is short, enter your price and then
+send `ask second`, or `ask minute` if the tender closes on a whole minute. If the interval in that
+reply ends before closing, commit within 60 seconds of its end.
+
+**If a bid and its amendment are both told 11:59 and both commit after noon, the second is
+refused.** The first takes the last moment of 11:59, and its price stands. So commit the bid before
+noon, or abort it and commit only the amendment.
+
+**A question with no key can get a sealed bid refused, if its transaction also writes an unsealed
+record.** The answer about that record can never change, so the transaction can't be stamped before
+it. Bidders should write nothing but bids in a bid's transaction, and the office should name a key
+in its questions during the minute after closing.
+
+**Prefixes match byte for byte.** So the tender `lot1` takes in `lot10/dee`, and not `Lot1/dee`,
+whose price anybody can then read. No reply to a write says that the bid is in a tender. The office
+should end each prefix with `/`, and bidders should copy it exactly.
+
+**Anybody can postpone a tender.** The program doesn't know who is using it, so anybody can also
+overwrite or withdraw a bid, under any name. The opening record lists every postponement, but not
+who made it.
 
 **The store's files aren't encrypted.** The seal only covers what `bids` replies. Anyone who can read
 `log` can read every sealed price, and anyone who can move the store's clock forward, or a copy's,
 can open a tender early.
 
-## Postponing a tender
+**A script with `wait 0s` after each commit makes other runs wait longer.** Every `wait` ends a turn
+at the store and syncs the disk, and the script then takes its next turn without a pause. Others
+have had to wait 0.3 seconds, or a second on a slow disk, which could make a last-moment bid late.
 
-To give bidders more time, the office runs `postpone roads/ 2027-03-01T15:00:00Z`:
+## The rules of a tender
+
+- A tender is refused if its closing time has come, if its prefix starts with another tender's or
+  the other way round, or if one of its bids has already been written.
+- Its bids are sealed until 60 seconds after closing, by the store's clock. Until then, a transaction
+  can only read back its own uncommitted change of a bid. `opening` is refused, and so is a question
+  that names a bid. A question with no key leaves the sealed bids out. Names, keys and stamps aren't
+  secret.
+- The opening record has each bid's last version before closing.
+- Once the tender is open, its bids are ordinary records, but whoever reads one can't be stamped
+  before the opening.
+
+### Postponing a tender
+
+To give bidders more time, the office sends `postpone roads/ 2027-03-01T15:00:00Z` while the tender
+is still sealed. The reply gives the new times:
 
     tender roads/ now closes at 2027-03-01T15:00:00.000000Z, and is sealed until 2027-04-01T15:01:00.000000Z
 
@@ -101,11 +175,66 @@ That catches a mistyped year, but **a smaller slip still can't be undone.** A lo
 several postponements. `tender` has no such limit, and longer postponements that an older release
 saved still hold.
 
+## How a commit gets its stamp
+
+A transaction's interval starts when it begins. Every answer from the clock, every conflict with
+another transaction and every write or delete narrows it. The stamp is the latest moment that's left
+and has come. If none is left, the transaction is refused and told why. So a price that's entered
+after closing is always late or refused.
+
+A transaction that writes or deletes anything may be stamped at most 60 seconds before its `commit`.
+If its whole interval is further back, that `commit` is refused. So a bidder who was told 11:59 can
+commit up to 12:00:59.999999. **Within that minute a bidder can still choose between prices** that
+were entered in time, and can read the rivals' bids first unless they're in a sealed tender. From a
+minute after closing, no further bid can come in time. A transaction that changes no record has no
+such limit.
+
+This example has no tender, so nothing is sealed. Its `run` **exits with 1,** because Bob is refused.
+
+    tmp/bids init tmp/demo --scripted-clock
+    tmp/bids run tmp/demo examples/closing-minute.txt
+
+Ann and Bob are both told that it's 11:59, enter their prices, and commit after noon. Ann is stamped
+11:59:59.999999. But the office asks about noon before Bob commits, and that answer can't change.
+
+    office: began  [2027-03-01T09:00:00.000000Z ..]
+    office: will write closing = "12:00"  [2027-03-01T09:00:00.000001Z ..]
+    office: committed, stamped 2027-03-01T09:00:00.000002Z
+    ann: began  [2027-03-01T11:59:58.000000Z ..]
+    ann: read closing = "12:00"  [2027-03-01T11:59:58.000000Z ..]
+    ann: the minute is 2027-03-01T11:59Z  [2027-03-01T11:59:58.000000Z .. 11:59:59.999999Z]
+    ann: will write bid/ann = "41000"  [2027-03-01T11:59:58.000003Z .. 11:59:59.999999Z]
+    bob: began  [2027-03-01T11:59:58.000004Z ..]
+    bob: read closing = "12:00"  [2027-03-01T11:59:58.000004Z ..]
+    bob: the minute is 2027-03-01T11:59Z  [2027-03-01T11:59:58.000004Z .. 11:59:59.999999Z]
+    bob: will write bid/bob = "39500"  [2027-03-01T11:59:58.000007Z .. 11:59:59.999999Z]
+    ann: committed, stamped 2027-03-01T11:59:59.999999Z
+    all records as of 2027-03-01T12:00:00.000000Z:
+      2027-03-01T11:59:59.999999Z  bid/ann = "41000"  by ann, committed at 2027-03-01T12:00:01.000000Z
+      2027-03-01T09:00:00.000002Z  closing = "12:00"  by office
+    bob: refused, as no moment is left for its stamp
+      not before 2027-03-01T12:00:00.000001Z: it writes bid/bob, which was queried as of 2027-03-01T12:00:00.000000Z
+      not after  2027-03-01T11:59:59.999999Z: it asked for the minute during 2027-03-01T11:59Z
+    ann: began  [2027-03-01T12:00:01.000003Z ..]
+    ann: will write bid/ann = "39000"  [2027-03-01T12:00:01.000004Z ..]
+    ann: committed, stamped 2027-03-01T12:00:01.000005Z
+
+Afterward, the office can show which of Ann's prices came in time:
+
+    tmp/bids closing tmp/demo 2027-03-01T12:00:00Z bid/ann
+
+That prints the following, and exits with 0.
+
+    bid/ann against closing time 2027-03-01T12:00:00.000000Z:
+      in time, stands    2027-03-01T11:59:59.999999Z  bid/ann = "41000"  by ann, committed at 2027-03-01T12:00:01.000000Z
+      late               2027-03-01T12:00:01.000005Z  bid/ann = "39000"  by ann
+
 ## Commands and scripts
 
 `bids init STORE` makes a store that follows the system clock. With `--scripted-clock`, scripts move
-its clock instead. `bids run STORE [SCRIPT]` runs a script, or standard input as it arrives. Several
-runs may use one store at once, and their transactions race as those in one script do.
+its clock instead. `bids run STORE [SCRIPT]` runs a script, or standard input as it arrives. A *run*
+is one use of `bids`, and a *step* is one line of its script, or its one command. Several runs may
+use one store at once, and their transactions race as those in one script do.
 
 | A line of a script | What it does |
 |-|-|
@@ -123,8 +252,8 @@ runs may use one store at once, and their transactions race as those in one scri
 | `closing TIME [KEY]` | Lists every version as in time or late. |
 | `explain NAME` | Shows why each transaction of that name got its stamp, or was refused. |
 
-The last seven are also commands, as in `bids as-of STORE TIME [KEY]`. An open transaction's replies
-end with its interval, as `[earliest .. latest]`.
+The last seven are also commands, as in `bids as-of STORE TIME [KEY]`. The last five are the
+*questions*. An open transaction's replies end with its interval, as `[earliest .. latest]`.
 
 Lines end with LF or CRLF. One whose first word starts with `#` is a comment, such as `# ann: begin`
 or `#note: hello`. But it's a script's mistake, with exit code 2, in two cases:
@@ -136,6 +265,8 @@ The exit code is 0 if all went well, 1 if a transaction, a tender, a postponemen
 refused or a transaction was left open, 2 for a mistake in the command or the script, 3 if the store
 couldn't be used or its clock is too far ahead for a transaction, a tender or a postponement, and 4
 if output was lost.
+
+## Stores, copies and backups
 
 A store is a folder with two files, `head` and `log`. To back it up, copy `head` first. To restore
 it, stop every run, and always put back both. Each run reads the whole log into memory. With a
@@ -195,9 +326,12 @@ older `head` either, which erases every later commit.
 
 ## What's proved, and what's tested
 
-A *run* is one use of `bids`, and a *step* is one line of its script, or its one command. A record
-is *settled* up to a moment once a question or a commit has relied on what it held then. No new
-version of it can be stamped at or before that moment.
+In short, the rules about stamps, seals, openings and answers about the past are proved of each run.
+Reading scripts, the wording of replies, runs that share a store and surviving a crash are only
+tested. `stet prove` checks the proofs, and `stet test --scripts` runs the tests.
+
+Below, a record is *settled* up to a moment once a question or a commit has relied on what it held
+then. No new version of it can be stamped at or before that moment.
 
 The proofs hold for every input. They cover what a step decides, what its reply holds and what it
 adds to the log. They all have these limits:
@@ -207,7 +341,8 @@ adds to the log. They all have these limits:
 - Times are by the store's clock. If that's ahead, a tender can open early.
 - They're about steps that finish, and don't rule out a crash of `bids` itself.
 
-Proved of transactions:
+### What is proved of transactions
+
 - The date, minute or second in a reply is the one that the step's time falls in, and the one that
   narrows the interval. A read gives the value of the version that the stamp has to follow, or the
   transaction's own change.
@@ -230,7 +365,8 @@ Proved of transactions:
 - The stamp is the latest moment that's left and has come. So a bid that's committed after closing
   is only in time if its interval ends before closing.
 
-Proved of questions:
+### What is proved of questions
+
 - `as-of` gives the version that was in force for every record that was asked about and had one.
   `history` and `closing` give every version so far. There are no other rows, none is repeated, and
   they're in order. A question with no key is about every record but the sealed bids.
@@ -243,7 +379,8 @@ Proved of questions:
 - `explain` lists transactions in the order they ended. That it has them all, with the right stamps
   and reasons, is only tested.
 
-Proved of tenders:
+### What is proved of tenders
+
 - A tender or a postponement is refused exactly when one of the reasons given above applies, and the
   reply has the first that does. If several prefixes or keys are in the way, it names the first in
   byte order. Such a refusal changes no tender and adds nothing to the log.
@@ -266,7 +403,8 @@ Proved of tenders:
 - Once an opening record has been given, no later step changes it. Nor does a later commit by
   another run that keeps the 60-second limit.
 
-Proved of time and saving:
+### What is proved of time and saving
+
 - Each step is timed later than all that its run has done or read from the log. No step turns the
   store's clock back.
 - If the store follows the system clock, a script can't set it. A step gets a fresh reading of the
@@ -283,31 +421,33 @@ Proved of time and saving:
 - Each line of the log says just what was done. A run that accepts the line gets the same change to
   its versions, tenders and settled moments as the run that wrote it.
 
-Checked at run time:
+### What is checked as the program runs
+
 - A commit that's read from the log touches no settled moment, a tender overlaps no other, and a
   postponement is one that wouldn't have been refused, unless for being by over 180 days.
 - The head's clock is later than all that the run has seen. The proof that steps are in order starts
   from this check.
 - The files match their checksums as they're read. That finds damage, but not forgery.
 
-Only tested:
-- Reading commands and scripts, that a script's lines each run once and in order, the words and
-  digits of replies, exit codes, and how long a date, a minute and a second are. Random scripts
-  check the printed answers, stamps and listings against each other, and against what later runs
-  print. A tender's words, such as `stands` and `withdrawn`, are checked by examples.
-- That the facts in a refusal or an explanation really happened, which of two equal ones is named,
-  that the 60-second limit is only named when nothing else refuses the transaction,
-  that `explain` knows of every commit and refusal, and that a reader is told at once when it's
-  overtaken. Random races on two engines compare these, and the other replies, with a slow model of
-  the spec.
-- That a clock that's too far ahead ends the run with exit code 3 and both readings, and that
-  questions then warn just once.
-- That a run gets back the clock and the whole log as they were saved, that runs take turns, that
-  whatever was reported survives, and that a transaction is saved whole or not at all. The tests
-  simulate kills, power cuts, failing disks and stores that are moved, and race and kill real
-  processes.
-- That hard-linked copies behave as ordinary ones do, even with runs under way and after crashes.
-- That idle runs keep up with the log, and don't hold others up while they read it. The scripts in
-  slow/ time this on the built program, and have to be run by hand.
-- That a busy script neither keeps other runs out nor leaves the store's clock ahead of the
-  system's, and that older stores open.
+### What is only tested
+
+- Tests check how commands and scripts are read, that a script's lines each run once and in order,
+  the words and digits of replies, the exit codes, and how long a date, a minute and a second are.
+  Random scripts check the printed answers, stamps and listings against each other, and against what
+  later runs print. A tender's words, such as `stands` and `withdrawn`, are checked by examples.
+- Random races on two engines compare the replies with a slow model of the spec. Only tests show
+  that the facts in a refusal or an explanation really happened, which of two equal ones is named,
+  that the 60-second limit is only named when nothing else refuses the transaction, that `explain`
+  knows of every commit and refusal, and that a reader is told at once when it's overtaken.
+- Tests check that a clock that's too far ahead ends the run with exit code 3 and both readings, and
+  that questions then warn just once.
+- Tests check that a run gets back the clock and the whole log as they were saved, that runs take
+  turns, that whatever was reported survives, and that a transaction is saved whole or not at all.
+  They simulate kills, power cuts, failing disks and stores that are moved, and they race and kill
+  real processes.
+- Tests check that hard-linked copies behave as ordinary ones do, even with runs under way and after
+  crashes.
+- Tests check that idle runs keep up with the log, and don't hold others up while they read it. The
+  scripts in slow/ time this on the built program, and have to be run by hand.
+- Tests check that a busy script neither keeps other runs out nor leaves the store's clock ahead of
+  the system's, and that older stores open.

@@ -1,33 +1,24 @@
 // What README.md shows.
-import server/scenarios { CommandResult, run_command }
-import ./helpers { expect_script, printed, run_script, with_closing_minute, with_new_store }
-
-const closing_minute: [u8] = embed "../../examples/closing-minute.txt"
-
-test "the README's example" with scenarios {
-  with_closing_minute(() => {
-    expect run_command("init demo --scripted-clock") == CommandResult {}
-    result = run_command("run demo", input: closing_minute)
-    expect result.exit_code == 1
-    expect printed(result)[15..18] == [
-      "bob: refused, as no moment is left for its stamp",
-      "  not before 12:00:00.000001Z: it writes bid/bob, which was queried as of 12:00:00.000000Z",
-      "  not after  11:59:59.999999Z: it asked for the minute during 11:59Z",
-    ]
-
-    expect printed(run_command("closing demo 2027-03-01T12:00:00Z bid/ann"))[1..] == [
-      `  in time, stands    11:59:59.999999Z  bid/ann = "41000"  by ann, committed at 12:00:01.000000Z`,
-      `  late               12:00:01.000005Z  bid/ann = "39000"  by ann`,
-    ]
-  })
+import server/scenarios { move_clock, run_command }
+import ./helpers {
+  bid, expect_script, printed, run_script, with_new_store, with_roads, with_system_clock,
 }
 
+const readme: [u8] = embed "../../README.md"
 const sealed_tender: [u8] = embed "../../examples/sealed-tender.txt"
+const closing_minute: [u8] = embed "../../examples/closing-minute.txt"
 
-test "the README's tender" with scenarios {
+// Whether the text is one of README.md's indented blocks, with no line more or less.
+fn is_shown(text: Str) -> Bool {
+  block = text.lines().map(line => if line.is_empty() { "" } else { "    {line}" }).join("\n")
+  readme.contains("\n\n{block}\n\n")
+}
+
+test "the sealed tender runs as shown" with scenarios {
   with_new_store(() => {
     result = run_command("run s", input: sealed_tender)
     expect result.exit_code == 0
+    expect is_shown(sealed_tender.utf8_lossy()) and is_shown(result.stdout)
     expect printed(result)[11] == "bob: read roads/ann = sealed  [11:59:58.000000Z ..]"
     expect printed(result)[14..] == [
       "all records against closing time 12:00:00.000000Z:",
@@ -38,6 +29,46 @@ test "the README's tender" with scenarios {
       `  stands     11:59:59.999999Z  roads/bob = "42000"  by bob, committed at 12:00:01.000001Z`,
       "  withdrawn  09:00:00.000009Z  roads/cy = nothing  by cy",
     ]
+  })
+}
+
+test "a tender on the system clock is sealed at first, and open 70 seconds later" with scenarios {
+  with_system_clock(() => {
+    expect run_command("tender s parks/ {Clock.now() + 10s}").exit_code == 0
+    expect run_script([bid("ann", 900, "parks/")]).exit_code == 0
+    expect run_command("opening s parks/").exit_code == 1
+
+    move_clock(70s)
+    record = run_command("opening s parks/")
+    expect record.exit_code == 0 and record.stdout.lines()[1].starts_with("  stands")
+  })
+}
+
+test "the closing minute runs as shown" with scenarios {
+  with_new_store(() => {
+    result = run_command("run s", input: closing_minute)
+    expect result.exit_code == 1 and is_shown(result.stdout)
+    expect printed(result)[15..18] == [
+      "bob: refused, as no moment is left for its stamp",
+      "  not before 12:00:00.000001Z: it writes bid/bob, which was queried as of 12:00:00.000000Z",
+      "  not after  11:59:59.999999Z: it asked for the minute during 11:59Z",
+    ]
+
+    listing = run_command("closing s 2027-03-01T12:00:00Z bid/ann")
+    expect listing.exit_code == 0 and is_shown(listing.stdout)
+    expect printed(listing)[1..] == [
+      `  in time, stands    11:59:59.999999Z  bid/ann = "41000"  by ann, committed at 12:00:01.000000Z`,
+      `  late               12:00:01.000005Z  bid/ann = "39000"  by ann`,
+    ]
+  })
+}
+
+test "a bidder who asks for the second after entering a price may commit after closing"
+    with scenarios {
+  with_roads(() => {
+    entry: List<Text> = ["clock 2027-03-01T11:59:58Z", "ann: begin", "ann: write roads/ann 900"]
+    _ = run_script(entry + ["ann: ask second", "wait 60s", "ann: commit", "wait 2s"])
+    expect printed(run_command("opening s roads/"))[1].starts_with("  stands     11:59:58.999999Z")
   })
 }
 
