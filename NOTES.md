@@ -13,8 +13,9 @@ None.
    all, and nothing, not even a postponement, loses or restamps a bid that I was told was committed.
 5. I'm refused only when no moment is left for my stamp, I'm told the two facts that left none, and
    my refused transaction changes no record.
-6. Nothing is stamped before its transaction began. No new commit is stamped before any of its values
-   or deletions was entered or, if it changes a record, more than 60 seconds before it was committed.
+6. Nothing is stamped before its transaction began. No new commit is stamped before any of its
+   values or deletions was entered or, if it changes a record, more than 60 seconds before it was
+   committed.
 7. Nothing is stamped in the future by the store's clock. On a store that follows the system clock,
    no new commit is stamped more than five seconds ahead of that clock.
 8. Until a tender opens, no reply shows a value that was committed to one of its bids.

@@ -1,9 +1,9 @@
 # Bids at the Closing Minute
 
-`bids` is a command for an office that takes sealed bids. The office declares a tender with a closing
-time, and bidders enter, amend and withdraw their prices. The program shows none of those prices
-until a minute after closing. It then gives an opening record of the bids that came in time, and
-that record never changes.
+`bids` is a command for an office that takes sealed bids. The office declares a tender with a
+closing time, and bidders enter, amend and withdraw their prices. The program shows none of those
+prices until a minute after closing. It then gives an opening record of the bids that came in time,
+and that record never changes.
 
 Everything is kept in a *store*, which is a folder that many people can use at once. It keeps every
 version of every record, each with a *stamp* that says when it was made. So the office can show
@@ -20,8 +20,8 @@ Each exits with 0.
     tmp/bids run tmp/roads examples/sealed-tender.txt
 
 The script is below. Its `tender` line makes a sealed bid of every record whose key starts with
-`roads/`. Each bidder's lines, from `begin` to `commit`, are a *transaction*, which is saved whole or
-not at all.
+`roads/`. Each bidder's lines, from `begin` to `commit`, are a *transaction*, which is saved whole
+or not at all.
 
     # A sealed tender that closes at noon. Run this on a new store with a scripted clock.
     clock 2027-03-01T09:00:00Z
@@ -125,9 +125,9 @@ should end each prefix with `/`, and bidders should copy it exactly.
 overwrite or withdraw a bid, under any name. The opening record lists every postponement, but not
 who made it.
 
-**The store's files aren't encrypted.** The seal only covers what `bids` replies. Anyone who can read
-`log` can read every sealed price, and anyone who can move the store's clock forward, or a copy's,
-can open a tender early.
+**The store's files aren't encrypted.** The seal only covers what `bids` replies. Anyone who can
+read `log` can read every sealed price, and anyone who can move the store's clock forward, or a
+copy's, can open a tender early.
 
 **A script with `wait 0s` after each commit makes other runs wait longer.** Every `wait` ends a turn
 at the store and syncs the disk, and the script then takes its next turn without a pause. Others
@@ -137,10 +137,10 @@ have had to wait 0.3 seconds, or a second on a slow disk, which could make a las
 
 - A tender is refused if its closing time has come, if its prefix starts with another tender's or
   the other way round, or if one of its bids has already been written.
-- Its bids are sealed until 60 seconds after closing, by the store's clock. Until then, a transaction
-  can only read back its own uncommitted change of a bid. `opening` is refused, and so is a question
-  that names a bid. A question with no key leaves the sealed bids out. Names, keys and stamps aren't
-  secret.
+- Its bids are sealed until 60 seconds after closing, by the store's clock. Until then, a
+  transaction can only read back its own uncommitted change of a bid. `opening` is refused, and so
+  is a question that names a bid. A question with no key leaves the sealed bids out. Names, keys and
+  stamps aren't secret.
 - The opening record has each bid's last version before closing.
 - Once the tender is open, its bids are ordinary records, but whoever reads one can't be stamped
   before the opening.
@@ -150,7 +150,7 @@ have had to wait 0.3 seconds, or a second on a slow disk, which could make a las
 To give bidders more time, the office sends `postpone roads/ 2027-03-01T15:00:00Z` while the tender
 is still sealed. The reply gives the new times:
 
-    tender roads/ now closes at 2027-03-01T15:00:00.000000Z, and is sealed until 2027-04-01T15:01:00.000000Z
+    tender roads/ now closes at 2027-03-01T15:00:00.000000Z, and is sealed until 2027-03-01T15:01:00.000000Z
 
 The seal and the opening then go by the new time. The bids are kept, and one that missed the old
 closing time counts if it's stamped before the new one. Open transactions carry on, and a tender can
@@ -159,7 +159,7 @@ be postponed again.
 After its bids, `opening` lists each postponement, oldest first, with the moment of its step. It
 marks one that came at or after the closing time that it moved:
 
-      postponed  2027-03-01T12:00:30.000003Z  from 2027-04-01T12:00:00.000000Z to 2027-04-01T15:00:00.000000Z, after it had closed
+      postponed  2027-03-01T12:00:30.000003Z  from 2027-03-01T12:00:00.000000Z to 2027-03-01T15:00:00.000000Z, after it had closed
 
 A postponement is refused if no tender has exactly that prefix, if the new time has come, or if it's
 no later than the present one. **It's also refused once the tender has opened,** 60 seconds after
@@ -169,7 +169,7 @@ closing, since its prices may have been seen and its opening record can't change
 
 Last, it's refused if the new time is more than 180 days, of 24 hours each, after the present one:
 
-    postponement refused, as 2072-04-01T15:00:00.000000Z is more than 180 days after 2027-03-01T12:00:00.000000Z
+    postponement refused, as 2072-03-01T15:00:00.000000Z is more than 180 days after 2027-03-01T12:00:00.000000Z
 
 That catches a mistyped year, but **a smaller slip still can't be undone.** A longer delay takes
 several postponements. `tender` has no such limit, and longer postponements that an older release
@@ -189,7 +189,8 @@ were entered in time, and can read the rivals' bids first unless they're in a se
 minute after closing, no further bid can come in time. A transaction that changes no record has no
 such limit.
 
-This example has no tender, so nothing is sealed. Its `run` **exits with 1,** because Bob is refused.
+This example has no tender, so nothing is sealed. Its `run` **exits with 1,** because Bob is
+refused.
 
     tmp/bids init tmp/demo --scripted-clock
     tmp/bids run tmp/demo examples/closing-minute.txt
