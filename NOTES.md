@@ -86,7 +86,7 @@ None.
 ### Runs and scripts
 - Runs get their turns in no fixed order, and wait without limit. So one that's suspended in its
   turn, as by Ctrl-Z, holds everybody up, and their bids may become late or be refused.
-- Every `wait` ends a turn, which syncs the disk. On a scripted clock, `clock` is much quicker.
+- On a scripted clock, `clock` is much quicker than `wait`, since it doesn't end a turn.
 - An idle run prints and saves nothing, and only reports a damaged or moved store at its next step.
 - A script stops at its first mistake. What it had committed stays.
 - Any of Unicode's white space may follow a carriage return in a comment.
